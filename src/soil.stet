@@ -1,0 +1,62 @@
+// The soil as a bucket: rain and sprinklers fill it, drying empties it, and any excess drains away.
+
+// A depth of water in millimeters.
+pub type Mm = Decimal(2)
+
+// A depth that someone typed. Ten meters is beyond any real soil or storm.
+pub type Depth = Mm where 0 <= it <= 10_000
+
+// The water that reached or left one zone in a day and the night after it.
+pub data Flows { rain: Mm, drying: Mm, watering: Mm }
+  where rain >= 0 and drying >= 0 and watering >= 0
+
+// Returns the next morning's moisture. Sprinklers run after the day's weather, so drying that
+// found the soil empty takes nothing from them.
+pub fn after_day(moisture: Depth, flows: Flows, capacity: Depth) -> Depth {
+  claim 0 <= result <= capacity
+
+  // No water comes from nowhere, and none is lost except by drying or by overflowing.
+  claim result <= moisture + flows.rain + flows.watering
+  claim result == capacity or result >= moisture + flows.rain + flows.watering - flows.drying
+
+  // Drying takes its full amount from soil that has it.
+  claim if flows.drying <= moisture + flows.rain {
+    result <= moisture + flows.rain + flows.watering - flows.drying
+  }
+
+  evening = (moisture + flows.rain - flows.drying).clamp(0, capacity)
+  min(evening + flows.watering, capacity)
+}
+
+// Returns the moisture on the morning after these consecutive days.
+pub fn replay(opening: Depth, days: [Flows], capacity: Depth) -> Depth {
+  require opening <= capacity
+  claim 0 <= result <= capacity
+  claim result == day_by_day(opening, days, capacity)
+
+  var moisture = opening
+  for at, flows in days {
+    invariant moisture == day_by_day(opening, days[..at], capacity)
+
+    moisture = after_day(moisture, flows, capacity)
+  }
+
+  moisture
+}
+
+spec fn day_by_day(opening: Depth, days: [Flows], capacity: Depth) -> Depth {
+  last = days.last() else return opening
+  before = day_by_day(opening, days[..days.size - 1], capacity)
+  min(max(before + last.rain - last.drying, 0) + last.watering, capacity)
+}
+
+// Remembering one morning's moisture and going on from there loses nothing.
+pub proof fn resuming_changes_nothing(opening: Depth, days: [Flows], at: Size, capacity: Depth) {
+  require at <= days.size
+  claim day_by_day(day_by_day(opening, days[..at], capacity), days[at..], capacity)
+    == day_by_day(opening, days, capacity)
+
+  if at < days.size {
+    resuming_changes_nothing(opening, days[..days.size - 1], at, capacity)
+  }
+}
