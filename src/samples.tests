@@ -24,3 +24,5 @@ pub fn lawn(name: Str) -> Zone {
 
 pub const zones_header: Text = "name,capacity_mm,mm_per_hour,liters_per_minute,drying_percent,"
   + "max_run_minutes,soak_minutes,young_until,off_until,checked_on,checked_mm\n"
+
+pub const weather_header = "date,source,rain_mm,drying_mm\n"

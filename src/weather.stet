@@ -1,0 +1,60 @@
+// Each day's rain and drying: the measurement if there is one, and otherwise the forecast.
+import csv
+import time { Date }
+import ./sheet { Problem }
+import ./soil { Depth }
+
+pub const file = "weather.csv"
+
+pub type Source = forecast | measured
+
+// A row of the file. A cell may be blank, since a rain gauge says nothing about drying.
+data Entry { date: Date, source: Source, rain_mm: Depth?, drying_mm: Depth? }
+Entry is csv.Csv
+
+pub data Reading { mm: Depth, source: Source }
+pub data Day { date: Date, rain: Reading, drying: Reading }
+
+pub type Weather { rain: Map<Date, Reading> = Map(), drying: Map<Date, Reading> = Map() }
+
+// A later reading corrects an earlier one, unless that would put a forecast over a measurement.
+fn record(edit readings: Map<Date, Reading>, date: Date, reading: Reading) {
+  claim if reading.source == :measured { readings.get(date) == reading }
+  claim if reading.source == :forecast {
+    readings.get(date)
+      == if (old readings).get(date) is some(known) and known.source == :measured {
+        known
+      } else {
+        reading
+      }
+  }
+
+  claim every other: Date {
+    if other != date { readings.get(other) == (old readings).get(other) }
+  }
+
+  if reading.source == :forecast and readings.get(date)?.source == :measured { return }
+  readings[date] = reading
+}
+
+pub fn parse(text: Str, today: Date) -> Weather {
+  var weather = Weather {}
+  for row in sheet.rows<Entry>(file, text) {
+    Entry { date, source, rain_mm, drying_mm } = row.value
+    if source == :measured and date > today {
+      fail Problem { file, line: row.line, message: "{date} can't have been measured yet" }
+    }
+
+    if rain_mm is some(mm) { record(edit weather.rain, date, Reading { mm, source }) }
+    if drying_mm is some(mm) { record(edit weather.drying, date, Reading { mm, source }) }
+  }
+
+  weather
+}
+
+// Fails for a day that the file leaves out, since any guess would be carried on in the soil.
+pub fn Weather.on(self, date: Date) -> Day {
+  rain = @rain.get(date) else fail Problem { file, message: "there's no rain_mm for {date}" }
+  drying = @drying.get(date) else fail Problem { file, message: "there's no drying_mm for {date}" }
+  Day { date, rain, drying }
+}
