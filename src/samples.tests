@@ -1,5 +1,7 @@
 // Values that several modules' tests start from.
-import time { Date }
+import time { Date, TimeOfDay }
+import zone
+import ./calendar { Hours, TimeZone }
 import ./zones { Zone }
 
 // A day in July 2026, whose Mondays are the 6th, 13th, 20th and 27th.
@@ -26,3 +28,15 @@ pub const zones_header: Text = "name,capacity_mm,mm_per_hour,liters_per_minute,d
   + "max_run_minutes,soak_minutes,young_until,off_until,checked_on,checked_mm\n"
 
 pub const weather_header = "date,source,rain_mm,drying_mm\n"
+
+pub fn hours(from: Str, until: Str) -> Hours {
+  Hours {
+    from: TimeOfDay.parse(from) else panic("that's not a time"),
+    until: TimeOfDay.parse(until) else panic("that's not a time"),
+  }
+}
+
+// In 2026, its clocks skip 02:00 to 03:00 on 8 March, and repeat 01:00 to 02:00 on 1 November.
+pub fn new_york() -> TimeZone {
+  zone.parse_posix("EST5EDT,M3.2.0,M11.1.0") else panic("that's not a time zone")
+}

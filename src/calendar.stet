@@ -1,0 +1,58 @@
+// The permitted hours and the allowance's week. A night is named by the date of its evening.
+import json { Json }
+import time { Date, TimeOfDay }
+import zone { LocalTime }
+
+pub type TimeZone = zone.Zone
+
+pub type Weekday = monday | tuesday | wednesday | thursday | friday | saturday | sunday
+pub Weekday is Json
+
+// A date with room around it for a replay and a night.
+pub type Today = Date where 2 <= it.year <= 9998, "must be in the years 2 to 9998"
+
+pub fn days_after(date: Date, days: Int) -> Date {
+  date.plus_days(days) else panic("today is far from the ends of the calendar")
+}
+
+pub fn week_start(today: Date, first: Weekday) -> Date {
+  days_after(today, -(today.weekday() - 1 - Int(first)).floor_mod(7))
+}
+
+// When watering is permitted, by the local clock.
+pub data Hours { from: TimeOfDay, until: TimeOfDay }
+  where from != until, "from and until can't be the same",
+    is_whole_minute(from) and is_whole_minute(until), "must be whole minutes"
+
+pub Hours is Json
+
+fn is_whole_minute(clock: TimeOfDay) -> Bool { clock.second == 0 and clock.ms == 0 }
+
+// Hours such as 02:00 to 06:00 are the end of the night that began the evening before.
+fn Hours.opens_next_day(self) -> Bool { @from < @until and @from.hour < 12 }
+
+fn Hours.closes_next_day(self) -> Bool { @until < @from or @opens_next_day() }
+
+// Returns the night that a run counts under. One in the daytime goes with the night after it.
+pub fn Hours.night_of(self, start: LocalTime) -> Date? {
+  if @closes_next_day() and start.time < @until { start.date.plus_days(-1) } else { start.date }
+}
+
+// One night's permitted time. Its minutes are real ones, even if the clocks change.
+pub data Night { opens: Moment, minutes: Size }
+
+// If a change of the clocks skips or repeats either end, this takes the shorter night.
+pub fn Hours.night(self, date: Date, time_zone: TimeZone) -> Night {
+  tomorrow = days_after(date, 1)
+  opening = LocalTime { date: if @opens_next_day() { tomorrow } else { date }, time: @from }
+  closing = LocalTime { date: if @closes_next_day() { tomorrow } else { date }, time: @until }
+  opens = match time_zone.to_moment(opening) {
+    :unique(moment) | :ambiguous(_, moment) | :skipped(_, moment) => moment
+  }
+
+  closes = match time_zone.to_moment(closing) {
+    :unique(moment) | :ambiguous(moment, _) | :skipped(moment, _) => moment
+  }
+
+  Night { opens, minutes: if closes > opens { (closes - opens).seconds() / 60 } else { 0 } }
+}

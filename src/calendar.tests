@@ -1,0 +1,48 @@
+import ./samples { hours, july, new_york }
+
+fn night_in_new_york(date: Str, from: Str, until: Str) -> Text {
+  night = hours(from, until).night(Date.parse(date) else panic("that's not a date"), new_york())
+  "{new_york().format("%d %H:%M %Z", night.opens)} for {night.minutes}"
+}
+
+test night_in_new_york {
+  "2026-07-06", "22:00", "06:00" => "06 22:00 EDT for 480"
+  "2026-07-06", "18:00", "23:00" => "06 18:00 EDT for 300"
+  "2026-07-06", "20:00", "00:00" => "06 20:00 EDT for 240"
+  "2026-07-06", "00:00", "05:00" => "07 00:00 EDT for 300"
+  "2026-03-07", "22:00", "06:00" => "07 22:00 EST for 420"
+  "2026-10-31", "22:00", "06:00" => "31 22:00 EDT for 540"
+  "2026-10-31", "22:00", "01:30" => "31 22:00 EDT for 210"
+  "2026-10-31", "01:30", "03:00" => "01 01:30 EST for 90"
+  "2026-03-07", "02:10", "02:50" => "08 03:10 EDT for 0"
+}
+
+test "every minute of a night is permitted by the clock, and counts under that night" {
+  times = ["00:00", "01:00", "01:30", "02:00", "02:30", "03:00", "11:59", "12:00", "22:00"]
+  time_zone = new_york()
+  date = Date.parse(each("2026-03-07", "2026-03-08", "2026-07-06", "2026-10-31", "2026-11-01"))
+    else panic("that's not a date")
+  for from in times {
+    for until in times.filter(other => other != from) {
+      permitted = hours(from, until)
+      night = permitted.night(date, time_zone)
+      for minute in 0..night.minutes {
+        local = time_zone.to_local(night.opens + 1m * minute)
+        has_opened = local.time >= permitted.from
+        has_closed = local.time >= permitted.until
+        expect if from < until {
+          has_opened and not has_closed
+        } else {
+          has_opened or not has_closed
+        }
+
+        expect permitted.night_of(local) == date
+      }
+    }
+  }
+}
+
+test "a week starts on the chosen day" {
+  expect week_start(july(each(6..=12)), :monday) == july(6)
+  expect week_start(july(each(12..=18)), :sunday) == july(12)
+}
