@@ -2,6 +2,7 @@
 import time { Date, TimeOfDay }
 import zone
 import ./calendar { Hours, TimeZone }
+import ./runs { Run }
 import ./zones { Zone }
 
 // A day in July 2026, whose Mondays are the 6th, 13th, 20th and 27th.
@@ -39,4 +40,18 @@ pub fn hours(from: Str, until: Str) -> Hours {
 // In 2026, its clocks skip 02:00 to 03:00 on 8 March, and repeat 01:00 to 02:00 on 1 November.
 pub fn new_york() -> TimeZone {
   zone.parse_posix("EST5EDT,M3.2.0,M11.1.0") else panic("that's not a time zone")
+}
+
+pub const runs_header = "start,zone,minutes\n"
+
+// Reads these rows for the zones A and B, at the start of 31 July in New York.
+pub fn logged(rows: [Str]) -> List<Run> {
+  context = runs.Context {
+    hours: hours("22:00", "06:00"),
+    time_zone: new_york(),
+    first_night: july(1),
+    now: new_york().start_of_day(july(31)),
+  }
+
+  runs.parse(runs_header + rows.join("\n"), [lawn("A"), lawn("B")], context)
 }

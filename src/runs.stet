@@ -1,0 +1,84 @@
+// The log of what the sprinklers actually did.
+import csv
+import time { Date }
+import zone as clocks
+import ./calendar { Hours, TimeZone }
+import ./sheet { Problem, Row }
+import ./zones { Name, Zone }
+
+pub const file = "runs.csv"
+
+pub type Minutes = Int where 0 <= it <= 1440
+
+data Entry { start: Text, zone: Name, minutes: Minutes }
+Entry is csv.Csv
+
+// Only this module can make a Run, so a planned watering can't be mistaken for one.
+pub type Run {
+  pub readonly zone: Name,
+  pub readonly start: Moment,
+  pub readonly night: Date,
+  pub readonly minutes: Minutes,
+}
+
+fn Run.end(self) -> Moment { @start + 1m * @minutes }
+
+// What a log is read against. Nights before `first_night` no longer matter, and are left out.
+pub data Context { hours: Hours, time_zone: TimeZone, first_night: Date, now: Moment }
+
+pub fn parse(text: Str, zones: [Zone], context: Context) -> List<Run> {
+  names = Set.of(zones.map(zone => zone.name))
+  var rows = List<Row<Run>>()
+  for row in sheet.rows<Entry>(file, text) {
+    line = row.line
+    run = read_run(row.value, context)
+      else fail Problem { file, line, message: "start must be like 2026-07-06 22:30" }
+    if run.night < context.first_night { continue }
+    if not names.has(run.zone) {
+      fail Problem { file, line, message: "there's no zone {run.zone}" }
+    }
+
+    if run.end() > context.now {
+      fail Problem { file, line, message: "this run can't have ended yet" }
+    }
+
+    rows.push(Row { line, value: run })
+  }
+
+  rows.sort_by(row => (row.value.zone[..], row.value.start))
+  refuse_overlaps(rows)
+  rows.map(row => row.value)
+}
+
+fn read_run(entry: Entry, context: Context) -> Run? {
+  // A date alone would be read as midnight, which belongs to the night before.
+  if not entry.start.contains(":") { return none }
+  written = try clocks.parse_iso8601(entry.start)
+  start = match written.moment_in(context.time_zone) {
+    :unique(moment) | :ambiguous(moment, _) | :skipped(_, moment) => moment
+  }
+
+  night = try context.hours.night_of(context.time_zone.to_local(start))
+  Run { zone: entry.zone, start, night, minutes: entry.minutes }
+}
+
+// A zone can't run twice at once, so such rows would credit the same water twice.
+fn refuse_overlaps(sorted: [Row<Run>]) {
+  for at in 1..sorted.size {
+    earlier = sorted[at - 1].value
+    later = sorted[at].value
+    if later.zone == earlier.zone
+        and (later.start == earlier.start or later.start < earlier.end()) {
+      message = "this repeats or overlaps the run on line {sorted[at - 1].line}"
+      fail Problem { file, line: sorted[at].line, message }
+    }
+  }
+}
+
+// Returns how long a zone ran on one night, including the day before it.
+pub fn minutes_run(runs: [Run], zone: Str, night: Date) -> Int {
+  claim result >= 0
+  claim if runs.all(run => run.zone != zone or run.night != night) { result == 0 }
+
+  runs.sum(run => if run.zone == zone and run.night == night { run.minutes } else { 0 })
+}

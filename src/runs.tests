@@ -1,0 +1,47 @@
+import ./samples { july, logged }
+
+test "a night has the day before it and the small hours after it" {
+  runs = logged([
+    "2026-07-07 05:59,A,1",
+    "2026-07-06 14:00,A,2",
+    "2026-07-06 22:00,A,4",
+    "2026-07-06 22:00,B,8",
+    "2026-07-07 06:00,A,16",
+  ])
+  expect minutes_run(runs, "A", july(6)) == 7
+  expect minutes_run(runs, "A", july(7)) == 16
+  expect minutes_run(runs, "B", july(6)) == 8
+}
+
+test "a start may give its offset from UTC" {
+  expect logged(["2026-07-07 09:00Z,A,1"])[0].night == july(6)
+}
+
+test "the same water can't be logged twice" {
+  again = each("2026-07-06 22:00,A,10", "2026-07-06 22:00,A,0", "2026-07-06 22:09,A,5")
+  expect logged(["2026-07-06 22:00,A,10", "2026-07-06 22:05,B,1", again]) fails Problem {
+    line: some(4),
+    message: "this repeats or overlaps the run on line 2",
+    ..,
+  }
+
+  expect logged(["2026-07-06 22:00,A,10", "2026-07-06 22:10,A,5"]).size == 2
+}
+
+test "a run that lies ahead isn't one that ran" {
+  expect logged(["2026-07-30 23:50,A,10"]).size == 1
+  expect logged(["2026-07-30 23:50,A,11"]) fails Problem {
+    message: "this run can't have ended yet",
+    ..,
+  }
+}
+
+test "an unknown zone is refused, unless its night no longer matters" {
+  expect logged(["2026-07-01 22:00,C,5"]) fails Problem { message: "there's no zone C", .. }
+  expect logged(["2026-06-30 22:00,C,5"]).is_empty()
+}
+
+test "an unreadable row is refused" {
+  row = each("2026-07-06,A,5", "22:00,A,5", "2026-07-06 22:00,A,-5", "2026-07-06 22:00,A,2.5")
+  expect logged([row]) fails Problem { line: some(2), .. }
+}
