@@ -1,0 +1,29 @@
+import ./samples { july, lawn }
+
+fn established(name: Str, mm: Depth) -> Outlook { Outlook { zone: lawn(name), mm } }
+
+fn young(name: Str, mm: Depth) -> Outlook {
+  Outlook { zone: Zone { ..lawn(name), young_until: july(20) }, mm }
+}
+
+fn queue(outlooks: [Outlook]) -> Text {
+  requests(outlooks, july(6)).map(request => "{request.zone.name} {request.minutes}").join(", ")
+}
+
+test "a zone is refilled once it would fall below its mark" {
+  expect queue([established("A", 10), young("B", 15)]) == ""
+  expect queue([established("A", 9.99), young("B", 14.99)]) == "A 20, B 10"
+}
+
+test "a young zone goes before a drier established one, but not before a parched one" {
+  expect queue([established("A", 7), young("B", 10), established("C", 2)]) == "C 36, B 20, A 26"
+}
+
+test "dryness is a share of each zone's own capacity" {
+  deep = Outlook { zone: Zone { ..lawn("Deep"), capacity_mm: 100 }, mm: 40 }
+  expect queue([deep, established("Thin", 6)]) == "Thin 28, Deep 120"
+}
+
+test "a zone that's switched off asks for nothing" {
+  expect queue([Outlook { zone: Zone { ..lawn("A"), off_until: july(6) }, mm: 0 }]) == ""
+}
