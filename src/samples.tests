@@ -25,6 +25,9 @@ pub fn lawn(name: Str) -> Zone {
   }
 }
 
+// A lawn that takes 5 minutes at a time, and then soaks for 20.
+pub fn slope(name: Str) -> Zone { Zone { ..lawn(name), max_run_minutes: 5, soak_minutes: 20 } }
+
 pub const zones_header: Text = "name,capacity_mm,mm_per_hour,liters_per_minute,drying_percent,"
   + "max_run_minutes,soak_minutes,young_until,off_until,checked_on,checked_mm\n"
 
