@@ -1,0 +1,111 @@
+import ./samples { lawn, slope }
+import ./zones { Zone }
+
+fn granted(wanted: [(Zone, Size)], allowance: Liters, night_minutes: Size) -> List<Size> {
+  requests = wanted.map(((zone, minutes)) => Request { zone, minutes })
+  plan(requests, allowance, night_minutes).grants.map(grant => grant.minutes)
+}
+
+test "the allowance goes to the first in line, in whole minutes" {
+  wanted: List<(Zone, Size)> = [(lawn("A"), 20), (lawn("B"), 20), (lawn("C"), 20)]
+  expect granted(wanted, 600, 480) == [20, 20, 20]
+  expect granted(wanted, 259, 480) == [20, 5, 0]
+  expect granted(wanted, 0, 480) == [0, 0, 0]
+}
+
+test "a small zone can use what's too little for a large one" {
+  large = Zone { ..lawn("A"), liters_per_minute: 100 }
+  expect granted([(large, 20), (lawn("B"), 20)], 99, 480) == [0, 9]
+}
+
+test "a short night cuts a slope's watering, and not its pauses" {
+  expect granted([(slope("S"), 30), (lawn("A"), 20)], 9000, 52) == [12, 20]
+}
+
+test "a slope that's last in line still starts early enough to finish" {
+  expect granted([(lawn("A"), 20), (lawn("B"), 20), (slope("S"), 15)], 9000, 55) == [20, 20, 15]
+}
+
+type Few = Int where 1 <= it <= 40
+data Wish { minutes: Few, flow: Few, slope: (Few, Few)? }
+
+fn Wish.request(self) -> Request {
+  zone = Zone {
+    ..lawn("A"),
+    liters_per_minute: @flow,
+    max_run_minutes: @slope.map(limits => limits.0),
+    soak_minutes: @slope.map(limits => limits.1),
+  }
+
+  Request { zone, minutes: @minutes }
+}
+
+test "played minute by minute, a night keeps every rule" (
+  wishes: List<Wish>,
+  allowance: u16,
+  night_minutes: u8,
+) {
+  schedule = plan(wishes.map(wish => wish.request()), allowance, night_minutes)
+  var open_valve = List<Size?>.filled(night_minutes, none)
+  for cycle in schedule.cycles {
+    for minute in cycle.start..cycle.start + cycle.minutes {
+      expect open_valve[minute] is none
+      open_valve[minute] = cycle.request
+    }
+  }
+
+  var liters = 0
+  for at, wish in wishes {
+    var total = 0, wet_for = 0, dry_for = 1000
+    for valve in open_valve {
+      if valve != at {
+        dry_for += 1
+        continue
+      }
+
+      if wish.slope is some((longest, soak)) {
+        wet_for = if dry_for >= soak { 1 } else { wet_for + 1 }
+        expect wet_for <= longest
+      }
+
+      total += 1
+      dry_for = 0
+    }
+
+    expect total == schedule.grants[at].minutes and total <= wish.minutes
+    liters += total * wish.flow
+  }
+
+  expect liters == schedule.liters() and liters <= allowance
+}
+
+test "no zone loses water to one that needs it less" (
+  wishes: List<Wish>,
+  allowance: u16,
+  night_minutes: u8,
+) {
+  requests = wishes.map(wish => wish.request())
+  grants = plan(requests, allowance, night_minutes).grants
+  half = requests.size / 2
+  expect plan(requests[..half], allowance, night_minutes).grants == grants[..half]
+}
+
+test "a flat park leaves no usable water or time" (
+  wishes: List<Wish>,
+  allowance: u16,
+  night_minutes: u8,
+) {
+  requests = wishes.map(wish => Wish { ..wish, slope: none }.request())
+  grants = plan(requests, allowance, night_minutes).grants
+  var liters = 0, clock = 0
+  for at, wish in wishes {
+    var minutes = 0
+    while minutes < wish.minutes and clock < night_minutes and liters + wish.flow <= allowance {
+      minutes += 1
+      clock += 1
+      liters += wish.flow
+    }
+
+    expect grants[at].minutes == minutes
+  }
+}
