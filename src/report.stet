@@ -1,0 +1,95 @@
+// Prints a morning's plan for the crew.
+import unicode
+import ./calendar { TimeZone }
+import ./morning { Plan, Standing }
+
+pub fn text(plan: Plan, time_zone: TimeZone) -> Text {
+  [heading(plan), soil_table(plan), night_table(plan, time_zone), week_table(plan)].join("\n")
+}
+
+fn heading(plan: Plan) -> Text {
+  day = plan.today
+  "Plan for {day.date}: rain {day.rain.mm} mm {day.rain.source.name}, "
+    + "drying {day.drying.mm} mm {day.drying.source.name}\n"
+}
+
+fn soil_table(plan: Plan) -> Text {
+  var rows: List<List<Text>> = [["Zone", "Capacity", "Now", "Tomorrow", "Tonight"]]
+  for standing in plan.standings {
+    zone = standing.outlook.zone
+    rows.push([
+      if zone.is_young(plan.today.date) { "{zone.name} (young)" } else { zone.name },
+      "{zone.capacity_mm}",
+      "{standing.mm}",
+      "{standing.outlook.mm}",
+      decision(plan, standing),
+    ])
+  }
+
+  "Soil water in mm, now and tomorrow morning if left unwatered\n"
+    + unicode.format_table(rows, [:left, :right, :right, :right])
+}
+
+fn decision(plan: Plan, standing: Standing) -> Text {
+  zone = standing.outlook.zone
+  if zone.is_off(plan.today.date) { return "off" }
+  at = plan.requests.find_where(request => request.zone.name == zone.name) else return "can wait"
+  wanted = plan.requests[at].minutes
+  granted = plan.schedule.grants[at].minutes
+  if granted == wanted { return "{granted} min" }
+
+  spent = plan.schedule.grants[..at + 1].sum(grant => grant.minutes * grant.zone.liters_per_minute)
+  lacking = if plan.allowance.left() - spent < zone.liters_per_minute {
+    "allowance"
+  } else {
+    "time"
+  }
+
+  "{granted} of {wanted} min, out of {lacking}"
+}
+
+fn night_table(plan: Plan, time_zone: TimeZone) -> Text {
+  cycles = plan.schedule.cycles
+  if cycles.is_empty() { return "No watering tonight.\n" }
+
+  opens = plan.night.opens
+  closes = opens + 1m * plan.night.minutes
+  clock = if time_zone.offset_at(opens) == time_zone.offset_at(closes) {
+    "%H:%M"
+  } else {
+    "%H:%M %Z"
+  }
+
+  var rows: List<List<Text>> = [["Start", "End", "Zone", "Minutes", "Liters"]]
+  for at, cycle in cycles {
+    zone = plan.schedule.grants[cycle.request].zone
+    var row: List<Text> = [
+      time_zone.format(clock, opens + 1m * cycle.start),
+      time_zone.format(clock, opens + 1m * cycle.end()),
+      zone.name,
+      "{cycle.minutes}",
+      (cycle.minutes * zone.liters_per_minute).with_commas(),
+    ]
+    if cycles[at + 1..].first_where(later => later.request == cycle.request) is some(next) {
+      row.push("then soaks {next.start - cycle.end()} min")
+    }
+
+    rows.push(row)
+  }
+
+  "Tonight, between {time_zone.format("%a {clock}", opens)} "
+    + "and {time_zone.format("%a {clock}", closes)}\n"
+    + unicode.format_table(rows, [:left, :left, :left, :right, :right])
+}
+
+fn week_table(plan: Plan) -> Text {
+  week = plan.allowance
+  tonight = plan.schedule.liters()
+  rows: List<List<Text>> = [
+    ["Allowed", week.weekly.with_commas()],
+    ["Used", week.used.with_commas()],
+    ["Tonight", tonight.with_commas()],
+    ["Left", (week.weekly - week.used - tonight).with_commas()],
+  ]
+  "Liters for the week from {week.week_start}\n" + unicode.format_table(rows, [:left, :right])
+}
