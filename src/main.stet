@@ -1,10 +1,11 @@
-// The command, which reads a park's folder and the clock, and prints the morning's plan.
+// The command, which reads a park's folder and the clock, saves the soil and prints the plan.
 import cli
 import io
 import system
 import zone
 import ./calendar { Today }
-import ./morning { Files, When }
+import ./memory
+import ./morning { Files, Plan, When }
 import ./park
 import ./report
 import ./runs
@@ -16,6 +17,7 @@ import ./zones
 data Options {
   folder: cli.File,  // the folder with park.json, zones.csv, weather.csv and runs.csv
   date: Today?,      // plan for this date in place of today
+  dry_run: Bool,     // print the plan without remembering it
 }
 
 Options is cli.Cli { folder as "PARK", date as "--date YYYY-MM-DD" }
@@ -32,13 +34,44 @@ fn read_files(folder: Path) -> Files {
 fn read_clock(options: Options) -> When {
   time_zone = zone.local(system.time_zone())
   now = Clock.now()
-  today = options.date else time_zone.to_local(now).date
+  real_today = time_zone.to_local(now).date
+  today = options.date else real_today
+  if today > real_today and not options.dry_run {
+    fail Problem { file: memory.file, message: "{today} hasn't come yet, so it needs --dry-run" }
+  }
+
   When { today, now: min(now, time_zone.start_of_day(calendar.days_after(today, 1))), time_zone }
 }
 
 fn run(options: Options) -> Text {
+  claim if options.dry_run { plan_and_remember never called }
+  claim never uses files except [files.read, plan_and_remember]
+
+  folder = options.folder.path()
   when = read_clock(options)
-  report.text(morning.plan(read_files(options.folder.path()), when), when.time_zone)
+  plan = if options.dry_run { preview(folder, when) } else { plan_and_remember(folder, when) }
+  report.text(plan, when.time_zone)
+}
+
+fn preview(folder: Path, when: When) -> Plan {
+  files = read_files(folder)
+  saved = io.read("{folder}/{memory.file}") catch io.Error { reason: :missing, .. } {
+    return morning.plan(files, when)
+  }
+
+  morning.plan(files, when, memory.parse(saved))
+}
+
+fn plan_and_remember(folder: Path, when: When) -> Plan {
+  files = read_files(folder)
+  var made: Plan? = none
+  io.update("{folder}/{memory.file}", saved => {
+    plan = morning.plan(files, when, saved.map(bytes => memory.parse(bytes)))
+    made = plan
+    plan.memory.encode()
+  })
+
+  made else panic("an update that succeeds has made a plan")
 }
 
 fn stop(exit_code: u8, message: Str) -> u8 {

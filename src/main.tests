@@ -1,7 +1,8 @@
 // These tests run the real main on a simulated machine, which has the example park in park/.
 import time
 import server/scenarios {
-  CommandResult, main_host, read_file, run_command, start_command, write_file,
+  CommandResult, check_all_or_nothing, check_concurrent, main_host, read_file, run_command,
+  start_command, write_file,
 }
 
 const example_park: [u8] = embed "../example/park.json"
@@ -89,4 +90,44 @@ test "each kind of failure has its exit code" with scenarios {
       stderr: "soilwater: runs.csv, line 4: there's no zone Back lawn\n",
     }
   })
+}
+
+test "running twice in a morning changes nothing" with scenarios {
+  with_park(() => {
+    first = run_command("park")
+    saved = contents("soil.json")
+    expect run_command("park") == first
+    expect contents("soil.json") == saved
+  })
+}
+
+test "a dry run saves nothing, and is the only way to look ahead" with scenarios {
+  with_park(() => {
+    add_row("weather.csv", "2026-07-09,forecast,0,5")
+    expect run_command("park --dry-run").stdout.bytes == example_plan
+    expect run_command("park --date 2026-07-09 --dry-run").exit_code == 0
+    expect run_command("park --date 2026-07-09").exit_code == 1
+    expect read_file("park/soil.json") is none
+  })
+}
+
+test "a damaged memory is reported and left alone" with scenarios {
+  with_park(() => {
+    write_file("park/soil.json", "[")
+    refused = run_command("park")
+    expect refused.exit_code == 1 and refused.stderr.contains("soil.json: it's damaged")
+    expect contents("soil.json") == "["
+  })
+}
+
+test "whatever fails, the memory is the old one or the new one" with scenarios {
+  with_park(() => {
+    expect run_command("park --date 2026-07-07").exit_code == 0
+    check_all_or_nothing("park --date 2026-07-08")
+  })
+}
+
+test "two commands at once act as if one ran after the other" with scenarios {
+  other = each("park", "park --date 2026-07-07", "park --dry-run")
+  with_park(() => check_concurrent("park", other))
 }

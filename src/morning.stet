@@ -3,13 +3,15 @@ import time { Date }
 import ./allowance { Allowance }
 import ./balance { Level }
 import ./calendar { Night, TimeZone, Today, days_after }
+import ./memory { Memory }
 import ./needs { Outlook, Request }
 import ./park
-import ./runs
+import ./runs { Run }
 import ./schedule { Schedule }
+import ./sheet { Problem }
 import ./soil { Depth }
-import ./weather
-import ./zones
+import ./weather { Weather }
+import ./zones { Zone }
 
 pub data Files { park: Text, zones: Text, weather: Text, runs: Text }
 
@@ -25,33 +27,77 @@ pub data Plan {
   night: Night,
   requests: List<Request>,
   schedule: Schedule,
+  memory: Memory,
 }
 
-pub fn plan(files: Files, when: When) -> Plan {
+pub fn plan(files: Files, when: When, remembered: Memory? = none) -> Plan {
   When { today, now, time_zone } = when
+  if remembered is some(last) and today < last.planned_on {
+    fail Problem { file: memory.file, message: "it's already been updated for {last.planned_on}" }
+  }
+
   settings = park.parse(files.park)
   all_zones = zones.parse(files.zones, today)
   known = weather.parse(files.weather, today)
+  first_recent_day = days_after(today, -settings.replay_days)
+  before = remembered else Memory { planned_on: today, open_from: first_recent_day }
 
-  openings = all_zones.map(zone => Level { date: zone.checked_on, mm: zone.checked_mm })
-  first_night = earliest(openings, calendar.week_start(today, settings.week_starts))
+  first_night = first_needed(before, all_zones, calendar.week_start(today, settings.week_starts))
   context = runs.Context { hours: settings.hours, time_zone, first_night, now }
   log = runs.parse(files.runs, all_zones, context)
 
-  var standings = List<Standing>()
-  for at, zone in all_zones {
-    level = balance.carry(zone, openings[at], today, known, log)
-    tomorrow = balance.carry(zone, level, days_after(today, 1), known, log)
-    standings.push(Standing { mm: level.mm, outlook: Outlook { zone, mm: tomorrow.mm } })
-  }
-
+  standings = all_zones.map(zone => standing(zone, before, today, known, log))
   week = allowance.this_week(settings, all_zones, log, today)
   night = settings.hours.night(today, time_zone)
-  requests = needs.requests(standings.map(standing => standing.outlook), today)
+  requests = needs.requests(standings.map(each => each.outlook), today)
   tonight = schedule.plan(requests, week.left(), night.minutes)
-  Plan { today: known.on(today), standings, allowance: week, night, requests, schedule: tonight }
+
+  open_from = max(before.open_from, first_recent_day)
+  after = Memory {
+    planned_on: today,
+    open_from,
+    settled_mm: settle(all_zones, before, open_from, known, log),
+  }
+
+  Plan {
+    today: known.on(today),
+    standings,
+    allowance: week,
+    night,
+    requests,
+    schedule: tonight,
+    memory: after,
+  }
 }
 
-fn earliest(levels: [Level], latest: Date) -> Date {
-  min(levels.map(level => level.date).min() else latest, latest)
+// Returns the first night that counts toward the allowance or any zone's replay.
+fn first_needed(before: Memory, all_zones: [Zone], week_start: Date) -> Date {
+  var first = week_start
+  for zone in all_zones { first = min(first, before.opening(zone).date) }
+  first
+}
+
+fn standing(zone: Zone, before: Memory, today: Date, known: Weather, log: [Run]) -> Standing {
+  level = balance.carry(zone, before.opening(zone), today, known, log)
+  tomorrow = balance.carry(zone, level, days_after(today, 1), known, log)
+  Standing { mm: level.mm, outlook: Outlook { zone, mm: tomorrow.mm } }
+}
+
+// Returns the moisture on this morning of each zone whose history goes back that far.
+fn settle(
+  all_zones: [Zone],
+  before: Memory,
+  date: Date,
+  known: Weather,
+  log: [Run],
+) -> Map<Text, Depth> {
+  var settled = Map<Text, Depth>()
+  for zone in all_zones {
+    opening = before.opening(zone)
+    if opening.date <= date {
+      settled[zone.name] = balance.carry(zone, opening, date, known, log).mm
+    }
+  }
+
+  settled
 }

@@ -29,3 +29,44 @@ test "Sunday night is paid for by the week that's ending" {
   expect plan(one_lawn("2026-07-13 01:00,A,9\n2026-07-13 07:00,A,2"), morning_of(13)).allowance.used
     == 20
 }
+
+test "a schedule that didn't run adds nothing to the soil" {
+  first = plan(one_lawn(), morning_of(6))
+  expect first.schedule.liters() > 0
+  expect plan(one_lawn(), morning_of(7), first.memory).standings[0].mm == 8
+  expect plan(one_lawn("2026-07-06 22:00,A,6"), morning_of(7), first.memory).standings[0].mm == 11
+}
+
+test "a late measurement counts until its day is settled" {
+  late = one_lawn(weather: "2026-07-06,measured,12,")
+  still_open = plan(one_lawn(), morning_of(13)).memory
+  expect plan(late, morning_of(14), still_open).standings[0].mm == 6
+
+  settled = plan(one_lawn(), morning_of(14)).memory
+  expect plan(late, morning_of(14), settled).standings[0].mm == 0
+}
+
+test "settled rows can be deleted, even if the replay is then made longer" {
+  before = plan(one_lawn("2026-07-06 22:00,A,24"), morning_of(14)).memory
+  var trimmed = one_lawn()
+  trimmed.weather = trimmed.weather.replace("2026-07-06,forecast,0,2\n", "")
+  trimmed.park = trimmed.park.replace(": 7", each(": 7", ": 30"))
+  expect plan(trimmed, morning_of(15), before).standings[0].mm == 4
+}
+
+test "a new check of the soil replaces the estimate" {
+  before = plan(one_lawn(), morning_of(20)).memory
+  checked = Files { ..one_lawn(), zones: zones_header + "A,20,30,10,100,,,,,2026-07-19,17" }
+  expect plan(checked, morning_of(21), before).standings[0].mm == 13
+}
+
+test "a lowered capacity limits what was remembered" {
+  before = plan(one_lawn("2026-07-06 22:00,A,24"), morning_of(14)).memory
+  shallow = Files { ..one_lawn(), zones: zones_header + "A,15,30,10,100,,,,,2026-07-06,10" }
+  expect plan(shallow, morning_of(14), before).standings[0].mm == 1
+}
+
+test "the mornings can't go backward" {
+  before = plan(one_lawn(), morning_of(8)).memory
+  expect plan(one_lawn(), morning_of(7), before) fails Problem { file: "soil.json", .. }
+}

@@ -11,6 +11,7 @@ fn heading(plan: Plan) -> Text {
   day = plan.today
   "Plan for {day.date}: rain {day.rain.mm} mm {day.rain.source.name}, "
     + "drying {day.drying.mm} mm {day.drying.source.name}\n"
+    + "Days before {plan.memory.open_from} are settled, and changes to them no longer count.\n"
 }
 
 fn soil_table(plan: Plan) -> Text {

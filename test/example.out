@@ -1,4 +1,5 @@
 Plan for 2026-07-08: rain 0.00 mm forecast, drying 5.00 mm forecast
+Days before 2026-06-24 are settled, and changes to them no longer count.
 
 Soil water in mm, now and tomorrow morning if left unwatered
 Zone                Capacity    Now  Tomorrow  Tonight
