@@ -15,9 +15,10 @@ import ./zones
 
 // Updates the water in each zone's soil, and prints tonight's sprinkler schedule.
 data Options {
-  folder: cli.File,  // the folder with park.json, zones.csv, weather.csv and runs.csv
-  date: Today?,      // plan for this date in place of today
-  dry_run: Bool,     // print the plan without remembering it
+  folder: cli.File,   // the folder with park.json, zones.csv, weather.csv and runs.csv
+  date: Today?,       // plan for this date in place of today
+  dry_run: Bool,      // print the plan without remembering it
+  forget_runs: Bool,  // accept that recent rows have been taken out of runs.csv
 }
 
 Options is cli.Cli { folder as "PARK", date as "--date YYYY-MM-DD" }
@@ -49,24 +50,29 @@ fn run(options: Options) -> Text {
 
   folder = options.folder.path()
   when = read_clock(options)
-  plan = if options.dry_run { preview(folder, when) } else { plan_and_remember(folder, when) }
+  plan = if options.dry_run {
+    preview(folder, when, options.forget_runs)
+  } else {
+    plan_and_remember(folder, when, options.forget_runs)
+  }
+
   report.text(plan, when.time_zone)
 }
 
-fn preview(folder: Path, when: When) -> Plan {
+fn preview(folder: Path, when: When, forget_runs: Bool) -> Plan {
   files = read_files(folder)
   saved = io.read("{folder}/{memory.file}") catch io.Error { reason: :missing, .. } {
     return morning.plan(files, when)
   }
 
-  morning.plan(files, when, memory.parse(saved))
+  morning.plan(files, when, memory.parse(saved), forget_runs)
 }
 
-fn plan_and_remember(folder: Path, when: When) -> Plan {
+fn plan_and_remember(folder: Path, when: When, forget_runs: Bool) -> Plan {
   files = read_files(folder)
   var made: Plan? = none
   io.update("{folder}/{memory.file}", saved => {
-    plan = morning.plan(files, when, saved.map(bytes => memory.parse(bytes)))
+    plan = morning.plan(files, when, saved.map(bytes => memory.parse(bytes)), forget_runs)
     made = plan
     plan.memory.encode()
   })

@@ -131,3 +131,16 @@ test "two commands at once act as if one ran after the other" with scenarios {
   other = each("park", "park --date 2026-07-07", "park --dry-run")
   with_park(() => check_concurrent("park", other))
 }
+
+test "an overwritten log doesn't give the week's water back" with scenarios {
+  with_park(() => {
+    expect run_command("park").exit_code == 0
+    write_file("park/runs.csv", "start,zone,minutes\n")
+    refused = run_command("park")
+    expect refused.exit_code == 1 and refused.stdout == ""
+    expect refused.stderr.contains("the run of Front lawn at 2026-07-06 22:00 is gone")
+
+    expect run_command("park --forget-runs").stdout.contains("\nUsed         0\n")
+    expect run_command("park").exit_code == 0
+  })
+}

@@ -2,6 +2,7 @@
 import json { Json }
 import time { Date }
 import ./balance { Level }
+import ./runs { Run, RunId }
 import ./sheet { Problem }
 import ./soil { Depth }
 import ./zones { Zone }
@@ -12,6 +13,7 @@ pub data Memory {
   planned_on: Date,
   open_from: Date,  // Each morning replays from this day. The ones before it are settled.
   settled_mm: Map<Text, Depth> = Map(),  // Each zone's moisture on the morning of `open_from`.
+  counted: Map<RunId, Date> = Map(),  // The night of each recent run.
 } where open_from <= planned_on
 
 Memory is Json { is_saved = true }
@@ -32,4 +34,14 @@ pub fn Memory.opening(self, zone: Zone) -> Level {
   }
 
   Level { date: zone.checked_on, mm: zone.checked_mm }
+}
+
+// Returns the runs to remember next. Those of the last settled night are kept too, since they're
+// the ones that could be taken for an open night's.
+pub fn Memory.counted_after(self, log: [Run], open_from: Date) -> Map<RunId, Date> {
+  var counted = copy @counted
+  counted.retain((_, night) => night < @open_from)
+  for run in log { counted[run.id()] = run.night }
+  counted.retain((_, night) => time.days_between(night, open_from) <= 1)
+  counted
 }

@@ -30,7 +30,12 @@ pub data Plan {
   memory: Memory,
 }
 
-pub fn plan(files: Files, when: When, remembered: Memory? = none) -> Plan {
+pub fn plan(
+  files: Files,
+  when: When,
+  remembered: Memory? = none,
+  forget_runs: Bool = false,
+) -> Plan {
   When { today, now, time_zone } = when
   if remembered is some(last) and today < last.planned_on {
     fail Problem { file: memory.file, message: "it's already been updated for {last.planned_on}" }
@@ -43,8 +48,16 @@ pub fn plan(files: Files, when: When, remembered: Memory? = none) -> Plan {
   before = remembered else Memory { planned_on: today, open_from: first_recent_day }
 
   first_night = first_needed(before, all_zones, calendar.week_start(today, settings.week_starts))
-  context = runs.Context { hours: settings.hours, time_zone, first_night, now }
+  context = runs.Context {
+    hours: settings.hours,
+    time_zone,
+    first_night,
+    now,
+    counted: before.counted,
+  }
+
   log = runs.parse(files.runs, all_zones, context)
+  if not forget_runs { runs.refuse_missing(log, context, before.open_from) }
 
   standings = all_zones.map(zone => standing(zone, before, today, known, log))
   week = allowance.this_week(settings, all_zones, log, today)
@@ -57,6 +70,7 @@ pub fn plan(files: Files, when: When, remembered: Memory? = none) -> Plan {
     planned_on: today,
     open_from,
     settled_mm: settle(all_zones, before, open_from, known, log),
+    counted: before.counted_after(log, open_from),
   }
 
   Plan {

@@ -70,3 +70,14 @@ test "the mornings can't go backward" {
   before = plan(one_lawn(), morning_of(8)).memory
   expect plan(one_lawn(), morning_of(7), before) fails Problem { file: "soil.json", .. }
 }
+
+test "new permitted hours don't credit a settled run again" {
+  var files = one_lawn("2026-07-07 05:30,A,24")
+  var before = plan(files, morning_of(14)).memory
+  files.park = files.park.replace("06:00", "05:00")
+  for _ in 0..2 {
+    again = plan(files, morning_of(14), before)
+    expect again.standings[0].mm == 6
+    before = again.memory
+  }
+}

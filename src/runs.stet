@@ -1,5 +1,6 @@
 // The log of what the sprinklers actually did.
 import csv
+import json { Json }
 import time { Date }
 import zone as clocks
 import ./calendar { Hours, TimeZone }
@@ -21,10 +22,23 @@ pub type Run {
   pub readonly minutes: Minutes,
 }
 
+pub data RunId { zone: Text, start: Moment }
+pub RunId is Json
+
+pub fn Run.id(self) -> RunId { RunId { zone: @zone, start: @start } }
+
 fn Run.end(self) -> Moment { @start + 1m * @minutes }
 
 // What a log is read against. Nights before `first_night` no longer matter, and are left out.
-pub data Context { hours: Hours, time_zone: TimeZone, first_night: Date, now: Moment }
+pub data Context {
+  hours: Hours,
+  time_zone: TimeZone,
+  first_night: Date,
+  now: Moment,
+  // A run keeps the night that it was first counted under. Otherwise new permitted hours could move
+  // it from a settled night to an open one, where it would be credited again.
+  counted: Map<RunId, Date> = Map(),
+}
 
 pub fn parse(text: Str, zones: [Zone], context: Context) -> List<Run> {
   names = Set.of(zones.map(zone => zone.name))
@@ -58,7 +72,8 @@ fn read_run(entry: Entry, context: Context) -> Run? {
     :unique(moment) | :ambiguous(moment, _) | :skipped(_, moment) => moment
   }
 
-  night = try context.hours.night_of(context.time_zone.to_local(start))
+  night = context.counted.get(RunId { zone: entry.zone, start })
+    else try context.hours.night_of(context.time_zone.to_local(start))
   Run { zone: entry.zone, start, night, minutes: entry.minutes }
 }
 
@@ -72,6 +87,18 @@ fn refuse_overlaps(sorted: [Row<Run>]) {
       message = "this repeats or overlaps the run on line {sorted[at - 1].line}"
       fail Problem { file, line: sorted[at].line, message }
     }
+  }
+}
+
+// Fails if a run that was counted has left the log before its night was settled. That's more likely
+// an overwritten file than a correction, and would hand out the same water again.
+pub fn refuse_missing(runs: [Run], context: Context, open_from: Date) {
+  logged = Set.of(runs.map(run => run.id()))
+  for id, night in context.counted {
+    if night < max(open_from, context.first_night) or logged.has(id) { continue }
+    message = "the run of {id.zone} at {context.time_zone.format("%F %R", id.start)} is gone. "
+      + "Put it back, or pass --forget-runs if it was a mistake"
+    fail Problem { file, message }
   }
 }
 
