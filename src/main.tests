@@ -144,3 +144,15 @@ test "an overwritten log doesn't give the week's water back" with scenarios {
     expect run_command("park").exit_code == 0
   })
 }
+
+test "the next morning lists the runs that haven't been reported" with scenarios {
+  with_park(() => {
+    expect run_command("park").exit_code == 0
+    main_host().move_clock(24h)
+    add_row("weather.csv", "2026-07-09,forecast,0,5")
+    add_row("runs.csv", "2026-07-08 22:00,East bank,8")
+    printed = run_command("park").stdout
+    expect printed.contains("\nHeld     1,720\n")
+    expect printed.contains("\n2026-07-08  East bank         2       16\n")
+  })
+}

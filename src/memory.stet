@@ -1,6 +1,7 @@
 // What one morning leaves for the next.
 import json { Json }
 import time { Date }
+import ./allowance { Booking }
 import ./balance { Level }
 import ./runs { Run, RunId }
 import ./sheet { Problem }
@@ -14,6 +15,7 @@ pub data Memory {
   open_from: Date,  // Each morning replays from this day. The ones before it are settled.
   settled_mm: Map<Text, Depth> = Map(),  // Each zone's moisture on the morning of `open_from`.
   counted: Map<RunId, Date> = Map(),  // The night of each recent run.
+  bookings: List<Booking> = [],  // This week's schedules.
 } where open_from <= planned_on
 
 Memory is Json { is_saved = true }

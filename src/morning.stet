@@ -60,7 +60,7 @@ pub fn plan(
   if not forget_runs { runs.refuse_missing(log, context, before.open_from) }
 
   standings = all_zones.map(zone => standing(zone, before, today, known, log))
-  week = allowance.this_week(settings, all_zones, log, today)
+  week = allowance.this_week(settings, all_zones, log, before.bookings, today)
   night = settings.hours.night(today, time_zone)
   requests = needs.requests(standings.map(each => each.outlook), today)
   tonight = schedule.plan(requests, week.left(), night.minutes)
@@ -71,6 +71,8 @@ pub fn plan(
     open_from,
     settled_mm: settle(all_zones, before, open_from, known, log),
     counted: before.counted_after(log, open_from),
+    bookings: allowance.earlier_this_week(before.bookings, week.week_start, today)
+      + allowance.book(tonight, log, today),
   }
 
   Plan {

@@ -81,3 +81,36 @@ test "new permitted hours don't credit a settled run again" {
     before = again.memory
   }
 }
+
+// Monday's schedule has three cycles of 8 minutes. Returns the liters used and held on Tuesday.
+fn used_and_held(runs: Str) -> (Int, Int) {
+  bank = zones_header + "A,20,30,10,100,8,30,,,2026-07-06,10"
+  monday = plan(Files { ..one_lawn(), zones: bank }, morning_of(6))
+  week = plan(Files { ..one_lawn(runs), zones: bank }, morning_of(7), monday.memory).allowance
+  (week.used, week.held)
+}
+
+test used_and_held {
+  ""                      => (0, 240)
+  "2026-07-06 22:00,A,8"  => (80, 160)
+  "2026-07-06 22:00,A,24" => (240, 0)
+  "2026-07-06 22:00,A,8\n2026-07-06 22:38,A,3\n2026-07-06 23:16,A,0" => (110, 0)
+}
+
+test "a week with no sprinkler reports still keeps to the allowance" {
+  var before: Memory? = none, liters = List<Int>()
+  for day in 6..=13 {
+    made = plan(one_lawn(), morning_of(day), before)
+    liters.push(made.schedule.liters())
+    before = made.memory
+  }
+
+  expect liters == [240, 260, 0, 0, 0, 0, 0, 400]
+}
+
+test "a morning's hand watering doesn't pass for that night's report" {
+  files = one_lawn("2026-07-06 07:00,A,2")
+  monday = plan(files, morning_of(6))
+  expect monday.schedule.liters() == 220
+  expect plan(files, morning_of(7), monday.memory).allowance.held == 220
+}

@@ -4,7 +4,14 @@ import ./calendar { TimeZone }
 import ./morning { Plan, Standing }
 
 pub fn text(plan: Plan, time_zone: TimeZone) -> Text {
-  [heading(plan), soil_table(plan), night_table(plan, time_zone), week_table(plan)].join("\n")
+  sections = [
+    heading(plan),
+    soil_table(plan),
+    night_table(plan, time_zone),
+    week_table(plan),
+    holds_table(plan),
+  ]
+  sections.filter(section => not section.is_empty()).join("\n")
 }
 
 fn heading(plan: Plan) -> Text {
@@ -89,8 +96,21 @@ fn week_table(plan: Plan) -> Text {
   rows: List<List<Text>> = [
     ["Allowed", week.weekly.with_commas()],
     ["Used", week.used.with_commas()],
+    ["Held", week.held.with_commas()],
     ["Tonight", tonight.with_commas()],
-    ["Left", (week.weekly - week.used - tonight).with_commas()],
+    ["Left", (week.weekly - week.used - week.held - tonight).with_commas()],
   ]
   "Liters for the week from {week.week_start}\n" + unicode.format_table(rows, [:left, :right])
+}
+
+fn holds_table(plan: Plan) -> Text {
+  if plan.allowance.holds.is_empty() { return "" }
+
+  var rows: List<List<Text>> = [["Night", "Zone", "Runs", "Minutes"]]
+  for hold in plan.allowance.holds {
+    rows.push(["{hold.night}", hold.zone, "{hold.rows}", "{hold.minutes}"])
+  }
+
+  "Water is held for these until they're in runs.csv. Log 0 minutes for any that didn't run.\n"
+    + unicode.format_table(rows, [:left, :left, :right, :right])
 }

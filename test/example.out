@@ -20,5 +20,6 @@ Start  End    Zone           Minutes  Liters
 Liters for the week from 2026-07-06
 Allowed  4,000
 Used     1,960
+Held         0
 Tonight  2,040
 Left         0
