@@ -10,6 +10,7 @@ const example_zones: [u8] = embed "../example/zones.csv"
 const example_weather: [u8] = embed "../example/weather.csv"
 const example_runs: [u8] = embed "../example/runs.csv"
 const example_plan: [u8] = embed "../test/example.out"
+const corrected_plan: [u8] = embed "../test/corrected.out"
 
 // The scene begins at 07:00 on Wednesday 8 July 2026, in New York.
 fn with_park(scene: fn()) {
@@ -154,5 +155,13 @@ test "the next morning lists the runs that haven't been reported" with scenarios
     printed = run_command("park").stdout
     expect printed.contains("\nHeld     1,720\n")
     expect printed.contains("\n2026-07-08  East bank         2       16\n")
+  })
+}
+
+test "rain that was forecast and never fell is taken back out of the soil" with scenarios {
+  with_park(() => {
+    expect run_command("park").exit_code == 0
+    add_row("weather.csv", "2026-07-07,measured,0.5,")
+    expect run_command("park") == CommandResult { stdout: corrected_plan.utf8_lossy() }
   })
 }

@@ -6,6 +6,7 @@ import ./balance { Level }
 import ./runs { Run, RunId }
 import ./sheet { Problem }
 import ./soil { Depth }
+import ./weather
 import ./zones { Zone }
 
 pub const file = "soil.json"
@@ -16,6 +17,7 @@ pub data Memory {
   settled_mm: Map<Text, Depth> = Map(),  // Each zone's moisture on the morning of `open_from`.
   counted: Map<RunId, Date> = Map(),  // The night of each recent run.
   bookings: List<Booking> = [],  // This week's schedules.
+  weather_used: List<weather.Day> = [],  // Kept only to show the crew what has been revised.
 } where open_from <= planned_on
 
 Memory is Json { is_saved = true }

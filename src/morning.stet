@@ -9,7 +9,7 @@ import ./park
 import ./runs { Run }
 import ./schedule { Schedule }
 import ./sheet { Problem }
-import ./soil { Depth }
+import ./soil { Depth, Mm }
 import ./weather { Weather }
 import ./zones { Zone }
 
@@ -17,11 +17,13 @@ pub data Files { park: Text, zones: Text, weather: Text, runs: Text }
 
 pub data When { today: Today, now: Moment, time_zone: TimeZone }
 
-// How one zone stands this morning, and where it's heading.
-pub data Standing { mm: Depth, outlook: Outlook }
+// How one zone stands this morning, and where it's heading. `correction` is how much of `mm` is
+// due to weather that has been revised since the last plan.
+pub data Standing { mm: Depth, correction: Mm, outlook: Outlook }
 
 pub data Plan {
   today: weather.Day,
+  revisions: List<weather.Revision>,
   standings: List<Standing>,
   allowance: Allowance,
   night: Night,
@@ -73,10 +75,12 @@ pub fn plan(
     counted: before.counted_after(log, open_from),
     bookings: allowance.earlier_this_week(before.bookings, week.week_start, today)
       + allowance.book(tonight, log, today),
+    weather_used: known.days(open_from, today),
   }
 
   Plan {
     today: known.on(today),
+    revisions: known.revisions(before.weather_used, today),
     standings,
     allowance: week,
     night,
@@ -96,7 +100,9 @@ fn first_needed(before: Memory, all_zones: [Zone], week_start: Date) -> Date {
 fn standing(zone: Zone, before: Memory, today: Date, known: Weather, log: [Run]) -> Standing {
   level = balance.carry(zone, before.opening(zone), today, known, log)
   tomorrow = balance.carry(zone, level, days_after(today, 1), known, log)
-  Standing { mm: level.mm, outlook: Outlook { zone, mm: tomorrow.mm } }
+  unrevised = known.reverted(before.weather_used)
+  correction = level.mm - balance.carry(zone, before.opening(zone), today, unrevised, log).mm
+  Standing { mm: level.mm, correction, outlook: Outlook { zone, mm: tomorrow.mm } }
 }
 
 // Returns the moisture on this morning of each zone whose history goes back that far.

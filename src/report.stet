@@ -2,10 +2,13 @@
 import unicode
 import ./calendar { TimeZone }
 import ./morning { Plan, Standing }
+import ./soil { Mm }
+import ./weather { Reading }
 
 pub fn text(plan: Plan, time_zone: TimeZone) -> Text {
   sections = [
     heading(plan),
+    weather_notes(plan),
     soil_table(plan),
     night_table(plan, time_zone),
     week_table(plan),
@@ -16,18 +19,37 @@ pub fn text(plan: Plan, time_zone: TimeZone) -> Text {
 
 fn heading(plan: Plan) -> Text {
   day = plan.today
-  "Plan for {day.date}: rain {day.rain.mm} mm {day.rain.source.name}, "
-    + "drying {day.drying.mm} mm {day.drying.source.name}\n"
+  "Plan for {day.date}: rain {amount(day.rain)}, drying {amount(day.drying)}\n"
     + "Days before {plan.memory.open_from} are settled, and changes to them no longer count.\n"
 }
 
+fn amount(reading: Reading) -> Text { "{reading.mm} mm {reading.source.name}" }
+
+fn weather_notes(plan: Plan) -> Text {
+  var notes = ""
+  for change in plan.revisions {
+    notes.add("Replayed {change.date}: {change.quantity.name} was {amount(change.was)}, ")
+    notes.add("now {amount(change.now)}\n")
+  }
+
+  unmeasured = plan.memory.weather_used
+    .filter(day => day.date < plan.today.date and day.rain.source == :forecast)
+    .map(day => "{day.date}")
+  if not unmeasured.is_empty() {
+    notes.add("Rain not measured yet: {unmeasured.join(", ")}\n")
+  }
+
+  notes
+}
+
 fn soil_table(plan: Plan) -> Text {
-  var rows: List<List<Text>> = [["Zone", "Capacity", "Now", "Tomorrow", "Tonight"]]
+  var rows: List<List<Text>> = [["Zone", "Capacity", "Corrected", "Now", "Tomorrow", "Tonight"]]
   for standing in plan.standings {
     zone = standing.outlook.zone
     rows.push([
       if zone.is_young(plan.today.date) { "{zone.name} (young)" } else { zone.name },
       "{zone.capacity_mm}",
+      signed(standing.correction),
       "{standing.mm}",
       "{standing.outlook.mm}",
       decision(plan, standing),
@@ -35,7 +57,11 @@ fn soil_table(plan: Plan) -> Text {
   }
 
   "Soil water in mm, now and tomorrow morning if left unwatered\n"
-    + unicode.format_table(rows, [:left, :right, :right, :right])
+    + unicode.format_table(rows, [:left, :right, :right, :right, :right])
+}
+
+fn signed(change: Mm) -> Text {
+  if change > 0 { "+{change}" } else if change < 0 { "{change}" } else { "" }
 }
 
 fn decision(plan: Plan, standing: Standing) -> Text {

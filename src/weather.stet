@@ -1,5 +1,6 @@
 // Each day's rain and drying: the measurement if there is one, and otherwise the forecast.
 import csv
+import json { Json }
 import time { Date }
 import ./sheet { Problem }
 import ./soil { Depth }
@@ -14,6 +15,7 @@ Entry is csv.Csv
 
 pub data Reading { mm: Depth, source: Source }
 pub data Day { date: Date, rain: Reading, drying: Reading }
+pub Day is Json
 
 pub type Weather { rain: Map<Date, Reading> = Map(), drying: Map<Date, Reading> = Map() }
 
@@ -57,4 +59,39 @@ pub fn Weather.on(self, date: Date) -> Day {
   rain = @rain.get(date) else fail Problem { file, message: "there's no rain_mm for {date}" }
   drying = @drying.get(date) else fail Problem { file, message: "there's no drying_mm for {date}" }
   Day { date, rain, drying }
+}
+
+// Returns those of these days that have both their rain and their drying.
+pub fn Weather.days(self, first: Date, last: Date) -> List<Day> {
+  first.through(last).filter_map(date => @find(date))
+}
+
+fn Weather.find(self, date: Date) -> Day? {
+  Day { date, rain: try @rain.get(date), drying: try @drying.get(date) }
+}
+
+// Returns the weather as it would be if these earlier readings had never been revised.
+pub fn Weather.reverted(self, earlier: [Day]) -> Weather {
+  var weather = copy self
+  for day in earlier {
+    weather.rain[day.date] = day.rain
+    weather.drying[day.date] = day.drying
+  }
+
+  weather
+}
+
+pub type Quantity = rain | drying
+pub data Revision { date: Date, quantity: Quantity, was: Reading, now: Reading }
+
+// Returns the amounts that have changed since these earlier readings, for the days before today.
+pub fn Weather.revisions(self, earlier: [Day], today: Date) -> List<Revision> {
+  var found = List<Revision>()
+  for was in earlier.filter(day => day.date < today) {
+    now = @find(was.date) else continue
+    found.push(Revision { date: was.date, quantity: :rain, was: was.rain, now: now.rain })
+    found.push(Revision { date: was.date, quantity: :drying, was: was.drying, now: now.drying })
+  }
+
+  found.filter(revision => revision.was.mm != revision.now.mm)
 }
