@@ -114,3 +114,71 @@ test "a morning's hand watering doesn't pass for that night's report" {
   expect monday.schedule.liters() == 220
   expect plan(files, morning_of(7), monday.memory).allowance.held == 220
 }
+
+type Amount = Int where 0 <= it <= 25
+type Delay = Int where 1 <= it <= 8
+
+// What happens on one day, and how many mornings later each reading of it arrives.
+data Story {
+  forecast: Amount,
+  rain: Amount,
+  rain_delay: Delay,
+  drying: Amount,
+  minutes: Amount,
+  run_delay: Delay,
+  is_skipped: Bool,  // Nobody runs the command on this morning.
+}
+
+test "three weeks of late readings agree with working it all out afresh" (stories: [Story; 21]) {
+  var before: Memory? = none
+  for today, current in stories {
+    if current.is_skipped { continue }
+
+    // The model counts in half millimeters, and day 0 is a Monday.
+    var files = one_lawn(), halves = 20, used = 0
+    for day, story in stories[..today] {
+      date = july(6 + day)
+      var rain = story.forecast, minutes = 0
+      if day + story.rain_delay <= today {
+        files.weather.add("{date},measured,{story.rain},\n")
+        rain = story.rain
+      }
+
+      if day + story.run_delay <= today {
+        files.runs.add("{july(7 + day)} 01:00,A,{story.minutes}\n")
+        minutes = story.minutes
+      }
+
+      files.weather.add("{date},forecast,{story.forecast},{story.drying}\n")
+      halves = min(max(halves + 2 * (rain - story.drying), 0) + minutes, 40)
+      if day / 7 == today / 7 { used += 10 * minutes }
+    }
+
+    made = plan(files, morning_of(6 + today), before)
+    expect made.standings[0].mm.units == 50 * halves
+    expect made.allowance.used == used
+    expect made.schedule.liters() <= max(500 - used, 0)
+    before = memory.parse(made.memory.encode())
+  }
+}
+
+test "a damaged file is refused or planned from, and never crashes" (position: u16, byte: Ascii?) {
+  var files = one_lawn("2026-07-06 22:00,A,24\n2026-07-13 22:00,A,2")
+  var saved = plan(files, morning_of(14)).memory.encode().utf8_lossy()
+  match each(0..5) {
+    0 => files.park = damaged(files.park, position, byte)
+    1 => files.zones = damaged(files.zones, position, byte)
+    2 => files.weather = damaged(files.weather, position, byte)
+    3 => files.runs = damaged(files.runs, position, byte)
+    else => saved = damaged(saved, position, byte)
+  }
+
+  made = plan(files, morning_of(15), memory.parse(saved)) catch Problem(_) { return }
+  expect made.schedule.liters() <= made.allowance.weekly
+}
+
+// Changes one byte, or cuts the text off there.
+fn damaged(text: Str, position: u16, byte: Ascii?) -> Text {
+  at = Int(position) % text.size
+  if byte is some(new) { "{text[..at]}{Char(new)}{text[at + 1..]}" } else { text[..at] }
+}
