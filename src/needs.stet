@@ -28,6 +28,23 @@ pub proof fn young_plantings_come_first(young: Outlook, established: Outlook, to
     <= established.mm.units * young.zone.capacity_mm.units
 
   claim thirst(young, today) > thirst(established, today)
+
+  shares_keep_order(
+    young.mm.units, young.zone.capacity_mm.units, established.mm.units,
+    established.zone.capacity_mm.units,
+  )
+}
+
+// Rounding two fractions down never reverses their order.
+proof fn shares_keep_order(low: Int, low_whole: Int, high: Int, high_whole: Int) {
+  require low >= 0 and high >= 0 and low_whole > 0 and high_whole > 0
+  require low * high_whole <= high * low_whole
+  claim 10_000 * low / low_whole <= 10_000 * high / high_whole
+
+  share = 10_000 * low / low_whole
+  prove share * low_whole <= 10_000 * low
+  prove share * low_whole * high_whole <= 10_000 * low * high_whole
+  prove share * high_whole <= 10_000 * high
 }
 
 // Returns the whole minutes that would refill the zone, or 0 if it can wait.

@@ -8,14 +8,73 @@ pub data Cycle { request: Size, start: Size, minutes: Size }
 
 pub fn Cycle.end(self) -> Int { @start + @minutes }
 
+pub spec fn is_within(cycles: [Cycle], night_minutes: Int) -> Bool {
+  every cycle in cycles {
+    cycle.minutes >= 1 and cycle.start + cycle.minutes <= night_minutes
+  }
+}
+
+pub spec fn is_one_at_a_time(cycles: [Cycle]) -> Bool {
+  every j in 0..cycles.size {
+    every i in 0..j { cycles[i].start + cycles[i].minutes <= cycles[j].start }
+  }
+}
+
+pub spec fn lets_slopes_soak(cycles: [Cycle], requests: [Request]) -> Bool {
+  every j in 0..cycles.size {
+    requests.get(cycles[j].request) is some(request)
+      and (if request.zone.max_run_minutes is some(longest) { cycles[j].minutes <= longest })
+      and every i in 0..j {
+        if cycles[i].request == cycles[j].request and request.zone.soak_minutes is some(soak) {
+          cycles[i].start + cycles[i].minutes + soak <= cycles[j].start
+        }
+      }
+  }
+}
+
+pub spec fn liters_of(cycles: [Cycle], requests: [Request]) -> Int {
+  cycles.sum(cycle => cycle.minutes * (requests.get(cycle.request)?.zone.liters_per_minute else 0))
+}
+
+pub spec fn minutes_of(cycles: [Cycle], request: Int) -> Int {
+  cycles.sum(cycle => if cycle.request == request { cycle.minutes } else { 0 })
+}
+
+pub spec fn liters_asked(requests: [Request]) -> Int {
+  requests.sum(request => request.minutes * request.zone.liters_per_minute)
+}
+
 // How far along one request is.
 data Progress { minutes_left: Size, ready_at: Int }
 
 // Returns cycles that give every request all of its minutes, or none if it finds no room for them.
 pub fn lay_out(requests: [Request], night_minutes: Size) -> List<Cycle>? {
+  claim if result is some(found) {
+    is_within(found, night_minutes)
+      and is_one_at_a_time(found)
+      and lets_slopes_soak(found, requests)
+  }
+
+  claim if result is some(found) {
+    every i in 0..requests.size { minutes_of(found, i) == requests[i].minutes }
+  }
+
   var progress = requests.map(request => Progress { minutes_left: request.minutes, ready_at: 0 })
   var cycles = List<Cycle>(), now = 0
   while next_to_run(requests, progress, now) is some(at) {
+    invariant progress.size == requests.size and now <= night_minutes
+    invariant is_within(cycles, now) and is_one_at_a_time(cycles)
+    invariant lets_slopes_soak(cycles, requests)
+    invariant every cycle in cycles {
+      cycle.request < requests.size
+        and cycle.end() + (requests[cycle.request].zone.soak_minutes else 0)
+          <= progress[cycle.request].ready_at
+    }
+
+    invariant every i in 0..requests.size {
+      minutes_of(cycles, i) + progress[i].minutes_left == requests[i].minutes
+    }
+
     zone = requests[at].zone
     left = progress[at].minutes_left
     start = max(now, progress[at].ready_at)
@@ -36,6 +95,11 @@ pub fn lay_out(requests: [Request], night_minutes: Size) -> List<Cycle>? {
 // Of the zones that can start soonest, picks the one with the most soaking still ahead of it. So
 // slopes start early, and the other zones run during their pauses.
 fn next_to_run(requests: [Request], progress: [Progress], now: Int) -> Size? {
+  claim if result is some(at) { at < progress.size and progress[at].minutes_left > 0 }
+  claim if result is none {
+    every each in progress { each.minutes_left == 0 }
+  }
+
   var best: Size? = none, best_rank = (0, 0)
   for at, each in progress {
     if each.minutes_left == 0 { continue }
