@@ -10,6 +10,7 @@ import ./runs { Run }
 import ./schedule { Schedule }
 import ./sheet { Problem }
 import ./soil { Depth, Mm }
+import ./timetable { is_sound, liters_of }
 import ./weather { Weather }
 import ./zones { Zone }
 
@@ -38,6 +39,15 @@ pub fn plan(
   remembered: Memory? = none,
   forget_runs: Bool = false,
 ) -> Plan {
+  claim if succeeds {
+    is_sound(result.schedule.cycles, result.schedule.grants, result.night.minutes)
+  }
+
+  claim if succeeds { never_overspends(result.schedule, result.allowance) }
+  claim if succeeds {
+    every each in result.standings { 0 <= each.mm <= each.outlook.zone.capacity_mm }
+  }
+
   When { today, now, time_zone } = when
   if remembered is some(last) and today < last.planned_on {
     fail Problem { file: memory.file, message: "it's already been updated for {last.planned_on}" }
@@ -90,6 +100,12 @@ pub fn plan(
   }
 }
 
+// Tonight can't put the week over its allowance, even if everything that's unreported did run.
+spec fn never_overspends(tonight: Schedule, week: Allowance) -> Bool {
+  liters = liters_of(tonight.cycles, tonight.grants)
+  liters <= 0 or week.used + week.held + liters <= week.weekly
+}
+
 // Returns the first night that counts toward the allowance or any zone's replay.
 fn first_needed(before: Memory, all_zones: [Zone], week_start: Date) -> Date {
   var first = week_start
@@ -98,6 +114,8 @@ fn first_needed(before: Memory, all_zones: [Zone], week_start: Date) -> Date {
 }
 
 fn standing(zone: Zone, before: Memory, today: Date, known: Weather, log: [Run]) -> Standing {
+  claim if succeeds { result.mm <= result.outlook.zone.capacity_mm }
+
   level = balance.carry(zone, before.opening(zone), today, known, log)
   tomorrow = balance.carry(zone, level, days_after(today, 1), known, log)
   unrevised = known.reverted(before.weather_used)

@@ -1,7 +1,7 @@
 // Shares out the remaining allowance and the night's minutes, in order of need.
 import ./needs { Request }
 import ./park { Liters }
-import ./timetable { Cycle, lay_out }
+import ./timetable { Cycle, is_sound, lay_out, liters_asked, liters_of }
 
 // `grants` has each request in its place, with the minutes that it gets.
 pub data Schedule { grants: List<Request> = [], cycles: List<Cycle> = [] }
@@ -13,8 +13,16 @@ pub fn Schedule.liters(self) -> Int {
 // Each request takes what it can before the next is looked at. A later one may move its cycles,
 // but can't take minutes from it.
 pub fn plan(requests: [Request], allowance: Liters, night_minutes: Size) -> Schedule {
+  claim is_sound(result.cycles, result.grants, night_minutes)
+  claim liters_of(result.cycles, result.grants) <= allowance
+  claim result.grants.size == requests.size and gives_no_extra(result.grants, requests)
+
   var schedule = Schedule {}, liters_left = allowance
   for at, request in requests {
+    invariant schedule.grants.size == at and gives_no_extra(schedule.grants, requests)
+    invariant is_sound(schedule.cycles, schedule.grants, night_minutes)
+    invariant liters_left >= 0 and liters_left + liters_asked(schedule.grants) == allowance
+
     flow = request.zone.liters_per_minute
     schedule.grant(
       Request { ..request, minutes: min(request.minutes, liters_left / flow) },
@@ -26,12 +34,37 @@ pub fn plan(requests: [Request], allowance: Liters, night_minutes: Size) -> Sche
   schedule
 }
 
+spec fn gives_no_extra(grants: [Request], requests: [Request]) -> Bool {
+  every at, grant in grants {
+    requests.get(at) is some(request)
+      and grant.zone == request.zone
+      and grant.minutes <= request.minutes
+  }
+}
+
 // Adds as much of a request as there's room for in the night, which it finds by bisection.
 fn Schedule.grant(edit self, request: Request, night_minutes: Size) {
+  proved require is_sound(@cycles, @grants, night_minutes)
+  claim is_sound(@cycles, @grants, night_minutes)
+  claim @grants.last() is some(added)
+    and @grants == old @grants + [added]
+    and added.zone == request.zone
+    and added.minutes <= request.minutes
+
   at = @grants.size
   @grants.push(request)
   var fitting = 0, too_many = request.minutes + 1, trial = request.minutes
   while trial > fitting {
+    invariant 0 <= fitting <= trial < too_many <= request.minutes + 1
+    invariant @grants.size == at + 1
+      and @grants[..at] == old @grants
+      and @grants[at].zone == request.zone
+    invariant is_sound(
+      @cycles,
+      old @grants + [Request { ..request, minutes: fitting }],
+      night_minutes,
+    )
+
     @grants[at].minutes = trial
     if lay_out(@grants, night_minutes) is some(cycles) {
       @cycles = cycles

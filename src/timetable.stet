@@ -44,23 +44,25 @@ pub spec fn liters_asked(requests: [Request]) -> Int {
   requests.sum(request => request.minutes * request.zone.liters_per_minute)
 }
 
+// Every rule of a night's timetable.
+pub spec fn is_sound(cycles: [Cycle], requests: [Request], night_minutes: Int) -> Bool {
+  is_within(cycles, night_minutes)
+    and is_one_at_a_time(cycles)
+    and lets_slopes_soak(cycles, requests)
+    and liters_of(cycles, requests) == liters_asked(requests)
+    and every i in 0..requests.size { minutes_of(cycles, i) == requests[i].minutes }
+}
+
 // How far along one request is.
 data Progress { minutes_left: Size, ready_at: Int }
 
 // Returns cycles that give every request all of its minutes, or none if it finds no room for them.
 pub fn lay_out(requests: [Request], night_minutes: Size) -> List<Cycle>? {
-  claim if result is some(found) {
-    is_within(found, night_minutes)
-      and is_one_at_a_time(found)
-      and lets_slopes_soak(found, requests)
-  }
-
-  claim if result is some(found) {
-    every i in 0..requests.size { minutes_of(found, i) == requests[i].minutes }
-  }
+  claim if result is some(found) { is_sound(found, requests, night_minutes) }
 
   var progress = requests.map(request => Progress { minutes_left: request.minutes, ready_at: 0 })
   var cycles = List<Cycle>(), now = 0
+  spec var liters_owed = requests.map(request => request.minutes * request.zone.liters_per_minute)
   while next_to_run(requests, progress, now) is some(at) {
     invariant progress.size == requests.size and now <= night_minutes
     invariant is_within(cycles, now) and is_one_at_a_time(cycles)
@@ -75,6 +77,12 @@ pub fn lay_out(requests: [Request], night_minutes: Size) -> List<Cycle>? {
       minutes_of(cycles, i) + progress[i].minutes_left == requests[i].minutes
     }
 
+    invariant liters_owed.size == requests.size and every i in 0..requests.size {
+      liters_owed[i] == progress[i].minutes_left * requests[i].zone.liters_per_minute
+    }
+
+    invariant liters_of(cycles, requests) + liters_owed.sum() == liters_asked(requests)
+
     zone = requests[at].zone
     left = progress[at].minutes_left
     start = max(now, progress[at].ready_at)
@@ -83,6 +91,7 @@ pub fn lay_out(requests: [Request], night_minutes: Size) -> List<Cycle>? {
     if now > night_minutes { return none }
 
     cycles.push(Cycle { request: at, start, minutes })
+    spec liters_owed[at] = (left - minutes) * zone.liters_per_minute
     progress[at] = Progress {
       minutes_left: left - minutes,
       ready_at: now + (zone.soak_minutes else 0),
