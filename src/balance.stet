@@ -2,12 +2,12 @@
 import time { Date }
 import ./calendar
 import ./runs { Run, minutes_run }
-import ./soil { Depth, Flows }
+import ./soil { Flows, Moisture }
 import ./weather { Day, Weather }
 import ./zones { Zone }
 
 // A zone's moisture on one morning.
-pub data Level { date: Date, mm: Depth }
+pub data Level { date: Date, moisture: Moisture }
 
 fn flows(zone: Zone, day: Day, runs: [Run]) -> Flows {
   // The credit is for this zone's logged minutes on this night, rounded down to 0.01 mm.
@@ -27,11 +27,13 @@ fn flows(zone: Zone, day: Day, runs: [Run]) -> Flows {
 }
 
 pub fn carry(zone: Zone, from: Level, to: Date, weather: Weather, runs: [Run]) -> Level {
-  require from.date <= to and from.mm <= zone.capacity_mm
-  claim if succeeds { result.date == to and 0 <= result.mm <= zone.capacity_mm }
+  require from.date <= to and from.moisture.mm <= zone.capacity_mm
+  claim if succeeds {
+    result.date == to and 0 <= result.moisture.mm <= zone.capacity_mm
+  }
 
   own_runs = runs.filter(run => run.zone == zone.name)
   dates = from.date.through(calendar.days_after(to, -1))
   days = dates.map(date => flows(zone, weather.on(date), own_runs))
-  Level { date: to, mm: soil.replay(from.mm, days, zone.capacity_mm) }
+  Level { date: to, moisture: soil.replay(from.moisture, days, zone.capacity_mm) }
 }

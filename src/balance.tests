@@ -1,9 +1,16 @@
 import ./samples { july, lawn, logged, weather_header }
+import ./soil { Depth }
 
 fn carried(zone: Zone, to_day: Int, runs: [Str]) -> Depth {
   rows = "2026-07-06,measured,0,4\n2026-07-07,forecast,1.5,3\n"
   known = weather.parse(weather_header + rows, july(8))
-  carry(zone, Level { date: july(6), mm: 10 }, july(to_day), known, logged(runs)).mm
+  carry(
+    zone,
+    Level { date: july(6), moisture: Moisture { mm: 10 } },
+    july(to_day),
+    known,
+    logged(runs),
+  ).moisture.mm
 }
 
 test "moisture is carried up to the morning, and no further" {

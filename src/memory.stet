@@ -5,7 +5,7 @@ import ./allowance { Booking }
 import ./balance { Level }
 import ./runs { Run, RunId }
 import ./sheet { Problem }
-import ./soil { Depth }
+import ./soil { Moisture }
 import ./weather
 import ./zones { Zone }
 
@@ -14,7 +14,7 @@ pub const file = "soil.json"
 pub data Memory {
   planned_on: Date,
   open_from: Date,  // Each morning replays from this day. The ones before it are settled.
-  settled_mm: Map<Text, Depth> = Map(),  // Each zone's moisture on the morning of `open_from`.
+  settled: Map<Text, Moisture> = Map(),  // Each zone's moisture on the morning of `open_from`.
   counted: Map<RunId, Date> = Map(),  // The night of each recent run.
   bookings: List<Booking> = [],  // This week's schedules.
   weather_used: List<weather.Day> = [],  // Kept only to show the crew what has been revised.
@@ -30,14 +30,15 @@ pub fn Memory.encode(self) -> List<u8> { "{json.encode(self)}\n".into_bytes() }
 
 // Returns where a zone's replay starts: its settled moisture, or a check of its soil that's newer.
 pub fn Memory.opening(self, zone: Zone) -> Level {
-  claim result.mm <= zone.capacity_mm
+  claim result.moisture.mm <= zone.capacity_mm
 
-  if zone.checked_on < @open_from and @settled_mm.get(zone.name) is some(mm) {
+  if zone.checked_on < @open_from and @settled.get(zone.name) is some(kept) {
     // If the capacity has been lowered since, the excess has drained.
-    return Level { date: @open_from, mm: min(mm, zone.capacity_mm) }
+    moisture = Moisture { ..kept, mm: min(kept.mm, zone.capacity_mm) }
+    return Level { date: @open_from, moisture }
   }
 
-  Level { date: zone.checked_on, mm: zone.checked_mm }
+  Level { date: zone.checked_on, moisture: Moisture { mm: zone.checked_mm } }
 }
 
 // Returns the runs to remember next. Those of the last settled night are kept too, since they're

@@ -9,7 +9,7 @@ import ./park
 import ./runs { Run }
 import ./schedule { Schedule }
 import ./sheet { Problem }
-import ./soil { Depth, Mm }
+import ./soil { Depth, Mm, Moisture }
 import ./timetable { is_sound, liters_of }
 import ./weather { Weather }
 import ./zones { Zone }
@@ -81,7 +81,7 @@ pub fn plan(
   after = Memory {
     planned_on: today,
     open_from,
-    settled_mm: settle(all_zones, before, open_from, known, log),
+    settled: settle(all_zones, before, open_from, known, log),
     counted: before.counted_after(log, open_from),
     bookings: allowance.earlier_this_week(before.bookings, week.week_start, today)
       + allowance.book(tonight, log, today),
@@ -116,11 +116,15 @@ fn first_needed(before: Memory, all_zones: [Zone], week_start: Date) -> Date {
 fn standing(zone: Zone, before: Memory, today: Date, known: Weather, log: [Run]) -> Standing {
   claim if succeeds { result.mm <= result.outlook.zone.capacity_mm }
 
-  level = balance.carry(zone, before.opening(zone), today, known, log)
-  tomorrow = balance.carry(zone, level, days_after(today, 1), known, log)
-  unrevised = known.reverted(before.weather_used)
-  correction = level.mm - balance.carry(zone, before.opening(zone), today, unrevised, log).mm
-  Standing { mm: level.mm, correction, outlook: Outlook { zone, mm: tomorrow.mm } }
+  opening = before.opening(zone)
+  level = balance.carry(zone, opening, today, known, log)
+  unrevised = balance.carry(zone, opening, today, known.reverted(before.weather_used), log)
+  tomorrow = balance.carry(zone, level, days_after(today, 1), known, log).moisture
+  Standing {
+    mm: level.moisture.mm,
+    correction: level.moisture.mm - unrevised.moisture.mm,
+    outlook: Outlook { zone, mm: tomorrow.mm, unmet: tomorrow.unmet },
+  }
 }
 
 // Returns the moisture on this morning of each zone whose history goes back that far.
@@ -130,12 +134,12 @@ fn settle(
   date: Date,
   known: Weather,
   log: [Run],
-) -> Map<Text, Depth> {
-  var settled = Map<Text, Depth>()
+) -> Map<Text, Moisture> {
+  var settled = Map<Text, Moisture>()
   for zone in all_zones {
     opening = before.opening(zone)
     if opening.date <= date {
-      settled[zone.name] = balance.carry(zone, opening, date, known, log).mm
+      settled[zone.name] = balance.carry(zone, opening, date, known, log).moisture
     }
   }
 

@@ -182,3 +182,21 @@ fn damaged(text: Str, position: u16, byte: Ascii?) -> Text {
   at = Int(position) % text.size
   if byte is some(new) { "{text[..at]}{Char(new)}{text[at + 1..]}" } else { text[..at] }
 }
+
+test "in a drought, empty zones take turns, however long the turns are" {
+  var files = one_lawn(), before: Memory? = none, watered = List<Text>()
+  files.park = files.park.replace("500", each("400", "50"))
+  files.zones = zones_header
+  for name in ["A", "B", "C", "D"] { files.zones.add("{name},20,30,10,300,,,,,2026-07-06,0\n") }
+  for day in 6..=27 {
+    made = plan(files, morning_of(day), before)
+    for grant in made.schedule.grants.filter(each => each.minutes > 0) {
+      files.runs.add("{july(day)} 22:00,{grant.zone.name},{grant.minutes}\n")
+      watered.push(grant.zone.name)
+    }
+
+    before = memory.parse(made.memory.encode())
+  }
+
+  expect watered.join("") == "ABCD"
+}

@@ -1,10 +1,10 @@
 // Which zones should be watered tonight, for how long, and who goes first.
 import time { Date }
-import ./soil { Depth }
+import ./soil { Depth, Mm }
 import ./zones { Zone }
 
 // Where a zone's moisture will be tomorrow morning, if it isn't watered tonight.
-pub data Outlook { zone: Zone, mm: Depth } where mm <= zone.capacity_mm
+pub data Outlook { zone: Zone, mm: Depth, unmet: Mm = 0 } where mm <= zone.capacity_mm
 
 pub data Request { zone: Zone, minutes: Size }
 
@@ -59,10 +59,11 @@ pub fn minutes_wanted(outlook: Outlook, today: Date) -> Size {
   60 * (zone.capacity_mm - outlook.mm).units / zone.mm_per_hour.units
 }
 
-// Returns the thirstiest first. Zones that tie stay in the order that they were listed.
+// Returns the thirstiest first. Empty zones all tie, so in a drought the ones listed last would
+// never be watered, unless a tie went to the zone that has gone without the most.
 pub fn requests(outlooks: [Outlook], today: Date) -> List<Request> {
   outlooks
-    .sorted_by(outlook => -thirst(outlook, today))
+    .sorted_by(outlook => (-thirst(outlook, today), -outlook.unmet.units))
     .map(outlook => Request { zone: outlook.zone, minutes: minutes_wanted(outlook, today) })
     .filter(request => request.minutes > 0)
 }

@@ -1,4 +1,5 @@
 // The soil as a bucket: rain and sprinklers fill it, drying empties it, and any excess drains away.
+import json { Json }
 
 // A depth of water in millimeters.
 pub type Mm = Decimal(2)
@@ -28,20 +29,28 @@ pub fn after_day(moisture: Depth, flows: Flows, capacity: Depth) -> Depth {
   min(evening + flows.watering, capacity)
 }
 
+// One zone's soil. `unmet` is the drying that has found it empty since it was last half full. It's
+// no debt against `mm`, but it tells a zone that has been dry for weeks from one that just ran dry.
+pub data Moisture { mm: Depth, unmet: Mm = 0 } where unmet >= 0
+pub Moisture is Json
+
 // Returns the moisture on the morning after these consecutive days.
-pub fn replay(opening: Depth, days: [Flows], capacity: Depth) -> Depth {
-  require opening <= capacity
-  claim 0 <= result <= capacity
-  claim result == day_by_day(opening, days, capacity)
+pub fn replay(opening: Moisture, days: [Flows], capacity: Depth) -> Moisture {
+  require opening.mm <= capacity
 
-  var moisture = opening
+  claim 0 <= result.mm <= capacity
+  claim result.mm == day_by_day(opening.mm, days, capacity)
+
+  var mm = opening.mm, unmet = opening.unmet
   for at, flows in days {
-    invariant moisture == day_by_day(opening, days[..at], capacity)
+    invariant mm == day_by_day(opening.mm, days[..at], capacity)
 
-    moisture = after_day(moisture, flows, capacity)
+    unmet += max(flows.drying - flows.rain - mm, 0)
+    mm = after_day(mm, flows, capacity)
+    if mm * 2 >= capacity { unmet = 0 }
   }
 
-  moisture
+  Moisture { mm, unmet }
 }
 
 spec fn day_by_day(opening: Depth, days: [Flows], capacity: Depth) -> Depth {
