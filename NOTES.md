@@ -15,3 +15,23 @@
 5. No sprinkler is scheduled outside the permitted hours, or while another runs.
 6. A slope never runs longer than it can absorb, and always gets its soaking pause.
 7. When water or time is short, it goes to the zones that need it most, with young plantings favored.
+
+## Other rules
+- A day's rain and drying come first, and then its watering. All rain soaks in, and what's above capacity is lost.
+- A zone wants water if today's weather would leave it below 50% of capacity tomorrow morning, or 75% if it's young. Forecasts beyond today aren't used.
+- It asks for the whole minutes that would refill it. The zone that's furthest below its mark goes first, and may get only part.
+- A tie goes to the zone whose empty soil has missed the most drying since it was last half full, and then to the one listed first.
+- The allowance isn't rationed over the week, and none carries over. If the crew has run more than it, "Left" is negative.
+- A zone whose last watering is unreported may be scheduled again, since its soil got no credit.
+- Slopes start early, and flat zones run in one go each, during the pauses. A pause may be longer than the slope needs.
+- Hours that begin before noon and end the same day, such as 02:00 to 06:00, are on the morning after the plan's date.
+- If a change of the clocks skips or repeats either end of the hours, the night is the shorter one. On a night with a change, times are printed with the zone's abbreviation.
+- A run counts under the previous night if it starts before that night's hours close, and otherwise under its own date. It keeps that night if the hours are changed later.
+- A logged start in a repeated hour means the first one, unless it has an offset, as in `2026-11-01 01:10-05:00`.
+- A zone's night is reported once the log has all of its scheduled minutes, or a row for each scheduled run.
+- A second plan on the same date replaces the first, and always covers the whole night. A date before the last plan's is refused, and a future one needs `--dry-run`.
+- Of two weather rows for the same day and source, the later one counts.
+- These are refused: a day without weather, a measurement or a soil check from the future, a run that can't have ended yet, overlapping runs of one zone, and a recent run of an unknown zone.
+- A changed rate, flow or capacity applies to every day that isn't settled. A renamed zone starts again from its soil check.
+- Changes to settled days, including a soil check dated then, are ignored. Each plan says where those days end.
+- Depths go up to 10,000 mm, flows to 1,000,000 liters a minute, drying to 1,000% and runs and pauses to a day. `replay_days` is 7 to 366.
