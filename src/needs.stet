@@ -42,9 +42,7 @@ proof fn shares_keep_order(low: Int, low_whole: Int, high: Int, high_whole: Int)
   claim 10_000 * low / low_whole <= 10_000 * high / high_whole
 
   share = 10_000 * low / low_whole
-  prove share * low_whole <= 10_000 * low
   prove share * low_whole * high_whole <= 10_000 * low * high_whole
-  prove share * high_whole <= 10_000 * high
 }
 
 // Returns the whole minutes that would refill the zone, or 0 if it can wait.

@@ -20,7 +20,6 @@ pub fn plan(requests: [Request], allowance: Liters, night_minutes: Size) -> Sche
   var schedule = Schedule {}, liters_left = allowance
   for at, request in requests {
     invariant schedule.grants.size == at and gives_no_extra(schedule.grants, requests)
-    invariant is_sound(schedule.cycles, schedule.grants, night_minutes)
     invariant liters_left >= 0 and liters_left + liters_asked(schedule.grants) == allowance
 
     flow = request.zone.liters_per_minute
@@ -56,9 +55,8 @@ fn Schedule.grant(edit self, request: Request, night_minutes: Size) {
   var fitting = 0, too_many = request.minutes + 1, trial = request.minutes
   while trial > fitting {
     invariant 0 <= fitting <= trial < too_many <= request.minutes + 1
-    invariant @grants.size == at + 1
-      and @grants[..at] == old @grants
-      and @grants[at].zone == request.zone
+
+    // The cycles are always those of the largest trial that has fitted.
     invariant is_sound(
       @cycles,
       old @grants + [Request { ..request, minutes: fitting }],

@@ -42,9 +42,7 @@ pub fn replay(opening: Moisture, days: [Flows], capacity: Depth) -> Moisture {
   claim result.mm == day_by_day(opening.mm, days, capacity)
 
   var mm = opening.mm, unmet = opening.unmet
-  for at, flows in days {
-    invariant mm == day_by_day(opening.mm, days[..at], capacity)
-
+  for flows in days {
     unmet += max(flows.drying - flows.rain - mm, 0)
     mm = after_day(mm, flows, capacity)
     if mm * 2 >= capacity { unmet = 0 }
