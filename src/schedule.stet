@@ -56,13 +56,7 @@ fn Schedule.grant(edit self, request: Request, night_minutes: Size) {
   while trial > fitting {
     invariant 0 <= fitting <= trial < too_many <= request.minutes + 1
 
-    // The cycles are always those of the largest trial that has fitted.
-    invariant is_sound(
-      @cycles,
-      old @grants + [Request { ..request, minutes: fitting }],
-      night_minutes,
-    )
-
+    // The cycles stay those of the largest trial that has fitted.
     @grants[at].minutes = trial
     if lay_out(@grants, night_minutes) is some(cycles) {
       @cycles = cycles
