@@ -4,6 +4,7 @@ import server/scenarios {
   CommandResult, check_all_or_nothing, check_concurrent, main_host, read_file, run_command,
   start_command, write_file,
 }
+import ./samples { runs_header, weather_header, zones_header }
 
 const example_park: [u8] = embed "../example/park.json"
 const example_zones: [u8] = embed "../example/zones.csv"
@@ -11,6 +12,7 @@ const example_weather: [u8] = embed "../example/weather.csv"
 const example_runs: [u8] = embed "../example/runs.csv"
 const example_plan: [u8] = embed "../test/example.out"
 const corrected_plan: [u8] = embed "../test/corrected.out"
+const valve_plans = embed "../test/valves/"
 
 // The scene begins at 07:00 on Wednesday 8 July 2026, in New York.
 fn with_park(scene: fn()) {
@@ -163,5 +165,79 @@ test "rain that was forecast and never fell is taken back out of the soil" with 
     expect run_command("park").exit_code == 0
     add_row("weather.csv", "2026-07-07,measured,0.5,")
     expect run_command("park") == CommandResult { stdout: corrected_plan.utf8_lossy() }
+  })
+}
+
+fn set_opening(from: Str) {
+  settings = `{"weekly_liters": 1000, "hours": {"from": "22:00", "until": "06:00"}}`
+  write_file("park/park.json", settings.replace("22:00", from))
+}
+
+fn set_runs(rows: [Str]) { write_file("park/runs.csv", runs_header + rows.join("\n")) }
+
+fn valve_plan(name: Str) -> CommandResult {
+  found = valve_plans.first_where(each => each.0 == "{name}.out") else panic("there's no such plan")
+  CommandResult { stdout: found.1.utf8_lossy() }
+}
+
+// Monday's plan has given Lawn one run of 24 minutes, and Bank three of 8: 720 liters of 1,000.
+fn after_monday(opening: Str, printed: Str, scene: fn()) {
+  with_park(() => {
+    set_opening(opening)
+    set_runs([])
+    write_file(
+      "park/zones.csv",
+      zones_header + "Lawn,20,30,20,100,,,,,2026-07-06,12\nBank,20,30,10,100,8,30,,,2026-07-06,12",
+    )
+    write_file(
+      "park/weather.csv",
+      weather_header + "2026-07-06,forecast,0,4\n2026-07-07,forecast,0,4",
+    )
+    expect run_command("park --date 2026-07-06") == valve_plan(printed)
+    scene()
+  })
+}
+
+test "a run that's over before the hours open is used and credited, and releases nothing"
+    with scenarios {
+  after_monday("22:00", "monday", () => {
+    tuesday = "park --date 2026-07-07 --dry-run"
+    set_runs(["2026-07-06 14:00,Lawn,2"])
+    expect run_command(tuesday) == valve_plan("afternoon-test")
+
+    set_runs([
+      "2026-07-06 14:00,Lawn,24",
+      "2026-07-06 15:00,Bank,2",
+      "2026-07-06 22:00,Bank,8",
+      "2026-07-06 22:38,Bank,8",
+    ])
+    expect run_command(tuesday) == valve_plan("long-test")
+
+    set_runs(["2026-07-06 21:52,Bank,8", "2026-07-06 22:00,Lawn,0"])
+    expect run_command(tuesday) == valve_plan("ends-at-opening")
+
+    set_runs(["2026-07-06 14:00,Lawn,0", "2026-07-06 21:59,Bank,8"])
+    expect run_command(tuesday) == valve_plan("runs-past-opening")
+  })
+}
+
+test "a night's runs still report it once the hours have been moved later" with scenarios {
+  after_monday("22:00", "monday", () => {
+    set_opening("23:00")
+    set_runs([
+      "2026-07-06 14:00,Lawn,2",
+      "2026-07-06 22:00,Bank,8",
+      "2026-07-06 22:08,Lawn,24",
+      "2026-07-06 22:38,Bank,8",
+      "2026-07-06 23:16,Bank,8",
+    ])
+    expect run_command("park --date 2026-07-07") == valve_plan("later-hours")
+  })
+}
+
+test "a valve test after midnight releases nothing if the hours open later still" with scenarios {
+  after_monday("02:00", "small-hours-monday", () => {
+    set_runs(["2026-07-07 00:30,Lawn,2"])
+    expect run_command("park --date 2026-07-07") == valve_plan("midnight-test")
   })
 }
