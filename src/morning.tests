@@ -200,3 +200,81 @@ test "in a drought, empty zones take turns, however long the turns are" {
 
   expect watered.join("") == "ABCD"
 }
+
+type Lag = Int where 0 <= it <= 3
+
+// Watering before the hours open. It's logged some mornings later, and after some more its minutes
+// are corrected, or its row is deleted.
+data ValveTest { minutes: Amount, log_lag: Lag, corrected: Amount?, correction_lag: Lag }
+
+fn ValveTest.logged_after(self, mornings: Int) -> Amount? {
+  if mornings < @log_lag { return none }
+  if mornings <= @log_lag + @correction_lag { @minutes } else { @corrected }
+}
+
+table Opening | clock: Str {
+  evening     | "20:00"
+  late        | "22:00"
+  small_hours | "02:00"
+}
+
+// One day of a crew that tests its valve, and reports the scheduled runs late.
+data Shift {
+  opening: Opening,
+  morning_test: ValveTest,  // At 07:00, so it may be logged before that day's plan.
+  last_test: ValveTest,
+  spare_minutes: Lag,     // Between the end of the last test and the opening.
+  report_lags: [Lag; 3],  // The scheduled runs take these in turn.
+  is_stuck: Bool,         // The scheduled runs don't happen, and are logged as 0 minutes.
+}
+
+test "whatever is tested before the hours open, just the unreported runs are held" (
+  shifts: [Shift; 7],
+  is_slope: Bool,
+) {
+  var plans = List<Plan>(), before: Memory? = none
+  for today, current in shifts {
+    var rows = List<(Moment, Int)>(), holds = List<allowance.Hold>()
+    for day, shift in shifts[..today + 1] {
+      if shift.morning_test.logged_after(today - day) is some(minutes) {
+        rows.push((morning_of(6 + day).now - 1h, minutes))
+      }
+    }
+
+    for day, earlier in plans {
+      shift = shifts[day]
+      mornings = today - day - 1
+      if shift.last_test.logged_after(mornings) is some(minutes) {
+        longest = max(shift.last_test.minutes, shift.last_test.corrected else 0)
+        rows.push((earlier.night.opens - 1m * max(longest + shift.spare_minutes, 1), minutes))
+      }
+
+      var unreported = allowance.Hold { night: july(6 + day), zone: "A", rows: 0, minutes: 0 }
+      for at, cycle in earlier.schedule.cycles {
+        if mornings >= shift.report_lags[at % 3] {
+          minutes = if shift.is_stuck { 0 } else { cycle.minutes }
+          rows.push((earlier.night.opens + 1m * cycle.start, minutes))
+        } else {
+          unreported.rows += 1
+          unreported.minutes += cycle.minutes
+        }
+      }
+
+      if unreported.rows > 0 { holds.push(unreported) }
+    }
+
+    var files = one_lawn(rows.map(((start, minutes)) => "{start},A,{minutes}\n").join(""))
+    files.park = files.park.replace("500", "2000").replace("22:00", current.opening.clock)
+    soak = if is_slope { "8,30" } else { "," }
+    files.zones = zones_header + "A,20,30,10,400,{soak},,,2026-07-06,10"
+
+    made = plan(files, morning_of(6 + today), before, forget_runs: true)
+    used = 10 * rows.sum(row => row.1)
+    held = 10 * holds.sum(hold => hold.minutes)
+    expect made.allowance.holds == holds
+    expect (made.allowance.used, made.allowance.held) == (used, held)
+    expect made.schedule.liters() <= max(2000 - used - held, 0)
+    before = memory.parse(made.memory.encode())
+    plans.push(made)
+  }
+}

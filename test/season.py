@@ -1,8 +1,9 @@
 #!/usr/bin/env python3
 """Plays a crew that runs $PROGRAM every morning, and judges only what it prints.
 
-The crew follows each schedule, apart from valves that stick. Rain and sprinkler times arrive up to
-three days late. The season has both changes of the clocks. Usage: season.py [ZONES [DAYS]]
+The crew follows each schedule, apart from valves that stick, and tests every valve in the afternoon
+if the plan leaves water for that. Rain and sprinkler times arrive up to three days late. The season
+has both changes of the clocks. Usage: season.py [ZONES [DAYS]]
 """
 import os
 import random
@@ -19,6 +20,7 @@ FIRST_DAY = date(2024, 3, 4)  # A Monday.
 WEEKLY_LITERS = 110_000
 CYCLE = re.compile(r"^(\d\d:\d\d)( E.T)?  .*?  (Z\d+) +(\d+)", re.M)
 STANDING = re.compile(r"^(Z\d+) .*?([\d.]+) +[\d.]+  (?:can wait|\d+ (?:of|min).*)$", re.M)
+LEFT = re.compile(r"^Left +(\S+)$", re.M)
 OFFSETS = {"": "", " EST": "-05:00", " EDT": "-04:00"}
 
 os.environ["TZ"] = "EST5EDT,M3.2.0,M11.1.0"
@@ -92,6 +94,11 @@ def play():
 
         printed = subprocess.check_output([os.environ["PROGRAM"], "season", "--date", str(today)], text=True)
         check_moisture(printed, day, rain, drying, ran)
+        left = int(LEFT.search(printed)[1].replace(",", ""))
+        if left >= sum(2 * zone["flow"] for zone in zones.values()):
+            for name, zone in zones.items():
+                liters[day // 7] += 2 * zone["flow"]
+                runs_due[day + 1].append((day, name, f"{today} 14:00", 2))
         for name, start, planned in checked_cycles(printed, today):
             minutes = rng.choice([planned] * 18 + [planned // 2, 0])
             liters[day // 7] += minutes * zones[name]["flow"]
