@@ -1,24 +1,19 @@
 # Notes
 
-## Open questions
-- **Is the allowance water or time?** It's taken as liters for the whole park, and each zone has a flow. For an allowance in minutes, give every zone a flow of 1.
-- **Which week pays for a night that crosses into the next?** The week of the evening on which it began.
-- **What if last night's sprinkler times haven't arrived?** The soil gets no credit, but the water may well have run, so it's held back from the allowance until that zone's night is reported.
-- **How much are young plantings favored?** They get a head start, and not absolute priority, so a parched lawn still goes before a young one that's barely thirsty.
-- **Can zones run together?** The supply is taken to feed one zone at a time.
-
 ## Rules that must always hold
 1. Only watering that actually ran is credited to the soil, and only once.
 2. Moisture stays between empty and the soil's capacity.
 3. A late measurement of a recent day leaves the soil as if it had come on time, and a forecast never overrides a measurement.
-4. Tonight's whole minutes never use more than is left of the week's allowance.
+4. Tonight's whole minutes never take the week over its allowance, even if every run that's still unreported did run.
 5. No sprinkler is scheduled outside the permitted hours, or while another runs.
 6. A slope never runs longer than it can absorb, and always gets its soaking pause.
 7. When water or time is short, it goes to the zones that need it most, with young plantings favored.
+8. Watering that's over before a night's hours open never lowers what's held for that night.
 
 ## Other rules
+- The allowance is in liters, for the whole park. A night is paid for by the week of its evening.
 - A day's rain and drying come first, and then its watering. All rain soaks in, and what's above capacity is lost.
-- A zone wants water if today's weather would leave it below 50% of capacity tomorrow morning, or 75% if it's young. Forecasts beyond today aren't used.
+- A zone wants water if today's weather would leave it below 50% of capacity tomorrow morning, or 75% if it's young, which is a head start and not absolute priority. Forecasts beyond today aren't used.
 - It asks for the whole minutes that would refill it. The zone that's furthest below its mark goes first, and may get only part.
 - A tie goes to the zone whose empty soil has missed the most drying since it was last half full, and then to the one listed first.
 - The allowance isn't rationed over the week, and none carries over. If the crew has run more than it, "Left" is negative.
@@ -28,7 +23,7 @@
 - If a change of the clocks skips or repeats either end of the hours, the night is the shorter one. On a night with a change, times are printed with the zone's abbreviation.
 - A run counts under the previous night if it starts before that night's hours close, and otherwise under its own date. It keeps that night if the hours are changed later.
 - A logged start in a repeated hour means the first one, unless it has an offset, as in `2026-11-01 01:10-05:00`.
-- A zone's night is reported once the log has all of its scheduled minutes, or a row for each scheduled run.
+- A zone's night is reported once the log has all of its scheduled minutes, or a row for each scheduled run. Early runs don't count toward either. A row that was logged before the night's last plan counts only for the minutes that it has gained since.
 - A second plan on the same date replaces the first, and always covers the whole night. A date before the last plan's is refused, and a future one needs `--dry-run`.
 - Of two weather rows for the same day and source, the later one counts.
 - These are refused: a day without weather, a measurement or a soil check from the future, a run that can't have ended yet, overlapping runs of one zone, and a recent run of an unknown zone.

@@ -41,7 +41,11 @@ Copy [example/](example) to start. Depths are in millimeters, with up to two dec
 
 **weather.csv** has `date,source,rain_mm,drying_mm`, where the source is `forecast` or `measured`, and either amount may be blank. Add rows as they come. Each day, including today, needs both amounts from some row.
 
-**runs.csv** has `start,zone,minutes` for each time that a valve was open. Add a row for every scheduled run, with 0 minutes if it didn't happen: until then its water is held back from the allowance. If you delete a recent row, or change its start or zone, pass `--forget-runs` once.
+**runs.csv** has `start,zone,minutes` for each time that a valve was open. Add a row for every scheduled run: until then its water is held back from the allowance. If you delete a recent row, or change its start or zone, pass `--forget-runs` once.
+
+- **Log a run that didn't happen at its scheduled start,** with 0 minutes.
+- An *early* run, such as a daytime valve test, starts before its night's hours open and has ended by the time they do. It's credited to the soil and counts as used, but releases nothing that's held. The hours are those that the night was last planned with.
+- An extra run once the hours have opened, or one that's still going after they open, can't be told from a scheduled one, and is taken for one. That releases held water, and can let the week go over, so log it together with that zone's scheduled runs.
 
 **soil.json** is the program's memory. Rows for days that the plan calls settled can be deleted from the logs. If you've kept them, deleting soil.json works everything out again from the soil checks, though it forgets which runs are unreported.
 

@@ -1,15 +1,27 @@
 // How much of this week's water is left.
 import json { Json }
 import time { Date }
-import ./calendar
+import ./calendar { TimeZone }
 import ./park { Liters, Park }
-import ./runs { Run, minutes_run }
+import ./runs { Minutes, Run }
 import ./schedule { Schedule }
 import ./zones { Zone }
 
 // What the log will show for one zone and night, if the schedule is followed.
-pub data Booking { night: Date, zone: Text, rows: u32, minutes: u32 }
+pub data Booking {
+  night: Date,
+  zone: Text,
+  rows: u32,
+  minutes: u32,
+  opens: Moment?,  // By the hours that the night was planned with. Older memory doesn't have it.
+  prior: List<PriorRun> = [],  // The part of `rows` and `minutes` that wasn't scheduled.
+}
+
 pub Booking is Json
+
+// A run that was already in the log when its night was planned, with the minutes that it had then.
+pub data PriorRun { start: Moment, minutes: Minutes }
+pub PriorRun is Json
 
 // Scheduled watering that isn't in the log yet. It may have run, so its water can't be spent again.
 pub data Hold { night: Date, zone: Text, rows: Size, minutes: Size }
@@ -31,13 +43,17 @@ pub fn this_week(
   log: [Run],
   bookings: [Booking],
   today: Date,
+  time_zone: TimeZone,
 ) -> Allowance {
   week_start = calendar.week_start(today, park.week_starts)
   flows = Map.of(zones, zone => (zone.name, zone.liters_per_minute))
   used = log.filter(run => run.night >= week_start).sum(run => run.minutes * flows[run.zone])
   holds = earlier_this_week(bookings, week_start, today)
     .filter(booking => flows.has(booking.zone))
-    .filter_map(booking => booking.hold(log))
+    .filter_map(booking => {
+      booking.hold(log, booking.opens else park.hours.night(booking.night, time_zone).opens)
+    })
+
   held = holds.sum(hold => hold.minutes * flows[hold.zone])
   Allowance { week_start, weekly: park.weekly_liters, used, held, holds }
 }
@@ -48,26 +64,42 @@ pub fn earlier_this_week(bookings: [Booking], week_start: Date, today: Date) -> 
 }
 
 // A night has been reported once the log has all of its minutes, or a row for each of its cycles.
-fn Booking.hold(self, log: [Run]) -> Hold? {
-  rows = Int(@rows) - rows_logged(log, @zone, @night)
-  minutes = Int(@minutes) - minutes_run(log, @zone, @night)
+// Early runs count on neither side. A prior run is judged as it's logged now, unless it's gone.
+fn Booking.hold(self, log: [Run], opens: Moment) -> Hold? {
+  logged = runs_on(log, @zone, @night)
+  reports = logged.filter(run => not is_early(run.start, run.minutes, opens))
+  left_out = @prior.filter(prior => {
+    latest = logged.first_where(run => run.start == prior.start)?.minutes else prior.minutes
+    is_early(prior.start, latest, opens)
+  })
+
+  rows = Int(@rows) - left_out.size - reports.size
+  minutes = Int(@minutes) - left_out.sum(run => run.minutes) - reports.sum(run => run.minutes)
   if rows > 0 and minutes > 0 { Hold { night: @night, zone: @zone, rows, minutes } } else { none }
 }
 
+// A run that's over by the time the hours open, such as a valve test, can't be a scheduled one.
+// But 0 minutes at the opening itself is how the crew reports a first run that didn't happen.
+fn is_early(start: Moment, minutes: Minutes, opens: Moment) -> Bool {
+  start < opens and start + 1m * minutes <= opens
+}
+
 // Runs that are already logged for today are included, so that they can't pass for tonight's.
-pub fn book(schedule: Schedule, log: [Run], night: Date) -> List<Booking> {
+pub fn book(schedule: Schedule, log: [Run], night: Date, opens: Moment) -> List<Booking> {
   var bookings = List<Booking>()
   for at, grant in schedule.grants {
     if grant.minutes == 0 { continue }
     zone = grant.zone.name
-    rows = rows_logged(log, zone, night) + schedule.cycles.count(cycle => cycle.request == at)
-    minutes = minutes_run(log, zone, night) + grant.minutes
-    bookings.push(Booking { night, zone, rows: u32(rows), minutes: u32(minutes) })
+    prior =
+      runs_on(log, zone, night).map(run => PriorRun { start: run.start, minutes: run.minutes })
+    rows = prior.size + schedule.cycles.count(cycle => cycle.request == at)
+    minutes = prior.sum(run => run.minutes) + grant.minutes
+    bookings.push(Booking { night, zone, rows: u32(rows), minutes: u32(minutes), opens, prior })
   }
 
   bookings
 }
 
-fn rows_logged(log: [Run], zone: Str, night: Date) -> Size {
-  log.count(run => run.zone == zone and run.night == night)
+fn runs_on(log: [Run], zone: Str, night: Date) -> List<Run> {
+  log.filter(run => run.zone == zone and run.night == night)
 }

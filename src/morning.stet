@@ -72,7 +72,7 @@ pub fn plan(
   if not forget_runs { runs.refuse_missing(log, context, before.open_from) }
 
   standings = all_zones.map(zone => standing(zone, before, today, known, log))
-  week = allowance.this_week(settings, all_zones, log, before.bookings, today)
+  week = allowance.this_week(settings, all_zones, log, before.bookings, today, time_zone)
   night = settings.hours.night(today, time_zone)
   requests = needs.requests(standings.map(each => each.outlook), today)
   tonight = schedule.plan(requests, week.left(), night.minutes)
@@ -84,7 +84,7 @@ pub fn plan(
     settled: settle(all_zones, before, open_from, known, log),
     counted: before.counted_after(log, open_from),
     bookings: allowance.earlier_this_week(before.bookings, week.week_start, today)
-      + allowance.book(tonight, log, today),
+      + allowance.book(tonight, log, today, night.opens),
     weather_used: known.days(open_from, today),
   }
 

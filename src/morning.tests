@@ -115,6 +115,45 @@ test "a morning's hand watering doesn't pass for that night's report" {
   expect plan(files, morning_of(7), monday.memory).allowance.held == 220
 }
 
+// Late on Monday, a plan is made with one log. Returns the minutes held on Tuesday with the other.
+// After a run of 5 minutes the plan has one of 31, and after 6 it has one of 30.
+fn held_after_correction(first: Str, corrected: Str) -> Int {
+  drier = "2026-07-06,forecast,0,8"
+  late = When { ..morning_of(6), now: morning_of(6).now + 15h }
+  monday = plan(one_lawn(first, drier), late)
+  tuesday = plan(one_lawn(corrected, drier), morning_of(7), monday.memory, forget_runs: true)
+  tuesday.allowance.holds.sum(hold => hold.minutes)
+}
+
+test held_after_correction {
+  "2026-07-06 14:00,A,5", "2026-07-06 14:00,A,480" => 31
+  "2026-07-06 14:00,A,5", "2026-07-06 14:00,A,0"   => 31
+  "2026-07-06 14:00,A,5", ""                       => 31
+  "2026-07-06 14:00,A,5", "2026-07-06 22:00,A,0"   => 0
+  "2026-07-06 21:55,A,6", "2026-07-06 21:55,A,5"   => 30
+  "2026-07-06 21:55,A,5", "2026-07-06 21:55,A,6"   => 30
+  "2026-07-06 22:00,A,5", "2026-07-06 22:00,A,5"   => 31
+  "2026-07-06 22:00,A,5", "2026-07-06 22:05,A,5"   => 31
+}
+
+test "a night goes by the hours of its last plan" {
+  first = plan(one_lawn(), morning_of(6))
+  later = Files { ..one_lawn(), park: one_lawn().park.replace("22:00", "23:00") }
+  second = plan(later, morning_of(6), first.memory)
+  tested = one_lawn("2026-07-06 22:30,A,2")
+  expect plan(tested, morning_of(7), first.memory).allowance.held == 0
+  expect plan(tested, morning_of(7), second.memory).allowance.held == 240
+}
+
+// Monday's memory, as it was saved before bookings had their hours.
+const older_memory: Text = `{"planned_on":"2026-07-06","open_from":"2026-06-29","settled":{},`
+  + `"counted":[],"bookings":[{"night":"2026-07-06","zone":"A","rows":1,"minutes":24}]}`
+
+test "older memory opens, and its nights go by the present hours" {
+  (row, held) = each(("2026-07-06 21:58,A,2", 240), ("2026-07-06 21:59,A,2", 0))
+  expect plan(one_lawn(row), morning_of(7), memory.parse(older_memory)).allowance.held == held
+}
+
 type Amount = Int where 0 <= it <= 25
 type Delay = Int where 1 <= it <= 8
 
@@ -254,6 +293,9 @@ test "whatever is tested before the hours open, just the unreported runs are hel
         if mornings >= shift.report_lags[at % 3] {
           minutes = if shift.is_stuck { 0 } else { cycle.minutes }
           rows.push((earlier.night.opens + 1m * cycle.start, minutes))
+
+          // What a run fell short by stays held until the night's last row arrives.
+          unreported.minutes += cycle.minutes - minutes
         } else {
           unreported.rows += 1
           unreported.minutes += cycle.minutes
