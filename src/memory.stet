@@ -1,7 +1,7 @@
 // What one morning leaves for the next.
 import json { Json }
 import time { Date }
-import ./allowance { Booking }
+import ./allowance { Booking, PriorRun }
 import ./balance { Level }
 import ./runs { Run, RunId }
 import ./sheet { Problem }
@@ -23,7 +23,24 @@ pub data Memory {
 Memory is Json { is_saved = true }
 
 pub fn parse(saved: [u8]) -> Memory {
-  json.decode_saved<Memory>(saved) catch e { fail Problem { file, message: "it's damaged: {e}" } }
+  var memory = json.decode_saved<Memory>(saved) catch e {
+    fail Problem { file, message: "it's damaged: {e}" }
+  }
+
+  memory.recover_prior_runs()
+  memory
+}
+
+// Older bookings include their prior runs without listing them. `counted` gives those of the last
+// plan, though not the minutes that they had. A guess could release scheduled water, so none of a
+// booking's minutes are put down to them.
+fn Memory.recover_prior_runs(edit self) {
+  for edit booking in @bookings {
+    if booking.opens is not none or booking.night != @planned_on { continue }
+    booking.prior = @counted
+      .filter((id, night) => night == booking.night and id.zone == booking.zone)
+      .map((id, _) => PriorRun { start: id.start, minutes: 0 })
+  }
 }
 
 pub fn Memory.encode(self) -> List<u8> { "{json.encode(self)}\n".into_bytes() }

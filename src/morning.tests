@@ -154,6 +154,26 @@ test "older memory opens, and its nights go by the present hours" {
   expect plan(one_lawn(row), morning_of(7), memory.parse(older_memory)).allowance.held == held
 }
 
+// The older plan came after 2 minutes of hand watering at 07:00, and scheduled 22 more. Returns the
+// runs and minutes that are held on Tuesday, which are the same on Wednesday.
+fn held_by_older_memory(runs: Str) -> List<(Int, Int)> {
+  saved = older_memory
+    .replace("[]", `[[{"zone":"A","start":"2026-07-06T11:00:00.000Z"},"2026-07-06"]]`)
+    .replace(`"rows":1`, `"rows":2`)
+  tuesday = plan(one_lawn(runs), morning_of(7), memory.parse(saved))
+  wednesday = plan(one_lawn(runs), morning_of(8), memory.parse(tuesday.memory.encode()))
+  expect wednesday.allowance.holds.filter(hold => hold.night == july(6)) == tuesday.allowance.holds
+  tuesday.allowance.holds.map(hold => (hold.rows, hold.minutes))
+}
+
+test held_by_older_memory {
+  "2026-07-06 07:00,A,2"                        => [(1, 24)]
+  "2026-07-06 07:00,A,24"                       => [(1, 24)]
+  "2026-07-06 07:00,A,2\n2026-07-06 14:00,A,2"  => [(1, 24)]
+  "2026-07-06 07:00,A,2\n2026-07-06 22:00,A,22" => []
+  "2026-07-06 07:00,A,2\n2026-07-06 22:00,A,0"  => []
+}
+
 type Amount = Int where 0 <= it <= 25
 type Delay = Int where 1 <= it <= 8
 
