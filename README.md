@@ -58,9 +58,10 @@ Proved for every plan that's made:
 
 Proved of single steps, which are only tested together:
 - A day's watering credit is exactly that zone's logged minutes at its rate, rounded down to 0.01 mm.
+- While the runs that reach into a night's hours fall short of a zone's schedule in both number and minutes, at least the rest is held, whatever early runs are logged. Remembering the schedule and its hours, and holding no more than that, are only tested.
 - Taking in a forecast never replaces a measurement, and taking in a measurement always replaces what was there.
 - Going on from a remembered moisture gives the same moisture as replaying from the start.
 - A zone asks for no more than its soil has room for, and gets no more than it asks for.
 - A young zone scores as thirstier than an established one that's no drier.
 
-Only tested: reading the files, refusing repeated runs, serving zones in order of need, what's printed, and saving through crashes and simultaneous runs. Late readings are compared with a plain model, and a script plays a 250-day season of forty zones against the built program. The timetable isn't always the tightest one possible.
+Only tested: reading the files and older memory, refusing repeated runs, serving zones in order of need, what's printed, and saving through crashes and simultaneous runs. Late readings and valve tests are compared with plain models, and a script plays a 250-day season of forty zones against the built program. The timetable isn't always the tightest one possible.

@@ -66,6 +66,16 @@ pub fn earlier_this_week(bookings: [Booking], week_start: Date, today: Date) -> 
 // A night has been reported once the log has all of its minutes, or a row for each of its cycles.
 // Early runs count on neither side. A prior run is judged as it's logged now, unless it's gone.
 fn Booking.hold(self, log: [Run], opens: Moment) -> Hold? {
+  // Only a run that reaches into the hours can release any of what was scheduled.
+  spec in_hours = log
+    .filter(run => run.zone == @zone and run.night == @night)
+    .filter(run => run.start >= opens or run.start + 1m * run.minutes > opens)
+  spec rows_due = @rows - @prior.size - in_hours.size
+  spec minutes_due = @minutes - @prior.sum(run => run.minutes) - in_hours.sum(run => run.minutes)
+  claim if rows_due > 0 and minutes_due > 0 {
+    result is some(held) and held.rows >= rows_due and held.minutes >= minutes_due
+  }
+
   logged = runs_on(log, @zone, @night)
   reports = logged.filter(run => not is_early(run.start, run.minutes, opens))
   left_out = @prior.filter(prior => {
