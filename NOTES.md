@@ -1,5 +1,9 @@
 # Notes
 
+## Open questions
+- **Should a zone that's renamed or removed still count toward the week?** It leaves the allowance altogether, so its unreported water is no longer held, and the week could go over. Until this is decided, use `off_until`, and rename or remove a zone when a week starts.
+- **Should a new row's night go by the closing time that was planned?** It goes by the present one. So if the closing is moved from 06:00 to 08:00, a test at 07:00 that hasn't been counted yet is taken for an extra run of the night before.
+
 ## Rules that must always hold
 1. Only watering that actually ran is credited to the soil, and only once.
 2. Moisture stays between empty and the soil's capacity.
