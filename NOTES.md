@@ -1,7 +1,7 @@
 # Notes
 
 ## Open questions
-- **Should a zone that's renamed or removed still count toward the week?** It leaves the allowance altogether, so its unreported water is no longer held, and the week could go over. Until this is decided, use `off_until`, and rename or remove a zone when a week starts.
+- **Should a zone be free to be renamed or removed midweek?** Once it has been scheduled on an earlier night of the week, that's refused, even with `--forget-runs`, since its water would be handed out again. Allowing a rename would take a way to say which old name a new one stands for.
 - **Should a new row's night go by the closing time that was planned?** It goes by the present one. So if the closing is moved from 06:00 to 08:00, a test at 07:00 that hasn't been counted yet is taken for an extra run of the night before.
 
 ## Rules that must always hold

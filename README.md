@@ -39,6 +39,8 @@ Copy [example/](example) to start. Depths are in millimeters, with up to two dec
 | `off_until` | The last day that it mustn't be scheduled, or blank |
 | `checked_on`, `checked_mm` | The water in its soil on that morning. Enter a new check to reset the estimate |
 
+A zone that was scheduled earlier in the week has to stay listed, under the same name, until the week is over. To stop watering it sooner, set `off_until`.
+
 **weather.csv** has `date,source,rain_mm,drying_mm`, where the source is `forecast` or `measured`, and either amount may be blank. Add rows as they come. Each day, including today, needs both amounts from some row.
 
 **runs.csv** has `start,zone,minutes` for each time that a valve was open. Add a row for every scheduled run: until then its water is held back from the allowance. If you delete a recent row, or change its start or zone, pass `--forget-runs` once.

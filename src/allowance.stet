@@ -5,6 +5,7 @@ import ./calendar { TimeZone }
 import ./park { Liters, Park }
 import ./runs { Minutes, Run }
 import ./schedule { Schedule }
+import ./sheet { Problem }
 import ./zones { Zone }
 
 // What the log will show for one zone and night, if the schedule is followed.
@@ -48,14 +49,24 @@ pub fn this_week(
   week_start = calendar.week_start(today, park.week_starts)
   flows = Map.of(zones, zone => (zone.name, zone.liters_per_minute))
   used = log.filter(run => run.night >= week_start).sum(run => run.minutes * flows[run.zone])
-  holds = earlier_this_week(bookings, week_start, today)
-    .filter(booking => flows.has(booking.zone))
-    .filter_map(booking => {
-      booking.hold(log, booking.opens else park.hours.night(booking.night, time_zone).opens)
-    })
+  booked = earlier_this_week(bookings, week_start, today)
+  if booked.first_where(booking => not flows.has(booking.zone)) is some(orphan) {
+    fail orphan.missing_zone()
+  }
+
+  holds = booked.filter_map(booking => {
+    booking.hold(log, booking.opens else park.hours.night(booking.night, time_zone).opens)
+  })
 
   held = holds.sum(hold => hold.minutes * flows[hold.zone])
   Allowance { week_start, weekly: park.weekly_liters, used, held, holds }
+}
+
+// Without its zone, a booking has no flow and can't be reported, so its water would be spent again.
+fn Booking.missing_zone(self) -> Problem {
+  message = "{@zone} is gone, but its water for {@night} counts toward this week. "
+    + "Put it back until the week is over, with off_until if it mustn't run"
+  Problem { file: zones.file, message }
 }
 
 // This leaves out tonight's, since a second plan for the same night replaces the first.

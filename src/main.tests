@@ -241,3 +241,20 @@ test "a valve test after midnight releases nothing if the hours open later still
     expect run_command("park --date 2026-07-07") == valve_plan("midnight-test")
   })
 }
+
+test "a zone that's removed midweek has to be put back, and its water is still held"
+    with scenarios {
+  after_monday("22:00", "monday", () => {
+    saved = contents("soil.json")
+    write_file("park/zones.csv", zones_header + "Lawn,20,30,20,100,,,,,2026-07-06,12\n")
+    expect run_command("park --date 2026-07-07") == CommandResult {
+      exit_code: 1,
+      stderr: "soilwater: zones.csv: Bank is gone, but its water for 2026-07-06 counts toward this "
+        + "week. Put it back until the week is over, with off_until if it mustn't run\n",
+    }
+
+    expect contents("soil.json") == saved
+    add_row("zones.csv", "Bank,20,30,10,100,8,30,,2026-12-31,2026-07-06,12")
+    expect run_command("park --date 2026-07-07").stdout.contains("\nHeld       720\n")
+  })
+}

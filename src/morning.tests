@@ -340,3 +340,64 @@ test "whatever is tested before the hours open, just the unreported runs are hel
     plans.push(made)
   }
 }
+
+// Lawns like `one_lawn`'s, with a letter for each name. On Monday each wants 240 liters of the 500.
+fn lawns(names: Str, runs: Str = "") -> Files {
+  rows = names.char_list().map(name => "{name},20,30,10,100,,,,,2026-07-06,10\n")
+  Files { ..one_lawn(runs), zones: zones_header + rows.join("") }
+}
+
+test "a zone that was scheduled this week can't be renamed or removed" {
+  monday = plan(lawns("AB"), morning_of(6))
+  expect plan(
+    lawns(each("B", "CB")),
+    morning_of(each(7, 12)),
+    monday.memory,
+    each(false, true),
+  ) fails Problem { file: "zones.csv", .. }
+}
+
+test "removing a zone along with its runs doesn't give its water back" {
+  monday = plan(lawns("AB"), morning_of(6))
+  tuesday = plan(lawns("AB", "2026-07-06 22:00,A,24"), morning_of(7), monday.memory)
+  expect plan(lawns("B"), morning_of(7), tuesday.memory, forget_runs: true) fails Problem {
+    file: "zones.csv",
+    ..,
+  }
+}
+
+test "a zone can be renamed or removed on the first day of a week" {
+  names = each("B", "CB")
+  monday = plan(lawns("AB"), morning_of(6))
+  made = plan(lawns(names), morning_of(each(6, 13)), monday.memory)
+  expect made.schedule.grants.map(grant => grant.zone.name).join("") == names
+  expect made.allowance.left() == 500
+}
+
+test "a zone that got no water this week can be removed, and the others' stays held" {
+  monday = plan(lawns("ABCD"), morning_of(6))
+  expect monday.schedule.grants.map(grant => grant.minutes) == [24, 24, 2, 0]
+  expect plan(lawns("ABC"), morning_of(7), monday.memory).allowance.held == 500
+}
+
+test "a renamed zone starts again from its check, with the runs that have its new name" {
+  runs = "2026-07-12 22:00,A,40\n2026-07-12 23:00,B,36"
+  before = plan(lawns("AB", runs), morning_of(20)).memory
+  expect plan(lawns("CB", runs), morning_of(20), before) fails Problem {
+    message: "there's no zone A",
+    ..,
+  }
+
+  renamed = plan(lawns("CB", runs.replace("A", "C")), morning_of(20), before)
+  expect renamed.standings.map(each => each.mm) == [6, 4]
+  expect renamed.memory.settled.keys() == ["C", "B"]
+  expect plan(lawns("CB"), morning_of(20), before).standings.map(each => each.mm) == [0, 4]
+}
+
+test "a removed zone's soil is forgotten, and its settled runs can stay in the log" {
+  runs = "2026-07-12 22:00,A,40\n2026-07-12 23:00,B,36"
+  before = plan(lawns("AB", runs), morning_of(20)).memory
+  made = plan(lawns("B", runs), morning_of(20), before)
+  expect made.standings.map(each => each.mm) == [4]
+  expect made.memory.settled.keys() == ["B"]
+}
