@@ -15,7 +15,7 @@
 8. Watering that's over before a night's hours open never lowers what's held for that night.
 
 ## Other rules
-- The allowance is in liters, for the whole park. A night is paid for by the week of its evening.
+- The allowance is in liters, for the whole park. A night is paid for by the week of its evening. If `week_starts` is changed, all of the new week's runs and unreported nights count.
 - A day's rain and drying come first, and then its watering. All rain soaks in, and what's above capacity is lost.
 - A zone wants water if today's weather would leave it below 50% of capacity tomorrow morning, or 75% if it's young, which is a head start and not absolute priority. Forecasts beyond today aren't used.
 - It asks for the whole minutes that would refill it. The zone that's furthest below its mark goes first, and may get only part.

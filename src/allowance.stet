@@ -70,8 +70,13 @@ fn Booking.missing_zone(self) -> Problem {
 }
 
 // This leaves out tonight's, since a second plan for the same night replaces the first.
-pub fn earlier_this_week(bookings: [Booking], week_start: Date, today: Date) -> List<Booking> {
+fn earlier_this_week(bookings: [Booking], week_start: Date, today: Date) -> List<Booking> {
   bookings.filter(booking => week_start <= booking.night < today)
+}
+
+// The week's first day may be changed, so any of the last six nights could still come to count.
+pub fn worth_keeping(bookings: [Booking], today: Date) -> List<Booking> {
+  bookings.filter(booking => 1 <= time.days_between(booking.night, today) <= 6)
 }
 
 // A night has been reported once the log has all of its minutes, or a row for each of its cycles.

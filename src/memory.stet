@@ -16,7 +16,7 @@ pub data Memory {
   open_from: Date,  // Each morning replays from this day. The ones before it are settled.
   settled: Map<Text, Moisture> = Map(),  // Each zone's moisture on the morning of `open_from`.
   counted: Map<RunId, Date> = Map(),  // The night of each recent run.
-  bookings: List<Booking> = [],  // This week's schedules.
+  bookings: List<Booking> = [],  // The last seven nights' schedules.
   weather_used: List<weather.Day> = [],  // Kept only to show the crew what has been revised.
 } where open_from <= planned_on
 

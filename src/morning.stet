@@ -83,7 +83,7 @@ pub fn plan(
     open_from,
     settled: settle(all_zones, before, open_from, known, log),
     counted: before.counted_after(log, open_from),
-    bookings: allowance.earlier_this_week(before.bookings, week.week_start, today)
+    bookings: allowance.worth_keeping(before.bookings, today)
       + allowance.book(tonight, log, today, night.opens),
     weather_used: known.days(open_from, today),
   }

@@ -401,3 +401,15 @@ test "a removed zone's soil is forgotten, and its settled runs can stay in the l
   expect made.standings.map(each => each.mm) == [4]
   expect made.memory.settled.keys() == ["B"]
 }
+
+test "moving the start of the week keeps every unreported night in it held" {
+  tuesday = plan(one_lawn(), morning_of(7))
+  monday = plan(one_lawn(), morning_of(13), tuesday.memory)
+  expect (tuesday.schedule.liters(), monday.allowance.held) == (280, 0)
+
+  var moved = one_lawn()
+  moved.park = moved.park.replace(`"hours"`, `"week_starts": "tuesday", "hours"`)
+  expect plan(moved, morning_of(13), monday.memory).allowance.held == 280
+  expect plan(moved, morning_of(14), monday.memory).memory.bookings.map(booking => booking.night)
+    == [july(13), july(14)]
+}
