@@ -4,8 +4,9 @@ import io
 import system
 import zone
 import ./calendar { Today }
+import ./inputs { Files, When }
 import ./memory
-import ./morning { Files, Plan, When }
+import ./morning { Plan }
 import ./park
 import ./report
 import ./runs

@@ -2,21 +2,16 @@
 import time { Date }
 import ./allowance { Allowance }
 import ./balance { Level }
-import ./calendar { Night, TimeZone, Today, days_after }
+import ./calendar { Night, days_after }
+import ./inputs { Files, Inputs, When }
 import ./memory { Memory }
 import ./needs { Outlook, Request }
-import ./park
 import ./runs { Run }
 import ./schedule { Schedule }
-import ./sheet { Problem }
 import ./soil { Depth, Mm, Moisture }
 import ./timetable { is_sound, liters_of }
 import ./weather { Weather }
 import ./zones { Zone }
-
-pub data Files { park: Text, zones: Text, weather: Text, runs: Text }
-
-pub data When { today: Today, now: Moment, time_zone: TimeZone }
 
 // How one zone stands this morning, and where it's heading. `correction` is how much of `mm` is
 // due to weather that has been revised since the last plan.
@@ -48,28 +43,9 @@ pub fn plan(
     every each in result.standings { 0 <= each.mm <= each.outlook.zone.capacity_mm }
   }
 
-  When { today, now, time_zone } = when
-  if remembered is some(last) and today < last.planned_on {
-    fail Problem { file: memory.file, message: "it's already been updated for {last.planned_on}" }
-  }
-
-  settings = park.parse(files.park)
-  all_zones = zones.parse(files.zones, today)
-  known = weather.parse(files.weather, today)
-  first_recent_day = days_after(today, -settings.replay_days)
-  before = remembered else Memory { planned_on: today, open_from: first_recent_day }
-
-  first_night = first_needed(before, all_zones, calendar.week_start(today, settings.week_starts))
-  context = runs.Context {
-    hours: settings.hours,
-    time_zone,
-    first_night,
-    now,
-    counted: before.counted,
-  }
-
-  log = runs.parse(files.runs, all_zones, context)
-  if not forget_runs { runs.refuse_missing(log, context, before.open_from) }
+  When { today, time_zone, .. } = when
+  Inputs { settings, all_zones, known, log, before } =
+    inputs.parse(files, when, remembered, forget_runs)
 
   standings = all_zones.map(zone => standing(zone, before, today, known, log))
   week = allowance.this_week(settings, all_zones, log, before.bookings, today, time_zone)
@@ -77,7 +53,7 @@ pub fn plan(
   requests = needs.requests(standings.map(each => each.outlook), today)
   tonight = schedule.plan(requests, week.left(), night.minutes)
 
-  open_from = max(before.open_from, first_recent_day)
+  open_from = max(before.open_from, settings.first_recent_day(today))
   after = Memory {
     planned_on: today,
     open_from,
@@ -104,13 +80,6 @@ pub fn plan(
 spec fn never_overspends(tonight: Schedule, week: Allowance) -> Bool {
   liters = liters_of(tonight.cycles, tonight.grants)
   liters <= 0 or week.used + week.held + liters <= week.weekly
-}
-
-// Returns the first night that counts toward the allowance or any zone's replay.
-fn first_needed(before: Memory, all_zones: [Zone], week_start: Date) -> Date {
-  var first = week_start
-  for zone in all_zones { first = min(first, before.opening(zone).date) }
-  first
 }
 
 fn standing(zone: Zone, before: Memory, today: Date, known: Weather, log: [Run]) -> Standing {

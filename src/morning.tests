@@ -1,4 +1,5 @@
 import ./samples { july, new_york, runs_header, weather_header, zones_header }
+import ./sheet { Problem }
 
 // One lawn, which has 10 mm of its 20 on 6 July. Each day is forecast to be dry, and to take 2 mm.
 fn one_lawn(runs: Str = "", weather: Str = "") -> Files {

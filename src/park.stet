@@ -1,6 +1,7 @@
 // The settings that cover the whole park.
 import json { Json }
-import ./calendar { Hours, Weekday }
+import time { Date }
+import ./calendar { Hours, Weekday, days_after }
 import ./sheet { Problem }
 
 pub const file = "park.json"
@@ -18,6 +19,9 @@ pub data Park {
 }
 
 Park is Json
+
+// Returns the first day that can still be corrected.
+pub fn Park.first_recent_day(self, today: Date) -> Date { days_after(today, -@replay_days) }
 
 pub fn parse(text: Str) -> Park {
   json.decode_strict<Park>(text) catch e { fail Problem { file, message: "{e}" } }

@@ -41,8 +41,15 @@ pub fn Zone.is_young(self, today: Date) -> Bool { @young_until is some(last) and
 pub fn Zone.is_off(self, today: Date) -> Bool { @off_until is some(last) and today <= last }
 
 pub fn parse(text: Str, today: Date) -> List<Zone> {
+  claim if succeeds { result == sheet.rows<Zone>(file, text).map(row => row.value) }
+  claim if succeeds { result.all_distinct(zone => zone.name) }
+
+  rows = sheet.rows<Zone>(file, text)
   var zones = List<Zone>(), names = Set<Text>()
-  for row in sheet.rows<Zone>(file, text) {
+  for at, row in rows {
+    invariant zones == rows[..at].map(each => each.value)
+    invariant zones.all_distinct(each => each.name) and zones.all(each => names.has(each.name))
+
     zone = row.value
     if not names.add(zone.name) {
       fail Problem { file, line: row.line, message: "{zone.name} is listed twice" }
