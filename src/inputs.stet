@@ -12,22 +12,25 @@ pub data Files { park: Text, zones: Text, weather: Text, runs: Text }
 
 pub data When { today: Today, now: Moment, time_zone: TimeZone }
 
-pub data Inputs {
-  settings: Park,
-  all_zones: List<Zone>,
-  known: Weather,
-  log: List<Run>,
-  before: Memory,
+// Only `parse` can make these.
+pub type Inputs {
+  pub readonly when: When,
+  pub readonly settings: Park,
+  pub readonly all_zones: List<Zone>,
+  pub readonly known: Weather,
+  pub readonly log: List<Run>,
+  pub readonly before: Memory,
 }
+  claim @all_zones.all_distinct(zone => zone.name)
 
 pub fn parse(files: Files, when: When, remembered: Memory?, forget_runs: Bool) -> Inputs {
   claim if succeeds {
-    result.settings == park.parse(files.park)
+    identical(result.when, when)
+      and result.settings == park.parse(files.park)
       and result.all_zones == zones.parse(files.zones, when.today)
       and identical(result.known, weather.parse(files.weather, when.today))
   }
 
-  claim if succeeds { result.all_zones.all_distinct(zone => zone.name) }
   claim if succeeds {
     if remembered is some(last) {
       identical(result.before, last) and last.planned_on <= when.today
@@ -57,7 +60,7 @@ pub fn parse(files: Files, when: When, remembered: Memory?, forget_runs: Bool) -
 
   log = runs.parse(files.runs, all_zones, context)
   if not forget_runs { runs.refuse_missing(log, context, before.open_from) }
-  Inputs { settings, all_zones, known, log, before }
+  Inputs { when, settings, all_zones, known, log, before }
 }
 
 // Returns the first night that counts toward the allowance or any zone's replay.

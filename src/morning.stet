@@ -6,6 +6,7 @@ import ./calendar { Night, days_after }
 import ./inputs { Files, Inputs, When }
 import ./memory { Memory }
 import ./needs { Outlook, Request }
+import ./promises
 import ./runs { Run }
 import ./schedule { Schedule }
 import ./soil { Depth, Mm, Moisture }
@@ -35,6 +36,14 @@ pub fn plan(
   forget_runs: Bool = false,
 ) -> Plan {
   claim if succeeds {
+    identical(result, decide(inputs.parse(files, when, remembered, forget_runs)))
+  }
+
+  decide(inputs.parse(files, when, remembered, forget_runs))
+}
+
+fn decide(given: Inputs) -> Plan {
+  claim if succeeds {
     is_sound(result.schedule.cycles, result.schedule.grants, result.night.minutes)
   }
 
@@ -43,14 +52,19 @@ pub fn plan(
     every each in result.standings { 0 <= each.mm <= each.outlook.zone.capacity_mm }
   }
 
-  When { today, time_zone, .. } = when
-  Inputs { settings, all_zones, known, log, before } =
-    inputs.parse(files, when, remembered, forget_runs)
+  claim if succeeds { promises.uses_the_listed_zones(result, given) }
+  claim if succeeds { promises.lines_up_by_need(result, given.when.today) }
 
+  Inputs { when, settings, all_zones, known, log, before } = given
+  When { today, time_zone, .. } = when
   standings = all_zones.map(zone => standing(zone, before, today, known, log))
   week = allowance.this_week(settings, all_zones, log, before.bookings, today, time_zone)
   night = settings.hours.night(today, time_zone)
-  requests = needs.requests(standings.map(each => each.outlook), today)
+  outlooks = standings.map(each => each.outlook)
+  prove every at, each in outlooks { each.zone == all_zones[at] }
+  prove outlooks.all_distinct(outlook => outlook.zone.name)
+  requests = needs.requests(outlooks, today)
+  prove requests.all(request => all_zones.has(request.zone))
   tonight = schedule.plan(requests, week.left(), night.minutes)
 
   open_from = max(before.open_from, settings.first_recent_day(today))
@@ -83,7 +97,9 @@ spec fn never_overspends(tonight: Schedule, week: Allowance) -> Bool {
 }
 
 fn standing(zone: Zone, before: Memory, today: Date, known: Weather, log: [Run]) -> Standing {
-  claim if succeeds { result.mm <= result.outlook.zone.capacity_mm }
+  claim if succeeds {
+    result.outlook.zone == zone and result.mm <= zone.capacity_mm
+  }
 
   opening = before.opening(zone)
   level = balance.carry(zone, opening, today, known, log)

@@ -16,6 +16,8 @@ fn mark_percent(zone: Zone, today: Date) -> Int {
 
 // Returns how far a zone will be below its mark, in hundredths of a percent of its capacity.
 pub fn thirst(outlook: Outlook, today: Date) -> Int {
+  claim result == shortfall(outlook, today)
+
   100 * mark_percent(outlook.zone, today)
     - 10_000 * outlook.mm.units / outlook.zone.capacity_mm.units
 }
@@ -51,6 +53,7 @@ pub fn minutes_wanted(outlook: Outlook, today: Date) -> Size {
   claim result * outlook.zone.mm_per_hour.units
     <= 60 * (outlook.zone.capacity_mm - outlook.mm).units
   claim if outlook.zone.is_off(today) { result == 0 }
+  claim result == refill_minutes(outlook, today)
 
   zone = outlook.zone
   if zone.is_off(today) or thirst(outlook, today) <= 0 { return 0 }
@@ -60,8 +63,79 @@ pub fn minutes_wanted(outlook: Outlook, today: Date) -> Size {
 // Returns the thirstiest first. Empty zones all tie, so in a drought the ones listed last would
 // never be watered, unless a tie went to the zone that has gone without the most.
 pub fn requests(outlooks: [Outlook], today: Date) -> List<Request> {
-  outlooks
-    .sorted_by(outlook => (-thirst(outlook, today), -outlook.unmet.units))
-    .map(outlook => Request { zone: outlook.zone, minutes: minutes_wanted(outlook, today) })
-    .filter(request => request.minutes > 0)
+  claim has_just_the_thirsty(result, outlooks, today)
+  claim if outlooks.all_distinct(outlook => outlook.zone.name) {
+    result.all_distinct(request => request.zone.name)
+      and is_in_order_of_need(result, outlooks, today)
+  }
+
+  ranked = outlooks.sorted_by(outlook => (-thirst(outlook, today), -outlook.unmet.units))
+  line =
+    ranked.map(outlook => Request { zone: outlook.zone, minutes: minutes_wanted(outlook, today) })
+  proof permutation_distinct(ranked, outlooks, outlook => outlook.zone.name)
+  prove if outlooks.all_distinct(outlook => outlook.zone.name) {
+    line.all_distinct(request => request.zone.name)
+  }
+
+  prove every j in 0..ranked.size {
+    every i in 0..j { not needs_more(ranked[j], ranked[i], today) }
+  }
+
+  prove if outlooks.all_distinct(outlook => outlook.zone.name) {
+    every i in 0..ranked.size {
+      every outlook in outlooks {
+        if outlook.zone == line[i].zone { outlook == ranked[i] }
+      }
+    }
+  }
+
+  prove if outlooks.all_distinct(outlook => outlook.zone.name) {
+    is_in_order_of_need(line, outlooks, today)
+  }
+
+  line.filter(request => request.minutes > 0)
+}
+
+spec fn shortfall(outlook: Outlook, today: Date) -> Int {
+  mark = if outlook.zone.young_until is some(last) and today <= last { 7500 } else { 5000 }
+  mark - 10_000 * outlook.mm.units / outlook.zone.capacity_mm.units
+}
+
+spec fn refill_minutes(outlook: Outlook, today: Date) -> Int {
+  zone = outlook.zone
+  if zone.off_until is some(last) and today <= last { return 0 }
+  if shortfall(outlook, today) <= 0 { return 0 }
+  60 * (zone.capacity_mm.units - outlook.mm.units) / zone.mm_per_hour.units
+}
+
+pub spec fn has_just_the_thirsty(line: [Request], outlooks: [Outlook], today: Date) -> Bool {
+  (every request in line {
+    request.minutes > 0 and any outlook in outlooks { is_for(request, outlook, today) }
+  })
+    and every outlook in outlooks {
+      refill_minutes(outlook, today) == 0 or any request in line { is_for(request, outlook, today) }
+    }
+}
+
+spec fn is_for(request: Request, outlook: Outlook, today: Date) -> Bool {
+  request.zone == outlook.zone and request.minutes == refill_minutes(outlook, today)
+}
+
+pub spec fn is_in_order_of_need(line: [Request], outlooks: [Outlook], today: Date) -> Bool {
+  every j in 0..line.size {
+    every i in 0..j {
+      every ahead in outlooks {
+        every behind in outlooks {
+          if ahead.zone == line[i].zone and behind.zone == line[j].zone {
+            not needs_more(behind, ahead, today)
+          }
+        }
+      }
+    }
+  }
+}
+
+spec fn needs_more(one: Outlook, other: Outlook, today: Date) -> Bool {
+  shortfall(one, today) > shortfall(other, today)
+    or (shortfall(one, today) == shortfall(other, today) and one.unmet > other.unmet)
 }

@@ -33,7 +33,7 @@ pub fn plan(requests: [Request], allowance: Liters, night_minutes: Size) -> Sche
   schedule
 }
 
-spec fn gives_no_extra(grants: [Request], requests: [Request]) -> Bool {
+pub spec fn gives_no_extra(grants: [Request], requests: [Request]) -> Bool {
   every at, grant in grants {
     requests.get(at) is some(request)
       and grant.zone == request.zone
