@@ -54,6 +54,7 @@ fn decide(given: Inputs) -> Plan {
 
   claim if succeeds { promises.uses_the_listed_zones(result, given) }
   claim if succeeds { promises.lines_up_by_need(result, given.when.today) }
+  claim if succeeds { promises.waters_all_it_can(result) }
 
   Inputs { when, settings, all_zones, known, log, before } = given
   When { today, time_zone, .. } = when

@@ -1,7 +1,7 @@
 // Shares out the remaining allowance and the night's minutes, in order of need.
 import ./needs { Request }
 import ./park { Liters }
-import ./timetable { Cycle, is_sound, lay_out, liters_asked, liters_of }
+import ./timetable { Cycle, is_sound, lay_out, liters_asked, liters_of, time_alone, time_asked }
 
 // `grants` has each request in its place, with the minutes that it gets.
 pub data Schedule { grants: List<Request> = [], cycles: List<Cycle> = [] }
@@ -16,18 +16,27 @@ pub fn plan(requests: [Request], allowance: Liters, night_minutes: Size) -> Sche
   claim is_sound(result.cycles, result.grants, night_minutes)
   claim liters_of(result.cycles, result.grants) <= allowance
   claim result.grants.size == requests.size and gives_no_extra(result.grants, requests)
+  claim serves_in_turn(result.grants, requests, allowance, night_minutes)
 
   var schedule = Schedule {}, liters_left = allowance
   for at, request in requests {
     invariant schedule.grants.size == at and gives_no_extra(schedule.grants, requests)
     invariant liters_left >= 0 and liters_left + liters_asked(schedule.grants) == allowance
+    invariant serves_in_turn(schedule.grants, requests, allowance, night_minutes)
 
+    spec earlier = schedule.grants
     flow = request.zone.liters_per_minute
     schedule.grant(
       Request { ..request, minutes: min(request.minutes, liters_left / flow) },
       night_minutes,
     )
     liters_left -= schedule.grants[at].minutes * flow
+    prove schedule.grants[..at] == earlier
+    prove if schedule.grants[at].minutes < request.minutes {
+      liters_left < flow or is_out_of_time(earlier, schedule.grants[at], night_minutes)
+    }
+
+    prove every i in 0..at { schedule.grants[..i] == earlier[..i] }
   }
 
   schedule
@@ -41,6 +50,29 @@ pub spec fn gives_no_extra(grants: [Request], requests: [Request]) -> Bool {
   }
 }
 
+// A request is only cut short if another minute wouldn't fit in what those ahead of it have left.
+// Those behind it don't come into that, so none of them can have cost it anything.
+pub spec fn serves_in_turn(
+  grants: [Request],
+  requests: [Request],
+  allowance: Int,
+  night_minutes: Int,
+) -> Bool {
+  every at, grant in grants {
+    requests.get(at)?.minutes == grant.minutes
+      or is_out_of_water(grants[..at], grant, allowance)
+      or is_out_of_time(grants[..at], grant, night_minutes)
+  }
+}
+
+spec fn is_out_of_water(ahead: [Request], grant: Request, allowance: Int) -> Bool {
+  liters_asked(ahead) + (grant.minutes + 1) * grant.zone.liters_per_minute > allowance
+}
+
+spec fn is_out_of_time(ahead: [Request], grant: Request, night_minutes: Int) -> Bool {
+  time_asked(ahead) + time_alone(grant.zone, grant.minutes + 1) > night_minutes
+}
+
 // Adds as much of a request as there's room for in the night, which it finds by bisection.
 fn Schedule.grant(edit self, request: Request, night_minutes: Size) {
   proved require is_sound(@cycles, @grants, night_minutes)
@@ -49,12 +81,16 @@ fn Schedule.grant(edit self, request: Request, night_minutes: Size) {
     and @grants == old @grants + [added]
     and added.zone == request.zone
     and added.minutes <= request.minutes
+    and (added.minutes == request.minutes or is_out_of_time(old @grants, added, night_minutes))
 
   at = @grants.size
   @grants.push(request)
   var fitting = 0, too_many = request.minutes + 1, trial = request.minutes
   while trial > fitting {
     invariant 0 <= fitting <= trial < too_many <= request.minutes + 1
+    invariant trial > fitting or too_many == fitting + 1
+    invariant too_many > request.minutes
+      or time_asked(old @grants) + time_alone(request.zone, too_many) > night_minutes
 
     // The cycles stay those of the largest trial that has fitted.
     @grants[at].minutes = trial

@@ -44,6 +44,19 @@ pub spec fn liters_asked(requests: [Request]) -> Int {
   requests.sum(request => request.minutes * request.zone.liters_per_minute)
 }
 
+// How long these would take one after another, with nothing else running during a slope's pauses.
+pub spec fn time_asked(requests: [Request]) -> Int {
+  requests.sum(request => time_alone(request.zone, request.minutes))
+}
+
+pub spec fn time_alone(zone: Zone, minutes: Int) -> Int {
+  claim result >= 0
+
+  if minutes <= 0 { return 0 }
+  longest = zone.max_run_minutes else return minutes
+  minutes + (minutes - 1) / longest * (zone.soak_minutes else 0)
+}
+
 // Every rule of a night's timetable.
 pub spec fn is_sound(cycles: [Cycle], requests: [Request], night_minutes: Int) -> Bool {
   is_within(cycles, night_minutes)
@@ -59,10 +72,12 @@ data Progress { minutes_left: Size, ready_at: Int }
 // Returns cycles that give every request all of its minutes, or none if it finds no room for them.
 pub fn lay_out(requests: [Request], night_minutes: Size) -> List<Cycle>? {
   claim if result is some(found) { is_sound(found, requests, night_minutes) }
+  claim if time_asked(requests) <= night_minutes { result is not none }
 
   var progress = requests.map(request => Progress { minutes_left: request.minutes, ready_at: 0 })
   var cycles = List<Cycle>(), now = 0
   spec var liters_owed = requests.map(request => request.minutes * request.zone.liters_per_minute)
+  spec var time_owed = requests.map(request => time_alone(request.zone, request.minutes))
   while next_to_run(requests, progress, now) is some(at) {
     invariant progress.size == requests.size and now <= night_minutes
     invariant is_within(cycles, now) and is_one_at_a_time(cycles)
@@ -82,12 +97,27 @@ pub fn lay_out(requests: [Request], night_minutes: Size) -> List<Cycle>? {
     }
 
     invariant liters_of(cycles, requests) + liters_owed.sum() == liters_asked(requests)
+    invariant time_owed.size == requests.size and every i in 0..requests.size {
+      time_owed[i] >= time_left(requests[i].zone, progress[i], now)
+    }
+
+    invariant time_owed.all(owed => owed >= 0)
+    invariant now + time_owed.sum() <= time_asked(requests)
 
     zone = requests[at].zone
     left = progress[at].minutes_left
     start = max(now, progress[at].ready_at)
     minutes = min(left, zone.max_run_minutes else left)
     now = start + minutes
+    proof one_cycle_fewer(zone, left)
+    spec time_owed[at] = if minutes < left {
+      (zone.soak_minutes else 0) + time_alone(zone, left - minutes)
+    } else {
+      0
+    }
+
+    prove now + time_owed.sum() <= time_asked(requests)
+    prove time_owed.sum() >= 0
     if now > night_minutes { return none }
 
     cycles.push(Cycle { request: at, start, minutes })
@@ -99,6 +129,20 @@ pub fn lay_out(requests: [Request], night_minutes: Size) -> List<Cycle>? {
   }
 
   cycles
+}
+
+spec fn time_left(zone: Zone, progress: Progress, now: Int) -> Int {
+  if progress.minutes_left == 0 { return 0 }
+  max(progress.ready_at - now, 0) + time_alone(zone, progress.minutes_left)
+}
+
+proof fn one_cycle_fewer(zone: Zone, minutes: Size) {
+  claim time_alone(zone, minutes)
+    == if zone.max_run_minutes is some(longest) and longest < minutes {
+      longest + (zone.soak_minutes else 0) + time_alone(zone, minutes - longest)
+    } else {
+      minutes
+    }
 }
 
 // Of the zones that can start soonest, picks the one with the most soaking still ahead of it. So
