@@ -1,5 +1,4 @@
 // All that a morning goes by, read from the text of the files and checked against the memory.
-import time { Date }
 import ./calendar { TimeZone, Today }
 import ./memory { Memory }
 import ./park { Park }
@@ -22,6 +21,7 @@ pub type Inputs {
   pub readonly before: Memory,
 }
   claim @all_zones.all_distinct(zone => zone.name)
+  claim runs.could_have_run(@log, @all_zones, @when.now) and runs.has_no_repeats(@log)
 
 pub fn parse(files: Files, when: When, remembered: Memory?, forget_runs: Bool) -> Inputs {
   claim if succeeds {
@@ -39,7 +39,15 @@ pub fn parse(files: Files, when: When, remembered: Memory?, forget_runs: Bool) -
     }
   }
 
-  When { today, now, time_zone } = when
+  claim if succeeds {
+    result.log == runs.parse(
+      files.runs,
+      result.all_zones,
+      log_context(result.settings, result.all_zones, result.before, when),
+    )
+  }
+
+  today = when.today
   if remembered is some(last) and today < last.planned_on {
     fail Problem { file: memory.file, message: "it's already been updated for {last.planned_on}" }
   }
@@ -49,23 +57,19 @@ pub fn parse(files: Files, when: When, remembered: Memory?, forget_runs: Bool) -
   known = weather.parse(files.weather, today)
   before = remembered else Memory { planned_on: today, open_from: settings.first_recent_day(today) }
 
-  first_night = first_needed(before, all_zones, calendar.week_start(today, settings.week_starts))
-  context = runs.Context {
-    hours: settings.hours,
-    time_zone,
-    first_night,
-    now,
-    counted: before.counted,
-  }
-
+  context = log_context(settings, all_zones, before, when)
   log = runs.parse(files.runs, all_zones, context)
   if not forget_runs { runs.refuse_missing(log, context, before.open_from) }
   Inputs { when, settings, all_zones, known, log, before }
 }
 
-// Returns the first night that counts toward the allowance or any zone's replay.
-fn first_needed(before: Memory, all_zones: [Zone], week_start: Date) -> Date {
-  var first = week_start
-  for zone in all_zones { first = min(first, before.opening(zone).date) }
-  first
+fn log_context(settings: Park, all_zones: [Zone], before: Memory, when: When) -> runs.Context {
+  // The log goes back far enough for the allowance, and for every zone's replay.
+  claim result.first_night <= calendar.week_start(when.today, settings.week_starts)
+  claim every zone in all_zones { result.first_night <= before.opening(zone).date }
+
+  When { today, now, time_zone } = when
+  var first_night = calendar.week_start(today, settings.week_starts)
+  for zone in all_zones { first_night = min(first_night, before.opening(zone).date) }
+  runs.Context { hours: settings.hours, time_zone, first_night, now, counted: before.counted }
 }

@@ -41,9 +41,22 @@ pub data Context {
 }
 
 pub fn parse(text: Str, zones: [Zone], context: Context) -> List<Run> {
+  // The log has each row from the first night on, and nothing else.
+  claim if succeeds {
+    is_permutation(result, recent_runs(sheet.rows<Entry>(file, text), context))
+  }
+
+  claim if succeeds {
+    could_have_run(result, zones, context.now) and has_no_repeats(result)
+  }
+
   names = Set.of(zones.map(zone => zone.name))
   var rows = List<Row<Run>>()
-  for row in sheet.rows<Entry>(file, text) {
+  entries = sheet.rows<Entry>(file, text)
+  for at, row in entries {
+    invariant rows.map(each => each.value) == recent_runs(entries[..at], context)
+    invariant could_have_run(rows.map(each => each.value), zones, context.now)
+
     line = row.line
     run = read_run(row.value, context)
       else fail Problem { file, line, message: "start must be like 2026-07-06 22:30" }
@@ -59,12 +72,45 @@ pub fn parse(text: Str, zones: [Zone], context: Context) -> List<Run> {
     rows.push(Row { line, value: run })
   }
 
+  spec unsorted = rows
   rows.sort_by(row => (row.value.zone[..], row.value.start))
+  proof permutation_map(rows, unsorted, row => row.value)
   refuse_overlaps(rows)
+  proof neighbors_are_enough(rows.map(row => row.value))
   rows.map(row => row.value)
 }
 
+spec fn recent_runs(entries: [Row<Entry>], context: Context) -> [Run] {
+  entries
+    .filter_map(row => read_run(row.value, context))
+    .filter(run => run.night >= context.first_night)
+}
+
+pub spec fn could_have_run(log: [Run], zones: [Zone], now: Moment) -> Bool {
+  every run in log {
+    run.start + 1m * run.minutes <= now and zones.any(zone => zone.name == run.zone)
+  }
+}
+
+// No two runs of a zone start together or overlap.
+pub spec fn has_no_repeats(log: [Run]) -> Bool {
+  every j in 0..log.size {
+    every i in 0..j { is_apart(log[i], log[j]) }
+  }
+}
+
+spec fn is_apart(earlier: Run, later: Run) -> Bool {
+  earlier.zone != later.zone
+    or (earlier.start < later.start and earlier.start + 1m * earlier.minutes <= later.start)
+}
+
 fn read_run(entry: Entry, context: Context) -> Run? {
+  claim if result is some(run) {
+    run.zone == entry.zone
+      and run.minutes == entry.minutes
+      and (if context.counted.get(run.id()) is some(night) { run.night == night })
+  }
+
   // A date alone would be read as midnight, which belongs to the night before.
   if not entry.start.contains(":") { return none }
   written = try clocks.parse_iso8601(entry.start)
@@ -79,6 +125,10 @@ fn read_run(entry: Entry, context: Context) -> Run? {
 
 // A zone can't run twice at once, so such rows would credit the same water twice.
 fn refuse_overlaps(sorted: [Row<Run>]) {
+  claim if succeeds {
+    every at in 1..sorted.size { is_apart(sorted[at - 1].value, sorted[at].value) }
+  }
+
   for at in 1..sorted.size {
     earlier = sorted[at - 1].value
     later = sorted[at].value
@@ -87,6 +137,23 @@ fn refuse_overlaps(sorted: [Row<Run>]) {
       message = "this repeats or overlaps the run on line {sorted[at - 1].line}"
       fail Problem { file, line: sorted[at].line, message }
     }
+  }
+}
+
+proof fn neighbors_are_enough(log: [Run]) {
+  require every j in 0..log.size {
+    every i in 0..j {
+      log[i].zone < log[j].zone or (log[i].zone == log[j].zone and log[i].start <= log[j].start)
+    }
+  }
+
+  require every at in 1..log.size { is_apart(log[at - 1], log[at]) }
+  claim has_no_repeats(log)
+
+  prove every j in 0..log.size {
+    every i in 0..j { is_apart(log[i], log[j]) }
+  } by {
+    prove is_apart(log[i], log[i + 1])
   }
 }
 
