@@ -1,12 +1,12 @@
 // How much of this week's water is left.
 import json { Json }
 import time { Date }
-import ./calendar { TimeZone }
+import ./calendar { Hours, TimeZone }
 import ./park { Liters, Park }
 import ./runs { Minutes, Run }
 import ./schedule { Schedule }
 import ./sheet { Problem }
-import ./zones { Zone }
+import ./zones { Flow, Zone }
 
 // What the log will show for one zone and night, if the schedule is followed.
 pub data Booking {
@@ -46,20 +46,57 @@ pub fn this_week(
   today: Date,
   time_zone: TimeZone,
 ) -> Allowance {
+  proved require zones.all_distinct(zone => zone.name)
+
+  spec first_day = calendar.week_start(today, park.week_starts)
+  spec counted = bookings.filter(booking => first_day <= booking.night < today)
+  claim succeeds == counted.all(booking => zones.any(zone => zone.name == booking.zone))
+  claim if succeeds {
+    result.week_start == first_day and result.weekly == park.weekly_liters
+  }
+
+  claim if succeeds { result.used == liters_run(log, zones, first_day) }
+  claim if succeeds {
+    result.held == liters_unreported(counted, log, zones, park.hours, time_zone)
+  }
+
   week_start = calendar.week_start(today, park.week_starts)
-  flows = Map.of(zones, zone => (zone.name, zone.liters_per_minute))
-  used = log.filter(run => run.night >= week_start).sum(run => run.minutes * flows[run.zone])
+  flows = flows_by_name(zones)
   booked = earlier_this_week(bookings, week_start, today)
+  prove identical(booked, counted)
   if booked.first_where(booking => not flows.has(booking.zone)) is some(orphan) {
     fail orphan.missing_zone()
   }
 
-  holds = booked.filter_map(booking => {
-    booking.hold(log, booking.opens else park.hours.night(booking.night, time_zone).opens)
-  })
-
+  used = log.filter(run => run.night >= week_start).sum(run => run.minutes * flows[run.zone])
+  prove used
+    == log.filter(run => run.night >= week_start).sum(run => run.minutes * flow_of(run.zone, zones))
+  holds = holds_for(booked, log, park.hours, time_zone)
+  prove every hold in holds { flows.get(hold.zone) == flow_of(hold.zone, zones) }
   held = holds.sum(hold => hold.minutes * flows[hold.zone])
+  prove held == liters_held(holds, zones)
   Allowance { week_start, weekly: park.weekly_liters, used, held, holds }
+}
+
+fn flows_by_name(zones: [Zone]) -> Map<Text, Flow> {
+  proved require zones.all_distinct(zone => zone.name)
+  claim every name: Text { result.has(name) == zones.any(zone => zone.name == name) }
+  claim every name: Text {
+    if result.get(name) is some(flow) { flow == flow_of(name, zones) }
+  }
+
+  Map.of(zones, zone => (zone.name, zone.liters_per_minute))
+}
+
+fn holds_for(booked: [Booking], log: [Run], hours: Hours, time_zone: TimeZone) -> List<Hold> {
+  claim result.all(hold => booked.any(booking => booking.zone == hold.zone))
+  claim every zones: List<Zone> {
+    liters_held(result, zones) == liters_unreported(booked, log, zones, hours, time_zone)
+  }
+
+  booked.filter_map(booking => {
+    booking.hold(log, booking.opens else hours.night(booking.night, time_zone).opens)
+  })
 }
 
 // Without its zone, a booking has no flow and can't be reported, so its water would be spent again.
@@ -91,6 +128,9 @@ fn Booking.hold(self, log: [Run], opens: Moment) -> Hold? {
   claim if rows_due > 0 and minutes_due > 0 {
     result is some(held) and held.rows >= rows_due and held.minutes >= minutes_due
   }
+
+  claim (result?.minutes else 0) == unreported_minutes(self, log, opens)
+  claim if result is some(held) { held.zone == @zone and held.night == @night }
 
   logged = runs_on(log, @zone, @night)
   reports = logged.filter(run => not is_early(run.start, run.minutes, opens))
@@ -128,4 +168,47 @@ pub fn book(schedule: Schedule, log: [Run], night: Date, opens: Moment) -> List<
 
 fn runs_on(log: [Run], zone: Str, night: Date) -> List<Run> {
   log.filter(run => run.zone == zone and run.night == night)
+}
+
+pub spec fn flow_of(name: Text, zones: [Zone]) -> Int {
+  zones.first_where(zone => zone.name == name)?.liters_per_minute else 0
+}
+
+pub spec fn liters_run(log: [Run], zones: [Zone], since: Date) -> Int {
+  log.sum(run => if run.night >= since { run.minutes * flow_of(run.zone, zones) } else { 0 })
+}
+
+spec fn liters_held(holds: [Hold], zones: [Zone]) -> Int {
+  holds.sum(hold => hold.minutes * flow_of(hold.zone, zones))
+}
+
+pub spec fn liters_unreported(
+  bookings: [Booking],
+  log: [Run],
+  zones: [Zone],
+  hours: Hours,
+  time_zone: TimeZone,
+) -> Int {
+  bookings.sum(booking => {
+    opens = booking.opens else hours.night(booking.night, time_zone).opens
+    unreported_minutes(booking, log, opens) * flow_of(booking.zone, zones)
+  })
+}
+
+// The log is expected to show the scheduled runs, and the prior ones that reach into the hours.
+// Whatever it lacks of their minutes is unreported, until it has as many rows.
+pub spec fn unreported_minutes(booking: Booking, log: [Run], opens: Moment) -> Int {
+  own = log.filter(run => run.zone == booking.zone and run.night == booking.night)
+  shown = own.filter(run => reaches_hours(run.start, run.minutes, opens))
+  early = booking.prior.filter(prior => {
+    minutes = own.first_where(run => run.start == prior.start)?.minutes else prior.minutes
+    not reaches_hours(prior.start, minutes, opens)
+  })
+
+  if shown.size >= booking.rows - early.size { return 0 }
+  max(booking.minutes - early.sum(run => run.minutes) - shown.sum(run => run.minutes), 0)
+}
+
+spec fn reaches_hours(start: Moment, minutes: Minutes, opens: Moment) -> Bool {
+  start >= opens or start + 1m * minutes > opens
 }

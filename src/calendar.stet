@@ -12,10 +12,14 @@ pub Weekday is Json
 pub type Today = Date where 2 <= it.year <= 9998, "must be in the years 2 to 9998"
 
 pub fn days_after(date: Date, days: Int) -> Date {
+  claim time.epoch_day(result) == time.epoch_day(date) + days
+
   date.plus_days(days) else panic("today is far from the ends of the calendar")
 }
 
 pub fn week_start(today: Date, first: Weekday) -> Date {
+  claim 0 <= time.days_between(result, today) <= 6 and result.weekday() == Int(first) + 1
+
   days_after(today, -(today.weekday() - 1 - Int(first)).floor_mod(7))
 }
 

@@ -55,6 +55,7 @@ fn decide(given: Inputs) -> Plan {
   claim if succeeds { promises.uses_the_listed_zones(result, given) }
   claim if succeeds { promises.lines_up_by_need(result, given.when.today) }
   claim if succeeds { promises.waters_all_it_can(result) }
+  claim if succeeds { promises.counts_the_whole_week(result.allowance, given) }
 
   Inputs { when, settings, all_zones, known, log, before } = given
   When { today, time_zone, .. } = when

@@ -1,5 +1,6 @@
 // What every plan keeps to, in terms of the inputs that it was made from. Only claims use these.
 import time { Date }
+import ./allowance { Allowance }
 import ./inputs { Inputs }
 import ./morning { Plan }
 import ./needs
@@ -28,4 +29,18 @@ pub spec fn waters_all_it_can(plan: Plan) -> Bool {
   week = plan.allowance
   left = max(week.weekly - week.used - week.held, 0)
   schedule.serves_in_turn(plan.schedule.grants, plan.requests, left, plan.night.minutes)
+}
+
+// Used is all of the week's logged runs, and Held all that's unreported of its earlier nights. Each
+// of those is for a zone that's listed, so none counts at a flow of 0.
+pub spec fn counts_the_whole_week(week: Allowance, given: Inputs) -> Bool {
+  Inputs { when, settings, all_zones, log, before, .. } = given
+  booked = before.bookings.filter(booking => week.week_start <= booking.night < when.today)
+  week.weekly == settings.weekly_liters
+    and 0 <= time.days_between(week.week_start, when.today) <= 6
+    and week.week_start.weekday() == Int(settings.week_starts) + 1
+    and booked.all(booking => all_zones.any(zone => zone.name == booking.zone))
+    and week.used == allowance.liters_run(log, all_zones, week.week_start)
+    and week.held
+      == allowance.liters_unreported(booked, log, all_zones, settings.hours, when.time_zone)
 }
