@@ -1,4 +1,6 @@
 // How much of this week's water is left.
+part allowance_rules
+
 import json { Json }
 import time { Date }
 import ./calendar { Hours, TimeZone }
@@ -6,6 +8,7 @@ import ./park { Liters, Park }
 import ./runs { Minutes, Run }
 import ./schedule { Schedule }
 import ./sheet { Problem }
+import ./timetable { minutes_of }
 import ./zones { Flow, Zone }
 
 // What the log will show for one zone and night, if the schedule is followed.
@@ -139,6 +142,11 @@ fn Booking.hold(self, log: [Run], opens: Moment) -> Hold? {
     is_early(prior.start, latest, opens)
   })
 
+  prove logged == own_runs(self, log)
+  prove reports == in_hours
+  prove reports == runs_in_hours(logged, opens)
+  prove left_out == @prior.filter(prior => is_now_early(prior, logged, opens))
+  prove left_out.sum(run => run.minutes) <= @prior.sum(run => run.minutes)
   rows = Int(@rows) - left_out.size - reports.size
   minutes = Int(@minutes) - left_out.sum(run => run.minutes) - reports.sum(run => run.minutes)
   if rows > 0 and minutes > 0 { Hold { night: @night, zone: @zone, rows, minutes } } else { none }
@@ -152,8 +160,21 @@ fn is_early(start: Moment, minutes: Minutes, opens: Moment) -> Bool {
 
 // Runs that are already logged for today are included, so that they can't pass for tonight's.
 pub fn book(schedule: Schedule, log: [Run], night: Date, opens: Moment) -> List<Booking> {
+  proved require every at, grant in schedule.grants {
+    minutes_of(schedule.cycles, at) == grant.minutes
+  }
+
+  claim books_every_minute(result, schedule, log, night, opens)
+
   var bookings = List<Booking>()
   for at, grant in schedule.grants {
+    invariant bookings.size == schedule.grants[..at].count(each => each.minutes > 0)
+    invariant bookings.all(booking => booking.night == night and booking.opens == opens)
+    invariant every i in 0..at {
+      schedule.grants[i].minutes == 0
+        or any booking in bookings { is_booking_of(booking, schedule, i, log) }
+    }
+
     if grant.minutes == 0 { continue }
     zone = grant.zone.name
     prior =
@@ -161,6 +182,7 @@ pub fn book(schedule: Schedule, log: [Run], night: Date, opens: Moment) -> List<
     rows = prior.size + schedule.cycles.count(cycle => cycle.request == at)
     minutes = prior.sum(run => run.minutes) + grant.minutes
     bookings.push(Booking { night, zone, rows: u32(rows), minutes: u32(minutes), opens, prior })
+    prove is_booking_of(bookings[bookings.size - 1], schedule, at, log)
   }
 
   bookings
@@ -168,47 +190,4 @@ pub fn book(schedule: Schedule, log: [Run], night: Date, opens: Moment) -> List<
 
 fn runs_on(log: [Run], zone: Str, night: Date) -> List<Run> {
   log.filter(run => run.zone == zone and run.night == night)
-}
-
-pub spec fn flow_of(name: Text, zones: [Zone]) -> Int {
-  zones.first_where(zone => zone.name == name)?.liters_per_minute else 0
-}
-
-pub spec fn liters_run(log: [Run], zones: [Zone], since: Date) -> Int {
-  log.sum(run => if run.night >= since { run.minutes * flow_of(run.zone, zones) } else { 0 })
-}
-
-spec fn liters_held(holds: [Hold], zones: [Zone]) -> Int {
-  holds.sum(hold => hold.minutes * flow_of(hold.zone, zones))
-}
-
-pub spec fn liters_unreported(
-  bookings: [Booking],
-  log: [Run],
-  zones: [Zone],
-  hours: Hours,
-  time_zone: TimeZone,
-) -> Int {
-  bookings.sum(booking => {
-    opens = booking.opens else hours.night(booking.night, time_zone).opens
-    unreported_minutes(booking, log, opens) * flow_of(booking.zone, zones)
-  })
-}
-
-// The log is expected to show the scheduled runs, and the prior ones that reach into the hours.
-// Whatever it lacks of their minutes is unreported, until it has as many rows.
-pub spec fn unreported_minutes(booking: Booking, log: [Run], opens: Moment) -> Int {
-  own = log.filter(run => run.zone == booking.zone and run.night == booking.night)
-  shown = own.filter(run => reaches_hours(run.start, run.minutes, opens))
-  early = booking.prior.filter(prior => {
-    minutes = own.first_where(run => run.start == prior.start)?.minutes else prior.minutes
-    not reaches_hours(prior.start, minutes, opens)
-  })
-
-  if shown.size >= booking.rows - early.size { return 0 }
-  max(booking.minutes - early.sum(run => run.minutes) - shown.sum(run => run.minutes), 0)
-}
-
-spec fn reaches_hours(start: Moment, minutes: Minutes, opens: Moment) -> Bool {
-  start >= opens or start + 1m * minutes > opens
 }

@@ -35,6 +35,8 @@ pub fn parse(saved: [u8]) -> Memory {
 // plan, though not the minutes that they had. A guess could release scheduled water, so none of a
 // booking's minutes are put down to them.
 fn Memory.recover_prior_runs(edit self) {
+  claim if (old @bookings).all(booking => booking.opens is not none) { identical(self, old self) }
+
   for edit booking in @bookings {
     if booking.opens is not none or booking.night != @planned_on { continue }
     booking.prior = @counted
@@ -43,7 +45,12 @@ fn Memory.recover_prior_runs(edit self) {
   }
 }
 
-pub fn Memory.encode(self) -> List<u8> { "{json.encode(self)}\n".into_bytes() }
+pub fn Memory.encode(self) -> List<u8> {
+  // It reads back as it is, unless it still has a booking from older memory.
+  claim if @bookings.all(booking => booking.opens is not none) { parse(result) == self }
+
+  "{json.encode(self)}\n".into_bytes()
+}
 
 // Returns where a zone's replay starts: its settled moisture, or a check of its soil that's newer.
 pub fn Memory.opening(self, zone: Zone) -> Level {

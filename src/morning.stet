@@ -56,6 +56,7 @@ fn decide(given: Inputs) -> Plan {
   claim if succeeds { promises.lines_up_by_need(result, given.when.today) }
   claim if succeeds { promises.waters_all_it_can(result) }
   claim if succeeds { promises.counts_the_whole_week(result.allowance, given) }
+  claim if succeeds { promises.remembers_what_is_scheduled(result, given) }
 
   Inputs { when, settings, all_zones, known, log, before } = given
   When { today, time_zone, .. } = when

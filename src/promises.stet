@@ -44,3 +44,18 @@ pub spec fn counts_the_whole_week(week: Allowance, given: Inputs) -> Bool {
     and week.held
       == allowance.liters_unreported(booked, log, all_zones, settings.hours, when.time_zone)
 }
+
+// All of tonight is booked, and an earlier booking stays as it is while any week could include it.
+pub spec fn remembers_what_is_scheduled(plan: Plan, given: Inputs) -> Bool {
+  today = given.when.today
+  kept = given.before.bookings.filter(booking => 1 <= time.days_between(booking.night, today) < 7)
+  kept.is_prefix_of(plan.memory.bookings)
+    and allowance.books_every_minute(
+      plan.memory.bookings[kept.size..],
+      plan.schedule,
+      given.log,
+      today,
+      plan.night.opens,
+    )
+    and plan.memory.planned_on == today
+}

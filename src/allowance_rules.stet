@@ -1,0 +1,162 @@
+// The terms that the allowance's claims use, and what follows from them.
+part of allowance
+
+pub spec fn flow_of(name: Text, zones: [Zone]) -> Int {
+  zones.first_where(zone => zone.name == name)?.liters_per_minute else 0
+}
+
+pub spec fn liters_run(log: [Run], zones: [Zone], since: Date) -> Int {
+  log.sum(run => if run.night >= since { run.minutes * flow_of(run.zone, zones) } else { 0 })
+}
+
+spec fn liters_held(holds: [Hold], zones: [Zone]) -> Int {
+  holds.sum(hold => hold.minutes * flow_of(hold.zone, zones))
+}
+
+pub spec fn liters_unreported(
+  bookings: [Booking],
+  log: [Run],
+  zones: [Zone],
+  hours: Hours,
+  time_zone: TimeZone,
+) -> Int {
+  bookings.sum(booking => {
+    opens = booking.opens else hours.night(booking.night, time_zone).opens
+    unreported_minutes(booking, log, opens) * flow_of(booking.zone, zones)
+  })
+}
+
+// The log is expected to show the scheduled runs, and the prior ones that reach into the hours.
+// Whatever it lacks of their minutes is unreported, until it has as many rows.
+pub spec fn unreported_minutes(booking: Booking, log: [Run], opens: Moment) -> Int {
+  own = own_runs(booking, log)
+  shown = runs_in_hours(own, opens)
+  early = booking.prior.filter(prior => is_now_early(prior, own, opens))
+  if shown.size >= booking.rows - early.size { return 0 }
+  max(booking.minutes - early.sum(run => run.minutes) - shown.sum(run => run.minutes), 0)
+}
+
+spec fn own_runs(booking: Booking, log: [Run]) -> [Run] {
+  log.filter(run => run.zone == booking.zone and run.night == booking.night)
+}
+
+spec fn runs_in_hours(own: [Run], opens: Moment) -> [Run] {
+  own.filter(run => reaches_hours(run.start, run.minutes, opens))
+}
+
+spec fn is_now_early(prior: PriorRun, own: [Run], opens: Moment) -> Bool {
+  not reaches_hours(prior.start, minutes_at(own, prior.start) else prior.minutes, opens)
+}
+
+spec fn minutes_at(own: [Run], start: Moment) -> Minutes? {
+  own.first_where(run => run.start == start)?.minutes
+}
+
+spec fn reaches_hours(start: Moment, minutes: Minutes, opens: Moment) -> Bool {
+  start >= opens or start + 1m * minutes > opens
+}
+
+// Each zone that's to be watered has a booking, and there are no others.
+pub spec fn books_every_minute(
+  bookings: [Booking],
+  schedule: Schedule,
+  log: [Run],
+  night: Date,
+  opens: Moment,
+) -> Bool {
+  bookings.size == schedule.grants.count(grant => grant.minutes > 0)
+    and bookings.all(booking => booking.night == night and booking.opens == opens)
+    and every at, grant in schedule.grants {
+      grant.minutes == 0 or any booking in bookings { is_booking_of(booking, schedule, at, log) }
+    }
+}
+
+pub spec fn is_booking_of(booking: Booking, schedule: Schedule, at: Int, log: [Run]) -> Bool {
+  schedule.grants.get(at) is some(grant)
+    and booking.zone == grant.zone.name
+    and lists_as_prior(booking, log)
+    and booking.rows == booking.prior.size + schedule.cycles.count(cycle => cycle.request == at)
+    and booking.minutes == booking.prior.sum(run => run.minutes) + minutes_of(schedule.cycles, at)
+}
+
+spec fn lists_as_prior(booking: Booking, log: [Run]) -> Bool {
+  booking.prior
+    == own_runs(booking, log).map(run => PriorRun { start: run.start, minutes: run.minutes })
+}
+
+// Whatever was in the log when a night was planned, all that's scheduled is held until it changes.
+pub proof fn a_new_booking_is_held_in_full(
+  booking: Booking,
+  schedule: Schedule,
+  at: Size,
+  log: [Run],
+  opens: Moment,
+) {
+  require is_booking_of(booking, schedule, at, log) and runs.has_no_repeats(log)
+  claim unreported_minutes(booking, log, opens) == minutes_of(schedule.cycles, at)
+
+  own = own_runs(booking, log)
+  prove runs.has_no_repeats(own)
+  prove own.all_distinct(run => run.start)
+  prove every i, prior in booking.prior { minutes_at(own, prior.start) == prior.minutes } by {
+    prove own[i].start == prior.start and own[i].minutes == prior.minutes
+  }
+
+  early = booking.prior.filter(prior => is_now_early(prior, own, opens))
+  prove identical(
+    early,
+    booking.prior.filter(prior => not reaches_hours(prior.start, prior.minutes, opens)),
+  )
+  shown = runs_in_hours(own, opens)
+  prove early.size + shown.size == booking.prior.size
+  prove early.sum(run => run.minutes) + shown.sum(run => run.minutes)
+    == booking.prior.sum(run => run.minutes)
+  prove if schedule.cycles.count(cycle => cycle.request == at) == 0 {
+    minutes_of(schedule.cycles, at) == 0
+  }
+}
+
+// Logging or deleting an early run after the plan changes nothing that's held.
+pub proof fn an_early_run_releases_nothing(
+  booking: Booking,
+  above: [Run],
+  early: Run,
+  below: [Run],
+  opens: Moment,
+) {
+  require early.start < opens and early.start + 1m * early.minutes <= opens
+  require booking.prior.all(prior => prior.start != early.start)
+  claim unreported_minutes(booking, above + [early] + below, opens)
+    == unreported_minutes(booking, above + below, opens)
+
+  with_it = own_runs(booking, above + [early] + below)
+  without_it = own_runs(booking, above + below)
+  prove without_it == own_runs(booking, above) + own_runs(booking, below)
+  if early.zone == booking.zone and early.night == booking.night {
+    prove with_it == own_runs(booking, above) + [early] + own_runs(booking, below)
+    prove runs_in_hours(with_it, opens) == runs_in_hours(without_it, opens)
+    prove every prior in booking.prior {
+      minutes_at(with_it, prior.start) == minutes_at(without_it, prior.start)
+    } by {
+      another_start_is_passed_over(
+        own_runs(booking, above),
+        early,
+        own_runs(booking, below),
+        prior.start,
+      )
+    }
+
+    filter_same(
+      booking.prior,
+      prior => is_now_early(prior, with_it, opens),
+      prior => is_now_early(prior, without_it, opens),
+    )
+  } else {
+    prove with_it == without_it
+  }
+}
+
+proof fn another_start_is_passed_over(above: [Run], other: Run, below: [Run], start: Moment) {
+  require other.start != start
+  claim minutes_at(above + [other] + below, start) == minutes_at(above + below, start)
+}
