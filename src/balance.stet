@@ -1,5 +1,7 @@
 // Carries a zone's moisture from one morning to another, by the weather and the logged runs.
-import time { Date }
+part balance_rules
+
+import time { Date, date_of_epoch_day, epoch_day }
 import ./calendar
 import ./runs { Run, minutes_run }
 import ./soil { Flows, Moisture }
@@ -19,6 +21,9 @@ fn flows(zone: Zone, day: Day, runs: [Run]) -> Flows {
     runs.any(run => run.zone == zone.name and run.night == day.date)
   }
 
+  claim result.rain == day.rain.mm
+  claim result.drying.units == (day.drying.mm.units * zone.drying_percent + 50) / 100
+
   drying = day.drying.mm.mul_div(zone.drying_percent, 100, :half_up)
     else panic("a depth and a percentage are both small")
   watering = zone.mm_per_hour.mul_div(minutes_run(runs, zone.name, day.date), 60, :down)
@@ -32,8 +37,32 @@ pub fn carry(zone: Zone, from: Level, to: Date, weather: Weather, runs: [Run]) -
     result.date == to and 0 <= result.moisture.mm <= zone.capacity_mm
   }
 
-  own_runs = runs.filter(run => run.zone == zone.name)
-  dates = from.date.through(calendar.days_after(to, -1))
-  days = dates.map(date => flows(zone, weather.on(date), own_runs))
+  claim if succeeds {
+    result.moisture.mm.units == moisture_on(zone, from, epoch_day(to), weather, runs)
+  }
+
+  days = daily_flows(zone, from.date, to, weather, runs)
+  proof replaying_gives_moisture_on(zone, from, days, weather, runs)
   Level { date: to, moisture: soil.replay(from.moisture, days, zone.capacity_mm) }
+}
+
+fn daily_flows(zone: Zone, first: Date, end: Date, weather: Weather, runs: [Run]) -> List<Flows> {
+  claim if succeeds {
+    result.size == max(epoch_day(end) - epoch_day(first), 0)
+      and are_flows_from(result, zone, first, weather, runs)
+  }
+
+  own_runs = runs.filter(run => run.zone == zone.name)
+  var days = List<Flows>()
+  for at, date in first.through(calendar.days_after(end, -1)) {
+    invariant days.size == at and are_flows_from(days, zone, first, weather, runs)
+
+    proof time.epoch_day_round_trip(date)
+    prove date == date_of_epoch_day(epoch_day(first) + at)
+    prove watering_on(zone, date, own_runs) == watering_on(zone, date, runs)
+    days.push(flows(zone, weather.on(date), own_runs))
+    prove are_flows_on(days[at], zone, date, weather, runs)
+  }
+
+  days
 }

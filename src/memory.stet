@@ -55,6 +55,12 @@ pub fn Memory.encode(self) -> List<u8> {
 // Returns where a zone's replay starts: its settled moisture, or a check of its soil that's newer.
 pub fn Memory.opening(self, zone: Zone) -> Level {
   claim result.moisture.mm <= zone.capacity_mm
+  claim if zone.checked_on >= @open_from or not @settled.has(zone.name) {
+    result.date == zone.checked_on and result.moisture.mm == zone.checked_mm
+  } else {
+    result.date == @open_from
+      and result.moisture.mm == min(@settled[zone.name].mm, zone.capacity_mm)
+  }
 
   if zone.checked_on < @open_from and @settled.get(zone.name) is some(kept) {
     // If the capacity has been lowered since, the excess has drained.

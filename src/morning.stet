@@ -57,6 +57,7 @@ fn decide(given: Inputs) -> Plan {
   claim if succeeds { promises.waters_all_it_can(result) }
   claim if succeeds { promises.counts_the_whole_week(result.allowance, given) }
   claim if succeeds { promises.remembers_what_is_scheduled(result, given) }
+  claim if succeeds { promises.credits_only_logged_runs(result, given) }
 
   Inputs { when, settings, all_zones, known, log, before } = given
   When { today, time_zone, .. } = when
@@ -104,6 +105,8 @@ fn standing(zone: Zone, before: Memory, today: Date, known: Weather, log: [Run])
     result.outlook.zone == zone and result.mm <= zone.capacity_mm
   }
 
+  claim if succeeds { promises.is_shown_right(result, before, today, known, log) }
+
   opening = before.opening(zone)
   level = balance.carry(zone, opening, today, known, log)
   unrevised = balance.carry(zone, opening, today, known.reverted(before.weather_used), log)
@@ -123,8 +126,16 @@ fn settle(
   known: Weather,
   log: [Run],
 ) -> Map<Text, Moisture> {
+  proved require all_zones.all_distinct(zone => zone.name)
+  claim if succeeds {
+    promises.is_settled_right(result, all_zones, before, date, known, log)
+  }
+
   var settled = Map<Text, Moisture>()
-  for zone in all_zones {
+  for at, zone in all_zones {
+    invariant promises.is_settled_right(settled, all_zones[..at], before, date, known, log)
+
+    prove not settled.has(zone.name)
     opening = before.opening(zone)
     if opening.date <= date {
       settled[zone.name] = balance.carry(zone, opening, date, known, log).moisture

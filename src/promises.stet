@@ -1,10 +1,16 @@
 // What every plan keeps to, in terms of the inputs that it was made from. Only claims use these.
-import time { Date }
+import time { Date, epoch_day }
 import ./allowance { Allowance }
+import ./balance { moisture_on }
 import ./inputs { Inputs }
-import ./morning { Plan }
+import ./memory { Memory }
+import ./morning { Plan, Standing }
 import ./needs
+import ./runs { Run }
 import ./schedule
+import ./soil { Moisture }
+import ./weather { Weather }
+import ./zones { Zone }
 
 // The slopes, flows and capacities that the other claims go by are those in zones.csv, and no zone
 // can get around its pause by having two grants.
@@ -58,4 +64,47 @@ pub spec fn remembers_what_is_scheduled(plan: Plan, given: Inputs) -> Bool {
       plan.night.opens,
     )
     and plan.memory.planned_on == today
+}
+
+// The moisture that's shown and remembered comes from the weather and the logged runs alone. No
+// schedule or booking comes into it.
+pub spec fn credits_only_logged_runs(plan: Plan, given: Inputs) -> Bool {
+  Inputs { when, settings, all_zones, known, log, before } = given
+  oldest_open = max(epoch_day(before.open_from), epoch_day(when.today) - settings.replay_days)
+  plan.standings.all(each => is_shown_right(each, before, when.today, known, log))
+    and epoch_day(plan.memory.open_from) == oldest_open
+    and is_settled_right(plan.memory.settled, all_zones, before, plan.memory.open_from, known, log)
+}
+
+pub spec fn is_shown_right(
+  shown: Standing,
+  before: Memory,
+  today: Date,
+  known: Weather,
+  log: [Run],
+) -> Bool {
+  zone = shown.outlook.zone
+  from = before.opening(zone)
+  shown.mm.units == moisture_on(zone, from, epoch_day(today), known, log)
+    and shown.outlook.mm.units == moisture_on(zone, from, epoch_day(today) + 1, known, log)
+}
+
+pub spec fn is_settled_right(
+  settled: Map<Text, Moisture>,
+  zones: [Zone],
+  before: Memory,
+  date: Date,
+  known: Weather,
+  log: [Run],
+) -> Bool {
+  (every name, _ in settled { zones.any(zone => zone.name == name) }) and every zone in zones {
+    from = before.opening(zone)
+    if settled.get(zone.name) is some(kept) {
+      from.date <= date
+        and kept.mm <= zone.capacity_mm
+        and kept.mm.units == moisture_on(zone, from, epoch_day(date), known, log)
+    } else {
+      from.date > date
+    }
+  }
 }

@@ -51,7 +51,7 @@ pub fn replay(opening: Moisture, days: [Flows], capacity: Depth) -> Moisture {
   Moisture { mm, unmet }
 }
 
-spec fn day_by_day(opening: Depth, days: [Flows], capacity: Depth) -> Depth {
+pub spec fn day_by_day(opening: Depth, days: [Flows], capacity: Depth) -> Depth {
   last = days.last() else return opening
   before = day_by_day(opening, days[..days.size - 1], capacity)
   min(max(before + last.rain - last.drying, 0) + last.watering, capacity)

@@ -56,10 +56,21 @@ pub fn parse(text: Str, today: Date) -> Weather {
 
 // Fails for a day that the file leaves out, since any guess would be carried on in the soil.
 pub fn Weather.on(self, date: Date) -> Day {
+  claim succeeds == (@rain.has(date) and @drying.has(date))
+  claim if succeeds {
+    result.date == date
+      and result.rain.mm.units == @rain_on(date)
+      and result.drying.mm.units == @drying_on(date)
+  }
+
   rain = @rain.get(date) else fail Problem { file, message: "there's no rain_mm for {date}" }
   drying = @drying.get(date) else fail Problem { file, message: "there's no drying_mm for {date}" }
   Day { date, rain, drying }
 }
+
+// These two are in hundredths of a millimeter.
+pub spec fn Weather.rain_on(self, date: Date) -> Int { @rain.get(date)?.mm.units else 0 }
+pub spec fn Weather.drying_on(self, date: Date) -> Int { @drying.get(date)?.mm.units else 0 }
 
 // Returns those of these days that have both their rain and their drying.
 pub fn Weather.days(self, first: Date, last: Date) -> List<Day> {
