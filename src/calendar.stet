@@ -1,4 +1,6 @@
 // The permitted hours and the allowance's week. A night is named by the date of its evening.
+part calendar_rules
+
 import json { Json }
 import time { Date, TimeOfDay }
 import zone { LocalTime }
@@ -47,6 +49,12 @@ pub data Night { opens: Moment, minutes: Size }
 
 // If a change of the clocks skips or repeats either end, this takes the shorter night.
 pub fn Hours.night(self, date: Date, time_zone: TimeZone) -> Night {
+  claim every moment: Moment {
+    if result.includes(moment) { @permit(moment, date, time_zone) }
+  }
+
+  claim @are_used_in_full(result, date, time_zone)
+
   tomorrow = days_after(date, 1)
   opening = LocalTime { date: if @opens_next_day() { tomorrow } else { date }, time: @from }
   closing = LocalTime { date: if @closes_next_day() { tomorrow } else { date }, time: @until }
@@ -58,5 +66,50 @@ pub fn Hours.night(self, date: Date, time_zone: TimeZone) -> Night {
     :unique(moment) | :ambiguous(moment, _) | :skipped(moment, _) => moment
   }
 
-  Night { opens, minutes: if closes > opens { (closes - opens).seconds() / 60 } else { 0 } }
+  prove opening.date.at(opening.time).micros() == @opening_micros(date)
+  prove closing.date.at(closing.time).micros() == @opening_micros(date) + @length() * minute_micros
+  prove every start: Moment {
+    if 0 < date.year < 9998 and @run_steadily_from(start, date, time_zone) {
+      opens == start
+        and closes == start + 1m * @length()
+        and reaches_steadily(start, opening, closing, time_zone)
+    }
+  } by {
+    prove 0 < tomorrow.year < 9999
+    prove time_zone.shows(start, opening)
+    prove time_zone.shows(start + 1m * @length(), closing)
+  }
+
+  ends = min(closes, first_outside(opens, opening, closing, time_zone))
+  Night { opens, minutes: if ends > opens { (ends - opens).seconds() / 60 } else { 0 } }
+}
+
+// Follows the clocks from `start`, through each of their changes, until they reach `closing` or
+// jump out of the hours.
+fn first_outside(
+  start: Moment,
+  opening: LocalTime,
+  closing: LocalTime,
+  time_zone: TimeZone,
+) -> Moment {
+  claim stays_between(start, result, opening, closing, time_zone)
+  claim if reaches_steadily(start, opening, closing, time_zone) {
+    result.micros() - start.micros() == span(opening, closing)
+  }
+
+  var since = start
+  loop {
+    invariant stays_between(start, since, opening, closing, time_zone)
+    invariant start <= since
+    invariant if reaches_steadily(start, opening, closing, time_zone) {
+      since.micros() - start.micros() < span(opening, closing)
+    }
+
+    shown = since + 1s * time_zone.offset_at(since).seconds
+    left = closing.date.at(closing.time) - shown
+    if shown < opening.date.at(opening.time) or left <= 0s { return since }
+    change = time_zone.next_change(since) else return since + left
+    if since + left <= change { return since + left }
+    since = change
+  }
 }

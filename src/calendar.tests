@@ -46,3 +46,12 @@ test "a week starts on the chosen day" {
   expect week_start(july(each(6..=12)), :monday) == july(6)
   expect week_start(july(each(12..=18)), :sunday) == july(12)
 }
+
+test "a night ends as soon as a change of the clocks takes them out of the hours" {
+  // At 22:30 these clocks jump to 07:30, and an hour later they go back to 23:30.
+  opens = july(6).start_of_day() + 22h
+  usual = zone.Offset { seconds: 0, name: "A" }
+  ahead = zone.Offset { seconds: 9 * 3600, name: "B" }
+  erratic = zone.Zone.from_changes(usual, [(opens + 30m, ahead), (opens + 90m, usual)])
+  expect hours("22:00", "06:00").night(july(6), erratic) == Night { opens, minutes: 30 }
+}

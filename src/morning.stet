@@ -58,6 +58,7 @@ fn decide(given: Inputs) -> Plan {
   claim if succeeds { promises.counts_the_whole_week(result.allowance, given) }
   claim if succeeds { promises.remembers_what_is_scheduled(result, given) }
   claim if succeeds { promises.credits_only_logged_runs(result, given) }
+  claim if succeeds { promises.keeps_to_the_clock(result, given) }
 
   Inputs { when, settings, all_zones, known, log, before } = given
   When { today, time_zone, .. } = when

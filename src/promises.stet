@@ -2,7 +2,8 @@
 import time { Date, epoch_day }
 import ./allowance { Allowance }
 import ./balance { moisture_on }
-import ./inputs { Inputs }
+import ./calendar { minute_micros }
+import ./inputs { Inputs, When }
 import ./memory { Memory }
 import ./morning { Plan, Standing }
 import ./needs
@@ -105,6 +106,20 @@ pub spec fn is_settled_right(
         and kept.mm.units == moisture_on(zone, from, epoch_day(date), known, log)
     } else {
       from.date > date
+    }
+  }
+}
+
+// Whenever a valve is open, the local clock is inside tonight's hours.
+pub spec fn keeps_to_the_clock(plan: Plan, given: Inputs) -> Bool {
+  When { today, time_zone, .. } = given.when
+  hours = given.settings.hours
+  hours.are_used_in_full(plan.night, today, time_zone) and every cycle in plan.schedule.cycles {
+    every moment: Moment {
+      elapsed = moment.micros() - plan.night.opens.micros()
+      if cycle.start * minute_micros <= elapsed < (cycle.start + cycle.minutes) * minute_micros {
+        hours.permit(moment, today, time_zone)
+      }
     }
   }
 }
