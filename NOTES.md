@@ -24,7 +24,7 @@
 - A zone whose last watering is unreported may be scheduled again, since its soil got no credit.
 - Slopes start early, and flat zones run in one go each, during the pauses. A pause may be longer than the slope needs.
 - Hours that begin before noon and end the same day, such as 02:00 to 06:00, are on the morning after the plan's date.
-- If a change of the clocks skips or repeats either end of the hours, the night is the shorter one. On a night with a change, times are printed with the zone's abbreviation.
+- If a change of the clocks skips or repeats either end of the hours, the night is the shorter one. It also ends at any change that takes the clock out of the hours. If the clocks change during it, or show either of its ends twice, times are printed with the zone's abbreviation.
 - A run counts under the previous night if it starts before that night's hours close, and otherwise under its own date. It keeps that night if the hours are changed later.
 - A logged start in a repeated hour means the first one, unless it has an offset, as in `2026-11-01 01:10-05:00`.
 - A zone's night is reported once the log has all of its scheduled minutes, or a row for each scheduled run. Early runs don't count toward either. A row that was logged before the night's last plan counts only for the minutes that it has gained since.

@@ -49,6 +49,13 @@ fn run(options: Options) -> Text {
   claim if options.dry_run { plan_and_remember never called }
   claim never uses files except [files.read, plan_and_remember]
 
+  // What's printed is a plan as it was made, by the same clocks.
+  claim before report.text(shown, clocks) {
+    any morning.plan(_, planned_for, _, _) returned made {
+      identical(shown, made) and identical(clocks, planned_for.time_zone)
+    }
+  }
+
   folder = options.folder.path()
   when = read_clock(options)
   plan = if options.dry_run {

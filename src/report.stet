@@ -2,10 +2,15 @@
 import unicode
 import ./calendar { TimeZone }
 import ./morning { Plan, Standing }
+import ./schedule { Schedule }
 import ./soil { Mm }
 import ./weather { Reading }
 
 pub fn text(plan: Plan, time_zone: TimeZone) -> Text {
+  claim before cycle_rows(schedule, opens, _, clocks) {
+    schedule == plan.schedule and opens == plan.night.opens and identical(clocks, time_zone)
+  }
+
   sections = [
     heading(plan),
     weather_notes(plan),
@@ -83,20 +88,40 @@ fn decision(plan: Plan, standing: Standing) -> Text {
 }
 
 fn night_table(plan: Plan, time_zone: TimeZone) -> Text {
-  cycles = plan.schedule.cycles
-  if cycles.is_empty() { return "No watering tonight.\n" }
+  if plan.schedule.cycles.is_empty() { return "No watering tonight.\n" }
 
   opens = plan.night.opens
   closes = opens + 1m * plan.night.minutes
-  clock = if time_zone.offset_at(opens) == time_zone.offset_at(closes) {
-    "%H:%M"
-  } else {
-    "%H:%M %Z"
-  }
-
+  clock = if needs_abbreviation(opens, closes, time_zone) { "%H:%M %Z" } else { "%H:%M" }
   var rows: List<List<Text>> = [["Start", "End", "Zone", "Minutes", "Liters"]]
+  rows.append(cycle_rows(plan.schedule, opens, clock, time_zone))
+  "Tonight, between {time_zone.format("%a {clock}", opens)} "
+    + "and {time_zone.format("%a {clock}", closes)}\n"
+    + unicode.format_table(rows, [:left, :left, :left, :right, :right])
+}
+
+// The clocks may change during the night, or repeat an hour that only one end of it reaches into.
+fn needs_abbreviation(opens: Moment, closes: Moment, time_zone: TimeZone) -> Bool {
+  time_zone.offset_at(opens) != time_zone.offset_at(closes)
+    or [opens, closes].any(end => time_zone.to_moment(time_zone.to_local(end)) is :ambiguous(..))
+}
+
+fn cycle_rows(
+  schedule: Schedule,
+  opens: Moment,
+  clock: Str,
+  time_zone: TimeZone,
+) -> List<List<Text>> {
+  claim result.size == schedule.cycles.size
+  claim every at, row in result { shows_cycle(row, schedule, at, opens, clock, time_zone) }
+
+  cycles = schedule.cycles
+  var rows = List<List<Text>>()
   for at, cycle in cycles {
-    zone = plan.schedule.grants[cycle.request].zone
+    invariant rows.size == at
+      and every i, row in rows { shows_cycle(row, schedule, i, opens, clock, time_zone) }
+
+    zone = schedule.grants[cycle.request].zone
     var row: List<Text> = [
       time_zone.format(clock, opens + 1m * cycle.start),
       time_zone.format(clock, opens + 1m * cycle.end()),
@@ -111,9 +136,23 @@ fn night_table(plan: Plan, time_zone: TimeZone) -> Text {
     rows.push(row)
   }
 
-  "Tonight, between {time_zone.format("%a {clock}", opens)} "
-    + "and {time_zone.format("%a {clock}", closes)}\n"
-    + unicode.format_table(rows, [:left, :left, :left, :right, :right])
+  rows
+}
+
+spec fn shows_cycle(
+  row: [Text],
+  schedule: Schedule,
+  at: Int,
+  opens: Moment,
+  clock: Str,
+  time_zone: TimeZone,
+) -> Bool {
+  schedule.cycles.get(at) is some(cycle)
+    and row.size >= 4
+    and row[0] == time_zone.format(clock, opens + 1m * cycle.start)
+    and row[1] == time_zone.format(clock, opens + 1m * (cycle.start + cycle.minutes))
+    and schedule.grants.get(cycle.request)?.zone.name == row[2]
+    and row[3] == "{cycle.minutes}"
 }
 
 fn week_table(plan: Plan) -> Text {
