@@ -2,7 +2,7 @@
 import csv
 import json { Json }
 import time { Date }
-import ./sheet { Problem }
+import ./sheet { Problem, Row }
 import ./soil { Depth }
 
 pub const file = "weather.csv"
@@ -40,8 +40,13 @@ fn record(edit readings: Map<Date, Reading>, date: Date, reading: Reading) {
 }
 
 pub fn parse(text: Str, today: Date) -> Weather {
+  claim if succeeds { result.has_the_best_of(sheet.rows<Entry>(file, text)) }
+
+  rows = sheet.rows<Entry>(file, text)
   var weather = Weather {}
-  for row in sheet.rows<Entry>(file, text) {
+  for at, row in rows {
+    invariant weather.has_the_best_of(rows[..at])
+
     Entry { date, source, rain_mm, drying_mm } = row.value
     if source == :measured and date > today {
       fail Problem { file, line: row.line, message: "{date} can't have been measured yet" }
@@ -52,6 +57,39 @@ pub fn parse(text: Str, today: Date) -> Weather {
   }
 
   weather
+}
+
+// Each amount is the last one that was measured for its day, or else the last one forecast.
+spec fn Weather.has_the_best_of(self, rows: [Row<Entry>]) -> Bool {
+  every date: Date {
+    @rain.get(date) == best_reading(rows, date, :rain)
+      and @drying.get(date) == best_reading(rows, date, :drying)
+  }
+}
+
+spec fn best_reading(rows: [Row<Entry>], date: Date, quantity: Quantity) -> Reading? {
+  last_reading(rows, date, quantity, :measured) else last_reading(rows, date, quantity, :forecast)
+}
+
+spec fn last_reading(
+  rows: [Row<Entry>],
+  date: Date,
+  quantity: Quantity,
+  source: Source,
+) -> Reading? {
+  claim if result is some(reading) { reading.source == source }
+
+  entry = (try rows.last()).value
+  cell = match quantity {
+    :rain => entry.rain_mm
+    :drying => entry.drying_mm
+  }
+
+  if entry.date == date and entry.source == source and cell is some(mm) {
+    return Reading { mm, source }
+  }
+
+  last_reading(rows[..rows.size - 1], date, quantity, source)
 }
 
 // Fails for a day that the file leaves out, since any guess would be carried on in the soil.
