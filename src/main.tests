@@ -258,3 +258,15 @@ test "a zone that's removed midweek has to be put back, and its water is still h
     expect run_command("park --date 2026-07-07").stdout.contains("\nHeld       720\n")
   })
 }
+
+test "a schedule that's copied into the log before it has run isn't credited" with scenarios {
+  (command, start) =
+    each(("park", "2026-07-08 22:00"), ("park --date 2026-07-07", "2026-07-08 01:00"))
+  with_park(() => {
+    add_row("runs.csv", "{start},East bank,8")
+    expect run_command(command) == CommandResult {
+      exit_code: 1,
+      stderr: "soilwater: runs.csv, line 4: this run can't have ended yet\n",
+    }
+  })
+}

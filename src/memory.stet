@@ -74,9 +74,40 @@ pub fn Memory.opening(self, zone: Zone) -> Level {
 // Returns the runs to remember next. Those of the last settled night are kept too, since they're
 // the ones that could be taken for an open night's.
 pub fn Memory.counted_after(self, log: [Run], open_from: Date) -> Map<RunId, Date> {
+  proved require runs.has_no_repeats(log)
+  claim @has_kept_nights(result, log, open_from)
+
   var counted = copy @counted
   counted.retain((_, night) => night < @open_from)
-  for run in log { counted[run.id()] = run.night }
+  for at, run in log {
+    invariant every i in 0..at { counted.get(log[i].id()) == log[i].night }
+    invariant every id, night in @counted {
+      if night < @open_from and log.all(each => each.id() != id) { counted.get(id) == night }
+    }
+
+    counted[run.id()] = run.night
+  }
+
   counted.retain((_, night) => time.days_between(night, open_from) <= 1)
   counted
+}
+
+// Each run from the last settled night on keeps its night, even if it's settled and no longer
+// logged.
+pub spec fn Memory.has_kept_nights(
+  self,
+  counted: Map<RunId, Date>,
+  log: [Run],
+  open_from: Date,
+) -> Bool {
+  (every run in log {
+    if time.days_between(run.night, open_from) <= 1 { counted.get(run.id()) == run.night }
+  })
+    and every id, night in @counted {
+      if night < @open_from
+          and time.days_between(night, open_from) <= 1
+          and log.all(run => run.id() != id) {
+        counted.get(id) == night
+      }
+    }
 }

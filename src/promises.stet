@@ -75,6 +75,7 @@ pub spec fn credits_only_logged_runs(plan: Plan, given: Inputs) -> Bool {
   plan.standings.all(each => is_shown_right(each, before, when.today, known, log))
     and epoch_day(plan.memory.open_from) == oldest_open
     and is_settled_right(plan.memory.settled, all_zones, before, plan.memory.open_from, known, log)
+    and before.has_kept_nights(plan.memory.counted, log, plan.memory.open_from)
 }
 
 pub spec fn is_shown_right(
