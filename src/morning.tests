@@ -414,3 +414,82 @@ test "moving the start of the week keeps every unreported night in it held" {
   expect plan(moved, morning_of(14), monday.memory).memory.bookings.map(booking => booking.night)
     == [july(13), july(14)]
 }
+
+table Plot | flow: Int | soak: Str {
+  lawn     | 30        | ","
+  bank     | 10        | "8,30"
+  verge    | 7         | ","
+}
+
+type Edit = remove(Plot) | rename(Plot)
+
+// One morning of a crew that follows every schedule, reports it late, and tries to edit zones.csv.
+data Round { edit_tried: Edit?, report_lags: [Lag; 3], is_skipped: Bool }
+
+data Watering { day: Int, logged_on: Int, start: Moment, zone: Text, minutes: Int, liters: Int }
+
+// The log has only the rows of zones that are listed, as it must for a plan to be made.
+fn park_with(
+  plots: Map<Plot, Text>,
+  watered: [Watering],
+  day: Int,
+  first: calendar.Weekday,
+) -> Files {
+  var files = Files { ..one_lawn(), zones: zones_header }
+  files.park = files.park.replace("500,", `4000, "week_starts": "` + first.name + `",`)
+  for plot, name in plots {
+    files.zones.add("{name},20,30,{plot.flow},300,{plot.soak},,,2026-07-06,10\n")
+    for run in watered.filter(each => each.zone == name and each.logged_on <= day) {
+      files.runs.add("{run.start},{name},{run.minutes}\n")
+    }
+  }
+
+  files
+}
+
+test "however zones are renamed or removed, all of the week's water is counted once" (
+  rounds: [Round; 12],
+  first: calendar.Weekday,
+) {
+  var plots = Map<Plot, Text>(), watered = List<Watering>(), before: Memory? = none
+  for plot in Plot.all { plots[plot] = plot.name }
+  for day, round in rounds {
+    if round.is_skipped { continue }
+
+    // Day 0 is a Monday.
+    this_week = watered.filter(run => run.day >= day - (day + 7 - Int(first)) % 7)
+    var edited = copy plots
+    match round.edit_tried {
+      some(:remove(plot)) => _ = edited.swap_remove(plot)
+      some(:rename(plot)) => edited[plot] = "{plot.name} {day}"
+      none => {}
+    }
+
+    when = morning_of(6 + day)
+    if this_week.all(run => edited.values().has(run.zone)) {
+      plots = edited
+    } else {
+      refused = park_with(edited, watered, day, first)
+      expect plan(refused, when, before, forget_runs: true) fails Problem { file: "zones.csv", .. }
+    }
+
+    made = plan(park_with(plots, watered, day, first), when, before, forget_runs: true)
+    var liters = this_week.sum(run => run.liters)
+    expect made.allowance.used + made.allowance.held == liters
+    for at, cycle in made.schedule.cycles {
+      zone = made.schedule.grants[cycle.request].zone
+      liters += cycle.minutes * zone.liters_per_minute
+      watered.push(Watering {
+        day,
+        logged_on: day + 1 + round.report_lags[at % 3],
+        start: made.night.opens + 1m * cycle.start,
+        zone: zone.name,
+        minutes: cycle.minutes,
+        liters: cycle.minutes * zone.liters_per_minute,
+      })
+    }
+
+    expect liters <= 4000
+    before = memory.parse(made.memory.encode())
+  }
+}
