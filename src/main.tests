@@ -270,3 +270,19 @@ test "a schedule that's copied into the log before it has run isn't credited" wi
     }
   })
 }
+
+test "more rain than was forecast is added to the soil" with scenarios {
+  with_park(() => {
+    expect run_command("park").exit_code == 0
+    add_row("weather.csv", "2026-07-07,measured,8,")
+    expect run_command("park").stdout.contains("20.00      +2.00  12.87      7.37  21 min\n")
+  })
+}
+
+test "a crew that has run more than the allowance is shown by how much" with scenarios {
+  with_park(() => {
+    add_row("runs.csv", "2026-07-07 22:00,Front lawn,35")
+    printed = run_command("park").stdout
+    expect printed.contains("\nNo watering tonight.\n") and printed.ends_with("\nLeft       -60\n")
+  })
+}
