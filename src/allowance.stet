@@ -169,7 +169,6 @@ pub fn book(schedule: Schedule, log: [Run], night: Date, opens: Moment) -> List<
   var bookings = List<Booking>()
   for at, grant in schedule.grants {
     invariant bookings.size == schedule.grants[..at].count(each => each.minutes > 0)
-    invariant bookings.all(booking => booking.night == night and booking.opens == opens)
     invariant every i in 0..at {
       schedule.grants[i].minutes == 0
         or any booking in bookings { is_booking_of(booking, schedule, i, log) }

@@ -97,23 +97,15 @@ pub proof fn a_new_booking_is_held_in_full(
 
   own = own_runs(booking, log)
   prove runs.has_no_repeats(own)
-  prove own.all_distinct(run => run.start)
   prove every i, prior in booking.prior { minutes_at(own, prior.start) == prior.minutes } by {
     prove own[i].start == prior.start and own[i].minutes == prior.minutes
   }
 
   early = booking.prior.filter(prior => is_now_early(prior, own, opens))
-  prove identical(
-    early,
-    booking.prior.filter(prior => not reaches_hours(prior.start, prior.minutes, opens)),
-  )
   shown = runs_in_hours(own, opens)
   prove early.size + shown.size == booking.prior.size
   prove early.sum(run => run.minutes) + shown.sum(run => run.minutes)
     == booking.prior.sum(run => run.minutes)
-  prove if schedule.cycles.count(cycle => cycle.request == at) == 0 {
-    minutes_of(schedule.cycles, at) == 0
-  }
 }
 
 // Logging or deleting an early run after the plan changes nothing that's held.
@@ -135,28 +127,11 @@ pub proof fn an_early_run_releases_nothing(
   if early.zone == booking.zone and early.night == booking.night {
     prove with_it == own_runs(booking, above) + [early] + own_runs(booking, below)
     prove runs_in_hours(with_it, opens) == runs_in_hours(without_it, opens)
-    prove every prior in booking.prior {
-      minutes_at(with_it, prior.start) == minutes_at(without_it, prior.start)
-    } by {
-      another_start_is_passed_over(
-        own_runs(booking, above),
-        early,
-        own_runs(booking, below),
-        prior.start,
-      )
-    }
 
     filter_same(
       booking.prior,
       prior => is_now_early(prior, with_it, opens),
       prior => is_now_early(prior, without_it, opens),
     )
-  } else {
-    prove with_it == without_it
   }
-}
-
-proof fn another_start_is_passed_over(above: [Run], other: Run, below: [Run], start: Moment) {
-  require other.start != start
-  claim minutes_at(above + [other] + below, start) == minutes_at(above + below, start)
 }

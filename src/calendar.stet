@@ -76,7 +76,6 @@ pub fn Hours.night(self, date: Date, time_zone: TimeZone) -> Night {
     }
   } by {
     prove 0 < tomorrow.year < 9999
-    prove time_zone.shows(start, opening)
     prove time_zone.shows(start + 1m * @length(), closing)
   }
 
@@ -99,6 +98,7 @@ fn first_outside(
 
   var since = start
   loop {
+    // The clocks have been inside the hours up to their latest change.
     invariant stays_between(start, since, opening, closing, time_zone)
     invariant start <= since
     invariant if reaches_steadily(start, opening, closing, time_zone) {

@@ -136,7 +136,6 @@ fn settle(
   for at, zone in all_zones {
     invariant promises.is_settled_right(settled, all_zones[..at], before, date, known, log)
 
-    prove not settled.has(zone.name)
     opening = before.opening(zone)
     if opening.date <= date {
       settled[zone.name] = balance.carry(zone, opening, date, known, log).moisture

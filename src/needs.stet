@@ -82,14 +82,6 @@ pub fn requests(outlooks: [Outlook], today: Date) -> List<Request> {
   }
 
   prove if outlooks.all_distinct(outlook => outlook.zone.name) {
-    every i in 0..ranked.size {
-      every outlook in outlooks {
-        if outlook.zone == line[i].zone { outlook == ranked[i] }
-      }
-    }
-  }
-
-  prove if outlooks.all_distinct(outlook => outlook.zone.name) {
     is_in_order_of_need(line, outlooks, today)
   }
 

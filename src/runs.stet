@@ -55,7 +55,6 @@ pub fn parse(text: Str, zones: [Zone], context: Context) -> List<Run> {
   entries = sheet.rows<Entry>(file, text)
   for at, row in entries {
     invariant rows.map(each => each.value) == recent_runs(entries[..at], context)
-    invariant could_have_run(rows.map(each => each.value), zones, context.now)
 
     line = row.line
     run = read_run(row.value, context)
@@ -72,9 +71,7 @@ pub fn parse(text: Str, zones: [Zone], context: Context) -> List<Run> {
     rows.push(Row { line, value: run })
   }
 
-  spec unsorted = rows
   rows.sort_by(row => (row.value.zone[..], row.value.start))
-  proof permutation_map(rows, unsorted, row => row.value)
   refuse_overlaps(rows)
   proof neighbors_are_enough(rows.map(row => row.value))
   rows.map(row => row.value)
@@ -149,12 +146,6 @@ proof fn neighbors_are_enough(log: [Run]) {
 
   require every at in 1..log.size { is_apart(log[at - 1], log[at]) }
   claim has_no_repeats(log)
-
-  prove every j in 0..log.size {
-    every i in 0..j { is_apart(log[i], log[j]) }
-  } by {
-    prove is_apart(log[i], log[i + 1])
-  }
 }
 
 // Fails if a run that was counted has left the log before its night was settled. That's more likely

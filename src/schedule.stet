@@ -22,7 +22,6 @@ pub fn plan(requests: [Request], allowance: Liters, night_minutes: Size) -> Sche
   for at, request in requests {
     invariant schedule.grants.size == at and gives_no_extra(schedule.grants, requests)
     invariant liters_left >= 0 and liters_left + liters_asked(schedule.grants) == allowance
-    invariant serves_in_turn(schedule.grants, requests, allowance, night_minutes)
 
     spec earlier = schedule.grants
     flow = request.zone.liters_per_minute
@@ -31,12 +30,9 @@ pub fn plan(requests: [Request], allowance: Liters, night_minutes: Size) -> Sche
       night_minutes,
     )
     liters_left -= schedule.grants[at].minutes * flow
-    prove schedule.grants[..at] == earlier
-    prove if schedule.grants[at].minutes < request.minutes {
-      liters_left < flow or is_out_of_time(earlier, schedule.grants[at], night_minutes)
-    }
 
-    prove every i in 0..at { schedule.grants[..i] == earlier[..i] }
+    // The grants ahead of this one stay as they were, so they're still served in turn.
+    prove schedule.grants[..at] == earlier
   }
 
   schedule

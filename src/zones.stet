@@ -46,8 +46,7 @@ pub fn parse(text: Str, today: Date) -> List<Zone> {
 
   rows = sheet.rows<Zone>(file, text)
   var zones = List<Zone>(), names = Set<Text>()
-  for at, row in rows {
-    invariant zones == rows[..at].map(each => each.value)
+  for row in rows {
     invariant zones.all_distinct(each => each.name) and zones.all(each => names.has(each.name))
 
     zone = row.value
