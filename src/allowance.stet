@@ -97,9 +97,17 @@ fn holds_for(booked: [Booking], log: [Run], hours: Hours, time_zone: TimeZone) -
     liters_held(result, zones) == liters_unreported(booked, log, zones, hours, time_zone)
   }
 
-  booked.filter_map(booking => {
-    booking.hold(log, booking.opens else hours.night(booking.night, time_zone).opens)
-  })
+  var holds = List<Hold>()
+  for at, booking in booked {
+    invariant every zones: List<Zone> {
+      liters_held(holds, zones) == liters_unreported(booked[..at], log, zones, hours, time_zone)
+    }
+
+    opens = booking.opens else hours.night(booking.night, time_zone).opens
+    if booking.hold(log, opens) is some(hold) { holds.push(hold) }
+  }
+
+  holds
 }
 
 // Without its zone, a booking has no flow and can't be reported, so its water would be spent again.
