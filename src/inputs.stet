@@ -68,6 +68,9 @@ fn log_context(settings: Park, all_zones: [Zone], before: Memory, when: When) ->
   claim result.first_night <= calendar.week_start(when.today, settings.week_starts)
   claim every zone in all_zones { result.first_night <= before.opening(zone).date }
 
+  claim result.hours == settings.hours and identical(result.time_zone, when.time_zone)
+  claim identical(result.counted, before.counted)
+
   When { today, now, time_zone } = when
   var first_night = calendar.week_start(today, settings.week_starts)
   for zone in all_zones { first_night = min(first_night, before.opening(zone).date) }
