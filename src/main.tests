@@ -143,6 +143,10 @@ test "an overwritten log doesn't give the week's water back" with scenarios {
     expect refused.exit_code == 1 and refused.stdout == ""
     expect refused.stderr.contains("the run of Front lawn at 2026-07-06 22:00 is gone")
 
+    expect run_command("park --dry-run") == refused
+    expect run_command("park --dry-run --forget-runs").stdout.contains("\nUsed         0\n")
+    expect run_command("park") == refused
+
     expect run_command("park --forget-runs").stdout.contains("\nUsed         0\n")
     expect run_command("park").exit_code == 0
   })
@@ -284,5 +288,16 @@ test "a crew that has run more than the allowance is shown by how much" with sce
     add_row("runs.csv", "2026-07-07 22:00,Front lawn,35")
     printed = run_command("park").stdout
     expect printed.contains("\nNo watering tonight.\n") and printed.ends_with("\nLeft       -60\n")
+  })
+}
+
+test "the allowance is only blamed if it has too little for another minute" with scenarios {
+  (weekly, lacking) = each(("2319", "allowance"), ("2320", "time"))
+  with_park(() => {
+    write_file(
+      "park/park.json",
+      contents("park.json").replace("06:00", "22:20").replace("4000", weekly),
+    )
+    expect run_command("park").stdout.contains("  8 of 24 min, out of {lacking}\n")
   })
 }

@@ -493,3 +493,29 @@ test "however zones are renamed or removed, all of the week's water is counted o
     before = memory.parse(made.memory.encode())
   }
 }
+
+test "a run can't leave the log until its night is settled" {
+  files = one_lawn("2026-07-06 22:00,A,24")
+  expect plan(one_lawn(), morning_of(14), plan(files, morning_of(13)).memory) fails Problem {
+    file: "runs.csv",
+    ..,
+  }
+
+  expect plan(one_lawn(), morning_of(14), plan(files, morning_of(14)).memory) succeeds
+}
+
+test "a run from before a new check of the soil is neither credited nor missed" {
+  var files = one_lawn("2026-07-12 22:00,A,24")
+  before = plan(files, morning_of(13)).memory
+  files.zones = files.zones.replace("2026-07-06,10", "2026-07-13,7")
+  expect plan(files, morning_of(14), before).standings[0].mm == 5
+}
+
+test "revised drying is shown as a correction, but today's weather isn't" {
+  before = plan(one_lawn(), morning_of(7)).memory
+  made =
+    plan(one_lawn(weather: "2026-07-06,measured,,5\n2026-07-07,measured,9,"), morning_of(7), before)
+  expect made.revisions.map(each => (each.date, each.quantity)) == [(july(6), :drying)]
+  shown = made.standings[0]
+  expect (shown.correction, shown.mm, shown.outlook.mm) == (-3, 5, 12)
+}

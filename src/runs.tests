@@ -1,4 +1,4 @@
-import ./samples { july, logged }
+import ./samples { hours, july, lawn, logged, new_york, runs_header }
 
 test "a night has the day before it and the small hours after it" {
   runs = logged([
@@ -44,4 +44,21 @@ test "an unknown zone is refused, unless its night no longer matters" {
 test "an unreadable row is refused" {
   row = each("2026-07-06,A,5", "22:00,A,5", "2026-07-06 22:00,A,-5", "2026-07-06 22:00,A,2.5")
   expect logged([row]) fails Problem { line: some(2), .. }
+}
+
+fn start_in_new_york(written: Str) -> Text {
+  context = Context {
+    hours: hours("22:00", "06:00"),
+    time_zone: new_york(),
+    first_night: Date { year: 2026, month: 1, day: 1 },
+    now: Date { year: 2027, month: 1, day: 1 }.start_of_day(),
+  }
+
+  new_york().format("%R %Z", parse("{runs_header}{written},A,5", [lawn("A")], context)[0].start)
+}
+
+test start_in_new_york {
+  "2026-11-01 01:10"       => "01:10 EDT"
+  "2026-11-01 01:10-05:00" => "01:10 EST"
+  "2026-03-08 02:10"       => "03:10 EDT"
 }
