@@ -26,12 +26,12 @@
 - Hours that begin before noon and end the same day, such as 02:00 to 06:00, are on the morning after the plan's date.
 - If a change of the clocks skips or repeats either end of the hours, the night is the shorter one. It also ends at any change that takes the clock out of the hours. If the clocks change during it, or show either of its ends twice, times are printed with the zone's abbreviation.
 - A run counts under the previous night if it starts before that night's hours close, and otherwise under its own date. It keeps that night if the hours are changed later.
-- A logged start in a repeated hour means the first one, unless it has an offset, as in `2026-11-01 01:10-05:00`.
+- A logged start in a repeated hour means the first one, unless it has an offset, as in `2026-11-01 01:10-05:00`. One in a skipped hour is read as if the clocks hadn't changed yet.
 - A zone's night is reported once the log has all of its scheduled minutes, or a row for each scheduled run. Early runs don't count toward either. A row that was logged before the night's last plan counts only for the minutes that it has gained since.
 - Nights that were saved without their hours go by the present ones. If such a night was planned after an early run was logged, that run's minutes are held along with the schedule's. Unless it was the last night saved that way, it takes one more row, of 0 minutes, to release them.
 - A second plan on the same date replaces the first, and always covers the whole night. A date before the last plan's is refused, and a future one needs `--dry-run`.
 - Of two weather rows for the same day and source, the later one counts.
 - These are refused: a day without weather, a measurement or a soil check from the future, a run that can't have ended yet, overlapping runs of one zone, and a recent run of an unknown zone.
-- A changed rate, flow or capacity applies to every day that isn't settled. A renamed zone starts again from its soil check.
+- A changed rate, flow or capacity applies to every day that isn't settled. A renamed zone starts again from its soil check, and so does one that was left out of a plan and put back.
 - Changes to settled days, including a soil check dated then, are ignored. Each plan says where those days end.
 - Depths go up to 10,000 mm, flows to 1,000,000 liters a minute, drying to 1,000% and runs and pauses to a day. `replay_days` is 7 to 366.

@@ -52,18 +52,33 @@ A zone that was scheduled earlier in the week has to stay listed, under the same
 **soil.json** is the program's memory. Rows for days that the plan calls settled can be deleted from the logs. If you've kept them, deleting soil.json works everything out again from the soil checks, though it forgets which runs are unreported.
 
 ## What's proved, and what's tested
-Proved for every plan that's made:
+The proofs cover every plan that's made, from the rows of the files and the memory as they were read. The claims are on `decide` in [src/morning.stet](src/morning.stet), and [src/promises.stet](src/promises.stet) spells most of them out. That good files get a plan at all is only tested.
+
+**The soil**
 - Each zone's moisture is between empty and its capacity.
-- The schedule's liters fit in what the week's allowance has left after the water used and held. Adding up those two from the log is only tested.
-- Runs last whole minutes, never overlap, and lie inside the night's permitted minutes. Turning those into clock times, including when the clocks change, is only tested.
-- No run on a slope is longer than its limit, and the night's runs on it are at least its pause apart.
+- The moisture now, tomorrow and in the memory is exactly what each day's weather and logged minutes make of the soil check, or of what was settled. No schedule comes into it.
+- The log has each row of runs.csv that the replay or the week needs, once, and no run that isn't in that file. None repeats or overlaps another of its zone. Reading a start, and choosing a new row's night, are only tested.
+- A day's weather is its last measurement, or else its last forecast, whichever kind comes first in the file.
+- Going on from a settled moisture gives the same as replaying from the start with every late reading, if the zone and the settled days' readings haven't changed.
 
-Proved of single steps, which are only tested together:
-- A day's watering credit is exactly that zone's logged minutes at its rate, rounded down to 0.01 mm.
-- While the runs that reach into a night's hours fall short of a zone's schedule in both number and minutes, at least the rest is held, whatever early runs are logged. Remembering the schedule and its hours, and holding no more than that, are only tested.
-- Taking in a forecast never replaces a measurement, and taking in a measurement always replaces what was there.
-- Going on from a remembered moisture gives the same moisture as replaying from the start.
-- A zone asks for no more than its soil has room for, and gets no more than it asks for.
-- A young zone scores as thirstier than an established one that's no drier.
+**The allowance**
+- The schedule's liters fit in what `weekly_liters` has left after Used and Held.
+- Used is all of the week's logged minutes, and Held is all that's unreported of its earlier nights, each at its zone's flow in zones.csv. No plan is made if one of those nights' zones is gone.
+- Every scheduled run and minute is booked in the memory, and the next six days' plans keep that booking as it is.
+- A booking is held in full while the log is as it was. While the runs that reach into its hours fall short of it in both number and minutes, at least the rest is held. An early run that's first logged after the plan changes nothing that's held.
+- The memory's text reads back as it was, unless it still has a night that an older version booked.
 
-Only tested: reading the files and older memory, refusing repeated runs, serving zones in order of need, what's printed, and saving through crashes and simultaneous runs. Late readings and valve tests are compared with plain models, and a script plays a 250-day season of forty zones against the built program. The timetable isn't always the tightest one possible.
+Those are proved a morning at a time, and whole weeks are only tested. They go by the log, so the real water can still go over if an extra run is taken for a scheduled one, if `--forget-runs` drops one that ran, or if the crew runs a plan and then replaces it without logging it.
+
+**The night**
+- Runs last whole minutes, and no two in a plan overlap.
+- At every instant of a run, the local clock is inside that night's permitted hours, in any time zone and however its clocks change. If they don't change or repeat, all of the hours are available.
+- The schedule's table has a row for each run, with its start, end, zone and minutes. The format of the times, and laying out the page, are only tested.
+- Each zone that's watered is one from zones.csv, and gets one share. No run on a slope is longer than its limit, and the night's runs on it are at least its pause apart.
+
+**Who gets water**
+- Just the zones that would be below their mark, aren't off and have room for a minute ask for water. Each asks for the whole minutes that would refill it, and gets no more.
+- The one that's furthest below its mark goes first, so a young zone goes before an established one that's no drier. Taking turns in a tie is only tested.
+- A zone only goes short if another minute wouldn't fit in the water or the time that those ahead of it leave. That counts a slope's pauses as time taken. Filling them with other zones is only tested, and the timetable isn't always the tightest one possible.
+
+Also only tested: turning the files' text into rows, reading older memory and the clock, noticing a run that has left the log, the Corrected column, the rest of what's printed, and saving through crashes and simultaneous runs. Late readings, valve tests and renamed or removed zones are compared with plain models, and a script plays a 250-day season of forty zones against the built program.
