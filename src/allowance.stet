@@ -176,7 +176,10 @@ pub fn book(schedule: Schedule, log: [Run], night: Date, opens: Moment) -> List<
 
   var bookings = List<Booking>()
   for at, grant in schedule.grants {
+    // There are as many bookings as grants that got water so far.
     invariant bookings.size == schedule.grants[..at].count(each => each.minutes > 0)
+
+    // Each of those grants has one.
     invariant every i in 0..at {
       schedule.grants[i].minutes == 0
         or any booking in bookings { is_booking_of(booking, schedule, i, log) }

@@ -72,11 +72,14 @@ pub fn requests(outlooks: [Outlook], today: Date) -> List<Request> {
   ranked = outlooks.sorted_by(outlook => (-thirst(outlook, today), -outlook.unmet.units))
   line =
     ranked.map(outlook => Request { zone: outlook.zone, minutes: minutes_wanted(outlook, today) })
+
+  // Sorting doesn't repeat a zone.
   proof permutation_distinct(ranked, outlooks, outlook => outlook.zone.name)
   prove if outlooks.all_distinct(outlook => outlook.zone.name) {
     line.all_distinct(request => request.zone.name)
   }
 
+  // The sort's key is the order of need.
   prove every j in 0..ranked.size {
     every i in 0..j { not needs_more(ranked[j], ranked[i], today) }
   }
