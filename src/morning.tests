@@ -519,3 +519,22 @@ test "revised drying is shown as a correction, but today's weather isn't" {
   shown = made.standings[0]
   expect (shown.correction, shown.mm, shown.outlook.mm) == (-3, 5, 12)
 }
+
+fn with_hours(files: Files, from: Str, until: Str) -> Files {
+  hours = `"from": "` + from + `", "until": "` + until
+  Files { ..files, park: files.park.replace(`"from": "22:00", "until": "06:00`, hours) }
+}
+
+test "a later closing doesn't turn the next morning's valve test into the night's report" {
+  monday = plan(one_lawn(), morning_of(6))
+  moved = with_hours(one_lawn("2026-07-07 07:00,A,2"), "22:00", "08:00")
+  week = plan(moved, morning_of(7), monday.memory).allowance
+  expect (week.used, week.held) == (20, 240)
+}
+
+test "an earlier closing doesn't move a scheduled run to the next night, or the next week" {
+  sunday = plan(with_hours(one_lawn(), "04:00", "06:00"), morning_of(12))
+  moved = with_hours(one_lawn("2026-07-13 04:00,A,40"), "22:00", "04:00")
+  monday = plan(moved, morning_of(13), sunday.memory)
+  expect (monday.standings[0].mm, monday.allowance.used) == (20, 0)
+}
