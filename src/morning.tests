@@ -538,3 +538,49 @@ test "an earlier closing doesn't move a scheduled run to the next night, or the 
   monday = plan(moved, morning_of(13), sunday.memory)
   expect (monday.standings[0].mm, monday.allowance.used) == (20, 0)
 }
+
+// `next_day_from` is the first hour of the next day that isn't part of the night.
+table Permit | from: Str | until: Str | next_day_from: Int {
+  evening    | "18:00"   | "23:00"    | 0
+  short      | "22:00"   | "03:00"    | 3
+  usual      | "22:00"   | "06:00"    | 6
+  dawn       | "04:00"   | "08:00"    | 8
+}
+
+// One day of a park whose hours keep changing. The crew follows the schedule, and tests the valve
+// the next day, `test_wait` hours after the night is over.
+data Spell { permit: Permit, report_lag: Lag, test_wait: Lag, test_lag: Lag }
+
+test "however the hours change, each run counts under the night that it would have on time" (
+  spells: [Spell; 12],
+) {
+  var watered = List<Watering>(), tested = List<Watering>(), before: Memory? = none
+  for day, spell in spells {
+    logged = (watered + tested).filter(run => run.logged_on <= day)
+    rows = logged.map(run => "{run.start},A,{run.minutes}\n").join("")
+    var files = with_hours(one_lawn(rows), spell.permit.from, spell.permit.until)
+    files.zones = zones_header + "A,100,60,1,100,1,70,,,2026-07-06,30"
+    made = plan(files, morning_of(6 + day), before)
+
+    // Day 0 is a Monday, and this soil never fills or empties.
+    expect made.allowance.used == logged.count(run => run.day / 7 == day / 7)
+    expect made.allowance.held
+      == watered.count(run => run.day / 7 == day / 7 and run.logged_on > day)
+    expect made.standings[0].mm.units
+      == 100 * (30 - 2 * day + logged.filter(run => run.day < day).sum(run => run.minutes))
+
+    for cycle in made.schedule.cycles {
+      start = made.night.opens + 1m * cycle.start
+      watered.push(one_minute(start, day, logged_on: day + 1 + spell.report_lag))
+    }
+
+    start =
+      new_york().start_of_day(july(7 + day)) + 1h * (spell.permit.next_day_from + spell.test_wait)
+    tested.push(one_minute(start, day + 1, logged_on: day + 2 + spell.test_lag))
+    before = memory.parse(made.memory.encode())
+  }
+}
+
+fn one_minute(start: Moment, day: Int, logged_on: Int) -> Watering {
+  Watering { day, logged_on, start, zone: "A", minutes: 1, liters: 1 }
+}
