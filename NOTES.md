@@ -2,7 +2,6 @@
 
 ## Open questions
 - **Should a zone be free to be renamed or removed midweek?** Once it has been scheduled on an earlier night of the week, that's refused, even with `--forget-runs`, since its water would be handed out again. Allowing a rename would take a way to say which old name a new one stands for.
-- **Should a new row's night go by the closing time that was planned?** It goes by the present one. So if the closing is moved from 06:00 to 08:00, a test at 07:00 that hasn't been counted yet is taken for an extra run of the night before.
 
 ## Rules that must always hold
 1. Only watering that actually ran is credited to the soil, and only once.
@@ -25,7 +24,7 @@
 - Slopes start early, and flat zones run in one go each, during the pauses. A pause may be longer than the slope needs.
 - Hours that begin before noon and end the same day, such as 02:00 to 06:00, are on the morning after the plan's date.
 - If a change of the clocks skips or repeats either end of the hours, the night is the shorter one. It also ends at any change that takes the clock out of the hours. If the clocks change during it, or show either of its ends twice, times are printed with the zone's abbreviation.
-- A run counts under the previous night if it starts before that night's hours close, and otherwise under its own date. It keeps that night if the hours are changed later.
+- A run counts under the previous night if it starts before that night's hours close, and otherwise under its own date. The closing is the one that the night was last planned with, or if it had no plan, the next night's, or else the present one. Once it's counted, a run keeps its night.
 - A logged start in a repeated hour means the first one, unless it has an offset, as in `2026-11-01 01:10-05:00`. One in a skipped hour is read as if the clocks hadn't changed yet.
 - A zone's night is reported once the log has all of its scheduled minutes, or a row for each scheduled run. Early runs don't count toward either. A row that was logged before the night's last plan counts only for the minutes that it has gained since.
 - Nights that were saved without their hours go by the present ones. If such a night was planned after an early run was logged, that run's minutes are held along with the schedule's. Unless it was the last night saved that way, it takes one more row, of 0 minutes, to release them.

@@ -70,9 +70,17 @@ fn log_context(settings: Park, all_zones: [Zone], before: Memory, when: When) ->
 
   claim result.hours == settings.hours and identical(result.time_zone, when.time_zone)
   claim identical(result.counted, before.counted)
+  claim identical(result.planned_hours, before.planned_hours)
 
   When { today, now, time_zone } = when
   var first_night = calendar.week_start(today, settings.week_starts)
   for zone in all_zones { first_night = min(first_night, before.opening(zone).date) }
-  runs.Context { hours: settings.hours, time_zone, first_night, now, counted: before.counted }
+  runs.Context {
+    hours: settings.hours,
+    time_zone,
+    first_night,
+    now,
+    counted: before.counted,
+    planned_hours: before.planned_hours,
+  }
 }

@@ -3,6 +3,7 @@ import json { Json }
 import time { Date }
 import ./allowance { Booking, PriorRun }
 import ./balance { Level }
+import ./calendar { Hours }
 import ./runs { Run, RunId }
 import ./sheet { Problem }
 import ./soil { Moisture }
@@ -16,6 +17,7 @@ pub data Memory {
   open_from: Date,  // Each morning replays from this day. The ones before it are settled.
   settled: Map<Text, Moisture> = Map(),  // Each zone's moisture on the morning of `open_from`.
   counted: Map<RunId, Date> = Map(),  // The night of each recent run.
+  planned_hours: Map<Date, Hours> = Map(),  // The hours of each recent night's last plan.
   bookings: List<Booking> = [],  // The last seven nights' schedules.
   weather_used: List<weather.Day> = [],  // Kept only to show the crew what has been revised.
 } where open_from <= planned_on
@@ -69,6 +71,14 @@ pub fn Memory.opening(self, zone: Zone) -> Level {
   }
 
   Level { date: zone.checked_on, moisture: Moisture { mm: zone.checked_mm } }
+}
+
+// Returns the hours to remember next. The last settled night's say where the first open one begins.
+pub fn Memory.hours_after(self, tonight: Date, hours: Hours, open_from: Date) -> Map<Date, Hours> {
+  var planned = copy @planned_hours
+  planned.retain((night, _) => time.days_between(night, open_from) <= 1)
+  planned[tonight] = hours
+  planned
 }
 
 // Returns the runs to remember next. Those of the last settled night are kept too, since they're

@@ -78,6 +78,7 @@ fn decide(given: Inputs) -> Plan {
     open_from,
     settled: settle(all_zones, before, open_from, known, log),
     counted: before.counted_after(log, open_from),
+    planned_hours: before.hours_after(today, settings.hours, open_from),
     bookings: allowance.worth_keeping(before.bookings, today)
       + allowance.book(tonight, log, today, night.opens),
     weather_used: known.days(open_from, today),

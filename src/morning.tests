@@ -539,6 +539,18 @@ test "an earlier closing doesn't move a scheduled run to the next night, or the 
   expect (monday.standings[0].mm, monday.allowance.used) == (20, 0)
 }
 
+test "after a night with no plan, a run goes by the hours of the next one" {
+  monday = plan(one_lawn(), morning_of(13))
+  moved = with_hours(one_lawn("2026-07-13 07:00,A,2"), "22:00", "08:00")
+  expect plan(moved, morning_of(14), monday.memory).allowance.used == 20
+}
+
+test "hours are remembered back to the last settled night" {
+  var before = plan(one_lawn(), morning_of(6)).memory
+  for day in [7, 15] { before = plan(one_lawn(), morning_of(day), before).memory }
+  expect (before.open_from, before.planned_hours.keys()) == (july(8), [july(7), july(15)])
+}
+
 // `next_day_from` is the first hour of the next day that isn't part of the night.
 table Permit | from: Str | until: Str | next_day_from: Int {
   evening    | "18:00"   | "23:00"    | 0

@@ -38,6 +38,16 @@ pub data Context {
   // A run keeps the night that it was first counted under. Otherwise new permitted hours could move
   // it from a settled night to an open one, where it would be credited again.
   counted: Map<RunId, Date> = Map(),
+  planned_hours: Map<Date, Hours> = Map(),
+}
+
+// A night closes when it was planned to. If it had no plan, the next night's hours stand in, or
+// else the present ones.
+fn Context.night_of(self, start: Moment) -> Date? {
+  local = @time_zone.to_local(start)
+  eve = try local.date.plus_days(-1)
+  hours = @planned_hours.get(eve) else @planned_hours.get(local.date) else @hours
+  hours.night_of(local)
 }
 
 pub fn parse(text: Str, zones: [Zone], context: Context) -> List<Run> {
@@ -115,8 +125,7 @@ fn read_run(entry: Entry, context: Context) -> Run? {
     :unique(moment) | :ambiguous(moment, _) | :skipped(_, moment) => moment
   }
 
-  night = context.counted.get(RunId { zone: entry.zone, start })
-    else try context.hours.night_of(context.time_zone.to_local(start))
+  night = context.counted.get(RunId { zone: entry.zone, start }) else try context.night_of(start)
   Run { zone: entry.zone, start, night, minutes: entry.minutes }
 }
 
