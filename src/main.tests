@@ -195,7 +195,7 @@ fn after_monday(opening: Str, printed: Str, scene: fn()) {
     )
     write_file(
       "park/weather.csv",
-      weather_header + "2026-07-06,forecast,0,4\n2026-07-07,forecast,0,4",
+      weather_header + "2026-07-06,forecast,0,4\n2026-07-07,forecast,0,4\n",
     )
     expect run_command("park --date 2026-07-06") == valve_plan(printed)
     scene()
@@ -299,5 +299,26 @@ test "the allowance is only blamed if it has too little for another minute" with
       contents("park.json").replace("06:00", "22:20").replace("4000", weekly),
     )
     expect run_command("park").stdout.contains("  8 of 24 min, out of {lacking}\n")
+  })
+}
+
+test "planning a past night again doesn't give back the water that it may have run" with scenarios {
+  after_monday("22:00", "monday", () => {
+    add_row("weather.csv", "2026-07-06,measured,3,")
+    _ = run_command("park --date 2026-07-06")
+    expect run_command("park --date 2026-07-07").stdout.contains("\nHeld       720\n")
+  })
+}
+
+test "planning again while the sprinklers run doesn't give their water back" with scenarios {
+  with_park(() => {
+    expect run_command("park").exit_code == 0
+    main_host().move_clock(16h)
+    add_row("weather.csv", "2026-07-08,forecast,40,1")
+    _ = run_command("park")
+
+    main_host().move_clock(8h)
+    add_row("weather.csv", "2026-07-08,measured,0,5\n2026-07-09,forecast,0,5")
+    expect run_command("park").stdout.contains("\nHeld     2,040\nTonight      0\n")
   })
 }
