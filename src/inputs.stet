@@ -9,7 +9,12 @@ import ./zones { Zone }
 
 pub data Files { park: Text, zones: Text, weather: Text, runs: Text }
 
-pub data When { today: Today, now: Moment, time_zone: TimeZone }
+pub data When {
+  today: Today,
+  now: Moment,  // No later than the end of `today`.
+  time_zone: TimeZone,
+  saved_at: Moment? = none,  // The real time, whatever `today` is, or none in a dry run.
+}
 
 // Only `parse` can make these.
 pub type Inputs {
@@ -72,7 +77,7 @@ fn log_context(settings: Park, all_zones: [Zone], before: Memory, when: When) ->
   claim identical(result.counted, before.counted)
   claim identical(result.planned_hours, before.planned_hours)
 
-  When { today, now, time_zone } = when
+  When { today, now, time_zone, .. } = when
   var first_night = calendar.week_start(today, settings.week_starts)
   for zone in all_zones { first_night = min(first_night, before.opening(zone).date) }
   runs.Context {

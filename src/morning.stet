@@ -57,6 +57,7 @@ fn decide(given: Inputs) -> Plan {
   claim if succeeds { promises.waters_all_it_can(result) }
   claim if succeeds { promises.counts_the_whole_week(result.allowance, given) }
   claim if succeeds { promises.remembers_what_is_scheduled(result, given) }
+  claim if succeeds { promises.forgets_nothing_that_may_have_run(result, given) }
   claim if succeeds { promises.credits_only_logged_runs(result, given) }
   claim if succeeds { promises.keeps_to_the_clock(result, given) }
 
