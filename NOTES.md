@@ -28,7 +28,7 @@
 - A logged start in a repeated hour means the first one, unless it has an offset, as in `2026-11-01 01:10-05:00`. One in a skipped hour is read as if the clocks hadn't changed yet.
 - A zone's night is reported once the log has all of its scheduled minutes, or a row for each scheduled run. Early runs don't count toward either. A row that was logged before the night's last plan counts only for the minutes that it has gained since.
 - Nights that were saved without their hours go by the present ones. If such a night was planned after an early run was logged, that run's minutes are held along with the schedule's. Unless it was the last night saved that way, it takes one more row, of 0 minutes, to release them.
-- A second plan on the same date replaces the first, and always covers the whole night. A date before the last plan's is refused, and a future one needs `--dry-run`.
+- A second plan on the same date replaces the first, unless that may have run, and always covers the whole night. A date before the last plan's is refused, and a future one needs `--dry-run`.
 - Of two weather rows for the same day and source, the later one counts.
 - These are refused: a day without weather, a measurement or a soil check from the future, a run that can't have ended yet, overlapping runs of one zone, and a recent run of an unknown zone.
 - A changed rate, flow or capacity applies to every day that isn't settled. A renamed zone starts again from its soil check, and so does one that was left out of a plan and put back.

@@ -46,6 +46,7 @@ A zone that was scheduled earlier in the week has to stay listed, under the same
 **runs.csv** has `start,zone,minutes` for each time that a valve was open. Add a row for every scheduled run: until then its water is held back from the allowance. If you delete a recent row, or change its start or zone, pass `--forget-runs` once.
 
 - **Log a run that didn't happen at its scheduled start,** with 0 minutes.
+- For a week from when a night's hours open by the real clock, a plan that would change that night is refused until its runs are logged. `--dry-run` still shows it.
 - An *early* run, such as a daytime valve test, starts before its night's hours open and has ended by the time they do. It's credited to the soil and counts as used, but releases nothing that's held. The hours are those that the night was last planned with.
 - An extra run once the hours have opened, or one that's still going after they open, can't be told from a scheduled one, and is taken for one. That releases held water, and can let the week go over, so log it together with that zone's scheduled runs.
 

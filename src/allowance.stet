@@ -127,6 +127,30 @@ pub fn worth_keeping(bookings: [Booking], today: Date) -> List<Booking> {
   bookings.filter(booking => 1 <= time.days_between(booking.night, today) <= 6)
 }
 
+// Once a night's hours have opened, the crew may have followed its plan. So until that's reported,
+// or too old to count toward any week, only the same bookings can take its place.
+pub fn refuse_replacing(
+  earlier: [Booking],
+  latest: [Booking],
+  log: [Run],
+  opens: Moment,
+  now: Moment,
+) {
+  claim fails
+    == (earlier != latest
+      and earlier.any(booking => may_have_run_unreported(booking, log, opens, now)))
+
+  if earlier == latest { return }
+  for booking in earlier {
+    opened = booking.opens else opens
+    if 0s <= now - opened < 24h * 7 and booking.hold(log, opened) is not none {
+      message = "{booking.zone} may have run on {booking.night}, so that night's plan can't change "
+        + "until it's logged. Log 0 minutes for any run that didn't happen"
+      fail Problem { file: runs.file, message }
+    }
+  }
+}
+
 // A night has been reported once the log has all of its minutes, or a row for each of its cycles.
 // Early runs count on neither side. A prior run is judged as it's logged now, unless it's gone.
 fn Booking.hold(self, log: [Run], opens: Moment) -> Hold? {

@@ -36,6 +36,19 @@ pub spec fn unreported_minutes(booking: Booking, log: [Run], opens: Moment) -> I
   max(booking.minutes - early.sum(run => run.minutes) - shown.sum(run => run.minutes), 0)
 }
 
+// Its hours opened in the last week, and the log doesn't account for it. `opens` stands in if the
+// booking doesn't say when.
+pub spec fn may_have_run_unreported(
+  booking: Booking,
+  log: [Run],
+  opens: Moment,
+  now: Moment,
+) -> Bool {
+  opened = booking.opens else opens
+  0 <= now.micros() - opened.micros() < 7 * 1440 * calendar.minute_micros
+    and unreported_minutes(booking, log, opened) > 0
+}
+
 spec fn own_runs(booking: Booking, log: [Run]) -> [Run] {
   log.filter(run => run.zone == booking.zone and run.night == booking.night)
 }

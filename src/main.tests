@@ -305,7 +305,13 @@ test "the allowance is only blamed if it has too little for another minute" with
 test "planning a past night again doesn't give back the water that it may have run" with scenarios {
   after_monday("22:00", "monday", () => {
     add_row("weather.csv", "2026-07-06,measured,3,")
-    _ = run_command("park --date 2026-07-06")
+    expect run_command("park --date 2026-07-06") == CommandResult {
+      exit_code: 1,
+      stderr: "soilwater: runs.csv: Lawn may have run on 2026-07-06, so that night's plan can't "
+        + "change until it's logged. Log 0 minutes for any run that didn't happen\n",
+    }
+
+    expect run_command("park --date 2026-07-06 --dry-run").exit_code == 0
     expect run_command("park --date 2026-07-07").stdout.contains("\nHeld       720\n")
   })
 }
@@ -315,7 +321,7 @@ test "planning again while the sprinklers run doesn't give their water back" wit
     expect run_command("park").exit_code == 0
     main_host().move_clock(16h)
     add_row("weather.csv", "2026-07-08,forecast,40,1")
-    _ = run_command("park")
+    expect run_command("park").exit_code == 1
 
     main_host().move_clock(8h)
     add_row("weather.csv", "2026-07-08,measured,0,5\n2026-07-09,forecast,0,5")

@@ -73,6 +73,12 @@ fn decide(given: Inputs) -> Plan {
   prove requests.all(request => all_zones.has(request.zone))
   tonight = schedule.plan(requests, week.left(), night.minutes)
 
+  booked = allowance.book(tonight, log, today, night.opens)
+  if when.saved_at is some(now) {
+    replaced = before.bookings.filter(booking => booking.night == today)
+    allowance.refuse_replacing(replaced, booked, log, night.opens, now)
+  }
+
   open_from = max(before.open_from, settings.first_recent_day(today))
   after = Memory {
     planned_on: today,
@@ -80,8 +86,7 @@ fn decide(given: Inputs) -> Plan {
     settled: settle(all_zones, before, open_from, known, log),
     counted: before.counted_after(log, open_from),
     planned_hours: before.hours_after(today, settings.hours, open_from),
-    bookings: allowance.worth_keeping(before.bookings, today)
-      + allowance.book(tonight, log, today, night.opens),
+    bookings: allowance.worth_keeping(before.bookings, today) + booked,
     weather_used: known.days(open_from, today),
   }
 

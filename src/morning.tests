@@ -596,3 +596,31 @@ test "however the hours change, each run counts under the night that it would ha
 fn one_minute(start: Moment, day: Int, logged_on: Int) -> Watering {
   Watering { day, logged_on, start, zone: "A", minutes: 1, liters: 1 }
 }
+
+// Monday's plan has 24 minutes at 22:00. Says if another can be saved that many minutes later.
+fn can_plan_again(minutes: Int, runs: Str, rain: Int) -> Bool {
+  first = plan(one_lawn(), morning_of(6))
+  now = first.night.opens + 1m * minutes
+  files = one_lawn(runs, "2026-07-06,forecast,{rain},2")
+  _ = plan(files, When { ..morning_of(6), now, saved_at: now }, first.memory) catch Problem {
+    file: "runs.csv",
+    line: none,
+    ..,
+  } {
+    return false
+  }
+
+  true
+}
+
+test can_plan_again {
+  -1, "", 6                      => true
+  0, "", 6                       => false
+  0, "", 1                       => false
+  0, "", 0                       => true
+  30, "2026-07-06 14:00,A,24", 6 => false
+  30, "2026-07-06 22:00,A,24", 6 => true
+  30, "2026-07-06 22:00,A,0", 6  => true
+  10_079, "", 6                  => false
+  10_080, "", 6                  => true
+}

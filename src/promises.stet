@@ -67,15 +67,12 @@ pub spec fn remembers_what_is_scheduled(plan: Plan, given: Inputs) -> Bool {
     and plan.memory.planned_on == today
 }
 
-// For a week from when a night's hours really opened, no plan that could share that week drops
-// what's unreported of it. That includes another plan for the same night.
+// A saved plan keeps each recent booking that may have run, even if it's for the same night.
 pub spec fn forgets_nothing_that_may_have_run(plan: Plan, given: Inputs) -> Bool {
   saved_at = given.when.saved_at else return true
   every booking in given.before.bookings {
-    opened = booking.opens else plan.night.opens
     if 0 <= time.days_between(booking.night, given.when.today) < 7
-        and 0 <= saved_at.micros() - opened.micros() < 7 * 1440 * minute_micros
-        and allowance.unreported_minutes(booking, given.log, opened) > 0 {
+        and allowance.may_have_run_unreported(booking, given.log, plan.night.opens, saved_at) {
       plan.memory.bookings.has(booking)
     }
   }
