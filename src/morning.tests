@@ -624,3 +624,10 @@ test can_plan_again {
   10_079, "", 6                  => false
   10_080, "", 6                  => true
 }
+
+test "a slope that has just been watered soaks before its first scheduled run" {
+  bank = zones_header + "A,20,30,10,100,8,30,,,2026-07-06,4"
+  files = Files { ..one_lawn("2026-07-06 21:45,A,8"), zones: bank }
+  made = plan(files, When { ..morning_of(6), now: morning_of(6).now + 13h + 55m })
+  expect made.schedule.cycles[0].start == 23
+}
