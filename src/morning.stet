@@ -60,6 +60,7 @@ fn decide(given: Inputs) -> Plan {
   claim if succeeds { promises.forgets_nothing_that_may_have_run(result, given) }
   claim if succeeds { promises.credits_only_logged_runs(result, given) }
   claim if succeeds { promises.keeps_to_the_clock(result, given) }
+  claim if succeeds { promises.lets_logged_water_soak(result, given) }
 
   Inputs { when, settings, all_zones, known, log, before } = given
   When { today, time_zone, .. } = when

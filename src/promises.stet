@@ -135,3 +135,11 @@ pub spec fn keeps_to_the_clock(plan: Plan, given: Inputs) -> Bool {
     }
   }
 }
+
+// No slope is scheduled until its pause after every logged run is over.
+pub spec fn lets_logged_water_soak(plan: Plan, given: Inputs) -> Bool {
+  every cycle in plan.schedule.cycles {
+    plan.schedule.grants.get(cycle.request) is some(grant)
+      and runs.has_soaked(given.log, grant.zone, plan.night.opens, cycle.start)
+  }
+}

@@ -106,6 +106,17 @@ pub spec fn has_no_repeats(log: [Run]) -> Bool {
   }
 }
 
+// By `minute` of a night, a slope has had its pause after all the water that's logged for it.
+pub spec fn has_soaked(log: [Run], zone: Zone, opens: Moment, minute: Int) -> Bool {
+  soak = zone.soak_minutes else return true
+  every run in log {
+    if run.zone == zone.name and run.minutes > 0 {
+      run.start.micros() + (run.minutes + soak) * calendar.minute_micros
+        <= opens.micros() + minute * calendar.minute_micros
+    }
+  }
+}
+
 spec fn is_apart(earlier: Run, later: Run) -> Bool {
   earlier.zone != later.zone
     or (earlier.start < later.start and earlier.start + 1m * earlier.minutes <= later.start)
