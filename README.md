@@ -75,11 +75,11 @@ Those are proved a morning at a time, and whole weeks are only tested. They go b
 - Runs last whole minutes, and no two in a plan overlap.
 - At every instant of a run, the local clock is inside that night's permitted hours, in any time zone and however its clocks change. If they don't change or repeat, all of the hours are available.
 - The schedule's table has a row for each run, with its start, end, zone and minutes. The format of the times, and laying out the page, are only tested.
-- Each zone that's watered is one from zones.csv, and gets one share. No run on a slope is longer than its limit, and the night's runs on it are at least its pause apart.
+- Each zone that's watered is one from zones.csv, and gets one share. No run on a slope is longer than its limit, and each starts at least its pause after the night's earlier runs and after any that's logged.
 
 **Who gets water**
 - Just the zones that would be below their mark, aren't off and have room for a minute ask for water. Each asks for the whole minutes that would refill it, and gets no more.
 - The one that's furthest below its mark goes first, so a young zone goes before an established one that's no drier. Taking turns in a tie is only tested.
-- A zone only goes short if another minute wouldn't fit in the water or the time that those ahead of it leave. That counts a slope's pauses as time taken. Filling them with other zones is only tested, and the timetable isn't always the tightest one possible.
+- A zone only goes short if another minute wouldn't fit in the water or the time that those ahead of it leave. That counts a slope's pauses as time taken, including what's left of one after a logged run. Filling them with other zones is only tested, and the timetable isn't always the tightest one possible.
 
 Also only tested: turning the files' text into rows, reading older memory and the clock, noticing a run that has left the log, the Corrected column, the rest of what's printed, and saving through crashes and simultaneous runs. Late readings, valve tests and renamed or removed zones are compared with plain models, and a script plays a 250-day season of forty zones against the built program.

@@ -64,9 +64,9 @@ fn decide(given: Inputs) -> Plan {
 
   Inputs { when, settings, all_zones, known, log, before } = given
   When { today, time_zone, .. } = when
-  standings = all_zones.map(zone => standing(zone, before, today, known, log))
-  week = allowance.this_week(settings, all_zones, log, before.bookings, today, time_zone)
   night = settings.hours.night(today, time_zone)
+  standings = all_zones.map(zone => standing(zone, before, today, known, log, night.opens))
+  week = allowance.this_week(settings, all_zones, log, before.bookings, today, time_zone)
   outlooks = standings.map(each => each.outlook)
   prove every at, each in outlooks { each.zone == all_zones[at] }
   prove outlooks.all_distinct(outlook => outlook.zone.name)
@@ -109,21 +109,32 @@ spec fn never_overspends(tonight: Schedule, week: Allowance) -> Bool {
   liters <= 0 or week.used + week.held + liters <= week.weekly
 }
 
-fn standing(zone: Zone, before: Memory, today: Date, known: Weather, log: [Run]) -> Standing {
+fn standing(
+  zone: Zone,
+  before: Memory,
+  today: Date,
+  known: Weather,
+  log: [Run],
+  opens: Moment,
+) -> Standing {
   claim if succeeds {
     result.outlook.zone == zone and result.mm <= zone.capacity_mm
   }
 
   claim if succeeds { promises.is_shown_right(result, before, today, known, log) }
+  claim if succeeds {
+    runs.is_first_soaked(log, zone, opens, result.outlook.ready_at)
+  }
 
   opening = before.opening(zone)
   level = balance.carry(zone, opening, today, known, log)
   unrevised = balance.carry(zone, opening, today, known.reverted(before.weather_used), log)
   tomorrow = balance.carry(zone, level, days_after(today, 1), known, log).moisture
+  ready_at = runs.soaked_at(log, zone, opens)
   Standing {
     mm: level.moisture.mm,
     correction: level.moisture.mm - unrevised.moisture.mm,
-    outlook: Outlook { zone, mm: tomorrow.mm, unmet: tomorrow.unmet },
+    outlook: Outlook { zone, mm: tomorrow.mm, unmet: tomorrow.unmet, ready_at },
   }
 }
 

@@ -3,10 +3,12 @@ import time { Date }
 import ./soil { Depth, Mm }
 import ./zones { Zone }
 
-// Where a zone's moisture will be tomorrow morning, if it isn't watered tonight.
-pub data Outlook { zone: Zone, mm: Depth, unmet: Mm = 0 } where mm <= zone.capacity_mm
+// Where a zone's moisture will be tomorrow morning, if it isn't watered tonight. `ready_at` is the
+// first minute of the night that it can be, since a slope may still be soaking.
+pub data Outlook { zone: Zone, mm: Depth, unmet: Mm = 0, ready_at: Size = 0 }
+  where mm <= zone.capacity_mm
 
-pub data Request { zone: Zone, minutes: Size }
+pub data Request { zone: Zone, minutes: Size, ready_at: Size = 0 }
 
 // A zone is watered before it falls below this share of its capacity. The higher mark for young
 // plantings gets them water sooner, and puts them ahead of an established zone that's as dry.
@@ -70,8 +72,11 @@ pub fn requests(outlooks: [Outlook], today: Date) -> List<Request> {
   }
 
   ranked = outlooks.sorted_by(outlook => (-thirst(outlook, today), -outlook.unmet.units))
-  line =
-    ranked.map(outlook => Request { zone: outlook.zone, minutes: minutes_wanted(outlook, today) })
+  line = ranked.map(outlook => Request {
+    zone: outlook.zone,
+    minutes: minutes_wanted(outlook, today),
+    ready_at: outlook.ready_at,
+  })
 
   // Sorting doesn't repeat a zone.
   proof permutation_distinct(ranked, outlooks, outlook => outlook.zone.name)
@@ -113,7 +118,9 @@ pub spec fn has_just_the_thirsty(line: [Request], outlooks: [Outlook], today: Da
 }
 
 spec fn is_for(request: Request, outlook: Outlook, today: Date) -> Bool {
-  request.zone == outlook.zone and request.minutes == refill_minutes(outlook, today)
+  request.zone == outlook.zone
+    and request.minutes == refill_minutes(outlook, today)
+    and request.ready_at == outlook.ready_at
 }
 
 pub spec fn is_in_order_of_need(line: [Request], outlooks: [Outlook], today: Date) -> Bool {

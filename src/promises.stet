@@ -136,10 +136,14 @@ pub spec fn keeps_to_the_clock(plan: Plan, given: Inputs) -> Bool {
   }
 }
 
-// No slope is scheduled until its pause after every logged run is over.
+// No slope is scheduled until its pause after every logged run is over, and no zone is asked to
+// wait longer than that.
 pub spec fn lets_logged_water_soak(plan: Plan, given: Inputs) -> Bool {
-  every cycle in plan.schedule.cycles {
-    plan.schedule.grants.get(cycle.request) is some(grant)
-      and runs.has_soaked(given.log, grant.zone, plan.night.opens, cycle.start)
-  }
+  plan.requests.all(
+    request => runs.is_first_soaked(given.log, request.zone, plan.night.opens, request.ready_at)
+  )
+    and every cycle in plan.schedule.cycles {
+      plan.schedule.grants.get(cycle.request) is some(grant)
+        and runs.has_soaked(given.log, grant.zone, plan.night.opens, cycle.start)
+    }
 }

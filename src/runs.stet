@@ -117,6 +117,11 @@ pub spec fn has_soaked(log: [Run], zone: Zone, opens: Moment, minute: Int) -> Bo
   }
 }
 
+pub spec fn is_first_soaked(log: [Run], zone: Zone, opens: Moment, minute: Int) -> Bool {
+  has_soaked(log, zone, opens, minute)
+    and (minute == 0 or not has_soaked(log, zone, opens, minute - 1))
+}
+
 spec fn is_apart(earlier: Run, later: Run) -> Bool {
   earlier.zone != later.zone
     or (earlier.start < later.start and earlier.start + 1m * earlier.minutes <= later.start)
@@ -178,6 +183,23 @@ pub fn refuse_missing(runs: [Run], context: Context, open_from: Date) {
       + "Put it back, or pass --forget-runs if it was a mistake"
     fail Problem { file, message }
   }
+}
+
+// Returns the first minute of a night by which a zone's logged water has soaked in.
+pub fn soaked_at(log: [Run], zone: Zone, opens: Moment) -> Size {
+  claim is_first_soaked(log, zone, opens, result)
+
+  soak = zone.soak_minutes else return 0
+  var minute = 0
+  for at, run in log {
+    invariant is_first_soaked(log[..at], zone, opens, minute)
+
+    if run.zone != zone.name or run.minutes == 0 { continue }
+    started_by = (run.start.micros() - opens.micros()).ceil_div(calendar.minute_micros)
+    minute = max(minute, started_by + run.minutes + soak)
+  }
+
+  minute
 }
 
 // Returns how long a zone ran on one night, including the day before it.

@@ -1,7 +1,7 @@
 // Shares out the remaining allowance and the night's minutes, in order of need.
 import ./needs { Request }
 import ./park { Liters }
-import ./timetable { Cycle, is_sound, lay_out, liters_asked, liters_of, time_alone, time_asked }
+import ./timetable { Cycle, is_sound, lay_out, liters_asked, liters_of, time_asked, time_for }
 
 // `grants` has each request in its place, with the minutes that it gets.
 pub data Schedule { grants: List<Request> = [], cycles: List<Cycle> = [] }
@@ -42,6 +42,7 @@ pub spec fn gives_no_extra(grants: [Request], requests: [Request]) -> Bool {
   every at, grant in grants {
     requests.get(at) is some(request)
       and grant.zone == request.zone
+      and grant.ready_at == request.ready_at
       and grant.minutes <= request.minutes
   }
 }
@@ -66,7 +67,7 @@ spec fn is_out_of_water(ahead: [Request], grant: Request, allowance: Int) -> Boo
 }
 
 spec fn is_out_of_time(ahead: [Request], grant: Request, night_minutes: Int) -> Bool {
-  time_asked(ahead) + time_alone(grant.zone, grant.minutes + 1) > night_minutes
+  time_asked(ahead) + time_for(grant, grant.minutes + 1) > night_minutes
 }
 
 // Adds as much of a request as there's room for in the night, which it finds by bisection.
@@ -76,6 +77,7 @@ fn Schedule.grant(edit self, request: Request, night_minutes: Size) {
   claim @grants.last() is some(added)
     and @grants == old @grants + [added]
     and added.zone == request.zone
+    and added.ready_at == request.ready_at
     and added.minutes <= request.minutes
     and (added.minutes == request.minutes or is_out_of_time(old @grants, added, night_minutes))
 
@@ -86,7 +88,7 @@ fn Schedule.grant(edit self, request: Request, night_minutes: Size) {
     invariant 0 <= fitting <= trial < too_many <= request.minutes + 1
     invariant trial > fitting or too_many == fitting + 1
     invariant too_many > request.minutes
-      or time_asked(old @grants) + time_alone(request.zone, too_many) > night_minutes
+      or time_asked(old @grants) + time_for(request, too_many) > night_minutes
 
     // The cycles stay those of the largest trial that has fitted.
     @grants[at].minutes = trial

@@ -23,6 +23,7 @@ pub spec fn is_one_at_a_time(cycles: [Cycle]) -> Bool {
 pub spec fn lets_slopes_soak(cycles: [Cycle], requests: [Request]) -> Bool {
   every j in 0..cycles.size {
     requests.get(cycles[j].request) is some(request)
+      and cycles[j].start >= request.ready_at
       and (if request.zone.max_run_minutes is some(longest) { cycles[j].minutes <= longest })
       and every i in 0..j {
         if cycles[i].request == cycles[j].request and request.zone.soak_minutes is some(soak) {
@@ -46,10 +47,17 @@ pub spec fn liters_asked(requests: [Request]) -> Int {
 
 // How long these would take one after another, with nothing else running during a slope's pauses.
 pub spec fn time_asked(requests: [Request]) -> Int {
-  requests.sum(request => time_alone(request.zone, request.minutes))
+  requests.sum(request => time_for(request, request.minutes))
 }
 
-pub spec fn time_alone(zone: Zone, minutes: Int) -> Int {
+// This includes what's left of a pause that began before the night.
+pub spec fn time_for(request: Request, minutes: Int) -> Int {
+  claim result >= 0
+
+  if minutes <= 0 { 0 } else { request.ready_at + time_alone(request.zone, minutes) }
+}
+
+spec fn time_alone(zone: Zone, minutes: Int) -> Int {
   claim result >= 0
 
   if minutes <= 0 { return 0 }
@@ -74,14 +82,16 @@ pub fn lay_out(requests: [Request], night_minutes: Size) -> List<Cycle>? {
   claim if result is some(found) { is_sound(found, requests, night_minutes) }
   claim if time_asked(requests) <= night_minutes { result is not none }
 
-  var progress = requests.map(request => Progress { minutes_left: request.minutes, ready_at: 0 })
+  var progress =
+    requests.map(request => Progress { minutes_left: request.minutes, ready_at: request.ready_at })
   var cycles = List<Cycle>(), now = 0
   spec var liters_owed = requests.map(request => request.minutes * request.zone.liters_per_minute)
-  spec var time_owed = requests.map(request => time_alone(request.zone, request.minutes))
+  spec var time_owed = requests.map(request => time_for(request, request.minutes))
   while next_to_run(requests, progress, now) is some(at) {
     invariant progress.size == requests.size and now <= night_minutes
     invariant is_within(cycles, now) and is_one_at_a_time(cycles)
     invariant lets_slopes_soak(cycles, requests)
+    invariant every i in 0..requests.size { progress[i].ready_at >= requests[i].ready_at }
     invariant every cycle in cycles {
       cycle.request < requests.size
         and cycle.end() + (requests[cycle.request].zone.soak_minutes else 0)
