@@ -17,6 +17,10 @@ test "a start may give its offset from UTC" {
   expect logged(["2026-07-07 09:00Z,A,1"])[0].night == july(6)
 }
 
+test "a run's end isn't taken for its offset" {
+  expect logged(["2026-07-06 14:00-14:02,A,2"]) fails Problem { line: some(2), .. }
+}
+
 test "the same water can't be logged twice" {
   again = each("2026-07-06 22:00,A,10", "2026-07-06 22:00,A,0", "2026-07-06 22:09,A,5")
   expect logged(["2026-07-06 22:00,A,10", "2026-07-06 22:05,B,1", again]) fails Problem {
