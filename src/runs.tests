@@ -21,6 +21,21 @@ test "a run's end isn't taken for its offset" {
   expect logged(["2026-07-06 14:00-14:02,A,2"]) fails Problem { line: some(2), .. }
 }
 
+test "whatever time follows a start, the row is refused or starts when it says" {
+  (dash, colon) = (each("-", " -", " - ", "/"), each(":", ""))
+  minutes = each(0, 20, 60, 240)
+  for start in 0..1440 by 20 {
+    end = (start + minutes) % 1440
+    written = "2026-07-06 {clock(start, ":")}"
+    log = logged(["{written}{dash}{clock(end, colon)},A,{minutes}"]) catch Problem(_) { continue }
+    expect new_york().format("%F %R", log[0].start) == written
+  }
+}
+
+fn clock(minute: Int, colon: Str) -> Text {
+  "{(minute / 60).zero_pad(2)}{colon}{(minute % 60).zero_pad(2)}"
+}
+
 test "the same water can't be logged twice" {
   again = each("2026-07-06 22:00,A,10", "2026-07-06 22:00,A,0", "2026-07-06 22:09,A,5")
   expect logged(["2026-07-06 22:00,A,10", "2026-07-06 22:05,B,1", again]) fails Problem {
