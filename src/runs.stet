@@ -134,15 +134,23 @@ fn read_run(entry: Entry, context: Context) -> Run? {
       and (if context.counted.get(run.id()) is some(night) { run.night == night })
   }
 
+  start = try read_start(entry.start, context.time_zone)
+  night = context.counted.get(RunId { zone: entry.zone, start }) else try context.night_of(start)
+  Run { zone: entry.zone, start, night, minutes: entry.minutes }
+}
+
+fn read_start(text: Str, time_zone: TimeZone) -> Moment? {
   // A date alone would be read as midnight, which belongs to the night before.
-  if not entry.start.contains(":") { return none }
-  written = try clocks.parse_iso8601(entry.start)
-  start = match written.moment_in(context.time_zone) {
+  if not text.contains(":") { return none }
+  written = try clocks.parse_iso8601(text)
+  start = match written.moment_in(time_zone) {
     :unique(moment) | :ambiguous(moment, _) | :skipped(_, moment) => moment
   }
 
-  night = context.counted.get(RunId { zone: entry.zone, start }) else try context.night_of(start)
-  Run { zone: entry.zone, start, night, minutes: entry.minutes }
+  // An offset has to be UTC or the park's, or else the end in 14:00-14:02 would pass for one.
+  offset = written.offset else return start
+  is_utc = offset == 0 and not text.contains("-00")
+  if is_utc or offset == time_zone.offset_at(start).seconds { start } else { none }
 }
 
 // A zone can't run twice at once, so such rows would credit the same water twice.

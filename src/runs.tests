@@ -14,7 +14,8 @@ test "a night has the day before it and the small hours after it" {
 }
 
 test "a start may give its offset from UTC" {
-  expect logged(["2026-07-07 09:00Z,A,1"])[0].night == july(6)
+  start = each("09:00Z", "09:00+00:00", "05:00-04:00")
+  expect logged(["2026-07-07 {start},A,1"])[0].night == july(6)
 }
 
 test "a run's end isn't taken for its offset" {
