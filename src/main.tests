@@ -123,6 +123,16 @@ test "a damaged memory is reported and left alone" with scenarios {
   })
 }
 
+test "an impossible amount in the memory is reported as damage" with scenarios {
+  with_park(() => {
+    saved = `{"planned_on": "2026-07-07", "open_from": "2026-07-07", "settled": `
+      + `{"East bank": {"mm": 0, "unmet": 92233720368547758.07}}}`
+    write_file("park/soil.json", saved)
+    refused = run_command("park")
+    expect refused.exit_code == 1 and refused.stderr.contains("soil.json: it's damaged")
+  })
+}
+
 test "whatever fails, the memory is the old one or the new one" with scenarios {
   with_park(() => {
     expect run_command("park --date 2026-07-07").exit_code == 0
