@@ -61,6 +61,7 @@ pub fn parse(files: Files, when: When, remembered: Memory?, forget_runs: Bool) -
   all_zones = zones.parse(files.zones, today)
   known = weather.parse(files.weather, today)
   before = remembered else Memory { planned_on: today, open_from: settings.first_recent_day(today) }
+  before.refuse_impossible()
 
   context = log_context(settings, all_zones, before, when)
   log = runs.parse(files.runs, all_zones, context)

@@ -6,7 +6,7 @@ import ./balance { Level }
 import ./calendar { Hours }
 import ./runs { Run, RunId }
 import ./sheet { Problem }
-import ./soil { Moisture }
+import ./soil { Mm, Moisture }
 import ./weather
 import ./zones { Zone }
 
@@ -44,6 +44,17 @@ fn Memory.recover_prior_runs(edit self) {
     booking.prior = @counted
       .filter((id, night) => night == booking.night and id.zone == booking.zone)
       .map((id, _) => PriorRun { start: id.start, minutes: 0 })
+  }
+}
+
+// No zone could miss this much drying in the whole calendar, and adding to more could overflow.
+const most_unmet: Mm = 1_000_000_000_000
+
+pub fn Memory.refuse_impossible(self) {
+  for name, moisture in @settled {
+    if moisture.unmet > most_unmet {
+      fail Problem { file, message: "it's damaged: the unmet drying of {name} is too large" }
+    }
   }
 }
 
