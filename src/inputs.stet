@@ -1,4 +1,5 @@
 // All that a morning goes by, read from the text of the files and checked against the memory.
+import time
 import ./calendar { TimeZone, Today }
 import ./memory { Memory }
 import ./park { Park }
@@ -40,7 +41,10 @@ pub fn parse(files: Files, when: When, remembered: Memory?, forget_runs: Bool) -
     if remembered is some(last) {
       identical(result.before, last) and last.planned_on <= when.today
     } else {
-      result.before.settled.is_empty() and result.before.bookings.is_empty()
+      result.before.settled.is_empty()
+        and result.before.bookings.is_empty()
+        and result.before.counted.is_empty()
+        and time.days_between(result.before.open_from, when.today) == result.settings.replay_days
     }
   }
 

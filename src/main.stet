@@ -34,6 +34,8 @@ fn read_files(folder: Path) -> Files {
 }
 
 fn read_clock(options: Options) -> When {
+  claim if succeeds { (result.saved_at is none) == options.dry_run }
+
   time_zone = zone.local(system.time_zone())
   now = Clock.now()
   real_today = time_zone.to_local(now).date
@@ -82,6 +84,8 @@ fn preview(folder: Path, when: When, forget_runs: Bool) -> Plan {
 }
 
 fn plan_and_remember(folder: Path, when: When, forget_runs: Bool) -> Plan {
+  proved require when.saved_at is not none
+
   files = read_files(folder)
   var made: Plan? = none
   io.update("{folder}/{memory.file}", saved => {
