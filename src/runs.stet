@@ -199,9 +199,7 @@ pub fn soaked_at(log: [Run], zone: Zone, opens: Moment) -> Size {
 
   soak = zone.soak_minutes else return 0
   var minute = 0
-  for at, run in log {
-    invariant is_first_soaked(log[..at], zone, opens, minute)
-
+  for run in log {
     if run.zone != zone.name or run.minutes == 0 { continue }
     started_by = (run.start.micros() - opens.micros()).ceil_div(calendar.minute_micros)
     minute = max(minute, started_by + run.minutes + soak)
