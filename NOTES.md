@@ -2,6 +2,11 @@
 
 ## Open questions
 - **Should a zone be free to be renamed or removed midweek?** Once it has been scheduled on an earlier night of the week, that's refused, even with `--forget-runs`, since its water would be handed out again. Allowing a rename would take a way to say which old name a new one stands for.
+- **Should a long row release a slope's other runs?** It does. If the first of three 8-minute runs sticks open and is logged as 24, it's taken for the night's total, and the other two are no longer held, so the week can go over. Holding them would mean that every run needs its own row.
+- **Should a changed flow apply to nights that have already run?** It does, which suits a mistyped flow. But after new nozzles halve a zone's flow midweek, its earlier water counts as half, and the week can go over. The alternative is to charge each night at the flow that it was planned with.
+- **Should there be a way to change a plan once its hours have opened?** That's refused until its runs are logged, even with `--forget-runs`, since they may have run. A plan that's made that late also still starts at the opening, so it lists times that have passed. The alternative is to plan just the rest of the night.
+- **Should a zone's settled moisture outlast a slip in zones.csv?** One saved plan with the zone left out, or with a new soil check, forgets it. If the old row is put back, the zone starts again from its old check, and comes out too dry if its settled runs have been deleted. The alternative is to keep that moisture for `replay_days`.
+- **Should a dry run name the days that are really settled?** It names those that would be if it were saved, and their rows can't be deleted yet.
 
 ## Rules that must always hold
 1. Only watering that actually ran is credited to the soil, and only once.
@@ -9,7 +14,7 @@
 3. A late measurement of a recent day leaves the soil as if it had come on time, and a forecast never overrides a measurement.
 4. Tonight's whole minutes never take the week over its allowance, even if every run that's still unreported did run.
 5. No sprinkler is scheduled outside the permitted hours, or while another runs.
-6. A slope never runs longer than it can absorb, and always gets its soaking pause.
+6. A slope never runs longer than it can absorb, and gets its soaking pause after each of the night's runs and each logged one.
 7. When water or time is short, it goes to the zones that need it most, with young plantings favored.
 8. Watering that's over before a night's hours open never lowers what's held for that night.
 
@@ -21,7 +26,7 @@
 - A tie goes to the zone whose empty soil has missed the most drying since it was last half full, and then to the one listed first.
 - The allowance isn't rationed over the week, and none carries over. If the crew has run more than it, "Left" is negative.
 - A zone whose last watering is unreported may be scheduled again, since its soil got no credit.
-- Slopes start early, and flat zones run in one go each, during the pauses. A pause may be longer than the slope needs.
+- Slopes start early, and flat zones run in one go each, during the pauses. A pause may be longer than the slope needs. None is allowed for after an earlier run that isn't logged yet.
 - Hours that begin before noon and end the same day, such as 02:00 to 06:00, are on the morning after the plan's date.
 - If a change of the clocks skips or repeats either end of the hours, the night is the shorter one. It also ends at any change that takes the clock out of the hours. If the clocks change during it, or show either of its ends twice, times are printed with the zone's abbreviation.
 - A run counts under the previous night if it starts before that night's hours close, and otherwise under its own date. The closing is the one that the night was last planned with, or if it had no plan, the next night's, or else the present one. Once it's counted, a run keeps its night.

@@ -39,7 +39,7 @@ Copy [example/](example) to start. Depths are in millimeters, with up to two dec
 | `off_until` | The last day that it mustn't be scheduled, or blank |
 | `checked_on`, `checked_mm` | The water in its soil on that morning. Enter a new check to reset the estimate |
 
-A zone that was scheduled earlier in the week has to stay listed, under the same name, until the week is over. To stop watering it sooner, set `off_until`.
+A zone that was scheduled earlier in the week has to stay listed, under the same name, until the week is over. To stop watering it sooner, set `off_until`. When you do rename or remove it, do the same to its recent rows in runs.csv.
 
 **weather.csv** has `date,source,rain_mm,drying_mm`, where the source is `forecast` or `measured`, and either amount may be blank. Add rows as they come. Each day, including today, needs both amounts from some row.
 
@@ -50,7 +50,7 @@ A zone that was scheduled earlier in the week has to stay listed, under the same
 - An *early* run, such as a daytime valve test, starts before its night's hours open and has ended by the time they do. It's credited to the soil and counts as used, but releases nothing that's held. The hours are those that the night was last planned with.
 - An extra run once the hours have opened, or one that's still going after they open, can't be told from a scheduled one, and is taken for one. That releases held water, and can let the week go over, so log it together with that zone's scheduled runs.
 
-**soil.json** is the program's memory. Rows for days that the plan calls settled can be deleted from the logs. If you've kept them, deleting soil.json works everything out again from the soil checks, though it forgets which runs are unreported.
+**soil.json** is the program's memory. Rows for days that a saved plan calls settled can be deleted from the logs. A dry run settles nothing. If you've kept them, deleting soil.json works everything out again from the soil checks, though it forgets which runs are unreported.
 
 ## What's proved, and what's tested
 The proofs cover every plan that's made, from the rows of the files and the memory as they were read. The claims are on `decide` in [src/morning.stet](src/morning.stet), and [src/promises.stet](src/promises.stet) spells most of them out. That good files get a plan at all is only tested.
@@ -66,10 +66,11 @@ The proofs cover every plan that's made, from the rows of the files and the memo
 - The schedule's liters fit in what `weekly_liters` has left after Used and Held.
 - Used is all of the week's logged minutes, and Held is all that's unreported of its earlier nights, each at its zone's flow in zones.csv. No plan is made if one of those nights' zones is gone.
 - Every scheduled run and minute is booked in the memory, and the next six days' plans keep that booking as it is.
+- For a week from when a night's hours open, no saved plan for that same night drops a booking that's unreported. That's checked on every save.
 - A booking is held in full while the log is as it was. While the runs that reach into its hours fall short of it in both number and minutes, at least the rest is held. An early run that's first logged after the plan changes nothing that's held.
 - The memory's text reads back as it was, unless it still has a night that an older version booked.
 
-Those are proved a morning at a time, and whole weeks are only tested. They go by the log, so the real water can still go over if an extra run is taken for a scheduled one, if `--forget-runs` drops one that ran, or if the crew runs a plan and then replaces it without logging it.
+Those are proved a morning at a time, and whole weeks are only tested. They go by the files, so the real water can still go over if an extra run is taken for a scheduled one, if a run that overran is logged before its zone's others that night, if a flow is lowered midweek, if `--forget-runs` drops a run that happened, if soil.json is deleted, or if the crew follows a schedule other than the night's last saved one.
 
 **The night**
 - Runs last whole minutes, and no two in a plan overlap.
@@ -82,4 +83,4 @@ Those are proved a morning at a time, and whole weeks are only tested. They go b
 - The one that's furthest below its mark goes first, so a young zone goes before an established one that's no drier. Taking turns in a tie is only tested.
 - A zone only goes short if another minute wouldn't fit in the water or the time that those ahead of it leave. That counts a slope's pauses as time taken, including what's left of one after a logged run. Filling them with other zones is only tested, and the timetable isn't always the tightest one possible.
 
-Also only tested: turning the files' text into rows, reading older memory and the clock, noticing a run that has left the log, the Corrected column, the rest of what's printed, and saving through crashes and simultaneous runs. Late readings, valve tests and renamed or removed zones are compared with plain models, and a script plays a 250-day season of forty zones against the built program.
+Also only tested: turning the files' text into rows, reading older memory and the clock, noticing a run that has left the log, the Corrected column, the rest of what's printed, and saving through crashes and simultaneous runs. Late readings, valve tests, changing hours and renamed or removed zones are compared with plain models, and a script plays a 250-day season of forty zones against the built program.
