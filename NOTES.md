@@ -26,7 +26,7 @@
 - A tie goes to the zone whose empty soil has missed the most drying since it was last half full, and then to the one listed first.
 - The allowance isn't rationed over the week, and none carries over. If the crew has run more than it, "Left" is negative.
 - A zone whose last watering is unreported may be scheduled again, since its soil got no credit.
-- Slopes start early, and flat zones run in one go each, during the pauses. A pause may be longer than the slope needs. None is allowed for after an earlier run that isn't logged yet.
+- Slopes start early, and flat zones run in one go each, during the pauses. A pause may be longer than the slope needs. A plan doesn't wait for an earlier run that isn't logged yet, or that's from before both the week and every zone's soil check.
 - Hours that begin before noon and end the same day, such as 02:00 to 06:00, are on the morning after the plan's date.
 - If a change of the clocks skips or repeats either end of the hours, the night is the shorter one. It also ends at any change that takes the clock out of the hours. If the clocks change during it, or show either of its ends twice, times are printed with the zone's abbreviation.
 - A run counts under the previous night if it starts before that night's hours close, and otherwise under its own date. The closing is the one that the night was last planned with, or if it had no plan, the next night's, or else the present one. Once it's counted, a run keeps its night.

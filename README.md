@@ -76,7 +76,7 @@ Those are proved a morning at a time, and whole weeks are only tested. They go b
 - Runs last whole minutes, and no two in a plan overlap.
 - At every instant of a run, the local clock is inside that night's permitted hours, in any time zone and however its clocks change. If they don't change or repeat, all of the hours are available.
 - The schedule's table has a row for each run, with its start, end, zone and minutes. The format of the times, and laying out the page, are only tested.
-- Each zone that's watered is one from zones.csv, and gets one share. No run on a slope is longer than its limit, and each starts at least its pause after the night's earlier runs and after any that's logged.
+- Each zone that's watered is one from zones.csv, and gets one share. No run on a slope is longer than its limit, and each starts at least its pause after the night's earlier runs and after each logged run that the replay or the week needs.
 
 **Who gets water**
 - Just the zones that would be below their mark, aren't off and have room for a minute ask for water. Each asks for the whole minutes that would refill it, and gets no more.
