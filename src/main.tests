@@ -338,3 +338,59 @@ test "planning again while the sprinklers run doesn't give their water back" wit
     expect run_command("park").stdout.contains("\nHeld     2,040\nTonight      0\n")
   })
 }
+
+// Each zone's nozzles are its mm_per_hour and liters_per_minute.
+fn set_nozzles(lawn: Str, bank: Str, bank_limit: Int = 8) {
+  rows =
+    "Lawn,20,{lawn},100,,,,,2026-07-06,12\nBank,20,{bank},100,{bank_limit},30,,,2026-07-06,13.5"
+  write_file("park/zones.csv", zones_header + rows)
+}
+
+// On Monday morning, a plan was made with a mistyped flow, and again with the right one. That gave
+// Lawn 24 minutes, and Bank runs of 8, 8 and 5: 690 liters of 1,000.
+fn after_corrected_monday(scene: fn()) {
+  with_park(() => {
+    set_opening("22:00")
+    set_runs([])
+    write_file(
+      "park/weather.csv",
+      weather_header + "2026-07-06,forecast,0,4\n2026-07-07,forecast,0,11\n2026-07-08,forecast,0,4",
+    )
+
+    main_host().move_clock(-48h)
+    set_nozzles("30,200", "30,10")
+    expect run_command("park --date 2026-07-06") == valve_plan("mistyped-flow")
+    set_nozzles("30,20", "30,10")
+    expect run_command("park --date 2026-07-06") == valve_plan("corrected-flow")
+    main_host().move_clock(49h)
+    scene()
+  })
+}
+
+test "smaller nozzles don't give back the water that has already run" with scenarios {
+  after_corrected_monday(() => {
+    set_nozzles("15,10", "30,10")
+    set_runs([
+      "2026-07-06 22:00,Bank,8",
+      "2026-07-06 22:08,Lawn,24",
+      "2026-07-06 22:38,Bank,8",
+      "2026-07-06 23:16,Bank,5",
+    ])
+    expect run_command("park --date 2026-07-07 --dry-run") == valve_plan("new-nozzles")
+  })
+}
+
+test "each night keeps its own flows, even for an early run of a zone that wasn't scheduled"
+    with scenarios {
+  after_corrected_monday(() => {
+    set_nozzles("15,10", "30,10")
+    add_row("runs.csv", "2026-07-06 22:00,Bank,21\n2026-07-06 22:08,Lawn,24")
+    add_row("runs.csv", "2026-07-06 22:38,Bank,0\n2026-07-06 23:16,Bank,0")
+    expect run_command("park --date 2026-07-07") == valve_plan("total-and-zeros")
+
+    set_nozzles("12,8", "15,5")
+    add_row("runs.csv", "2026-07-07 14:00,Bank,2\n2026-07-07 22:00,Lawn,20")
+    add_row("runs.csv", "2026-07-08 07:00,Lawn,1")
+    expect run_command("park --date 2026-07-08") == valve_plan("nozzles-again")
+  })
+}
