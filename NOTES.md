@@ -3,7 +3,6 @@
 ## Open questions
 - **Should a zone be free to be renamed or removed midweek?** Once it has been scheduled on an earlier night of the week, that's refused, even with `--forget-runs`, since its water would be handed out again. Allowing a rename would take a way to say which old name a new one stands for.
 - **Should a long row release a slope's other runs?** It does. If the first of three 8-minute runs sticks open and is logged as 24, it's taken for the night's total, and the other two are no longer held, so the week can go over. Holding them would mean that every run needs its own row.
-- **Should a changed flow apply to nights that have already run?** It does, which suits a mistyped flow. But after new nozzles halve a zone's flow midweek, its earlier water counts as half, and the week can go over. The alternative is to charge each night at the flow that it was planned with.
 - **Should there be a way to change a plan once its hours have opened?** That's refused until its runs are logged, even with `--forget-runs`, since they may have run. A plan that's made that late also still starts at the opening, so it lists times that have passed. The alternative is to plan just the rest of the night.
 - **Should a zone's settled moisture outlast a slip in zones.csv?** One saved plan with the zone left out, or with a new soil check, forgets it. If the old row is put back, the zone starts again from its old check, and comes out too dry if its settled runs have been deleted. The alternative is to keep that moisture for `replay_days`.
 - **Should a dry run name the days that are really settled?** It names those that would be if it were saved, and their rows can't be deleted yet.
@@ -17,6 +16,7 @@
 6. A slope never runs longer than it can absorb, and gets its soaking pause after each of the night's runs and each logged one.
 7. When water or time is short, it goes to the zones that need it most, with young plantings favored.
 8. Watering that's over before a night's hours open never lowers what's held for that night.
+9. Lowering a flow never takes what's used or held for an earlier night below its cost at the flow that it was planned with.
 
 ## Other rules
 - The allowance is in liters, for the whole park. A night is paid for by the week of its evening. If `week_starts` is changed, all of the new week's runs and unreported nights count.
@@ -32,10 +32,10 @@
 - A run counts under the previous night if it starts before that night's hours close, and otherwise under its own date. The closing is the one that the night was last planned with, or if it had no plan, the next night's, or else the present one. Once it's counted, a run keeps its night.
 - A logged start in a repeated hour means the first one, unless it has an offset, as in `2026-11-01 01:10-05:00`. One in a skipped hour is read as if the clocks hadn't changed yet. An offset is refused unless it's `Z`, `+00:00` or the park's own at that moment.
 - A zone's night is reported once the log has all of its scheduled minutes, or a row for each scheduled run. Early runs don't count toward either. A row that was logged before the night's last plan counts only for the minutes that it has gained since.
-- Nights that were saved without their hours go by the present ones. If such a night was planned after an early run was logged, that run's minutes are held along with the schedule's. Unless it was the last night saved that way, it takes one more row, of 0 minutes, to release them.
+- Nights that were saved without their flows or hours go by the present ones. If one without its hours was planned after an early run was logged, that run's minutes are held along with the schedule's. Unless it was the last night saved that way, it takes one more row, of 0 minutes, to release them.
 - A second plan on the same date replaces the first, unless that may have run, and always covers the whole night. A date before the last plan's is refused, and a future one needs `--dry-run`.
 - Of two weather rows for the same day and source, the later one counts.
 - These are refused: a day without weather, a measurement or a soil check from the future, a run that can't have ended yet, overlapping runs of one zone, and a recent run of an unknown zone.
-- A changed rate, flow or capacity applies to every day that isn't settled. A renamed zone starts again from its soil check, and so does one that was left out of a plan and put back.
+- A changed rate or capacity applies to every day that isn't settled. A renamed zone starts again from its soil check, and so does one that was left out of a plan and put back.
 - Changes to settled days, including a soil check dated then, are ignored. Each plan says where those days end.
 - Depths go up to 10,000 mm, flows to 1,000,000 liters a minute, drying to 1,000% and runs and pauses to a day. `replay_days` is 7 to 366.

@@ -41,6 +41,11 @@ Copy [example/](example) to start. Depths are in millimeters, with up to two dec
 
 A zone that was scheduled earlier in the week has to stay listed, under the same name, until the week is over. To stop watering it sooner, set `off_until`. When you do rename or remove it, do the same to its recent rows in runs.csv.
 
+When you change a zone's nozzles, **enter a new soil check** with the new rate and flow, since the soil goes by the present rate on every day that isn't settled. The allowance charges each of the week's earlier nights, early runs included, at the higher of the zone's present flow and the one in that night's last saved plan. That has limits:
+
+- The present flow alone applies to the date being planned, to a night that had no saved plan, and to a zone that wasn't listed in it.
+- If a flow was typed too high, put it right and plan that date again. Once a later date is planned, that night stays charged at the high flow.
+
 **weather.csv** has `date,source,rain_mm,drying_mm`, where the source is `forecast` or `measured`, and either amount may be blank. Add rows as they come. Each day, including today, needs both amounts from some row.
 
 **runs.csv** has `start,zone,minutes` for each time that a valve was open. Add a row for every scheduled run: until then its water is held back from the allowance. If you delete a recent row, or change its start or zone, pass `--forget-runs` once.
@@ -64,13 +69,13 @@ The proofs cover every plan that's made, from the rows of the files and the memo
 
 **The allowance**
 - The schedule's liters fit in what `weekly_liters` has left after Used and Held.
-- Used is all of the week's logged minutes, and Held is all that's unreported of its earlier nights, each at its zone's flow in zones.csv. No plan is made if one of those nights' zones is gone.
-- Every scheduled run and minute is booked in the memory, and the next six days' plans keep that booking as it is.
+- Used is all of the week's logged minutes, and Held is all that's unreported of its earlier nights, each at its zone's flow in zones.csv, or on an earlier night at the flow that it was planned with, if that's higher. So no new flow takes such a night below its planned cost per minute. No plan is made if a zone that was scheduled on one of those nights is gone.
+- Every scheduled run and minute is booked in the memory, along with every listed zone's flow, and the next six days' plans keep those as they are.
 - For a week from when a night's hours open, no saved plan for that same night drops a booking that's unreported. That's checked on every save.
 - A booking is held in full while the log is as it was. While the runs that reach into its hours fall short of it in both number and minutes, at least the rest is held. An early run that's first logged after the plan changes nothing that's held.
 - The memory's text reads back as it was, unless it still has a night that an older version booked.
 
-Those are proved a morning at a time, and whole weeks are only tested. They go by the files, so the real water can still go over if an extra run is taken for a scheduled one, if a run that overran is logged before its zone's others that night, if a flow is lowered midweek, if `--forget-runs` drops a run that happened, if soil.json is deleted, or if the crew follows a schedule other than the night's last saved one.
+Those are proved a morning at a time, and whole weeks are only tested. They go by the files, so the real water can still go over if an extra run is taken for a scheduled one, if a run that overran is logged before its zone's others that night, if a flow is lowered after water ran on a night that goes by the present flow alone, if `--forget-runs` drops a run that happened, if soil.json is deleted, or if the crew follows a schedule other than the night's last saved one.
 
 **The night**
 - Runs last whole minutes, and no two in a plan overlap.

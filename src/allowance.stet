@@ -30,6 +30,9 @@ pub PriorRun is Json
 // Scheduled watering that isn't in the log yet. It may have run, so its water can't be spent again.
 pub data Hold { night: Date, zone: Text, rows: Size, minutes: Size }
 
+// Each zone's flow in each night's last plan.
+pub type PlannedFlows = Map<Date, Map<Text, Flow>>
+
 pub data Allowance {
   week_start: Date,
   weekly: Liters,
@@ -46,6 +49,7 @@ pub fn this_week(
   zones: [Zone],
   log: [Run],
   bookings: [Booking],
+  planned: PlannedFlows,
   today: Date,
   time_zone: TimeZone,
 ) -> Allowance {
@@ -58,9 +62,12 @@ pub fn this_week(
     result.week_start == first_day and result.weekly == park.weekly_liters
   }
 
-  claim if succeeds { result.used == liters_run(log, zones, first_day) }
   claim if succeeds {
-    result.held == liters_unreported(counted, log, zones, park.hours, time_zone)
+    result.used == liters_run(log, zones, planned, first_day, today)
+  }
+
+  claim if succeeds {
+    result.held == liters_unreported(counted, log, zones, planned, park.hours, time_zone)
   }
 
   week_start = calendar.week_start(today, park.week_starts)
@@ -71,17 +78,29 @@ pub fn this_week(
     fail orphan.missing_zone()
   }
 
-  used = log.filter(run => run.night >= week_start).sum(run => run.minutes * flows[run.zone])
-  prove used
-    == log.filter(run => run.night >= week_start).sum(run => run.minutes * flow_of(run.zone, zones))
+  this_weeks = log.filter(run => run.night >= week_start)
+  used = this_weeks.sum(run => {
+    present = flows[run.zone]
+    if run.night >= today { return run.minutes * present }
+    run.minutes * charged_flow(present, planned, run.zone, run.night)
+  })
+
+  prove used == this_weeks.sum(run => liters_of_run(run, zones, planned, today))
   holds = holds_for(booked, log, park.hours, time_zone)
   prove every hold in holds { flows.get(hold.zone) == flow_of(hold.zone, zones) }
-  held = holds.sum(hold => hold.minutes * flows[hold.zone])
-  prove held == liters_held(holds, zones)
+  held =
+    holds.sum(hold => hold.minutes * charged_flow(flows[hold.zone], planned, hold.zone, hold.night))
+  prove held == liters_held(holds, zones, planned)
   Allowance { week_start, weekly: park.weekly_liters, used, held, holds }
 }
 
-fn flows_by_name(zones: [Zone]) -> Map<Text, Flow> {
+// Returns the flow to charge an earlier night at. A change since then may be new nozzles or a
+// corrected mistake, so either flow could be the one that really ran.
+fn charged_flow(present: Flow, planned: PlannedFlows, zone: Text, night: Date) -> Flow {
+  max(present, planned.get(night)?.get(zone) else present)
+}
+
+pub fn flows_by_name(zones: [Zone]) -> Map<Text, Flow> {
   proved require zones.all_distinct(zone => zone.name)
   claim every name: Text { result.has(name) == zones.any(zone => zone.name == name) }
   claim every name: Text {
@@ -93,14 +112,16 @@ fn flows_by_name(zones: [Zone]) -> Map<Text, Flow> {
 
 fn holds_for(booked: [Booking], log: [Run], hours: Hours, time_zone: TimeZone) -> List<Hold> {
   claim result.all(hold => booked.any(booking => booking.zone == hold.zone))
-  claim every zones: List<Zone> {
-    liters_held(result, zones) == liters_unreported(booked, log, zones, hours, time_zone)
+  claim every zones: List<Zone>, planned: PlannedFlows {
+    liters_held(result, zones, planned)
+      == liters_unreported(booked, log, zones, planned, hours, time_zone)
   }
 
   var holds = List<Hold>()
   for at, booking in booked {
-    invariant every zones: List<Zone> {
-      liters_held(holds, zones) == liters_unreported(booked[..at], log, zones, hours, time_zone)
+    invariant every zones: List<Zone>, planned: PlannedFlows {
+      liters_held(holds, zones, planned)
+        == liters_unreported(booked[..at], log, zones, planned, hours, time_zone)
     }
 
     opens = booking.opens else hours.night(booking.night, time_zone).opens

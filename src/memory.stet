@@ -1,7 +1,7 @@
 // What one morning leaves for the next.
 import json { Json }
 import time { Date }
-import ./allowance { Booking, PriorRun }
+import ./allowance { Booking, PlannedFlows, PriorRun }
 import ./balance { Level }
 import ./calendar { Hours }
 import ./runs { Run, RunId }
@@ -18,6 +18,7 @@ pub data Memory {
   settled: Map<Text, Moisture> = Map(),  // Each zone's moisture on the morning of `open_from`.
   counted: Map<RunId, Date> = Map(),  // The night of each recent run.
   planned_hours: Map<Date, Hours> = Map(),  // The hours of each recent night's last plan.
+  planned_flows: PlannedFlows = Map(),  // The last seven nights' flows.
   bookings: List<Booking> = [],  // The last seven nights' schedules.
   weather_used: List<weather.Day> = [],  // Kept only to show the crew what has been revised.
 } where open_from <= planned_on
@@ -90,6 +91,34 @@ pub fn Memory.hours_after(self, tonight: Date, hours: Hours, open_from: Date) ->
   planned.retain((night, _) => time.days_between(night, open_from) <= 1)
   planned[tonight] = hours
   planned
+}
+
+// Returns the flows to remember next, which are kept for as long as bookings are.
+pub fn Memory.flows_after(self, tonight: Date, zones: [Zone]) -> PlannedFlows {
+  proved require zones.all_distinct(zone => zone.name)
+  claim @has_kept_flows(result, tonight, zones)
+
+  var planned = copy @planned_flows
+  planned.retain((night, _) => time.days_between(night, tonight) <= 6)
+  planned[tonight] = allowance.flows_by_name(zones)
+  planned
+}
+
+// Tonight has the flows of just the listed zones, and the six nights before it are as they were.
+pub spec fn Memory.has_kept_flows(
+  self,
+  planned: PlannedFlows,
+  tonight: Date,
+  zones: [Zone],
+) -> Bool {
+  flows = planned.get(tonight) else return false
+  (every name: Text { flows.has(name) == zones.any(zone => zone.name == name) })
+    and (every name, flow in flows { flow == allowance.flow_of(name, zones) })
+    and every night: Date {
+      if 1 <= time.days_between(night, tonight) < 7 {
+        identical(planned.get(night), @planned_flows.get(night))
+      }
+    }
 }
 
 // Returns the runs to remember next. Those of the last settled night are kept too, since they're

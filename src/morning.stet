@@ -66,7 +66,9 @@ fn decide(given: Inputs) -> Plan {
   When { today, time_zone, .. } = when
   night = settings.hours.night(today, time_zone)
   standings = all_zones.map(zone => standing(zone, before, today, known, log, night.opens))
-  week = allowance.this_week(settings, all_zones, log, before.bookings, today, time_zone)
+  week = allowance.this_week(
+    settings, all_zones, log, before.bookings, before.planned_flows, today, time_zone,
+  )
   outlooks = standings.map(each => each.outlook)
   prove every at, each in outlooks { each.zone == all_zones[at] }
   prove outlooks.all_distinct(outlook => outlook.zone.name)
@@ -87,6 +89,7 @@ fn decide(given: Inputs) -> Plan {
     settled: settle(all_zones, before, open_from, known, log),
     counted: before.counted_after(log, open_from),
     planned_hours: before.hours_after(today, settings.hours, open_from),
+    planned_flows: before.flows_after(today, all_zones),
     bookings: allowance.worth_keeping(before.bookings, today) + booked,
     weather_used: known.days(open_from, today),
   }

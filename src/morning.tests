@@ -721,3 +721,18 @@ test "however flows change, no planned night is charged less than it really drew
 }
 
 fn plot_named(name: Str) -> Plot { Plot.from_name(name) else panic("there's no such plot") }
+
+test "a night from older memory goes by the present flow" {
+  halved = Files { ..one_lawn(), zones: one_lawn().zones.replace("30,10", "15,5") }
+  expect plan(halved, morning_of(7), memory.parse(older_memory)).allowance.held == 120
+}
+
+test "a night keeps its flows for as long as any week could include it" {
+  tuesday = plan(one_lawn(), morning_of(7))
+  monday = plan(one_lawn(), morning_of(13), tuesday.memory)
+  var moved = Files { ..one_lawn(), zones: one_lawn().zones.replace("30,10", "15,5") }
+  moved.park = moved.park.replace(`"hours"`, `"week_starts": "tuesday", "hours"`)
+  expect plan(moved, morning_of(13), monday.memory).allowance.held == 280
+  expect plan(moved, morning_of(14), monday.memory).memory.planned_flows.keys()
+    == [july(13), july(14)]
+}

@@ -43,16 +43,19 @@ pub spec fn waters_all_it_can(plan: Plan) -> Bool {
 pub spec fn counts_the_whole_week(week: Allowance, given: Inputs) -> Bool {
   Inputs { when, settings, all_zones, log, before, .. } = given
   booked = before.bookings.filter(booking => week.week_start <= booking.night < when.today)
+  planned = before.planned_flows
   week.weekly == settings.weekly_liters
     and 0 <= time.days_between(week.week_start, when.today) <= 6
     and week.week_start.weekday() == Int(settings.week_starts) + 1
     and booked.all(booking => all_zones.any(zone => zone.name == booking.zone))
-    and week.used == allowance.liters_run(log, all_zones, week.week_start)
-    and week.held
-      == allowance.liters_unreported(booked, log, all_zones, settings.hours, when.time_zone)
+    and week.used == allowance.liters_run(log, all_zones, planned, week.week_start, when.today)
+    and week.held == allowance.liters_unreported(
+      booked, log, all_zones, planned, settings.hours, when.time_zone,
+    )
 }
 
 // All of tonight is booked, and an earlier booking stays as it is while any week could include it.
+// The same goes for the flows.
 pub spec fn remembers_what_is_scheduled(plan: Plan, given: Inputs) -> Bool {
   today = given.when.today
   kept = given.before.bookings.filter(booking => 1 <= time.days_between(booking.night, today) < 7)
@@ -64,6 +67,7 @@ pub spec fn remembers_what_is_scheduled(plan: Plan, given: Inputs) -> Bool {
       today,
       plan.night.opens,
     )
+    and given.before.has_kept_flows(plan.memory.planned_flows, today, given.all_zones)
     and plan.memory.planned_on == today
 }
 
