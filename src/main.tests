@@ -394,3 +394,20 @@ test "each night keeps its own flows, even for an early run of a zone that wasn'
     expect run_command("park --date 2026-07-08") == valve_plan("nozzles-again")
   })
 }
+
+test "a row reports one run however long it is, and the longest of the others stay held"
+    with scenarios {
+  after_corrected_monday(() => {
+    tuesday = "park --date 2026-07-07 --dry-run"
+    set_runs(["2026-07-06 22:00,Bank,24", "2026-07-06 22:08,Lawn,24"])
+    expect run_command(tuesday) == valve_plan("stuck-open")
+
+    set_nozzles("15,10", "30,12")
+    set_runs(["2026-07-06 22:00,Bank,0"])
+    expect run_command(tuesday) == valve_plan("one-skipped")
+
+    set_nozzles("30,20", "30,10", bank_limit: 4)
+    set_runs(["2026-07-06 22:00,Bank,8", "2026-07-06 22:08,Lawn,24", "2026-07-06 22:38,Bank,8"])
+    expect run_command(tuesday) == valve_plan("shorter-limit")
+  })
+}

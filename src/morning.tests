@@ -135,6 +135,8 @@ test held_after_correction {
   "2026-07-06 21:55,A,5", "2026-07-06 21:55,A,6"   => 30
   "2026-07-06 22:00,A,5", "2026-07-06 22:00,A,5"   => 31
   "2026-07-06 22:00,A,5", "2026-07-06 22:05,A,5"   => 31
+  "2026-07-06 22:00,A,5", "2026-07-06 22:00,A,36"  => 31
+  "2026-07-06 10:30,A,5", "2026-07-06 22:30,A,5"   => 31
 }
 
 test "a night goes by the hours of its last plan" {
