@@ -738,3 +738,70 @@ test "a night keeps its flows for as long as any week could include it" {
   expect plan(moved, morning_of(14), monday.memory).memory.planned_flows.keys()
     == [july(13), july(14)]
 }
+
+type Limit = Int where 4 <= it <= 20
+
+// How long a scheduled run really took, and how many mornings late it's logged.
+data Outcome { minutes: Amount, lag: Lag }
+
+// One day on a slope whose limit keeps changing. Its scheduled runs take the outcomes in turn.
+data Stint { limit: Limit, outcomes: [Outcome; 4] }
+
+fn slope_with(limit: Int, rows: [(Moment, Int)]) -> Files {
+  var files = one_lawn(rows.map(((start, minutes)) => "{start},A,{minutes}\n").join(""))
+  files.park = files.park.replace("500", "2000")
+  files.zones = zones_header + "A,20,30,10,400,{limit},30,,,2026-07-06,10"
+  files
+}
+
+test "however long the logged runs took, what's held covers the missing ones" (stints: [Stint; 7]) {
+  var plans = List<Plan>(), before: Memory? = none
+  for today, current in stints {
+    var rows = List<(Moment, Int)>(), holds = List<allowance.Hold>(), missing_minutes = 0
+    for day, earlier in plans {
+      var hold = allowance.Hold { night: july(6 + day), zone: "A", rows: 0, minutes: 0 }
+      for at, cycle in earlier.schedule.cycles {
+        outcome = stints[day].outcomes[at % 4]
+        if day + outcome.lag < today {
+          rows.push((earlier.night.opens + 1m * cycle.start, outcome.minutes))
+        } else {
+          missing_minutes += cycle.minutes
+
+          // A slope's longest runs are its first ones.
+          hold.minutes += earlier.schedule.cycles[hold.rows].minutes
+          hold.rows += 1
+        }
+      }
+
+      if hold.rows > 0 { holds.push(hold) }
+    }
+
+    made = plan(slope_with(current.limit, rows), morning_of(6 + today), before)
+    expect made.allowance.held >= 10 * missing_minutes
+    expect made.schedule.liters() <= max(2000 - 10 * (rows.sum(row => row.1) + missing_minutes), 0)
+    expect made.allowance.holds == holds
+    before = memory.parse(made.memory.encode())
+    plans.push(made)
+  }
+}
+
+// A short run that starts between 21:50 and 22:15, so it may be early or not.
+data Extra { start: Amount, minutes: Lag }
+
+fn Extra.row(self) -> (Moment, Int) { (morning_of(6).now + 13h + 1m * (50 + @start), @minutes) }
+
+test "however a row from before the plan is corrected, each run still needs a row of its own" (
+  first: Extra,
+  corrected: Extra,
+  reported: Lag,
+) {
+  late = When { ..morning_of(6), now: morning_of(6).now + 15h }
+  monday = plan(slope_with(15, [first.row()]), late)
+  cycles = monday.schedule.cycles
+  expect cycles.size == 3
+
+  var rows: List<(Moment, Int)> = [corrected.row()]
+  for at in 0..reported { rows.push((late.now + 1h * at, 0)) }
+  tuesday = plan(slope_with(15, rows), morning_of(7), monday.memory, forget_runs: true)
+  expect tuesday.allowance.held == 10 * cycles[..3 - reported].sum(cycle => cycle.minutes)
+}
