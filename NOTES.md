@@ -2,7 +2,7 @@
 
 ## Open questions
 - **Should a zone be free to be renamed or removed midweek?** Once it has been scheduled on an earlier night of the week, that's refused, even with `--forget-runs`, since its water would be handed out again. Allowing a rename would take a way to say which old name a new one stands for.
-- **Should a long row release a slope's other runs?** It does. If the first of three 8-minute runs sticks open and is logged as 24, it's taken for the night's total, and the other two are no longer held, so the week can go over. Holding them would mean that every run needs its own row.
+- **When a row from before its night's last plan leaves the log, was it corrected or deleted?** The log can't say, since a row is known by its zone and start. One that was in the hours is taken as corrected, to its zone's next new row in the hours. So if it was deleted or made early, a run stays held until a row of 0 releases it. An early one is only taken for a new row that has its minutes, so that a deleted valve test doesn't cost the night its report. If it's moved into the hours and its minutes are changed too, it passes for an extra run, and releases one. So does a row that's moved in from another night. The alternative is to need a row of 0 after every deletion.
 - **Should there be a way to change a plan once its hours have opened?** That's refused until its runs are logged, even with `--forget-runs`, since they may have run. A plan that's made that late also still starts at the opening, so it lists times that have passed. The alternative is to plan just the rest of the night.
 - **Should a zone's settled moisture outlast a slip in zones.csv?** One saved plan with the zone left out, or with a new soil check, forgets it. If the old row is put back, the zone starts again from its old check, and comes out too dry if its settled runs have been deleted. The alternative is to keep that moisture for `replay_days`.
 - **Should a dry run name the days that are really settled?** It names those that would be if it were saved, and their rows can't be deleted yet.
@@ -17,6 +17,7 @@
 7. When water or time is short, it goes to the zones that need it most, with young plantings favored.
 8. Watering that's over before a night's hours open never lowers what's held for that night.
 9. Lowering a flow never takes what's used or held for an earlier night below its cost at the flow that it was planned with.
+10. Whichever of a zone's scheduled runs are still missing from the log, what's held covers them, however long its logged ones ran.
 
 ## Other rules
 - The allowance is in liters, for the whole park. A night is paid for by the week of its evening. If `week_starts` is changed, all of the new week's runs and unreported nights count.
@@ -31,9 +32,9 @@
 - If a change of the clocks skips or repeats either end of the hours, the night is the shorter one. It also ends at any change that takes the clock out of the hours. If the clocks change during it, or show either of its ends twice, times are printed with the zone's abbreviation.
 - A run counts under the previous night if it starts before that night's hours close, and otherwise under its own date. The closing is the one that the night was last planned with, or if it had no plan, the next night's, or else the present one. Once it's counted, a run keeps its night.
 - A logged start in a repeated hour means the first one, unless it has an offset, as in `2026-11-01 01:10-05:00`. One in a skipped hour is read as if the clocks hadn't changed yet. An offset is refused unless it's `Z`, `+00:00` or the park's own at that moment.
-- A zone's night is reported once the log has all of its scheduled minutes, or a row for each scheduled run. Early runs don't count toward either. A row that was logged before the night's last plan counts only for the minutes that it has gained since.
+- A night that was saved without its runs' lengths holds the minutes that the log lacks, until it has a row for each run. Early runs don't count, and a row from before that night's last plan counts only for the minutes that it has gained since.
 - Nights that were saved without their flows or hours go by the present ones. If one without its hours was planned after an early run was logged, that run's minutes are held along with the schedule's. Unless it was the last night saved that way, it takes one more row, of 0 minutes, to release them.
-- A second plan on the same date replaces the first, unless that may have run, and always covers the whole night. A date before the last plan's is refused, and a future one needs `--dry-run`.
+- A second plan on the same date replaces the first, unless that may have run, and always covers the whole night. It counts as the same plan if each zone's runs have the same lengths, even at a new flow. A date before the last plan's is refused, and a future one needs `--dry-run`.
 - Of two weather rows for the same day and source, the later one counts.
 - These are refused: a day without weather, a measurement or a soil check from the future, a run that can't have ended yet, overlapping runs of one zone, and a recent run of an unknown zone.
 - A changed rate or capacity applies to every day that isn't settled. A renamed zone starts again from its soil check, and so does one that was left out of a plan and put back.

@@ -51,6 +51,8 @@ When you change a zone's nozzles, **enter a new soil check** with the new rate a
 **runs.csv** has `start,zone,minutes` for each time that a valve was open. Add a row for every scheduled run: until then its water is held back from the allowance. If you delete a recent row, or change its start or zone, pass `--forget-runs` once.
 
 - **Log a run that didn't happen at its scheduled start,** with 0 minutes.
+- **Every scheduled run needs its own row.** A row that isn't early reports exactly one of its zone's runs that night, whatever its minutes. If you log the night's total in one row, the others need rows of 0. For each missing row, one whole run is held, taking the longest first, as they were scheduled.
+- A row that was already logged when its night was last planned reports nothing, even if you correct it afterwards. One more row, of 0 minutes, then releases the run. [NOTES.md](NOTES.md) says how a correction is told from a deletion.
 - For a week from when a night's hours open by the real clock, a plan that would change that night is refused until its runs are logged. `--dry-run` still shows it.
 - An *early* run, such as a daytime valve test, starts before its night's hours open and has ended by the time they do. It's credited to the soil and counts as used, but releases nothing that's held. The hours are those that the night was last planned with.
 - An extra run once the hours have opened, or one that's still going after they open, can't be told from a scheduled one, and is taken for one. That releases held water, and can let the week go over, so log it together with that zone's scheduled runs.
@@ -70,12 +72,13 @@ The proofs cover every plan that's made, from the rows of the files and the memo
 **The allowance**
 - The schedule's liters fit in what `weekly_liters` has left after Used and Held.
 - Used is all of the week's logged minutes, and Held is all that's unreported of its earlier nights, each at its zone's flow in zones.csv, or on an earlier night at the flow that it was planned with, if that's higher. So no new flow takes such a night below its planned cost per minute. No plan is made if a zone that was scheduled on one of those nights is gone.
-- Every scheduled run and minute is booked in the memory, along with every listed zone's flow, and the next six days' plans keep those as they are.
+- Every scheduled run and its length is booked in the memory, along with every listed zone's flow, and the next six days' plans keep those as they are.
 - For a week from when a night's hours open, no saved plan for that same night drops a booking that's unreported. That's checked on every save.
-- A booking is held in full while the log is as it was. While the runs that reach into its hours fall short of it in both number and minutes, at least the rest is held. An early run that's first logged after the plan changes nothing that's held.
+- A booking is held in full while the log is as it was. Each new row in the hours releases at most one run, and whichever runs are still missing, what's held covers them, however long the logged ones ran. An early run that's first logged after the plan changes nothing that's held. That a corrected start doesn't make a row new is only tested.
+- A night that an older version booked keeps the old rule: while the runs that reach into its hours fall short of it in both number and minutes, at least the rest is held.
 - The memory's text reads back as it was, unless it still has a night that an older version booked.
 
-Those are proved a morning at a time, and whole weeks are only tested. They go by the files, so the real water can still go over if an extra run is taken for a scheduled one, if a run that overran is logged before its zone's others that night, if a flow is lowered after water ran on a night that goes by the present flow alone, if `--forget-runs` drops a run that happened, if soil.json is deleted, or if the crew follows a schedule other than the night's last saved one.
+Those are proved a morning at a time, and whole weeks are only tested. They go by the files, so the real water can still go over if an extra run is taken for a scheduled one, if a run overruns or an extra one is run, if a flow is lowered after water ran on a night that goes by the present flow alone, if `--forget-runs` drops a run that happened, if soil.json is deleted, or if the crew follows a schedule other than the night's last saved one.
 
 **The night**
 - Runs last whole minutes, and no two in a plan overlap.
@@ -88,4 +91,4 @@ Those are proved a morning at a time, and whole weeks are only tested. They go b
 - The one that's furthest below its mark goes first, so a young zone goes before an established one that's no drier. Taking turns in a tie is only tested.
 - A zone only goes short if another minute wouldn't fit in the water or the time that those ahead of it leave. That counts a slope's pauses as time taken, including what's left of one after a logged run. Filling them with other zones is only tested, and the timetable isn't always the tightest one possible.
 
-Also only tested: turning the files' text into rows, reading older memory and the clock, noticing a run that has left the log, the Corrected column, the rest of what's printed, and saving through crashes and simultaneous runs. Late readings, valve tests, changing hours and renamed or removed zones are compared with plain models, and a script plays a 250-day season of forty zones against the built program.
+Also only tested: turning the files' text into rows, reading older memory and the clock, noticing a run that has left the log, the Corrected column, the rest of what's printed, and saving through crashes and simultaneous runs. Late readings, valve tests, stuck valves, changing hours or flows and renamed or removed zones are compared with plain models, and a script plays a 250-day season of forty zones against the built program.

@@ -19,9 +19,14 @@ pub data Booking {
   minutes: u32,
   opens: Moment?,  // By the hours that the night was planned with. Older memory doesn't have it.
   prior: List<PriorRun> = [],  // The part of `rows` and `minutes` that wasn't scheduled.
+  lengths: Lengths?,  // Older memory doesn't have these.
 }
 
 pub Booking is Json
+
+// The minutes of each of a zone's scheduled runs, with the longest last.
+pub type Lengths = List<Length> where it.is_sorted(), "must be in order"
+pub type Length = Int where 1 <= it <= u32.max_value()
 
 // A run that was already in the log when its night was planned, with the minutes that it had then.
 pub data PriorRun { start: Moment, minutes: Minutes }
@@ -158,10 +163,11 @@ pub fn refuse_replacing(
   now: Moment,
 ) {
   claim fails
-    == (earlier != latest
+    == (not is_same_plan(earlier, latest)
       and earlier.any(booking => may_have_run_unreported(booking, log, opens, now)))
 
-  if earlier == latest { return }
+  as_older = latest.map(booking => Booking { ..booking, lengths: none })
+  if earlier == latest or earlier == as_older { return }
   for booking in earlier {
     opened = booking.opens else opens
     if 0s <= now - opened < 24h * 7 and booking.hold(log, opened) is not none {
@@ -172,9 +178,42 @@ pub fn refuse_replacing(
   }
 }
 
-// A night has been reported once the log has all of its minutes, or a row for each of its cycles.
-// Early runs count on neither side. A prior run is judged as it's logged now, unless it's gone.
+// Each new row that isn't early reports one run. It can't say which, so the longest stay held.
 fn Booking.hold(self, log: [Run], opens: Moment) -> Hold? {
+  claim (result?.minutes else 0) == unreported_minutes(self, log, opens)
+  claim if result is some(held) {
+    held.zone == @zone and held.night == @night and held.minutes > 0
+  }
+
+  claim if @lengths is some(scheduled) {
+    (result?.rows else 0) == max(scheduled.size - report_count(self, log, opens), 0)
+  }
+
+  lengths = @lengths else return @older_hold(log, opens)
+  logged = runs_on(log, @zone, @night)
+  added = logged.filter(run => {
+    not is_early(run.start, run.minutes, opens) and @prior.all(prior => prior.start != run.start)
+  })
+
+  // A prior run that's gone may be one of the added rows, with its start corrected. An early one is
+  // more likely a deleted valve test, unless one of them has its minutes.
+  moved = @prior.count(prior => {
+    logged.all(run => run.start != prior.start)
+      and (not is_early(prior.start, prior.minutes, opens)
+        or added.any(run => run.minutes == prior.minutes))
+  })
+
+  prove logged == own_runs(self, log)
+  prove added == added_runs(self, logged, opens)
+  prove moved == @prior.count(prior => may_have_moved(prior, logged, added, opens))
+  rows = lengths.size - max(added.size - moved, 0)
+  if rows <= 0 { return none }
+  Hold { night: @night, zone: @zone, rows, minutes: lengths.last_items(rows).sum() }
+}
+
+// A booking without lengths is reported once the log has all of its minutes, or a row for each run.
+// Early runs count on neither side. A prior run is judged as it's logged now, unless it's gone.
+fn Booking.older_hold(self, log: [Run], opens: Moment) -> Hold? {
   // Only a run that reaches into the hours can release any of what was scheduled.
   spec in_hours = log
     .filter(run => run.zone == @zone and run.night == @night)
@@ -185,7 +224,7 @@ fn Booking.hold(self, log: [Run], opens: Moment) -> Hold? {
     result is some(held) and held.rows >= rows_due and held.minutes >= minutes_due
   }
 
-  claim (result?.minutes else 0) == unreported_minutes(self, log, opens)
+  claim (result?.minutes else 0) == older_unreported_minutes(self, log, opens)
   claim if result is some(held) { held.zone == @zone and held.night == @night }
 
   logged = runs_on(log, @zone, @night)
@@ -234,9 +273,20 @@ pub fn book(schedule: Schedule, log: [Run], night: Date, opens: Moment) -> List<
     zone = grant.zone.name
     prior =
       runs_on(log, zone, night).map(run => PriorRun { start: run.start, minutes: run.minutes })
-    rows = prior.size + schedule.cycles.count(cycle => cycle.request == at)
+    own = schedule.cycles.filter(cycle => cycle.request == at)
+    lengths: Lengths = own.map(cycle => Length(cycle.minutes)).sorted()
+    rows = prior.size + own.size
     minutes = prior.sum(run => run.minutes) + grant.minutes
-    bookings.push(Booking { night, zone, rows: u32(rows), minutes: u32(minutes), opens, prior })
+    bookings.push(Booking {
+      night,
+      zone,
+      rows: u32(rows),
+      minutes: u32(minutes),
+      opens,
+      prior,
+      lengths,
+    })
+
     prove is_booking_of(bookings[bookings.size - 1], schedule, at, log)
   }
 

@@ -52,9 +52,35 @@ pub spec fn liters_unreported(
   })
 }
 
+// Each report takes away the shortest run that's left.
+pub spec fn unreported_minutes(booking: Booking, log: [Run], opens: Moment) -> Int {
+  lengths = booking.lengths else return older_unreported_minutes(booking, log, opens)
+  lengths[min(report_count(booking, log, opens), lengths.size)..].sum()
+}
+
+// These are the rows in the hours with new starts, less any that could be corrected prior runs.
+spec fn report_count(booking: Booking, log: [Run], opens: Moment) -> Int {
+  own = own_runs(booking, log)
+  added = added_runs(booking, own, opens)
+  max(added.size - booking.prior.count(prior => may_have_moved(prior, own, added, opens)), 0)
+}
+
+spec fn added_runs(booking: Booking, own: [Run], opens: Moment) -> [Run] {
+  own.filter(run => {
+    reaches_hours(run.start, run.minutes, opens)
+      and booking.prior.all(prior => prior.start != run.start)
+  })
+}
+
+spec fn may_have_moved(prior: PriorRun, own: [Run], added: [Run], opens: Moment) -> Bool {
+  own.all(run => run.start != prior.start)
+    and (reaches_hours(prior.start, prior.minutes, opens)
+      or added.any(run => run.minutes == prior.minutes))
+}
+
 // The log is expected to show the scheduled runs, and the prior ones that reach into the hours.
 // Whatever it lacks of their minutes is unreported, until it has as many rows.
-pub spec fn unreported_minutes(booking: Booking, log: [Run], opens: Moment) -> Int {
+spec fn older_unreported_minutes(booking: Booking, log: [Run], opens: Moment) -> Int {
   own = own_runs(booking, log)
   shown = runs_in_hours(own, opens)
   early = booking.prior.filter(prior => is_now_early(prior, own, opens))
@@ -74,6 +100,13 @@ pub spec fn may_have_run_unreported(
   0 <= now.micros() - opened.micros() < 7 * 1440 * calendar.minute_micros
     and unreported_minutes(booking, log, opened) > 0
 }
+
+spec fn is_same_plan(earlier: [Booking], latest: [Booking]) -> Bool {
+  earlier == latest or earlier == latest.map(booking => without_lengths(booking))
+}
+
+// This is the booking as older memory would have it.
+pub spec fn without_lengths(booking: Booking) -> Booking { Booking { ..booking, lengths: none } }
 
 spec fn own_runs(booking: Booking, log: [Run]) -> [Run] {
   log.filter(run => run.zone == booking.zone and run.night == booking.night)
@@ -116,6 +149,12 @@ pub spec fn is_booking_of(booking: Booking, schedule: Schedule, at: Int, log: [R
     and lists_as_prior(booking, log)
     and booking.rows == booking.prior.size + schedule.cycles.count(cycle => cycle.request == at)
     and booking.minutes == booking.prior.sum(run => run.minutes) + minutes_of(schedule.cycles, at)
+    and booking.lengths is some(lengths)
+    and is_permutation(lengths, scheduled_lengths(schedule, at))
+}
+
+spec fn scheduled_lengths(schedule: Schedule, at: Int) -> [Int] {
+  schedule.cycles.filter(cycle => cycle.request == at).map(cycle => cycle.minutes)
 }
 
 spec fn lists_as_prior(booking: Booking, log: [Run]) -> Bool {
@@ -142,20 +181,44 @@ pub proof fn a_new_booking_is_held_in_full(
   log: [Run],
   opens: Moment,
 ) {
-  require is_booking_of(booking, schedule, at, log) and runs.has_no_repeats(log)
+  require is_booking_of(booking, schedule, at, log)
   claim unreported_minutes(booking, log, opens) == minutes_of(schedule.cycles, at)
 
   own = own_runs(booking, log)
-  prove runs.has_no_repeats(own)
-  prove every i, prior in booking.prior { minutes_at(own, prior.start) == prior.minutes } by {
-    prove own[i].start == prior.start and own[i].minutes == prior.minutes
-  }
+  prove every i, run in own { booking.prior[i].start == run.start }
+  prove added_runs(booking, own, opens).size == 0
+  prove report_count(booking, log, opens) == 0
 
-  early = booking.prior.filter(prior => is_now_early(prior, own, opens))
-  shown = runs_in_hours(own, opens)
-  prove early.size + shown.size == booking.prior.size
-  prove early.sum(run => run.minutes) + shown.sum(run => run.minutes)
-    == booking.prior.sum(run => run.minutes)
+  lengths = booking.lengths else return
+  prove lengths.sum() == scheduled_lengths(schedule, at).sum()
+  prove scheduled_lengths(schedule, at).sum() == minutes_of(schedule.cycles, at)
+}
+
+// Whichever runs the new rows in the hours stand for, and whatever their minutes, the others are
+// covered.
+pub proof fn what_is_held_covers_the_missing_runs(
+  booking: Booking,
+  log: [Run],
+  opens: Moment,
+  reported: [Length],
+  missing: [Length],
+) {
+  require booking.lengths is some(scheduled) and is_permutation(reported + missing, scheduled)
+  require added_runs(booking, own_runs(booking, log), opens).size <= reported.size
+  claim unreported_minutes(booking, log, opens) >= missing.sum()
+
+  lengths = booking.lengths else return
+  if missing.is_empty() { return }
+
+  // Measure each run against the shortest of those that must be held. Only they can exceed it.
+  cut = reported.size
+  level = lengths[cut]
+  permutation_sum(reported + missing, lengths, length => max(length - level, 0))
+  prove lengths[..cut].sum(length => max(length - level, 0)) == 0
+  prove lengths[cut..].sum(length => max(length - level, 0))
+    == lengths[cut..].sum() - level * missing.size
+  prove missing.sum(length => max(length - level, 0)) >= missing.sum() - level * missing.size
+  prove lengths[cut..].sum() >= missing.sum()
 }
 
 // Logging or deleting an early run after the plan changes nothing that's held.
@@ -177,6 +240,14 @@ pub proof fn an_early_run_releases_nothing(
   if early.zone == booking.zone and early.night == booking.night {
     prove with_it == own_runs(booking, above) + [early] + own_runs(booking, below)
     prove runs_in_hours(with_it, opens) == runs_in_hours(without_it, opens)
+    added = added_runs(booking, with_it, opens)
+    prove added == added_runs(booking, without_it, opens)
+
+    count_same(
+      booking.prior,
+      prior => may_have_moved(prior, with_it, added, opens),
+      prior => may_have_moved(prior, without_it, added, opens),
+    )
 
     filter_same(
       booking.prior,

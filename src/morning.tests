@@ -94,7 +94,8 @@ fn used_and_held(runs: Str) -> (Int, Int) {
 test used_and_held {
   ""                      => (0, 240)
   "2026-07-06 22:00,A,8"  => (80, 160)
-  "2026-07-06 22:00,A,24" => (240, 0)
+  "2026-07-06 22:00,A,24" => (240, 160)
+  "2026-07-06 22:00,A,24\n2026-07-06 22:38,A,0\n2026-07-06 23:16,A,0" => (240, 0)
   "2026-07-06 22:00,A,8\n2026-07-06 22:38,A,3\n2026-07-06 23:16,A,0" => (110, 0)
 }
 
@@ -132,7 +133,7 @@ test held_after_correction {
   "2026-07-06 14:00,A,5", ""                       => 31
   "2026-07-06 14:00,A,5", "2026-07-06 22:00,A,0"   => 0
   "2026-07-06 21:55,A,6", "2026-07-06 21:55,A,5"   => 30
-  "2026-07-06 21:55,A,5", "2026-07-06 21:55,A,6"   => 30
+  "2026-07-06 21:55,A,5", "2026-07-06 21:55,A,6"   => 31
   "2026-07-06 22:00,A,5", "2026-07-06 22:00,A,5"   => 31
   "2026-07-06 22:00,A,5", "2026-07-06 22:05,A,5"   => 31
   "2026-07-06 22:00,A,5", "2026-07-06 22:00,A,36"  => 31
@@ -328,21 +329,27 @@ test "whatever is tested before the hours open, just the unreported runs are hel
         rows.push((earlier.night.opens - 1m * max(longest + shift.spare_minutes, 1), minutes))
       }
 
-      var unreported = allowance.Hold { night: july(6 + day), zone: "A", rows: 0, minutes: 0 }
-      for at, cycle in earlier.schedule.cycles {
+      // A row from before the plan that gives way to one of the same minutes has been corrected.
+      cycles = earlier.schedule.cycles
+      morning = shift.morning_test
+      is_gone = morning.log_lag == 0 and morning.logged_after(today - day) is none
+      var missing = 0, is_moved = false
+      for at, cycle in cycles {
         if mornings >= shift.report_lags[at % 3] {
           minutes = if shift.is_stuck { 0 } else { cycle.minutes }
           rows.push((earlier.night.opens + 1m * cycle.start, minutes))
-
-          // What a run fell short by stays held until the night's last row arrives.
-          unreported.minutes += cycle.minutes - minutes
+          if is_gone and minutes == morning.minutes { is_moved = true }
         } else {
-          unreported.rows += 1
-          unreported.minutes += cycle.minutes
+          missing += 1
         }
       }
 
-      if unreported.rows > 0 { holds.push(unreported) }
+      // A slope's longest runs are its first ones.
+      if is_moved { missing += 1 }
+      if missing > 0 {
+        minutes = cycles[..missing].sum(cycle => cycle.minutes)
+        holds.push(allowance.Hold { night: july(6 + day), zone: "A", rows: missing, minutes })
+      }
     }
 
     var files = one_lawn(rows.map(((start, minutes)) => "{start},A,{minutes}\n").join(""))
@@ -466,6 +473,17 @@ fn park_with(
   files
 }
 
+// That's the logged runs, and one of its zone's longest that night for each run that isn't logged.
+fn liters_to_charge(watered: [Watering], today: Int) -> Int {
+  var liters = watered.filter(run => run.logged_on <= today).sum(run => run.liters)
+  for _, own in watered.group_by(run => "{run.day} {run.zone}") {
+    missing = own.count(run => run.logged_on > today)
+    liters += own.map(run => run.liters).sorted().last_items(missing).sum()
+  }
+
+  liters
+}
+
 test "however zones are renamed or removed, all of the week's water is counted once" (
   rounds: [Round; 12],
   first: calendar.Weekday,
@@ -494,7 +512,7 @@ test "however zones are renamed or removed, all of the week's water is counted o
 
     made = plan(park_with(plots, watered, day, first), when, before, forget_runs: true)
     var liters = this_week.sum(run => run.liters)
-    expect made.allowance.used + made.allowance.held == liters
+    expect made.allowance.used + made.allowance.held == liters_to_charge(this_week, day)
     for at, cycle in made.schedule.cycles {
       zone = made.schedule.grants[cycle.request].zone
       liters += cycle.minutes * zone.liters_per_minute
@@ -788,11 +806,13 @@ test "however long the logged runs took, what's held covers the missing ones" (s
 // A short run that starts between 21:50 and 22:15, so it may be early or not.
 data Extra { start: Amount, minutes: Lag }
 
+fn Extra.is_early(self) -> Bool { @start < 10 and @start + @minutes <= 10 }
+
 fn Extra.row(self) -> (Moment, Int) { (morning_of(6).now + 13h + 1m * (50 + @start), @minutes) }
 
 test "however a row from before the plan is corrected, each run still needs a row of its own" (
   first: Extra,
-  corrected: Extra,
+  drawn: Extra,
   reported: Lag,
 ) {
   late = When { ..morning_of(6), now: morning_of(6).now + 15h }
@@ -800,8 +820,47 @@ test "however a row from before the plan is corrected, each run still needs a ro
   cycles = monday.schedule.cycles
   expect cycles.size == 3
 
+  // An early row that keeps neither its start nor its minutes is a deleted row and a new one.
+  is_moved = drawn.start != first.start
+  corrected = if is_moved and first.is_early() {
+    Extra { ..first, start: drawn.start }
+  } else {
+    drawn
+  }
+
   var rows: List<(Moment, Int)> = [corrected.row()]
-  for at in 0..reported { rows.push((late.now + 1h * at, 0)) }
+  for at in 0..reported { rows.push((late.now + 1h * at, 15)) }
+
+  // Nor can a new early row release anything by passing for one that was in the hours.
+  has_left_the_hours = is_moved and corrected.is_early() and not first.is_early()
+  missing = if has_left_the_hours { 4 - reported } else { 3 - reported }
   tuesday = plan(slope_with(15, rows), morning_of(7), monday.memory, forget_runs: true)
-  expect tuesday.allowance.held == 10 * cycles[..3 - reported].sum(cycle => cycle.minutes)
+  expect tuesday.allowance.held == 10 * cycles.first_items(missing).sum(cycle => cycle.minutes)
+}
+
+test "after a row from before the plan is corrected, one more of 0 minutes releases the run" {
+  (first, corrected) = each(("22:00,A,5", "22:00,A,36"), ("10:30,A,5", "22:30,A,5"))
+  released = "2026-07-06 {corrected}\n2026-07-06 23:00,A,0"
+  expect held_after_correction("2026-07-06 {first}", released) == 0
+}
+
+// Monday's memory of three runs of 8 minutes, as it was saved before bookings had their lengths.
+const memory_without_lengths: Text =
+  older_memory.replace(`"rows":1`, `"opens":"2026-07-07T02:00:00.000Z","rows":3`)
+
+test "a night that was saved without its lengths holds the minutes that the log lacks" {
+  (minutes, held) = each((0, 240), (8, 160), (24, 0))
+  files = one_lawn("2026-07-06 22:00,A,{minutes}")
+  expect plan(files, morning_of(7), memory.parse(memory_without_lengths)).allowance.held == held
+}
+
+test "once the hours have opened, the same runs can be planned again, but not other lengths" {
+  bank = Files { ..one_lawn(), zones: zones_header + "A,20,30,10,100,8,30,,,2026-07-06,10" }
+  now = morning_of(6).now + 15h
+  late = When { ..morning_of(6), now, saved_at: now }
+  again = plan(bank, late, memory.parse(memory_without_lengths)).memory
+  expect again.bookings == plan(bank, morning_of(6)).memory.bookings
+
+  longer = Files { ..bank, zones: bank.zones.replace(",8,", ",9,") }
+  expect plan(longer, late, again) fails Problem { file: "runs.csv", line: none, .. }
 }

@@ -71,13 +71,16 @@ pub spec fn remembers_what_is_scheduled(plan: Plan, given: Inputs) -> Bool {
     and plan.memory.planned_on == today
 }
 
-// A saved plan keeps each recent booking that may have run, even if it's for the same night.
+// A saved plan keeps each recent booking that may have run, even if it's for the same night. One
+// from older memory may gain its runs' lengths.
 pub spec fn forgets_nothing_that_may_have_run(plan: Plan, given: Inputs) -> Bool {
   saved_at = given.when.saved_at else return true
   every booking in given.before.bookings {
     if 0 <= time.days_between(booking.night, given.when.today) < 7
         and allowance.may_have_run_unreported(booking, given.log, plan.night.opens, saved_at) {
-      plan.memory.bookings.has(booking)
+      plan.memory.bookings.any(
+        kept => kept == booking or allowance.without_lengths(kept) == booking
+      )
     }
   }
 }
