@@ -864,3 +864,19 @@ test "once the hours have opened, the same runs can be planned again, but not ot
   longer = Files { ..bank, zones: bank.zones.replace(",8,", ",9,") }
   expect plan(longer, late, again) fails Problem { file: "runs.csv", line: none, .. }
 }
+
+// Late on Monday, a plan is made with one run of A logged, and gives B 24 minutes. Returns the
+// minutes held for B on Tuesday, with this log.
+fn held_for_the_other_zone(corrected: Str) -> Int {
+  late = When { ..morning_of(6), now: morning_of(6).now + 15h }
+  monday = plan(lawns("AB", "2026-07-06 22:00,A,5"), late)
+  tuesday = plan(lawns("AB", corrected), morning_of(7), monday.memory, forget_runs: true)
+  tuesday.allowance.holds.filter(hold => hold.zone == "B").sum(hold => hold.minutes)
+}
+
+test held_for_the_other_zone {
+  "2026-07-06 22:00,B,5"                       => 24
+  "2026-07-06 22:00,B,5\n2026-07-06 23:00,B,0" => 0
+  "2026-07-06 22:00,A,5\n2026-07-06 22:00,B,5" => 0
+  "2026-07-06 22:00,B,24"                      => 0
+}
