@@ -880,3 +880,23 @@ test held_for_the_other_zone {
   "2026-07-06 22:00,A,5\n2026-07-06 22:00,B,5" => 0
   "2026-07-06 22:00,B,24"                      => 0
 }
+
+test "whichever zone a row from before the plan is moved to, the whole schedule stays held" (
+  extra: Extra,
+  from: Plot,
+  to: Plot,
+) {
+  (start, minutes) = extra.row()
+  var files = park_with_flows(Plot.all, [30, 10, 7], [])
+  files.runs.add("{start},{from.name},{minutes}")
+  monday = plan(files, When { ..morning_of(6), now: morning_of(6).now + 15h })
+
+  files.runs = files.runs.replace(from.name, to.name)
+  var before = monday.memory, scheduled = monday.schedule.liters()
+  for day in 7..=12 {
+    made = plan(files, morning_of(day), before, forget_runs: true)
+    expect made.allowance.held == scheduled
+    scheduled += made.schedule.liters()
+    before = memory.parse(made.memory.encode())
+  }
+}
