@@ -2,7 +2,7 @@
 
 ## Open questions
 - **Should a zone be free to be renamed or removed midweek?** Once it has been scheduled on an earlier night of the week, that's refused, even with `--forget-runs`, since its water would be handed out again. Allowing a rename would take a way to say which old name a new one stands for.
-- **When a row from before its night's last plan leaves the log, was it corrected or deleted?** The log can't say, since a row is known by its zone and start. One that was in the hours is taken as corrected, to its zone's next new row in the hours. So if it was deleted or made early, a run stays held until a row of 0 releases it. An early one is only taken for a new row that has its minutes, so that a deleted valve test doesn't cost the night its report. If it's moved into the hours and its minutes are changed too, it passes for an extra run, and releases one. So does a row that's moved in from another night. The alternative is to need a row of 0 after every deletion.
+- **When a row from before its night's last plan leaves the log, was it corrected or deleted?** The log can't say, since a row is known by its zone and start. One that was in the hours is taken as corrected, to its zone's next new row in the hours. So if it was deleted or made early, a run stays held until a row of 0 releases it. An early one is only taken for a new row that has its minutes, so that a deleted valve test doesn't cost the night its report. If it's moved into the hours and its minutes are changed too, it passes for an extra run, and releases one. So does a row that's moved in from another night, or whose zone is changed along with its start or minutes. The alternative is to need a row of 0 after every deletion.
 - **Should there be a way to change a plan once its hours have opened?** That's refused until its runs are logged, even with `--forget-runs`, since they may have run. A plan that's made that late also still starts at the opening, so it lists times that have passed. The alternative is to plan just the rest of the night.
 - **Should a zone's settled moisture outlast a slip in zones.csv?** One saved plan with the zone left out, or with a new soil check, forgets it. If the old row is put back, the zone starts again from its old check, and comes out too dry if its settled runs have been deleted. The alternative is to keep that moisture for `replay_days`.
 - **Should a dry run name the days that are really settled?** It names those that would be if it were saved, and their rows can't be deleted yet.

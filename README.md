@@ -74,7 +74,7 @@ The proofs cover every plan that's made, from the rows of the files and the memo
 - Used is all of the week's logged minutes, and Held is all that's unreported of its earlier nights, each at its zone's flow in zones.csv, or on an earlier night at the flow that it was planned with, if that's higher. So no new flow takes such a night below its planned cost per minute. No plan is made if a zone that was scheduled on one of those nights is gone.
 - Every scheduled run and its length is booked in the memory, along with every listed zone's flow, and the next six days' plans keep those as they are.
 - For a week from when a night's hours open, no saved plan for that same night drops a booking that's unreported. That's checked on every save.
-- A booking is held in full while the log is as it was. Each new row in the hours releases at most one run, and whichever runs are still missing, what's held covers them, however long the logged ones ran. An early run that's first logged after the plan changes nothing that's held. That a corrected start doesn't make a row new is only tested.
+- A booking is held in full while the log is as it was. Each new row in the hours releases at most one run, and whichever runs are still missing, what's held covers them, however long the logged ones ran. An early run that's first logged after the plan changes nothing that's held. Telling a new row from one whose start or zone was corrected is only tested.
 - A night that an older version booked keeps the old rule: while the runs that reach into its hours fall short of it in both number and minutes, at least the rest is held.
 - The memory's text reads back as it was, unless it still has a night that an older version booked.
 

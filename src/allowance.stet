@@ -49,10 +49,12 @@ pub data Allowance {
 // The crew may have run more than the week allows, and then nothing is left.
 pub fn Allowance.left(self) -> Liters { max(@weekly - @used - @held, 0) }
 
+// All of the log is used water, but only its rows in `reports` can release any that's held.
 pub fn this_week(
   park: Park,
   zones: [Zone],
   log: [Run],
+  reports: [Run],
   bookings: [Booking],
   planned: PlannedFlows,
   today: Date,
@@ -72,7 +74,7 @@ pub fn this_week(
   }
 
   claim if succeeds {
-    result.held == liters_unreported(counted, log, zones, planned, park.hours, time_zone)
+    result.held == liters_unreported(counted, reports, zones, planned, park.hours, time_zone)
   }
 
   week_start = calendar.week_start(today, park.week_starts)
@@ -91,7 +93,7 @@ pub fn this_week(
   })
 
   prove used == this_weeks.sum(run => liters_of_run(run, zones, planned, today))
-  holds = holds_for(booked, log, park.hours, time_zone)
+  holds = holds_for(booked, reports, park.hours, time_zone)
   prove every hold in holds { flows.get(hold.zone) == flow_of(hold.zone, zones) }
   held =
     holds.sum(hold => hold.minutes * charged_flow(flows[hold.zone], planned, hold.zone, hold.night))

@@ -4,13 +4,15 @@ import time { Date }
 import ./allowance { Booking, PlannedFlows, PriorRun }
 import ./balance { Level }
 import ./calendar { Hours }
-import ./runs { Run, RunId }
+import ./runs { Minutes, Run, RunId }
 import ./sheet { Problem }
 import ./soil { Mm, Moisture }
 import ./weather
 import ./zones { Zone }
 
 pub const file = "soil.json"
+
+pub type PriorRows = Map<Date, Map<RunId, Minutes>>
 
 pub data Memory {
   planned_on: Date,
@@ -19,6 +21,7 @@ pub data Memory {
   counted: Map<RunId, Date> = Map(),  // The night of each recent run.
   planned_hours: Map<Date, Hours> = Map(),  // The hours of each recent night's last plan.
   planned_flows: PlannedFlows = Map(),  // The last seven nights' flows.
+  prior_rows: PriorRows = Map(),  // The rows that each of those nights had at its last plan.
   bookings: List<Booking> = [],  // The last seven nights' schedules.
   weather_used: List<weather.Day> = [],  // Kept only to show the crew what has been revised.
 } where open_from <= planned_on
@@ -119,6 +122,21 @@ pub spec fn Memory.has_kept_flows(
         identical(planned.get(night), @planned_flows.get(night))
       }
     }
+}
+
+pub fn Memory.prior_rows_after(self, tonight: Date, log: [Run]) -> PriorRows {
+  var rows = copy @prior_rows
+  rows.retain((night, _) => time.days_between(night, tonight) <= 6)
+  rows[tonight] = Map.of(log.filter(run => run.night == tonight), run => (run.id(), run.minutes))
+  rows
+}
+
+// Says if this row was logged under another zone when its night was last planned.
+pub fn Memory.has_changed_zone(self, run: Run, log: [Run]) -> Bool {
+  rows = @prior_rows.get(run.night) else return false
+  not rows.has(run.id()) and rows.any((id, minutes) => {
+    id.start == run.start and minutes == run.minutes and log.all(each => each.id() != id)
+  })
 }
 
 // Returns the runs to remember next. Those of the last settled night are kept too, since they're

@@ -66,8 +66,9 @@ fn decide(given: Inputs) -> Plan {
   When { today, time_zone, .. } = when
   night = settings.hours.night(today, time_zone)
   standings = all_zones.map(zone => standing(zone, before, today, known, log, night.opens))
+  reports = log.filter(run => not before.has_changed_zone(run, log))
   week = allowance.this_week(
-    settings, all_zones, log, before.bookings, before.planned_flows, today, time_zone,
+    settings, all_zones, log, reports, before.bookings, before.planned_flows, today, time_zone,
   )
   outlooks = standings.map(each => each.outlook)
   prove every at, each in outlooks { each.zone == all_zones[at] }
@@ -79,7 +80,7 @@ fn decide(given: Inputs) -> Plan {
   booked = allowance.book(tonight, log, today, night.opens)
   if when.saved_at is some(now) {
     replaced = before.bookings.filter(booking => booking.night == today)
-    allowance.refuse_replacing(replaced, booked, log, night.opens, now)
+    allowance.refuse_replacing(replaced, booked, reports, night.opens, now)
   }
 
   open_from = max(before.open_from, settings.first_recent_day(today))
@@ -90,6 +91,7 @@ fn decide(given: Inputs) -> Plan {
     counted: before.counted_after(log, open_from),
     planned_hours: before.hours_after(today, settings.hours, open_from),
     planned_flows: before.flows_after(today, all_zones),
+    prior_rows: before.prior_rows_after(today, log),
     bookings: allowance.worth_keeping(before.bookings, today) + booked,
     weather_used: known.days(open_from, today),
   }

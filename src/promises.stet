@@ -50,8 +50,17 @@ pub spec fn counts_the_whole_week(week: Allowance, given: Inputs) -> Bool {
     and booked.all(booking => all_zones.any(zone => zone.name == booking.zone))
     and week.used == allowance.liters_run(log, all_zones, planned, week.week_start, when.today)
     and week.held == allowance.liters_unreported(
-      booked, log, all_zones, planned, settings.hours, when.time_zone,
+      booked,
+      reports(given),
+      all_zones,
+      planned,
+      settings.hours,
+      when.time_zone,
     )
+}
+
+spec fn reports(given: Inputs) -> [Run] {
+  given.log.filter(run => not given.before.has_changed_zone(run, given.log))
 }
 
 // All of tonight is booked, and an earlier booking stays as it is while any week could include it.
@@ -77,7 +86,7 @@ pub spec fn forgets_nothing_that_may_have_run(plan: Plan, given: Inputs) -> Bool
   saved_at = given.when.saved_at else return true
   every booking in given.before.bookings {
     if 0 <= time.days_between(booking.night, given.when.today) < 7
-        and allowance.may_have_run_unreported(booking, given.log, plan.night.opens, saved_at) {
+        and allowance.may_have_run_unreported(booking, reports(given), plan.night.opens, saved_at) {
       plan.memory.bookings.any(
         kept => kept == booking or allowance.without_lengths(kept) == booking
       )
