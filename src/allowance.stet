@@ -205,7 +205,6 @@ fn Booking.hold(self, log: [Run], opens: Moment) -> Hold? {
         or added.any(run => run.minutes == prior.minutes))
   })
 
-  prove logged == own_runs(self, log)
   prove added == added_runs(self, logged, opens)
   prove moved == @prior.count(prior => may_have_moved(prior, logged, added, opens))
   rows = lengths.size - max(added.size - moved, 0)

@@ -185,13 +185,10 @@ pub proof fn a_new_booking_is_held_in_full(
   claim unreported_minutes(booking, log, opens) == minutes_of(schedule.cycles, at)
 
   own = own_runs(booking, log)
-  prove every i, run in own { booking.prior[i].start == run.start }
   prove added_runs(booking, own, opens).size == 0
-  prove report_count(booking, log, opens) == 0
 
   lengths = booking.lengths else return
   prove lengths.sum() == scheduled_lengths(schedule, at).sum()
-  prove scheduled_lengths(schedule, at).sum() == minutes_of(schedule.cycles, at)
 }
 
 // Whichever runs the new rows in the hours stand for, and whatever their minutes, the others are
