@@ -1,11 +1,8 @@
 # Notes
 
 ## Open questions
-- **Should a zone be free to be renamed or removed midweek?** Once it has been scheduled on an earlier night of the week, that's refused, even with `--forget-runs`, since its water would be handed out again. Allowing a rename would take a way to say which old name a new one stands for.
 - **When a row from before its night's last plan leaves the log, was it corrected or deleted?** The log can't say, since a row is known by its zone and start. One that was in the hours is taken as corrected, to its zone's next new row in the hours. So if it was deleted or made early, a run stays held until a row of 0 releases it. An early one is only taken for a new row that has its minutes, so that a deleted valve test doesn't cost the night its report. If it's moved into the hours and its minutes are changed too, it passes for an extra run, and releases one. So does a row that's moved in from another night, or whose zone is changed along with its start or minutes. The alternative is to need a row of 0 after every deletion.
-- **Should there be a way to change a plan once its hours have opened?** That's refused until its runs are logged, even with `--forget-runs`, since they may have run. A plan that's made that late also still starts at the opening, so it lists times that have passed. The alternative is to plan just the rest of the night.
-- **Should a zone's settled moisture outlast a slip in zones.csv?** One saved plan with the zone left out, or with a new soil check, forgets it. If the old row is put back, the zone starts again from its old check, and comes out too dry if its settled runs have been deleted. The alternative is to keep that moisture for `replay_days`.
-- **Should a dry run name the days that are really settled?** It names those that would be if it were saved, and their rows can't be deleted yet.
+- **Should a flow that's raised and then lowered again stay high for the nights before it?** It doesn't. If Monday is planned at 10, Tuesday at 20 and Wednesday at 10, Monday is charged at 20 on Tuesday and at 10 again on Wednesday. So lowering a flow can undo a rise, though it never goes below the night's own plan (rule 9). The alternative would make one mistyped flow stick to all of the week's earlier nights.
 
 ## Rules that must always hold
 1. Only watering that actually ran is credited to the soil, and only once.
@@ -37,6 +34,6 @@
 - A second plan on the same date replaces the first, unless that may have run, and always covers the whole night. It counts as the same plan if each zone's runs have the same lengths, even at a new flow. A date before the last plan's is refused, and a future one needs `--dry-run`.
 - Of two weather rows for the same day and source, the later one counts.
 - These are refused: a day without weather, a measurement or a soil check from the future, a run that can't have ended yet, overlapping runs of one zone, and a recent run of an unknown zone.
-- A changed rate or capacity applies to every day that isn't settled. A renamed zone starts again from its soil check, and so does one that was left out of a plan and put back.
-- Changes to settled days, including a soil check dated then, are ignored. Each plan says where those days end.
+- A changed rate or capacity applies to every day that isn't settled. A renamed zone starts again from its soil check, and so does one that was left out of a saved plan and put back, or whose new check is undone.
+- Changes to settled days, including a soil check dated then, are ignored. Each plan says where those days end. A dry run prints just what the saved plan would, including that line.
 - Depths go up to 10,000 mm, flows to 1,000,000 liters a minute, drying to 1,000% and runs and pauses to a day. `replay_days` is 7 to 366.

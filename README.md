@@ -45,6 +45,7 @@ When you change a zone's nozzles, **enter a new soil check** with the new rate a
 
 - The present flow alone applies to the date being planned, to a night that had no saved plan, and to a zone that wasn't listed in it.
 - If a flow was typed too high, put it right and plan that date again. Once a later date is planned, that night stays charged at the high flow.
+- Planning a date again replaces its flows even if its water has run, so enter smaller nozzles on the morning after the old ones' last run.
 
 **weather.csv** has `date,source,rain_mm,drying_mm`, where the source is `forecast` or `measured`, and either amount may be blank. Add rows as they come. Each day, including today, needs both amounts from some row.
 
@@ -78,7 +79,7 @@ The proofs cover every plan that's made, from the rows of the files and the memo
 - A night that an older version booked keeps the old rule: while the runs that reach into its hours fall short of it in both number and minutes, at least the rest is held.
 - The memory's text reads back as it was, unless it still has a night that an older version booked.
 
-Those are proved a morning at a time, and whole weeks are only tested. They go by the files, so the real water can still go over if an extra run is taken for a scheduled one, if a run overruns or an extra one is run, if a flow is lowered after water ran on a night that goes by the present flow alone, if `--forget-runs` drops a run that happened, if soil.json is deleted, or if the crew follows a schedule other than the night's last saved one.
+Those are proved a morning at a time, and whole weeks are only tested. They go by the files, so the real water can still go over if the crew runs more than was scheduled, if an extra run is taken for a scheduled one, if an overrun releases other runs of a night that an older version booked, if a flow is lowered after water ran on a night that goes by the present flow alone, if `--forget-runs` drops a run that happened, if soil.json is deleted, or if the crew follows a schedule other than the night's last saved one.
 
 **The night**
 - Runs last whole minutes, and no two in a plan overlap.
