@@ -1,8 +1,7 @@
 # Notes
 
 ## Open questions
-- **When a row from before its night's last plan leaves the log, was it corrected or deleted?** The log can't say, since a row is known by its zone and start. One that was in the hours is taken as corrected, to its zone's next new row in the hours. So if it was deleted or made early, a run stays held until a row of 0 releases it. An early one is only taken for a new row that has its minutes, so that a deleted valve test doesn't cost the night its report. If it's moved into the hours and its minutes are changed too, it passes for an extra run, and releases one. So does a row that's moved in from another night, or whose zone is changed along with its start or minutes. The alternative is to need a row of 0 after every deletion.
-- **Should a flow that's raised and then lowered again stay high for the nights before it?** It doesn't. If Monday is planned at 10, Tuesday at 20 and Wednesday at 10, Monday is charged at 20 on Tuesday and at 10 again on Wednesday. So lowering a flow can undo a rise, though it never goes below the night's own plan (rule 9). The alternative would make one mistyped flow stick to all of the week's earlier nights.
+None.
 
 ## Rules that must always hold
 1. Only watering that actually ran is credited to the soil, and only once.
@@ -11,24 +10,33 @@
 4. Tonight's whole minutes never take the week over its allowance, even if every run that's still unreported did run.
 5. No sprinkler is scheduled outside the permitted hours, or while another runs.
 6. A slope never runs longer than it can absorb, and gets its soaking pause after each of the night's runs and each logged one.
-7. When water or time is short, it goes to the zones that need it most, with young plantings favored.
+7. When water or time is short, it goes to the zones that need it most, with young plantings favored. Water that's reserved for them comes before any established zone's need.
 8. Watering that's over before a night's hours open never lowers what's held for that night.
 9. Lowering a flow never takes what's used or held for an earlier night below its cost at the flow that it was planned with.
 10. Whichever of a zone's scheduled runs are still missing from the log, what's held covers them, however long its logged ones ran.
+11. Nothing is ever scheduled on a closed night.
+12. An established zone is never given water that's reserved for young plantings.
+13. Weather for days after today never changes Now, Tomorrow or the moisture that's remembered.
 
 ## Other rules
 - The allowance is in liters, for the whole park. A night is paid for by the week of its evening. If `week_starts` is changed, all of the new week's runs and unreported nights count.
 - A day's rain and drying come first, and then its watering. All rain soaks in, and what's above capacity is lost.
-- A zone wants water if today's weather would leave it below 50% of capacity tomorrow morning, or 75% if it's young, which is a head start and not absolute priority. Forecasts beyond today aren't used.
-- It asks for the whole minutes that would refill it. The zone that's furthest below its mark goes first, and may get only part.
+- A zone wants water if today's weather would leave it below 50% of capacity tomorrow morning, or 75% if it's young, which is a head start and not absolute priority. With `plan_ahead`, on an open night before a closed one, it goes by the lowest morning from tomorrow's through the days of the closed nights that directly follow, six at most. Without it, forecasts beyond today aren't used.
+- It asks for the whole minutes that would refill it. With `plan_ahead`, an established zone leaves room for what tomorrow's rain exceeds its drying by. It only says `waits for rain` if it would otherwise have asked for a minute.
+- The zone that will be furthest below its mark tomorrow morning goes first, and may get only part.
 - A tie goes to the zone whose empty soil has missed the most drying since it was last half full, and then to the one listed first.
-- The allowance isn't rationed over the week, and none carries over. If the crew has run more than it, "Left" is negative.
+- With `plan_ahead`, each young zone reserves its drying from tomorrow through the week's last open night on which it's young and not off, rounded up to whole minutes. Closed and off days before that night count. What a young zone gets tonight doesn't shrink the reserve that the established zones behind it have to leave.
+- Apart from that reserve, the allowance isn't rationed over the week. None carries over. If the crew has run more than it, "Left" is negative.
+- For a day after today, missing rain is 0, and missing drying is today's, even if a day in between has its own.
+- A night is closed by its plan's date. Weekdays in `closed_nights` are in lower case, as in `week_starts`. Closing a night releases what was scheduled for it only if that date is planned again.
 - A zone whose last watering is unreported may be scheduled again, since its soil got no credit.
 - Slopes start early, and flat zones run in one go each, during the pauses. A pause may be longer than the slope needs. A plan doesn't wait for an earlier run that isn't logged yet, or that's from before both the week and every zone's soil check.
 - Hours that begin before noon and end the same day, such as 02:00 to 06:00, are on the morning after the plan's date.
 - If a change of the clocks skips or repeats either end of the hours, the night is the shorter one. It also ends at any change that takes the clock out of the hours. If the clocks change during it, or show either of its ends twice, times are printed with the zone's abbreviation.
 - A run counts under the previous night if it starts before that night's hours close, and otherwise under its own date. The closing is the one that the night was last planned with, or if it had no plan, the next night's, or else the present one. Once it's counted, a run keeps its night.
 - A logged start in a repeated hour means the first one, unless it has an offset, as in `2026-11-01 01:10-05:00`. One in a skipped hour is read as if the clocks hadn't changed yet. An offset is refused unless it's `Z`, `+00:00` or the park's own at that moment.
+- When a row from before its night's last plan leaves the log, one that was in the hours is taken as corrected, to its zone's next new row in the hours. So if it was deleted or made early, a run stays held until a row of 0 releases it. An early one is only taken for a new row that has its minutes. If it's moved into the hours and its minutes are changed too, it passes for an extra run, and releases one. So does a row that's moved in from another night, or whose zone is changed along with its start or minutes.
+- A flow that's raised and then lowered again doesn't stay high for the nights before it. If Monday is planned at 10, Tuesday at 20 and Wednesday at 10, Monday is charged at 20 on Tuesday and at 10 again on Wednesday.
 - A night that was saved without its runs' lengths holds the minutes that the log lacks, until it has a row for each run. Early runs don't count, and a row from before that night's last plan counts only for the minutes that it has gained since.
 - Nights that were saved without their flows or hours go by the present ones. If one without its hours was planned after an early run was logged, that run's minutes are held along with the schedule's. Unless it was the last night saved that way, it takes one more row, of 0 minutes, to release them.
 - A second plan on the same date replaces the first, unless that may have run, and always covers the whole night. It counts as the same plan if each zone's runs have the same lengths, even at a new flow. A date before the last plan's is refused, and a future one needs `--dry-run`.
