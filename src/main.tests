@@ -13,6 +13,7 @@ const example_runs: [u8] = embed "../example/runs.csv"
 const example_plan: [u8] = embed "../test/example.out"
 const corrected_plan: [u8] = embed "../test/corrected.out"
 const valve_plans = embed "../test/valves/"
+const ahead_plans = embed "../test/ahead/"
 
 // The scene begins at 07:00 on Wednesday 8 July 2026, in New York.
 fn with_park(scene: fn()) {
@@ -409,5 +410,94 @@ test "a row reports one run however long it is, and the longest of the others st
     set_nozzles("30,20", "30,10", bank_limit: 4)
     set_runs(["2026-07-06 22:00,Bank,8", "2026-07-06 22:08,Lawn,24", "2026-07-06 22:38,Bank,8"])
     expect run_command(tuesday) == valve_plan("shorter-limit")
+  })
+}
+
+// `more` is the rest of park.json's members.
+fn set_park(weekly: Int, more: Str, from: Str = "22:00") {
+  hours = `{"from": "FROM", "until": "06:00"}`.replace("FROM", from)
+  write_file("park/park.json", "\{\"weekly_liters\": {weekly}, \"hours\": {hours}, {more}}")
+}
+
+fn ahead_plan(name: Str) -> CommandResult {
+  found = ahead_plans.first_where(each => each.0 == "{name}.out") else panic("there's no such plan")
+  CommandResult { stdout: found.1.utf8_lossy() }
+}
+
+// The scene begins at 07:00 on this day in July, with nothing logged.
+fn on_july(day: Int, zones: [Str], weather: [Str], scene: fn()) {
+  with_park(() => {
+    main_host().move_clock(24h * (day - 8))
+    write_file("park/zones.csv", zones_header + zones.join("\n") + "\n")
+    write_file("park/weather.csv", weather_header + weather.join("\n") + "\n")
+    set_runs([])
+    scene()
+  })
+}
+
+const long_weekend = `"closed_nights": ["saturday", "sunday", "2026-07-13"]`
+
+fn on_friday(scene: fn()) {
+  zones = [
+    "Lawn,20,30,20,100,,,,,2026-07-10,20",
+    "Bank,20,30,10,100,8,30,,,2026-07-10,17",
+    "Maples,30,24,10,80,,,2026-10-01,,2026-07-10,30",
+    "Courtyard,25,30,30,50,,,,,2026-07-10,21.5",
+  ]
+  weather = [
+    "2026-07-10,forecast,0,3",
+    "2026-07-11,forecast,0,6",
+    "2026-07-12,forecast,0,",
+    "2026-07-13,forecast,20,1",
+  ]
+  on_july(10, zones, weather, scene)
+}
+
+test "closing later nights doesn't change tonight's plan by itself" with scenarios {
+  on_friday(() => {
+    set_park(5000, long_weekend)
+    expect run_command("park --date 2026-07-10 --dry-run") == ahead_plan("friday")
+  })
+}
+
+test "a closed night goes by its plan's date, and schedules nothing" with scenarios {
+  from = each("22:00", "02:00")
+  with_park(() => {
+    add_row("zones.csv", "Broken,20,30,10,100,,,,2026-07-08,2026-07-06,0")
+    set_park(4000, `"closed_nights": ["thursday", "2026-07-09"]`, from)
+    expect run_command("park").stdout.contains("\nTonight, between ")
+
+    set_park(4000, each(`"closed_nights": ["wednesday"]`, `"closed_nights": ["2026-07-08"]`), from)
+    printed = run_command("park").stdout
+    expect printed.count("  closed\n") == 5 and printed.count("  off\n") == 1
+    expect printed.contains("\n\nNo watering tonight: the night is closed.\n\n")
+    expect printed.contains("\nTonight      0\n")
+
+    main_host().move_clock(24h)
+    add_row("weather.csv", "2026-07-09,forecast,0,5")
+    expect run_command("park").stdout.contains("\nHeld         0\n")
+  })
+}
+
+test "a night that may have run can't be closed until it's logged" with scenarios {
+  after_monday("22:00", "monday", () => {
+    saved = contents("soil.json")
+    set_park(1000, `"closed_nights": ["monday"]`)
+    refused = run_command("park --date 2026-07-06")
+    expect refused.exit_code == 1 and refused.stderr.contains("may have run on 2026-07-06")
+    expect contents("soil.json") == saved
+    expect run_command("park --date 2026-07-07 --dry-run").stdout.contains("\nHeld       720\n")
+
+    add_row("runs.csv", "2026-07-06 22:00,Bank,8\n2026-07-06 22:08,Lawn,24")
+    add_row("runs.csv", "2026-07-06 22:38,Bank,0\n2026-07-06 23:16,Bank,0")
+    expect run_command("park --date 2026-07-06").stdout.contains("\nUsed       560\n")
+  })
+}
+
+test "a date that doesn't exist can't be closed" with scenarios {
+  with_park(() => {
+    set_park(1000, `"closed_nights": ["tuesday", "2026-02-30"]`)
+    refused = run_command("park --date 2026-07-06")
+    expect refused.exit_code == 1 and refused.stdout == "" and refused.stderr.contains("park.json")
   })
 }

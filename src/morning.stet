@@ -24,6 +24,7 @@ pub data Plan {
   standings: List<Standing>,
   allowance: Allowance,
   night: Night,
+  is_closed: Bool,
   requests: List<Request>,
   schedule: Schedule,
   memory: Memory,
@@ -53,6 +54,7 @@ fn decide(given: Inputs) -> Plan {
   }
 
   claim if succeeds { promises.uses_the_listed_zones(result, given) }
+  claim if succeeds { promises.keeps_closed_nights_dry(result, given) }
   claim if succeeds { promises.lines_up_by_need(result, given.when.today) }
   claim if succeeds { promises.waters_all_it_can(result) }
   claim if succeeds { promises.counts_the_whole_week(result.allowance, given) }
@@ -73,7 +75,8 @@ fn decide(given: Inputs) -> Plan {
   outlooks = standings.map(each => each.outlook)
   prove every at, each in outlooks { each.zone == all_zones[at] }
   prove outlooks.all_distinct(outlook => outlook.zone.name)
-  requests = needs.requests(outlooks, today)
+  is_closed = settings.is_closed(today)
+  requests = if is_closed { List<Request>() } else { needs.requests(outlooks, today) }
   prove requests.all(request => all_zones.has(request.zone))
   tonight = schedule.plan(requests, week.left(), night.minutes)
 
@@ -102,6 +105,7 @@ fn decide(given: Inputs) -> Plan {
     standings,
     allowance: week,
     night,
+    is_closed,
     requests,
     schedule: tonight,
     memory: after,

@@ -7,6 +7,7 @@ import ./inputs { Inputs, When }
 import ./memory { Memory }
 import ./morning { Plan, Standing }
 import ./needs
+import ./park { Park }
 import ./runs { Run }
 import ./schedule
 import ./soil { Moisture }
@@ -22,10 +23,27 @@ pub spec fn uses_the_listed_zones(plan: Plan, given: Inputs) -> Bool {
     and plan.schedule.grants.all_distinct(grant => grant.zone.name)
 }
 
-// Just the zones that want water are in line for it, with the thirstiest first.
+// On a night that park.json lists, no valve opens and nothing is booked.
+pub spec fn keeps_closed_nights_dry(plan: Plan, given: Inputs) -> Bool {
+  today = given.when.today
+  plan.is_closed == is_listed(today, given.settings)
+    and if plan.is_closed {
+      plan.requests.is_empty()
+        and plan.schedule.cycles.is_empty()
+        and plan.memory.bookings.all(booking => booking.night != today)
+    }
+}
+
+spec fn is_listed(night: Date, settings: Park) -> Bool {
+  any closed in settings.closed_nights {
+    closed == :once(night) or (closed is :weekly(weekday) and Int(weekday) == night.weekday() - 1)
+  }
+}
+
+// On an open night, just the zones that want water are in line for it, with the thirstiest first.
 pub spec fn lines_up_by_need(plan: Plan, today: Date) -> Bool {
   outlooks = plan.standings.map(each => each.outlook)
-  needs.has_just_the_thirsty(plan.requests, outlooks, today)
+  (plan.is_closed or needs.has_just_the_thirsty(plan.requests, outlooks, today))
     and needs.is_in_order_of_need(plan.requests, outlooks, today)
     and plan.schedule.grants.size == plan.requests.size
     and schedule.gives_no_extra(plan.schedule.grants, plan.requests)

@@ -72,6 +72,7 @@ fn signed(change: Mm) -> Text {
 fn decision(plan: Plan, standing: Standing) -> Text {
   zone = standing.outlook.zone
   if zone.is_off(plan.today.date) { return "off" }
+  if plan.is_closed { return "closed" }
   at = plan.requests.find_where(request => request.zone.name == zone.name) else return "can wait"
   wanted = plan.requests[at].minutes
   granted = plan.schedule.grants[at].minutes
@@ -88,6 +89,7 @@ fn decision(plan: Plan, standing: Standing) -> Text {
 }
 
 fn night_table(plan: Plan, time_zone: TimeZone) -> Text {
+  if plan.is_closed { return "No watering tonight: the night is closed.\n" }
   if plan.schedule.cycles.is_empty() { return "No watering tonight.\n" }
 
   opens = plan.night.opens
