@@ -24,11 +24,9 @@ fn flows(zone: Zone, day: Day, runs: [Run]) -> Flows {
   claim result.rain == day.rain.mm
   claim result.drying.units == (day.drying.mm.units * zone.drying_percent + 50) / 100
 
-  drying = day.drying.mm.mul_div(zone.drying_percent, 100, :half_up)
-    else panic("a depth and a percentage are both small")
   watering = zone.mm_per_hour.mul_div(minutes_run(runs, zone.name, day.date), 60, :down)
     else panic("runs that don't overlap add up to a few days at most")
-  Flows { rain: day.rain.mm, drying, watering }
+  Flows { rain: day.rain.mm, drying: zone.share_of(day.drying.mm), watering }
 }
 
 pub fn carry(zone: Zone, from: Level, to: Date, weather: Weather, runs: [Run]) -> Level {

@@ -4,7 +4,7 @@ import server/scenarios {
   CommandResult, check_all_or_nothing, check_concurrent, main_host, read_file, run_command,
   start_command, write_file,
 }
-import ./samples { runs_header, weather_header, zones_header }
+import ./samples { july, runs_header, weather_header, zones_header }
 
 const example_park: [u8] = embed "../example/park.json"
 const example_zones: [u8] = embed "../example/zones.csv"
@@ -499,5 +499,25 @@ test "a date that doesn't exist can't be closed" with scenarios {
     set_park(1000, `"closed_nights": ["tuesday", "2026-02-30"]`)
     refused = run_command("park --date 2026-07-06")
     expect refused.exit_code == 1 and refused.stdout == "" and refused.stderr.contains("park.json")
+  })
+}
+
+test "planning ahead waters the zones that wouldn't last through the closed nights" with scenarios {
+  on_friday(() => {
+    set_park(5000, `"plan_ahead": true, ` + long_weekend)
+    expect run_command("park --date 2026-07-10") == ahead_plan("before-the-weekend")
+  })
+}
+
+test "six closed nights at most are looked through, by today's mark" with scenarios {
+  zones = [
+    "Lawn,20,30,20,100,,,,,2026-07-12,17",
+    "Bank,20,30,10,100,8,30,,,2026-07-12,16.5",
+    "Maples,30,24,10,80,,,2026-07-12,,2026-07-12,30",
+  ]
+  on_july(12, zones, ["2026-07-12,forecast,0,1", "2026-07-19,forecast,0,9"], () => {
+    dates = july(13).through(july(22)).map(date => "\"{date}\"").join(", ")
+    set_park(5000, "\"plan_ahead\": true, \"closed_nights\": [{dates}]")
+    expect run_command("park --date 2026-07-12") == ahead_plan("ten-closed-nights")
   })
 }

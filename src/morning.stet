@@ -1,5 +1,6 @@
 // One morning's work, from the text of the park's files to tonight's plan.
 import time { Date }
+import ./ahead { Ahead }
 import ./allowance { Allowance }
 import ./balance { Level }
 import ./calendar { Night, days_after }
@@ -21,6 +22,7 @@ pub data Standing { mm: Depth, correction: Mm, outlook: Outlook }
 pub data Plan {
   today: weather.Day,
   revisions: List<weather.Revision>,
+  coming: Ahead,
   standings: List<Standing>,
   allowance: Allowance,
   night: Night,
@@ -67,7 +69,8 @@ fn decide(given: Inputs) -> Plan {
   Inputs { when, settings, all_zones, known, log, before } = given
   When { today, time_zone, .. } = when
   night = settings.hours.night(today, time_zone)
-  standings = all_zones.map(zone => standing(zone, before, today, known, log, night.opens))
+  coming = ahead.look(settings, known, today)
+  standings = all_zones.map(zone => standing(zone, before, today, known, log, night.opens, coming))
   reports = log.filter(run => not before.has_changed_zone(run, log))
   week = allowance.this_week(
     settings, all_zones, log, reports, before.bookings, before.planned_flows, today, time_zone,
@@ -102,6 +105,7 @@ fn decide(given: Inputs) -> Plan {
   Plan {
     today: known.on(today),
     revisions: known.revisions(before.weather_used, today),
+    coming,
     standings,
     allowance: week,
     night,
@@ -125,6 +129,7 @@ fn standing(
   known: Weather,
   log: [Run],
   opens: Moment,
+  coming: Ahead,
 ) -> Standing {
   claim if succeeds {
     result.outlook.zone == zone and result.mm <= zone.capacity_mm
@@ -143,7 +148,13 @@ fn standing(
   Standing {
     mm: level.moisture.mm,
     correction: level.moisture.mm - unrevised.moisture.mm,
-    outlook: Outlook { zone, mm: tomorrow.mm, unmet: tomorrow.unmet, ready_at },
+    outlook: Outlook {
+      zone,
+      mm: tomorrow.mm,
+      unmet: tomorrow.unmet,
+      ready_at,
+      lowest: coming.lowest(zone, tomorrow.mm),
+    },
   }
 }
 

@@ -5,8 +5,13 @@ import ./zones { Zone }
 
 // Where a zone's moisture will be tomorrow morning, if it isn't watered tonight. `ready_at` is the
 // first minute of the night that it can be, since a slope may still be soaking.
-pub data Outlook { zone: Zone, mm: Depth, unmet: Mm = 0, ready_at: Size = 0 }
-  where mm <= zone.capacity_mm
+pub data Outlook {
+  zone: Zone,
+  mm: Depth,
+  unmet: Mm = 0,
+  ready_at: Size = 0,
+  lowest: Depth? = none,  // Its driest morning, if it has to last through closed nights.
+} where mm <= zone.capacity_mm
 
 pub data Request { zone: Zone, minutes: Size, ready_at: Size = 0 }
 
@@ -20,8 +25,11 @@ fn mark_percent(zone: Zone, today: Date) -> Int {
 pub fn thirst(outlook: Outlook, today: Date) -> Int {
   claim result == shortfall(outlook, today)
 
-  100 * mark_percent(outlook.zone, today)
-    - 10_000 * outlook.mm.units / outlook.zone.capacity_mm.units
+  below_mark(outlook.zone, outlook.mm, today)
+}
+
+fn below_mark(zone: Zone, mm: Depth, today: Date) -> Int {
+  100 * mark_percent(zone, today) - 10_000 * mm.units / zone.capacity_mm.units
 }
 
 pub proof fn young_plantings_come_first(young: Outlook, established: Outlook, today: Date) {
@@ -58,7 +66,8 @@ pub fn minutes_wanted(outlook: Outlook, today: Date) -> Size {
   claim result == refill_minutes(outlook, today)
 
   zone = outlook.zone
-  if zone.is_off(today) or thirst(outlook, today) <= 0 { return 0 }
+  driest = outlook.lowest else outlook.mm
+  if zone.is_off(today) or below_mark(zone, driest, today) <= 0 { return 0 }
   60 * (zone.capacity_mm - outlook.mm).units / zone.mm_per_hour.units
 }
 
@@ -97,14 +106,18 @@ pub fn requests(outlooks: [Outlook], today: Date) -> List<Request> {
 }
 
 spec fn shortfall(outlook: Outlook, today: Date) -> Int {
-  mark = if outlook.zone.young_until is some(last) and today <= last { 7500 } else { 5000 }
-  mark - 10_000 * outlook.mm.units / outlook.zone.capacity_mm.units
+  100 * mark_of(outlook.zone, today) - 10_000 * outlook.mm.units / outlook.zone.capacity_mm.units
+}
+
+spec fn mark_of(zone: Zone, today: Date) -> Int {
+  if zone.young_until is some(last) and today <= last { 75 } else { 50 }
 }
 
 spec fn refill_minutes(outlook: Outlook, today: Date) -> Int {
   zone = outlook.zone
   if zone.off_until is some(last) and today <= last { return 0 }
-  if shortfall(outlook, today) <= 0 { return 0 }
+  driest = outlook.lowest else outlook.mm
+  if 100 * driest.units >= mark_of(zone, today) * zone.capacity_mm.units { return 0 }
   60 * (zone.capacity_mm.units - outlook.mm.units) / zone.mm_per_hour.units
 }
 

@@ -27,3 +27,10 @@ test "dryness is a share of each zone's own capacity" {
 test "a zone that's switched off asks for nothing" {
   expect queue([Outlook { zone: Zone { ..lawn("A"), off_until: july(6) }, mm: 0 }]) == ""
 }
+
+test "a zone that wouldn't last is refilled as of tomorrow, and goes in tomorrow's order" {
+  lasts = Outlook { ..established("A", 16), lowest: 10 }
+  plunges = Outlook { ..established("B", 15), lowest: 0 }
+  dips = Outlook { ..established("C", 12), lowest: 9.99 }
+  expect queue([lasts, plunges, dips]) == "C 16, B 10"
+}

@@ -37,6 +37,7 @@ pub data Park {
   week_starts: Weekday = :monday,
   replay_days: ReplayDays = 14,
   closed_nights: List<ClosedNight> = [],
+  plan_ahead: Bool = false,
 }
 
 Park is Json
@@ -96,4 +97,11 @@ test "anything else in closed_nights is refused" {
   )
   expect parse(start + "[]}") succeeds
   expect parse(start + wrong + "}") fails Problem { file: "park.json", .. }
+}
+
+test "plan_ahead is true or false, and false if it's left out" {
+  start = `{"weekly_liters": 9, "hours": {"from": "22:00", "until": "06:00"}`
+  expect not parse(start + "}").plan_ahead and parse(start + `, "plan_ahead": true}`).plan_ahead
+  wrong = each(`"true"`, `1`, `null`, `[]`)
+  expect parse(start + `, "plan_ahead": ` + wrong + "}") fails Problem { file: "park.json", .. }
 }

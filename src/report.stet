@@ -48,21 +48,25 @@ fn weather_notes(plan: Plan) -> Text {
 }
 
 fn soil_table(plan: Plan) -> Text {
-  var rows: List<List<Text>> = [["Zone", "Capacity", "Corrected", "Now", "Tomorrow", "Tonight"]]
+  var headings: List<Text> = ["Zone", "Capacity", "Corrected", "Now", "Tomorrow"]
+  if plan.coming.closed_days > 0 { headings.push("Lowest") }
+  var rows: List<List<Text>> = [headings + ["Tonight"]]
   for standing in plan.standings {
     zone = standing.outlook.zone
-    rows.push([
+    var row: List<Text> = [
       if zone.is_young(plan.today.date) { "{zone.name} (young)" } else { zone.name },
       "{zone.capacity_mm}",
       signed(standing.correction),
       "{standing.mm}",
       "{standing.outlook.mm}",
-      decision(plan, standing),
-    ])
+    ]
+    if standing.outlook.lowest is some(lowest) { row.push("{lowest}") }
+    rows.push(row + [decision(plan, standing)])
   }
 
+  sides = List.filled_by(headings.size, at => if at == 0 { unicode.Align.left } else { :right })
   "Soil water in mm, now and tomorrow morning if left unwatered\n"
-    + unicode.format_table(rows, [:left, :right, :right, :right, :right])
+    + unicode.format_table(rows, sides)
 }
 
 fn signed(change: Mm) -> Text {

@@ -106,6 +106,9 @@ pub fn Weather.on(self, date: Date) -> Day {
   Day { date, rain, drying }
 }
 
+pub fn Weather.rain_if_known(self, date: Date) -> Depth? { @rain.get(date)?.mm }
+pub fn Weather.drying_if_known(self, date: Date) -> Depth? { @drying.get(date)?.mm }
+
 // These two are in hundredths of a millimeter.
 pub spec fn Weather.rain_on(self, date: Date) -> Int { @rain.get(date)?.mm.units else 0 }
 pub spec fn Weather.drying_on(self, date: Date) -> Int { @drying.get(date)?.mm.units else 0 }

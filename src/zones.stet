@@ -2,7 +2,7 @@
 import csv
 import time { Date }
 import ./sheet { Problem }
-import ./soil { Depth }
+import ./soil { Depth, Mm }
 
 pub const file = "zones.csv"
 
@@ -39,6 +39,14 @@ Zone is csv.Csv
 pub fn Zone.is_young(self, today: Date) -> Bool { @young_until is some(last) and today <= last }
 
 pub fn Zone.is_off(self, today: Date) -> Bool { @off_until is some(last) and today <= last }
+
+// Returns what a day of the park's drying takes from this zone.
+pub fn Zone.share_of(self, drying: Depth) -> Mm {
+  claim result.units == (drying.units * @drying_percent + 50) / 100
+
+  drying.mul_div(@drying_percent, 100, :half_up)
+    else panic("a depth and a percentage are both small")
+}
 
 pub fn parse(text: Str, today: Date) -> List<Zone> {
   claim if succeeds { result == sheet.rows<Zone>(file, text).map(row => row.value) }
