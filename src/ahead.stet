@@ -49,3 +49,9 @@ pub fn Ahead.lowest(self, zone: Zone, tomorrow: Depth) -> Depth? {
 
   lowest
 }
+
+// Returns what tomorrow's rain exceeds the zone's drying by, if anything.
+pub fn Ahead.net_rain(self, zone: Zone) -> Depth {
+  tomorrow = @days.first() else return 0
+  max(tomorrow.rain - zone.share_of(tomorrow.drying), 0)
+}

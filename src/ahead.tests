@@ -42,3 +42,15 @@ test "a zone's drying is rounded for each day" {
   rows = "2026-07-07,forecast,0,0.01\n2026-07-08,forecast,0,0.01"
   expect from_monday(`"tuesday", "wednesday"`, rows).lowest(shaded, 10) == 9.98
 }
+
+// The lawn dries half as fast as the park.
+fn net_rain_with(rows: Str) -> Depth {
+  from_monday("", rows).net_rain(Zone { ..lawn("A"), drying_percent: 50 })
+}
+
+test net_rain_with {
+  "2026-07-07,forecast,5,4"  => 3
+  "2026-07-07,forecast,5,"   => 4
+  "2026-07-07,forecast,1,4"  => 0
+  "2026-07-08,forecast,50,0" => 0
+}

@@ -521,3 +521,15 @@ test "six closed nights at most are looked through, by today's mark" with scenar
     expect run_command("park --date 2026-07-12") == ahead_plan("ten-closed-nights")
   })
 }
+
+test "established zones leave room for tomorrow's rain" with scenarios {
+  zones = [
+    "Lawn,20,30,20,100,,,,,2026-07-12,13",
+    "Bank,20,30,10,100,8,30,,,2026-07-12,7",
+    "Maples,30,24,10,80,,,2026-10-01,,2026-07-12,24",
+  ]
+  on_july(12, zones, ["2026-07-12,forecast,0,4", "2026-07-13,forecast,15,3"], () => {
+    set_park(5000, `"plan_ahead": true`)
+    expect run_command("park --date 2026-07-12") == ahead_plan("before-a-storm")
+  })
+}

@@ -154,6 +154,7 @@ fn standing(
       unmet: tomorrow.unmet,
       ready_at,
       lowest: coming.lowest(zone, tomorrow.mm),
+      net_rain: coming.net_rain(zone),
     },
   }
 }

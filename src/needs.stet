@@ -11,6 +11,7 @@ pub data Outlook {
   unmet: Mm = 0,
   ready_at: Size = 0,
   lowest: Depth? = none,  // Its driest morning, if it has to last through closed nights.
+  net_rain: Depth = 0,    // What tomorrow's weather is expected to add, if the park plans ahead.
 } where mm <= zone.capacity_mm
 
 pub data Request { zone: Zone, minutes: Size, ready_at: Size = 0 }
@@ -57,7 +58,8 @@ proof fn shares_keep_order(low: Int, low_whole: Int, high: Int, high_whole: Int)
   prove share * low_whole * high_whole <= 10_000 * low * high_whole
 }
 
-// Returns the whole minutes that would refill the zone, or 0 if it can wait.
+// Returns the whole minutes that would refill the zone, or 0 if it can wait. An established one
+// leaves room for tomorrow's rain.
 pub fn minutes_wanted(outlook: Outlook, today: Date) -> Size {
   // It never asks for more than the soil has room for, or for a zone that's switched off.
   claim result * outlook.zone.mm_per_hour.units
@@ -68,7 +70,14 @@ pub fn minutes_wanted(outlook: Outlook, today: Date) -> Size {
   zone = outlook.zone
   driest = outlook.lowest else outlook.mm
   if zone.is_off(today) or below_mark(zone, driest, today) <= 0 { return 0 }
-  60 * (zone.capacity_mm - outlook.mm).units / zone.mm_per_hour.units
+  room = zone.capacity_mm - outlook.mm
+  depth = if zone.is_young(today) { room } else { max(room - outlook.net_rain, 0) }
+  60 * depth.units / zone.mm_per_hour.units
+}
+
+pub fn waits_for_rain(outlook: Outlook, today: Date) -> Bool {
+  minutes_wanted(outlook, today) == 0
+    and minutes_wanted(Outlook { ..outlook, net_rain: 0 }, today) > 0
 }
 
 // Returns the thirstiest first. Empty zones all tie, so in a drought the ones listed last would
@@ -118,7 +127,8 @@ spec fn refill_minutes(outlook: Outlook, today: Date) -> Int {
   if zone.off_until is some(last) and today <= last { return 0 }
   driest = outlook.lowest else outlook.mm
   if 100 * driest.units >= mark_of(zone, today) * zone.capacity_mm.units { return 0 }
-  60 * (zone.capacity_mm.units - outlook.mm.units) / zone.mm_per_hour.units
+  rain = if zone.young_until is some(last) and today <= last { 0 } else { outlook.net_rain.units }
+  60 * max(zone.capacity_mm.units - outlook.mm.units - rain, 0) / zone.mm_per_hour.units
 }
 
 pub spec fn has_just_the_thirsty(line: [Request], outlooks: [Outlook], today: Date) -> Bool {

@@ -34,3 +34,20 @@ test "a zone that wouldn't last is refilled as of tomorrow, and goes in tomorrow
   dips = Outlook { ..established("C", 12), lowest: 9.99 }
   expect queue([lasts, plunges, dips]) == "C 16, B 10"
 }
+
+test "an established zone leaves room for rain before rounding, and a young one asks in full" {
+  expect queue([Outlook { ..established("A", 8.8), net_rain: 2.2 }]) == "A 18"
+  expect queue([Outlook { ..established("A", 8.8), net_rain: 2.21 }]) == "A 17"
+  expect queue([Outlook { ..young("B", 8), net_rain: 50 }]) == "B 24"
+}
+
+test "a zone only waits for rain if that took away its whole request" {
+  rainy = Outlook { ..established("A", 8), net_rain: 11.51 }
+  expect waits_for_rain(rainy, july(6))
+  expect waits_for_rain(Outlook { ..rainy, net_rain: 90 }, july(6))
+  expect not waits_for_rain(Outlook { ..rainy, net_rain: 11.5 }, july(6))
+  expect not waits_for_rain(Outlook { ..rainy, mm: 10 }, july(6))
+
+  // It's below its mark, but has no room for a minute.
+  expect not waits_for_rain(Outlook { ..rainy, mm: 19.6, lowest: 0 }, july(6))
+}

@@ -2,6 +2,7 @@
 import unicode
 import ./calendar { TimeZone }
 import ./morning { Plan, Standing }
+import ./needs
 import ./schedule { Schedule }
 import ./soil { Mm }
 import ./weather { Reading }
@@ -77,6 +78,7 @@ fn decision(plan: Plan, standing: Standing) -> Text {
   zone = standing.outlook.zone
   if zone.is_off(plan.today.date) { return "off" }
   if plan.is_closed { return "closed" }
+  if needs.waits_for_rain(standing.outlook, plan.today.date) { return "waits for rain" }
   at = plan.requests.find_where(request => request.zone.name == zone.name) else return "can wait"
   wanted = plan.requests[at].minutes
   granted = plan.schedule.grants[at].minutes
