@@ -1,7 +1,7 @@
 // What the days after today mean for tonight. None of it reaches the soil that's remembered.
 import time { Date }
 import ./calendar { days_after }
-import ./park { Park }
+import ./park { Liters, Park }
 import ./soil { Depth, Flows }
 import ./weather { Weather }
 import ./zones { Zone }
@@ -13,7 +13,7 @@ pub data Day { date: Date, rain: Depth, drying: Depth, is_closed: Bool }
 // last through the first `closed_days` of them.
 pub data Ahead { days: List<Day> = [], closed_days: Size = 0 } where closed_days <= days.size
 
-// This is the most closed nights that are looked through.
+// This is the most closed nights that are looked through, and the most that a week has to come.
 const horizon = 6
 
 pub fn look(settings: Park, known: Weather, today: Date) -> Ahead {
@@ -54,4 +54,23 @@ pub fn Ahead.lowest(self, zone: Zone, tomorrow: Depth) -> Depth? {
 pub fn Ahead.net_rain(self, zone: Zone) -> Depth {
   tomorrow = @days.first() else return 0
   max(tomorrow.rain - zone.share_of(tomorrow.drying), 0)
+}
+
+// Returns how much of the week's remaining liters are kept for young plantings.
+pub fn Ahead.reserve(self, zones: [Zone], week_start: Date, left: Liters) -> Liters {
+  this_week = @days.filter(day => time.days_between(week_start, day.date) < 7)
+
+  // One zone's liters fit in an Int, but a few thousand zones' may not.
+  needed = zones.sum(zone => i128(liters_to_last(zone, this_week)))
+  Int(min(needed, i128(left)))
+}
+
+// Returns the whole minutes' worth that would make up for a zone's drying, through the last of
+// these nights on which it can be watered as a young planting.
+fn liters_to_last(zone: Zone, days: [Day]) -> Liters {
+  last = days.find_last_where(
+    day => not day.is_closed and zone.is_young(day.date) and not zone.is_off(day.date)
+  ) else return 0
+  drying = days[..last + 1].sum(day => zone.share_of(day.drying).units)
+  (60 * drying).ceil_div(zone.mm_per_hour.units) * zone.liters_per_minute
 }

@@ -54,3 +54,40 @@ test net_rain_with {
   "2026-07-07,forecast,1,4"  => 0
   "2026-07-08,forecast,50,0" => 0
 }
+
+// A day's drying takes 4 minutes to make up for, which is 40 liters.
+fn reserved(young_until: Int, off_until: Int, closed: Str) -> Liters {
+  zone = Zone { ..lawn("A"), young_until: july(young_until), off_until: july(off_until) }
+  from_monday(closed, "2026-07-07,forecast,50,").reserve([zone], july(6), 900)
+}
+
+test reserved {
+  31, 1, ""                     => 240
+  9, 1, ""                      => 120
+  6, 1, ""                      => 0
+  31, 11, ""                    => 240
+  31, 12, ""                    => 0
+  31, 1, `"monday", "friday"`   => 240
+  31, 1, `"saturday", "sunday"` => 160
+  9, 8, `"thursday"`            => 0
+}
+
+test "each zone's reserve is rounded up once, and ends with the week" {
+  fast = Zone { ..lawn("A"), mm_per_hour: 100, young_until: july(31) }
+  expect from_monday("").reserve([fast, fast], july(2), 900) == 60
+  expect from_monday("").reserve([fast], days_after(july(6), -6), 900) == 0
+}
+
+test "the largest reserve that the files allow takes all that's left" {
+  rows = july(7).through(july(12)).map(date => "{date},forecast,0,10000").join("\n")
+  greedy = Zone {
+    ..lawn("A"),
+    mm_per_hour: 0.01,
+    liters_per_minute: 1_000_000,
+    drying_percent: 1000,
+    young_until: july(31),
+  }
+
+  left = Int.max_value()
+  expect from_monday("", rows).reserve(List.filled(3000, greedy), july(6), left) == left
+}

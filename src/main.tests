@@ -533,3 +533,62 @@ test "established zones leave room for tomorrow's rain" with scenarios {
     expect run_command("park --date 2026-07-12") == ahead_plan("before-a-storm")
   })
 }
+
+const closed_wednesday = `"plan_ahead": true, "closed_nights": ["2026-07-08"]`
+
+// The maples reserve 480 liters.
+fn in_a_tight_week(scene: fn()) {
+  zones = [
+    "Lawn,20,30,20,100,,,,,2026-07-06,10",
+    "Bank,20,30,10,100,8,30,,,2026-07-06,13.5",
+    "Maples,30,24,10,80,,,2026-10-01,,2026-07-06,25",
+  ]
+  weather = [
+    "2026-07-06,forecast,0,4",
+    "2026-07-07,forecast,0,5",
+    "2026-07-08,forecast,0,5",
+    "2026-07-09,forecast,12,2",
+  ]
+  on_july(6, zones, weather, scene)
+}
+
+test "water is reserved for young plantings, even on a closed night" with scenarios {
+  in_a_tight_week(() => {
+    set_park(1100, closed_wednesday)
+    expect run_command("park --date 2026-07-06") == ahead_plan("tight-week")
+
+    main_host().move_clock(51h)
+    set_runs(["2026-07-06 22:00,Lawn,24", "2026-07-08 09:00,Bank,2"])
+    expect run_command("park --date 2026-07-08") == ahead_plan("closed-wednesday")
+  })
+}
+
+test "the reserve is blamed after the allowance, and before the time" with scenarios {
+  (weekly, lawn, maples) = each(
+    (19, "0 of 28 min, out of allowance", "1 of 20 min, out of allowance"),
+    (20, "0 of 28 min, rest reserved", "2 of 20 min, out of allowance"),
+    (200, "0 of 28 min, rest reserved", "10 of 20 min, out of time"),
+    (699, "10 of 28 min, rest reserved", "0 of 20 min, out of time"),
+    (700, "10 of 28 min, out of time", "0 of 20 min, out of time"),
+  )
+  in_a_tight_week(() => {
+    set_park(weekly, closed_wednesday, "05:50")
+    printed = run_command("park").stdout
+    expect printed.contains("  6.00  {lawn}\n") and printed.contains("  21.80  {maples}\n")
+    expect printed.contains("Reserved") == (weekly != 20)
+  })
+}
+
+test "a zone reserves through its last open night as a young one that's not off" with scenarios {
+  zones = [
+    "Lawn,20,30,20,100,,,,,2026-07-07,8",
+    "Bank,20,30,10,100,8,30,,,2026-07-07,20",
+    "Maples,30,24,10,80,,,2026-07-09,,2026-07-07,30",
+    "Hedge,25,35,7,100,,,2026-10-01,2026-07-08,2026-07-07,10",
+    "Sod,25,30,50,100,,,2026-10-01,2026-07-11,2026-07-07,10",
+  ]
+  on_july(7, zones, ["2026-07-07,forecast,0,5"], () => {
+    set_park(900, `"plan_ahead": true, "closed_nights": ["sunday"]`, "02:00")
+    expect run_command("park --date 2026-07-07") == ahead_plan("off-and-young")
+  })
+}

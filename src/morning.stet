@@ -7,6 +7,7 @@ import ./calendar { Night, days_after }
 import ./inputs { Files, Inputs, When }
 import ./memory { Memory }
 import ./needs { Outlook, Request }
+import ./park { Liters }
 import ./promises
 import ./runs { Run }
 import ./schedule { Schedule }
@@ -25,6 +26,7 @@ pub data Plan {
   coming: Ahead,
   standings: List<Standing>,
   allowance: Allowance,
+  reserve: Liters,  // The part of what the allowance has left that's kept for young plantings.
   night: Night,
   is_closed: Bool,
   requests: List<Request>,
@@ -81,7 +83,8 @@ fn decide(given: Inputs) -> Plan {
   is_closed = settings.is_closed(today)
   requests = if is_closed { List<Request>() } else { needs.requests(outlooks, today) }
   prove requests.all(request => all_zones.has(request.zone))
-  tonight = schedule.plan(requests, week.left(), night.minutes)
+  reserve = coming.reserve(all_zones, week.week_start, week.left())
+  tonight = schedule.plan(requests, week.left(), night.minutes, reserve)
 
   booked = allowance.book(tonight, log, today, night.opens)
   if when.saved_at is some(now) {
@@ -108,6 +111,7 @@ fn decide(given: Inputs) -> Plan {
     coming,
     standings,
     allowance: week,
+    reserve,
     night,
     is_closed,
     requests,

@@ -14,7 +14,7 @@ pub data Outlook {
   net_rain: Depth = 0,    // What tomorrow's weather is expected to add, if the park plans ahead.
 } where mm <= zone.capacity_mm
 
-pub data Request { zone: Zone, minutes: Size, ready_at: Size = 0 }
+pub data Request { zone: Zone, minutes: Size, ready_at: Size = 0, is_young: Bool = false }
 
 // A zone is watered before it falls below this share of its capacity. The higher mark for young
 // plantings gets them water sooner, and puts them ahead of an established zone that's as dry.
@@ -94,6 +94,7 @@ pub fn requests(outlooks: [Outlook], today: Date) -> List<Request> {
     zone: outlook.zone,
     minutes: minutes_wanted(outlook, today),
     ready_at: outlook.ready_at,
+    is_young: outlook.zone.is_young(today),
   })
 
   // Sorting doesn't repeat a zone.
@@ -144,6 +145,7 @@ spec fn is_for(request: Request, outlook: Outlook, today: Date) -> Bool {
   request.zone == outlook.zone
     and request.minutes == refill_minutes(outlook, today)
     and request.ready_at == outlook.ready_at
+    and request.is_young == (outlook.zone.young_until is some(last) and today <= last)
 }
 
 pub spec fn is_in_order_of_need(line: [Request], outlooks: [Outlook], today: Date) -> Bool {

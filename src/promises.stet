@@ -49,11 +49,14 @@ pub spec fn lines_up_by_need(plan: Plan, today: Date) -> Bool {
     and schedule.gives_no_extra(plan.schedule.grants, plan.requests)
 }
 
-// Each zone in line gets all that it wants, unless the week's water or the night's time runs out.
+// Each zone in line gets all that it wants, unless the water that it may use or the night's time
+// runs out.
 pub spec fn waters_all_it_can(plan: Plan) -> Bool {
   week = plan.allowance
   left = max(week.weekly - week.used - week.held, 0)
-  schedule.serves_in_turn(plan.schedule.grants, plan.requests, left, plan.night.minutes)
+  schedule.serves_in_turn(
+    plan.schedule.grants, plan.requests, left, plan.reserve, plan.night.minutes,
+  )
 }
 
 // Used is all of the week's logged runs, and Held all that's unreported of its earlier nights. Each

@@ -85,13 +85,16 @@ fn decision(plan: Plan, standing: Standing) -> Text {
   if granted == wanted { return "{granted} min" }
 
   spent = plan.schedule.grants[..at + 1].sum(grant => grant.minutes * grant.zone.liters_per_minute)
-  lacking = if plan.allowance.left() - spent < zone.liters_per_minute {
-    "allowance"
+  left = plan.allowance.left() - spent
+  reason = if left < zone.liters_per_minute {
+    "out of allowance"
+  } else if not plan.requests[at].is_young and left - plan.reserve < zone.liters_per_minute {
+    "rest reserved"
   } else {
-    "time"
+    "out of time"
   }
 
-  "{granted} of {wanted} min, out of {lacking}"
+  "{granted} of {wanted} min, {reason}"
 }
 
 fn night_table(plan: Plan, time_zone: TimeZone) -> Text {
@@ -166,14 +169,22 @@ spec fn shows_cycle(
 fn week_table(plan: Plan) -> Text {
   week = plan.allowance
   tonight = plan.schedule.liters()
+  left = week.weekly - week.used - week.held - tonight
   rows: List<List<Text>> = [
     ["Allowed", week.weekly.with_commas()],
     ["Used", week.used.with_commas()],
     ["Held", week.held.with_commas()],
     ["Tonight", tonight.with_commas()],
-    ["Left", (week.weekly - week.used - week.held - tonight).with_commas()],
+    ["Left", left.with_commas()],
   ]
-  "Liters for the week from {week.week_start}\n" + unicode.format_table(rows, [:left, :right])
+  "Liters for the week from {week.week_start}\n"
+    + unicode.format_table(rows, [:left, :right])
+    + reserve_line(min(plan.reserve, left))
+}
+
+fn reserve_line(liters: Int) -> Text {
+  if liters <= 0 { return "" }
+  "Reserved for young plantings: {liters.with_commas()} of what's left\n"
 }
 
 fn holds_table(plan: Plan) -> Text {

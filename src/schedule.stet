@@ -11,12 +11,19 @@ pub fn Schedule.liters(self) -> Int {
 }
 
 // Each request takes what it can before the next is looked at. A later one may move its cycles,
-// but can't take minutes from it.
-pub fn plan(requests: [Request], allowance: Liters, night_minutes: Size) -> Schedule {
+// but can't take minutes from it. Only young zones can use the `reserve`, which is part of the
+// allowance.
+pub fn plan(
+  requests: [Request],
+  allowance: Liters,
+  night_minutes: Size,
+  reserve: Liters = 0,
+) -> Schedule {
   claim is_sound(result.cycles, result.grants, night_minutes)
   claim liters_of(result.cycles, result.grants) <= allowance
   claim result.grants.size == requests.size and gives_no_extra(result.grants, requests)
-  claim serves_in_turn(result.grants, requests, allowance, night_minutes)
+  claim serves_in_turn(result.grants, requests, allowance, reserve, night_minutes)
+  claim leaves_the_reserve(result.grants, allowance, reserve)
 
   var schedule = Schedule {}, liters_left = allowance
   for at, request in requests {
@@ -25,8 +32,9 @@ pub fn plan(requests: [Request], allowance: Liters, night_minutes: Size) -> Sche
 
     spec earlier = schedule.grants
     flow = request.zone.liters_per_minute
+    usable = if request.is_young { liters_left } else { max(liters_left - reserve, 0) }
     schedule.grant(
-      Request { ..request, minutes: min(request.minutes, liters_left / flow) },
+      Request { ..request, minutes: min(request.minutes, usable / flow) },
       night_minutes,
     )
     liters_left -= schedule.grants[at].minutes * flow
@@ -43,6 +51,7 @@ pub spec fn gives_no_extra(grants: [Request], requests: [Request]) -> Bool {
     requests.get(at) is some(request)
       and grant.zone == request.zone
       and grant.ready_at == request.ready_at
+      and grant.is_young == request.is_young
       and grant.minutes <= request.minutes
   }
 }
@@ -53,12 +62,24 @@ pub spec fn serves_in_turn(
   grants: [Request],
   requests: [Request],
   allowance: Int,
+  reserve: Int,
   night_minutes: Int,
 ) -> Bool {
   every at, grant in grants {
     requests.get(at)?.minutes == grant.minutes
       or is_out_of_water(grants[..at], grant, allowance)
+      or (not grant.is_young and is_out_of_water(grants[..at], grant, allowance - reserve))
       or is_out_of_time(grants[..at], grant, night_minutes)
+  }
+}
+
+// If an established zone gets any water, the whole reserve is still there after its turn.
+pub spec fn leaves_the_reserve(grants: [Request], allowance: Int, reserve: Int) -> Bool {
+  every at, grant in grants {
+    if not grant.is_young and grant.minutes > 0 {
+      liters_asked(grants[..at]) + grant.minutes * grant.zone.liters_per_minute + reserve
+        <= allowance
+    }
   }
 }
 
@@ -78,6 +99,7 @@ fn Schedule.grant(edit self, request: Request, night_minutes: Size) {
     and @grants == old @grants + [added]
     and added.zone == request.zone
     and added.ready_at == request.ready_at
+    and added.is_young == request.is_young
     and added.minutes <= request.minutes
     and (added.minutes == request.minutes or is_out_of_time(old @grants, added, night_minutes))
 

@@ -26,6 +26,19 @@ test "a slope that's last in line still starts early enough to finish" {
   expect granted([(lawn("A"), 20), (lawn("B"), 20), (slope("S"), 15)], 9000, 55) == [20, 20, 15]
 }
 
+// Each wants 20 minutes, which is 200 liters.
+fn granted_with_reserve(are_young: [Bool], allowance: Liters, reserve: Liters) -> List<Size> {
+  requests = are_young.map(is_young => Request { zone: lawn("A"), minutes: 20, is_young })
+  plan(requests, allowance, 480, reserve).grants.map(grant => grant.minutes)
+}
+
+test "an established zone leaves the whole reserve, whatever young ones have had" {
+  expect granted_with_reserve([false, true], 300, 100) == [20, 10]
+  expect granted_with_reserve([false, true], 300, 101) == [19, 11]
+  expect granted_with_reserve([true, false], 400, 150) == [20, 5]
+  expect granted_with_reserve([true, false, true], 300, 150) == [20, 0, 10]
+}
+
 type Few = Int where 1 <= it <= 40
 data Wish { minutes: Few, flow: Few, slope: (Few, Few)? }
 
