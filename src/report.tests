@@ -43,6 +43,7 @@ test whole_night {
 type Few = Int where 1 <= it <= 40
 type DayNumber = Int where -1 <= it <= 14
 type Hundredths = Int where 0 <= it <= 900
+type Storm = Int where 0 <= it <= 2500
 type Percent = Int where 40 <= it <= 160
 
 // A flat zone that holds 20 mm, and starts with 12.
@@ -52,7 +53,7 @@ data Bed { rate: Few, flow: Few, percent: Percent, young_until: DayNumber, off_u
 data Spell {
   rain: Hundredths?,
   drying: Hundredths,
-  forecast_rain: Hundredths?,
+  forecast_rain: Storm?,
   forecast_drying: Hundredths?,
   is_closed: Bool,
   is_logged: Bool,  // Otherwise its runs are never reported.
