@@ -57,6 +57,32 @@ pub proof fn late_readings_count_as_on_time(
   }
 }
 
+// Whatever is forecast for later days, the soil is the same on every morning up to tomorrow's.
+pub proof fn days_after_today_are_ignored(
+  zone: Zone,
+  from: Level,
+  today: Date,
+  day: Int,
+  one: Weather,
+  other: Weather,
+  log: [Run],
+) {
+  require day <= epoch_day(today) + 1
+  require every date: Date {
+    if date <= today {
+      one.rain_on(date) == other.rain_on(date) and one.drying_on(date) == other.drying_on(date)
+    }
+  }
+
+  claim moisture_on(zone, from, day, one, log) == moisture_on(zone, from, day, other, log)
+  decreases day - epoch_day(from.date)
+
+  if day > epoch_day(from.date) {
+    prove date_of_epoch_day(day - 1) <= today
+    days_after_today_are_ignored(zone, from, today, day - 1, one, other, log)
+  }
+}
+
 spec fn agree_before(
   zone: Zone,
   end: Date,

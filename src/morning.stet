@@ -59,6 +59,8 @@ fn decide(given: Inputs) -> Plan {
 
   claim if succeeds { promises.uses_the_listed_zones(result, given) }
   claim if succeeds { promises.keeps_closed_nights_dry(result, given) }
+  claim if succeeds { promises.looks_ahead(result, given) }
+  claim if succeeds { promises.spares_the_reserve(result, given) }
   claim if succeeds { promises.lines_up_by_need(result, given.when.today) }
   claim if succeeds { promises.waters_all_it_can(result) }
   claim if succeeds { promises.counts_the_whole_week(result.allowance, given) }
@@ -140,6 +142,7 @@ fn standing(
   }
 
   claim if succeeds { promises.is_shown_right(result, before, today, known, log) }
+  claim if succeeds { promises.sees_what_is_coming(result.outlook, coming) }
   claim if succeeds {
     runs.is_first_soaked(log, zone, opens, result.outlook.ready_at)
   }

@@ -47,10 +47,18 @@ pub fn Park.first_recent_day(self, today: Date) -> Date { days_after(today, -@re
 
 // A night goes by its plan's date, even if its hours are after midnight.
 pub fn Park.is_closed(self, night: Date) -> Bool {
+  claim result == @lists(night)
+
   @closed_nights.any(closed => match closed {
     :weekly(weekday) => night.weekday() == Int(weekday) + 1
     :once(date) => night == date
   })
+}
+
+pub spec fn Park.lists(self, night: Date) -> Bool {
+  any closed in @closed_nights {
+    closed == :once(night) or (closed is :weekly(weekday) and Int(weekday) == night.weekday() - 1)
+  }
 }
 
 pub fn parse(text: Str) -> Park {

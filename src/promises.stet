@@ -1,16 +1,17 @@
 // What every plan keeps to, in terms of the inputs that it was made from. Only claims use these.
 import time { Date, epoch_day }
+import ./ahead { Ahead }
 import ./allowance { Allowance }
 import ./balance { moisture_on }
 import ./calendar { minute_micros }
 import ./inputs { Inputs, When }
 import ./memory { Memory }
 import ./morning { Plan, Standing }
-import ./needs
-import ./park { Park }
+import ./needs { Outlook }
 import ./runs { Run }
 import ./schedule
 import ./soil { Moisture }
+import ./timetable { liters_asked }
 import ./weather { Weather }
 import ./zones { Zone }
 
@@ -26,7 +27,7 @@ pub spec fn uses_the_listed_zones(plan: Plan, given: Inputs) -> Bool {
 // On a night that park.json lists, no valve opens and nothing is booked.
 pub spec fn keeps_closed_nights_dry(plan: Plan, given: Inputs) -> Bool {
   today = given.when.today
-  plan.is_closed == is_listed(today, given.settings)
+  plan.is_closed == given.settings.lists(today)
     and if plan.is_closed {
       plan.requests.is_empty()
         and plan.schedule.cycles.is_empty()
@@ -34,9 +35,34 @@ pub spec fn keeps_closed_nights_dry(plan: Plan, given: Inputs) -> Bool {
     }
 }
 
-spec fn is_listed(night: Date, settings: Park) -> Bool {
-  any closed in settings.closed_nights {
-    closed == :once(night) or (closed is :weekly(weekday) and Int(weekday) == night.weekday() - 1)
+// The lowest mornings, the rain to leave room for and the reserve all go by the rows of
+// weather.csv.
+pub spec fn looks_ahead(plan: Plan, given: Inputs) -> Bool {
+  week = plan.allowance
+  plan.coming.follows(given.settings, given.known, given.when.today)
+    and plan.standings.all(each => sees_what_is_coming(each.outlook, plan.coming))
+    and plan.reserve == min(reserve(plan, given), max(week.weekly - week.used - week.held, 0))
+}
+
+pub spec fn sees_what_is_coming(outlook: Outlook, coming: Ahead) -> Bool {
+  coming.has_lowest(outlook.zone, outlook.mm, outlook.lowest)
+    and outlook.net_rain.units == coming.rain_over_drying(outlook.zone)
+}
+
+spec fn reserve(plan: Plan, given: Inputs) -> Int {
+  plan.coming.liters_reserved(given.all_zones, plan.allowance.week_start)
+}
+
+// An established zone only gets water if the week can pay for it, for the zones ahead of it, for
+// all that's used or held, and for the whole reserve.
+pub spec fn spares_the_reserve(plan: Plan, given: Inputs) -> Bool {
+  week = plan.allowance
+  every at, grant in plan.schedule.grants {
+    if grant.minutes > 0 and not grant.zone.is_young(given.when.today) {
+      given_out =
+        liters_asked(plan.schedule.grants[..at]) + grant.minutes * grant.zone.liters_per_minute
+      week.used + week.held + given_out + reserve(plan, given) <= week.weekly
+    }
   }
 }
 
