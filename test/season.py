@@ -3,11 +3,14 @@
 
 The crew follows each schedule, apart from valves that stick, and tests every valve in the afternoon
 if the plan leaves water for that. Rain and sprinkler times arrive up to three days late. The season
-has both changes of the clocks. Usage: season.py [ZONES [DAYS]]
+has both changes of the clocks. It's played twice, the second time planning ahead with the weekends
+closed, and with forecasts for later days that turn out wrong. Usage: season.py [ZONES [DAYS]]
 """
+import json
 import os
 import random
 import re
+import shutil
 import subprocess
 import sys
 import time
@@ -19,7 +22,8 @@ DAY_COUNT = int(sys.argv[2]) if len(sys.argv) > 2 else 250
 FIRST_DAY = date(2024, 3, 4)  # A Monday.
 WEEKLY_LITERS = 110_000
 CYCLE = re.compile(r"^(\d\d:\d\d)( E.T)?  .*?  (Z\d+) +(\d+)", re.M)
-STANDING = re.compile(r"^(Z\d+) .*?([\d.]+) +[\d.]+  (?:can wait|\d+ (?:of|min).*)$", re.M)
+STANDING = r"^(Z\d+) .*?([\d.]+)(?: +[\d.]+){%d}  (?:%s)$"
+OPEN_VERDICTS = r"can wait|\d+ (?:of|min).*"
 LEFT = re.compile(r"^Left +(\S+)$", re.M)
 OFFSETS = {"": "", " EST": "-05:00", " EDT": "-04:00"}
 
@@ -37,9 +41,13 @@ def append(file, line):
         print(line, file=out)
 
 
-def make_park():
+def make_park(plans_ahead):
+    shutil.rmtree("season", ignore_errors=True)
     os.mkdir("season")
-    append("park.json", '{"weekly_liters": %d, "hours": {"from": "22:00", "until": "06:00"}}' % WEEKLY_LITERS)
+    settings = {"weekly_liters": WEEKLY_LITERS, "hours": {"from": "22:00", "until": "06:00"}}
+    if plans_ahead:
+        settings.update(plan_ahead=True, closed_nights=["saturday", "sunday"])
+    append("park.json", json.dumps(settings))
     append("weather.csv", "date,source,rain_mm,drying_mm")
     append("runs.csv", "start,zone,minutes")
     append("zones.csv", "name,capacity_mm,mm_per_hour,liters_per_minute,drying_percent,"
@@ -67,8 +75,16 @@ def checked_cycles(printed, today):
         yield name, start, int(minutes)
 
 
-def check_moisture(printed, today, rain, drying, ran):
-    standings = STANDING.findall(printed)
+def standing_pattern(today, plans_ahead):
+    if not plans_ahead:
+        return STANDING % (1, OPEN_VERDICTS)
+    if today.weekday() >= 5:
+        return STANDING % (1, "closed")
+    return STANDING % (2 if today.weekday() == 4 else 1, OPEN_VERDICTS + "|waits for rain")
+
+
+def check_moisture(printed, pattern, today, rain, drying, ran):
+    standings = re.findall(pattern, printed, re.M)
     assert len(standings) == ZONE_COUNT, printed
     for name, shown in standings:
         mm = 10
@@ -77,13 +93,16 @@ def check_moisture(printed, today, rain, drying, ran):
         assert mm == float(shown), (name, mm, printed)
 
 
-def play():
+def play(plans_ahead):
+    make_park(plans_ahead)
     rain, drying, ran, liters = {}, {}, Counter(), Counter()
     rain_due, runs_due = defaultdict(list), defaultdict(list)
     for day in range(DAY_COUNT):
         today = FIRST_DAY + timedelta(day)
         rain[day], drying[day] = rng.choice([0, 0, 0, 0, 9]), rng.randint(3, 8)
         append("weather.csv", f"{today},forecast,{rain[day]},{drying[day]}")
+        if plans_ahead:
+            append("weather.csv", f"{today + timedelta(3)},forecast,{rng.choice([0, 0, 0, 30])},{rng.randint(0, 9)}")
         rain_due[day + rng.randint(1, 4)].append(day)
         for past in rain_due[day]:
             rain[past] = rng.choice([0, 0, 0, 0, 0, 0, 2, 12])
@@ -93,13 +112,14 @@ def play():
             append("runs.csv", f"{start},{name},{minutes}")
 
         printed = subprocess.check_output([os.environ["PROGRAM"], "season", "--date", str(today)], text=True)
-        check_moisture(printed, day, rain, drying, ran)
+        check_moisture(printed, standing_pattern(today, plans_ahead), day, rain, drying, ran)
         left = int(LEFT.search(printed)[1].replace(",", ""))
         if left >= sum(2 * zone["flow"] for zone in zones.values()):
             for name, zone in zones.items():
                 liters[day // 7] += 2 * zone["flow"]
                 runs_due[day + 1].append((day, name, f"{today} 14:00", 2))
         for name, start, planned in checked_cycles(printed, today):
+            assert not (plans_ahead and today.weekday() >= 5), printed
             minutes = rng.choice([planned] * 18 + [planned // 2, 0])
             liters[day // 7] += minutes * zones[name]["flow"]
             runs_due[day + rng.randint(1, 4)].append((day, name, start, minutes))
@@ -108,5 +128,5 @@ def play():
     assert 0.95 * WEEKLY_LITERS < max(liters.values()) <= WEEKLY_LITERS, liters
 
 
-make_park()
-play()
+play(plans_ahead=False)
+play(plans_ahead=True)
