@@ -24,7 +24,7 @@ Without `--date` it plans for today, in the machine's time zone or in `TZ`. `--d
 ## The park's folder
 Copy [example/](example) to start. Depths are in millimeters, with up to two decimals. Every column has to be there.
 
-**park.json** has `weekly_liters` and the permitted `hours`. It may also set `week_starts` (by default `"monday"`) and `replay_days` (14), which is how long a day can still be corrected.
+**park.json** has `weekly_liters` and the permitted `hours`. It may also set `week_starts` (by default `"monday"`) and `replay_days` (14), which is how long a day can still be corrected. `closed_nights` and `plan_ahead` are [described below](#closed-nights-and-planning-ahead).
 
 **zones.csv** has a row for each zone.
 
@@ -47,7 +47,7 @@ When you change a zone's nozzles, **enter a new soil check** with the new rate a
 - If a flow was typed too high, put it right and plan that date again. Once a later date is planned, that night stays charged at the high flow.
 - Planning a date again replaces its flows even if its water has run, so enter smaller nozzles on the morning after the old ones' last run.
 
-**weather.csv** has `date,source,rain_mm,drying_mm`, where the source is `forecast` or `measured`, and either amount may be blank. Add rows as they come. Each day, including today, needs both amounts from some row.
+**weather.csv** has `date,source,rain_mm,drying_mm`, where the source is `forecast` or `measured`, and either amount may be blank. Add rows as they come. Each day, including today, needs both amounts from some row. Rows for later days are only used with `plan_ahead`.
 
 **runs.csv** has `start,zone,minutes` for each time that a valve was open. Add a row for every scheduled run: until then its water is held back from the allowance. If you delete a recent row, or change its start or zone, pass `--forget-runs` once.
 
@@ -60,12 +60,28 @@ When you change a zone's nozzles, **enter a new soil check** with the new rate a
 
 **soil.json** is the program's memory. Rows for days that a saved plan calls settled can be deleted from the logs. A dry run settles nothing. If you've kept them, deleting soil.json works everything out again from the soil checks, though it forgets which runs are unreported.
 
+## Closed nights and planning ahead
+Both settings are optional, and either works without the other.
+
+    "closed_nights": ["saturday", "sunday", "2026-07-13"],
+    "plan_ahead": true
+
+**`closed_nights`** lists weekdays, in lower case, and dates. On those nights nothing is scheduled, and every zone that isn't off says `closed`. Logged runs and held water count as ever. To close a night that's already planned, plan it again. That's refused like any other change if it may have run.
+
+A night goes by its plan's date, even for hours after midnight. So **an open night may run into a closed date's morning**: with Saturday closed, Friday's plan still waters until the hours end on Saturday. To keep that morning dry, close Friday too.
+
+**`plan_ahead`** is `true` or `false` (the default). It uses weather.csv's rows for the days after today. **If such a day has no forecast, its rain is taken as 0, and its drying as today's.** Either amount may be missing by itself. Those days never change Now, Tomorrow or the moisture that's remembered. It adds three rules:
+
+1. **Last through closed nights.** If tonight is open and tomorrow's is closed, each zone is carried on, unwatered, through the days of the closed nights that directly follow: six at most, even into next week. The soil table gains `Lowest`, the lowest of those mornings, tomorrow's included. A zone wants water if that's below today's mark. It still asks for what would refill it tonight, and the order of need still goes by tomorrow morning. [Here's a Friday.](test/ahead/before-the-weekend.out)
+2. **Leave room for rain.** If tomorrow's rain is more than an established zone's drying, it asks for that much less. If that leaves it no whole minute, it says `waits for rain`. Young zones ask in full.
+3. **Reserve water for young plantings.** Each young zone reserves its drying, ignoring rain, from tomorrow through this week's last open night on which it's young and not off. That's rounded up to whole minutes at its present flow. An established zone only gets minutes that leave the whole reserve, and says `rest reserved` if that stops it. A young zone may use the reserve, even tonight. The line under the week's table says how much of what's left is reserved. [Here's a tight week.](test/ahead/tight-week.out)
+
 ## What's proved, and what's tested
 The proofs cover every plan that's made, from the rows of the files and the memory as they were read. The claims are on `decide` in [src/morning.stet](src/morning.stet), and [src/promises.stet](src/promises.stet) spells most of them out. That good files get a plan at all is only tested.
 
 **The soil**
 - Each zone's moisture is between empty and its capacity.
-- The moisture now, tomorrow and in the memory is exactly what each day's weather and logged minutes make of the soil check, or of what was settled. No schedule comes into it.
+- The moisture now, tomorrow and in the memory is exactly what each day's weather and logged minutes make of the soil check, or of what was settled. No schedule comes into it, and nor does the weather for any day after today.
 - The log has each row of runs.csv that the replay or the week needs, once, and no run that isn't in that file. None repeats or overlaps another of its zone. Reading a start, and choosing a new row's night, are only tested.
 - A day's weather is its last measurement, or else its last forecast, whichever kind comes first in the file.
 - Going on from a settled moisture gives the same as replaying from the start with every late reading, if the zone and the settled days' readings haven't changed.
@@ -82,14 +98,17 @@ The proofs cover every plan that's made, from the rows of the files and the memo
 Those are proved a morning at a time, and whole weeks are only tested. They go by the files, so the real water can still go over if the crew runs more than was scheduled, if an extra run is taken for a scheduled one, if an overrun releases other runs of a night that an older version booked, if a flow is lowered after water ran on a night that goes by the present flow alone, if `--forget-runs` drops a run that happened, if soil.json is deleted, or if the crew follows a schedule other than the night's last saved one.
 
 **The night**
+- A plan for a night that `closed_nights` lists has no runs, and leaves nothing booked for that night.
 - Runs last whole minutes, and no two in a plan overlap.
 - At every instant of a run, the local clock is inside that night's permitted hours, in any time zone and however its clocks change. If they don't change or repeat, all of the hours are available.
 - The schedule's table has a row for each run, with its start, end, zone and minutes. The format of the times, and laying out the page, are only tested.
 - Each zone that's watered is one from zones.csv, and gets one share. No run on a slope is longer than its limit, and each starts at least its pause after the night's earlier runs and after each logged run that the replay or the week needs.
 
 **Who gets water**
-- Just the zones that would be below their mark, aren't off and have room for a minute ask for water. Each asks for the whole minutes that would refill it, and gets no more.
-- The one that's furthest below its mark goes first, so a young zone goes before an established one that's no drier. Taking turns in a tie is only tested.
-- A zone only goes short if another minute wouldn't fit in the water or the time that those ahead of it leave. That counts a slope's pauses as time taken, including what's left of one after a logged run. Filling them with other zones is only tested, and the timetable isn't always the tightest one possible.
+- On an open night, just the zones that would be below their mark, aren't off and have room for a minute ask for water. Each asks for the whole minutes that would refill it, and gets no more. With `plan_ahead`, the mark is compared with Lowest if there is one, and an established zone's room leaves out what tomorrow's rain exceeds its drying by.
+- Lowest, that rain and the reserve are just what the three rules above make of the files, with missing forecasts filled in as described. Without `plan_ahead` there are none.
+- An established zone only gets water if the whole reserve is still left after Used, Held, the zones ahead of it and its own minutes.
+- The one that's furthest below its mark tomorrow morning goes first, so a young zone goes before an established one that's no drier. Taking turns in a tie is only tested.
+- A zone only goes short if another minute wouldn't fit in the water or the time that those ahead of it leave, or if it's established and that minute would cut into the reserve. That counts a slope's pauses as time taken, including what's left of one after a logged run. Filling them with other zones is only tested, and the timetable isn't always the tightest one possible.
 
-Also only tested: turning the files' text into rows, reading older memory and the clock, noticing a run that has left the log, the Corrected column, the rest of what's printed, and saving through crashes and simultaneous runs. Late readings, valve tests, stuck valves, changing hours or flows and renamed or removed zones are compared with plain models, and a script plays a 250-day season of forty zones against the built program.
+Also only tested: turning the files' text into rows, reading older memory and the clock, noticing a run that has left the log, the Corrected column, the rest of what's printed (including why a zone goes short or waits, and the reserve's line), and saving through crashes and simultaneous runs. Late readings, valve tests, stuck valves, changing hours or flows, renamed or removed zones, closed nights and planning ahead are compared with plain models, and a script plays a 250-day season of forty zones against the built program, with and without the two settings.
