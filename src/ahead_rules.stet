@@ -7,7 +7,8 @@ pub spec fn Ahead.follows(self, settings: Park, known: Weather, today: Date) -> 
     and (every at, day in @days {
       time.days_between(today, day.date) == at + 1
         and day.rain.units == known.rain_on(day.date)
-        and day.drying.units == (known.drying_if_known(day.date)?.units else known.drying_on(today))
+        and day.drying.units
+          == known.drying_on(if known.has_drying(day.date) { day.date } else { today })
         and day.is_closed == settings.lists(day.date)
     })
     and if settings.lists(today) {

@@ -113,6 +113,8 @@ pub fn Weather.drying_if_known(self, date: Date) -> Depth? { @drying.get(date)?.
 pub spec fn Weather.rain_on(self, date: Date) -> Int { @rain.get(date)?.mm.units else 0 }
 pub spec fn Weather.drying_on(self, date: Date) -> Int { @drying.get(date)?.mm.units else 0 }
 
+pub spec fn Weather.has_drying(self, date: Date) -> Bool { @drying.has(date) }
+
 // Returns those of these days that have both their rain and their drying.
 pub fn Weather.days(self, first: Date, last: Date) -> List<Day> {
   first.through(last).filter_map(date => @find(date))
