@@ -1,7 +1,7 @@
 # Notes
 
 ## Open questions
-None.
+- What should a slope get if its `max_run_minutes` is below `min_run_minutes`? Lengthening its runs that far would break rule 6, and leaving them out would never water it, however great its need (rule 7). For now each of its runs lasts exactly its own limit, which is the one exception to rule 14.
 
 ## Rules that must always hold
 1. Only watering that actually ran is credited to the soil, and only once.
@@ -17,6 +17,8 @@ None.
 11. Nothing is ever scheduled on a closed night.
 12. An established zone is never given water that's reserved for young plantings.
 13. Weather for days after today never changes Now, Tomorrow or the moisture that's remembered.
+14. No run in tonight's schedule is shorter than `min_run_minutes`, or than its slope's limit if that's lower. Lengthening a run never breaks another of these rules.
+15. Without `min_run_minutes`, or with 1, no run is lengthened or left out for being short.
 
 ## Other rules
 - The allowance is in liters, for the whole park. A night is paid for by the week of its evening. If `week_starts` is changed, all of the new week's runs and unreported nights count.
@@ -24,8 +26,10 @@ None.
 - A zone wants water if today's weather would leave it below 50% of capacity tomorrow morning, or 75% if it's young, which is a head start and not absolute priority. With `plan_ahead`, on an open night before a closed one, it goes by the lowest morning from tomorrow's through the days of the closed nights that directly follow, six at most. Without it, forecasts beyond today aren't used.
 - It asks for the whole minutes that would refill it. With `plan_ahead`, an established zone leaves room for what tomorrow's rain exceeds its drying by. It only says `waits for rain` if it would otherwise have asked for a minute.
 - The zone that will be furthest below its mark tomorrow morning goes first, and may get only part.
+- If the allowance, the reserve or the hours leave too little for a run to last `min_run_minutes`, that run is left out, and its zone's other runs keep their lengths. The reason that's printed goes by what that whole run would take. Zones behind it may use what it leaves.
 - A tie goes to the zone whose empty soil has missed the most drying since it was last half full, and then to the one listed first.
 - With `plan_ahead`, each young zone reserves its drying from tomorrow through the week's last open night on which it's young and not off, rounded up to whole minutes. Closed and off days before that night count. What a young zone gets tonight doesn't shrink the reserve that the established zones behind it have to leave.
+- The reserve isn't rounded up to `min_run_minutes`, so by itself it may be too small for a young zone's run.
 - Apart from that reserve, the allowance isn't rationed over the week. None carries over. If the crew has run more than it, "Left" is negative.
 - For a day after today, missing rain is 0, and missing drying is today's, even if a day in between has its own.
 - A night is closed by its plan's date. Weekdays in `closed_nights` are in lower case, as in `week_starts`. Closing a night releases what was scheduled for it only if that date is planned again.
