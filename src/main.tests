@@ -14,6 +14,7 @@ const example_plan: [u8] = embed "../test/example.out"
 const corrected_plan: [u8] = embed "../test/corrected.out"
 const valve_plans = embed "../test/valves/"
 const ahead_plans = embed "../test/ahead/"
+const min_run_plans = embed "../test/min_run/"
 
 // The scene begins at 07:00 on Wednesday 8 July 2026, in New York.
 fn with_park(scene: fn()) {
@@ -590,5 +591,87 @@ test "a zone reserves through its last open night as a young one that's not off"
   on_july(7, zones, ["2026-07-07,forecast,0,5"], () => {
     set_park(900, `"plan_ahead": true, "closed_nights": ["sunday"]`, "02:00")
     expect run_command("park --date 2026-07-07") == ahead_plan("off-and-young")
+  })
+}
+
+fn min_run_plan(name: Str) -> CommandResult {
+  found =
+    min_run_plans.first_where(each => each.0 == "{name}.out") else panic("there's no such plan")
+  CommandResult { stdout: found.1.utf8_lossy() }
+}
+
+// After a dry Monday, these want 17, 2 and 30 minutes.
+const east_bank = "East bank,20,36,40,100,8,30,,,2026-07-06,13.5"
+const planters = "Planters,8,60,10,50,,,2026-10-01,,2026-07-06,7.5"
+const front_lawn = "Front lawn,25,30,60,100,,,,,2026-07-06,14"
+const dry_monday = "2026-07-06,forecast,0,4"
+
+test "short runs are lengthened and held in full, but logged ones count as they ran"
+    with scenarios {
+  zones = [
+    east_bank,
+    "West bank,18,36,30,100,8,20,,,2026-07-06,12.2",
+    planters,
+    front_lawn,
+    "Courtyard,25,30,30,50,,,,,2026-07-06,20",
+  ]
+  on_july(6, zones, [dry_monday], () => {
+    set_park(20_000, `"min_run_minutes": 3`)
+    expect run_command("park --date 2026-07-06") == min_run_plan("lengthened")
+
+    main_host().move_clock(24h)
+    add_row("weather.csv", "2026-07-06,measured,0,4\n2026-07-07,forecast,0,4")
+    set_runs([
+      "2026-07-06 14:00,Courtyard,1",
+      "2026-07-06 22:08,West bank,8",
+      "2026-07-06 22:16,Front lawn,30",
+      "2026-07-06 22:54,Planters,2",
+      "2026-07-06 22:57,West bank,8",
+    ])
+    expect run_command("park --date 2026-07-07") == min_run_plan("lengthened-and-held")
+  })
+}
+
+test "a night that was planned with short runs stays held as it was scheduled" with scenarios {
+  unset = each(`"plan_ahead": false`, `"min_run_minutes": 1`)
+  on_july(6, [east_bank, planters], [dry_monday], () => {
+    set_park(20_000, unset)
+    expect run_command("park --date 2026-07-06") == min_run_plan("unset")
+
+    main_host().move_clock(24h)
+    set_park(20_000, `"min_run_minutes": 8`)
+    add_row("weather.csv", "2026-07-06,measured,0,4\n2026-07-07,forecast,0,2")
+    expect run_command("park --date 2026-07-07") == min_run_plan("set-a-day-later")
+  })
+}
+
+test "a longer run may take the room for rain, but no zone that asks for nothing gets one"
+    with scenarios {
+  zones = [
+    front_lawn,
+    "Back lawn,25,30,50,100,,,,,2026-07-06,15.2",
+    "Side lawn,25,30,20,100,,,,,2026-07-06,13",
+    "Verge,18,30,80,100,,,,2026-07-10,2026-07-06,6",
+    "Trough,2,90,5,25,,,,,2026-07-06,1.8",
+  ]
+  on_july(6, zones, [dry_monday, "2026-07-07,forecast,17,3"], () => {
+    set_park(20_000, `"min_run_minutes": 4, "plan_ahead": true`)
+    expect run_command("park --date 2026-07-06") == min_run_plan("before-rain")
+  })
+}
+
+test "a zone that goes short counts the extra minutes among those it wanted" with scenarios {
+  on_july(6, [front_lawn, east_bank], [dry_monday], () => {
+    set_park(2300, `"min_run_minutes": 3`)
+    expect run_command("park --date 2026-07-06") == min_run_plan("cut-short")
+  })
+}
+
+test "a min_run_minutes that's out of range is refused" with scenarios {
+  wrong = each(`"min_run_minutes": 0`, `"min_run_minutes": 61`)
+  on_july(6, [front_lawn], [dry_monday], () => {
+    set_park(20_000, wrong)
+    refused = run_command("park --date 2026-07-06")
+    expect refused.exit_code == 1 and refused.stdout == "" and refused.stderr.contains("park.json")
   })
 }

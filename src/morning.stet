@@ -83,7 +83,12 @@ fn decide(given: Inputs) -> Plan {
   prove every at, each in outlooks { each.zone == all_zones[at] }
   prove outlooks.all_distinct(outlook => outlook.zone.name)
   is_closed = settings.is_closed(today)
-  requests = if is_closed { List<Request>() } else { needs.requests(outlooks, today) }
+  requests = if is_closed {
+    List<Request>()
+  } else {
+    needs.requests(outlooks, today, settings.min_run_minutes)
+  }
+
   prove requests.all(request => all_zones.has(request.zone))
   reserve = coming.reserve(all_zones, week.week_start, week.left())
   tonight = schedule.plan(requests, week.left(), night.minutes, reserve)

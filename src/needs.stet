@@ -1,5 +1,7 @@
 // Which zones should be watered tonight, for how long, and who goes first.
 import time { Date }
+import ./min_run
+import ./park { MinRun }
 import ./soil { Depth, Mm }
 import ./zones { Zone }
 
@@ -14,7 +16,13 @@ pub data Outlook {
   net_rain: Depth = 0,    // What tomorrow's weather is expected to add, if the park plans ahead.
 } where mm <= zone.capacity_mm
 
-pub data Request { zone: Zone, minutes: Size, ready_at: Size = 0, is_young: Bool = false }
+pub data Request {
+  zone: Zone,
+  minutes: Size,
+  ready_at: Size = 0,
+  is_young: Bool = false,
+  shortest: MinRun = 1,
+}
 
 // A zone is watered before it falls below this share of its capacity. The higher mark for young
 // plantings gets them water sooner, and puts them ahead of an established zone that's as dry.
@@ -82,7 +90,7 @@ pub fn waits_for_rain(outlook: Outlook, today: Date) -> Bool {
 
 // Returns the thirstiest first. Empty zones all tie, so in a drought the ones listed last would
 // never be watered, unless a tie went to the zone that has gone without the most.
-pub fn requests(outlooks: [Outlook], today: Date) -> List<Request> {
+pub fn requests(outlooks: [Outlook], today: Date, shortest: MinRun = 1) -> List<Request> {
   claim has_just_the_thirsty(result, outlooks, today)
   claim if outlooks.all_distinct(outlook => outlook.zone.name) {
     result.all_distinct(request => request.zone.name)
@@ -92,9 +100,10 @@ pub fn requests(outlooks: [Outlook], today: Date) -> List<Request> {
   ranked = outlooks.sorted_by(outlook => (-thirst(outlook, today), -outlook.unmet.units))
   line = ranked.map(outlook => Request {
     zone: outlook.zone,
-    minutes: minutes_wanted(outlook, today),
+    minutes: min_run.lengthen(outlook.zone, minutes_wanted(outlook, today), shortest),
     ready_at: outlook.ready_at,
     is_young: outlook.zone.is_young(today),
+    shortest,
   })
 
   // Sorting doesn't repeat a zone.

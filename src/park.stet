@@ -11,6 +11,9 @@ pub type Liters = Int where it >= 0
 // A week at least, so that every night which counts against the allowance can still be corrected.
 pub type ReplayDays = Int where 7 <= it <= 366
 
+// The fewest minutes that a valve is scheduled to be open for.
+pub type MinRun = Int where 1 <= it <= 60
+
 pub type ClosedNight = weekly(Weekday) | once(Date)
 
 pub ClosedNight is Shown {
@@ -38,6 +41,7 @@ pub data Park {
   replay_days: ReplayDays = 14,
   closed_nights: List<ClosedNight> = [],
   plan_ahead: Bool = false,
+  min_run_minutes: MinRun = 1,
 }
 
 Park is Json
@@ -112,4 +116,13 @@ test "plan_ahead is true or false, and false if it's left out" {
   expect not parse(start + "}").plan_ahead and parse(start + `, "plan_ahead": true}`).plan_ahead
   wrong = each(`"true"`, `1`, `null`, `[]`)
   expect parse(start + `, "plan_ahead": ` + wrong + "}") fails Problem { file: "park.json", .. }
+}
+
+test "min_run_minutes is a whole number from 1 to 60, and 1 if it's left out" {
+  start = `{"weekly_liters": 9, "hours": {"from": "22:00", "until": "06:00"}`
+  named = start + `, "min_run_minutes": `
+  expect parse(start + "}").min_run_minutes == 1
+  for minutes in 1..=60 { expect parse("{named}{minutes}}").min_run_minutes == minutes }
+  wrong = each(`0`, `61`, `-3`, `2.5`, `"3"`, `true`, `null`, `[3]`, `99999999999999999999`)
+  expect parse(named + wrong + "}") fails Problem { file: "park.json", .. }
 }
