@@ -675,3 +675,39 @@ test "a min_run_minutes that's out of range is refused" with scenarios {
     expect refused.exit_code == 1 and refused.stdout == "" and refused.stderr.contains("park.json")
   })
 }
+
+test "a slope's last run is left out if the allowance or the hours can't lengthen it"
+    with scenarios {
+  (weekly, from, verdict) = each(
+    (760, "04:41", "19 min"),
+    (759, "04:41", "16 of 19 min, out of allowance"),
+    (760, "04:42", "16 of 19 min, out of time"),
+    (759, "04:42", "16 of 19 min, out of allowance"),
+  )
+  on_july(6, [east_bank], [dry_monday], () => {
+    set_park(weekly, `"min_run_minutes": 3`, from)
+    expect run_command("park").stdout.contains("  9.50  {verdict}\n")
+  })
+}
+
+test "an established zone's run isn't lengthened into the reserve" with scenarios {
+  (weekly, lawn) = each(
+    (59, "0 of 28 min, out of allowance"),
+    (60, "0 of 28 min, rest reserved"),
+    (539, "0 of 28 min, rest reserved"),
+    (540, "3 of 28 min, rest reserved"),
+  )
+  in_a_tight_week(() => {
+    set_park(weekly, closed_wednesday + `, "min_run_minutes": 3`)
+    expect run_command("park").stdout.contains("  6.00  {lawn}\n")
+  })
+}
+
+test "a slope whose limit is below min_run_minutes runs for its limit each time" with scenarios {
+  on_july(6, [east_bank, planters], [dry_monday], () => {
+    set_park(20_000, `"min_run_minutes": 9`)
+    printed = run_command("park").stdout
+    expect printed.contains("  9.50  24 min\n") and printed.count("  East bank        8  ") == 3
+    expect printed.contains("  5.50  9 min\n")
+  })
+}

@@ -11,6 +11,11 @@ pub fn lengthen(zone: Zone, minutes: Size, shortest: MinRun) -> Size {
   minutes - short + min(shortest, zone.max_run_minutes else shortest)
 }
 
+// Returns the minutes without a short last run, for when there's no room to lengthen it.
+pub fn trim(zone: Zone, minutes: Size, shortest: MinRun) -> Size {
+  minutes - short_run(zone, minutes, shortest)
+}
+
 // Returns the last run's minutes if it's too short and could be longer, or else 0.
 fn short_run(zone: Zone, minutes: Size, shortest: MinRun) -> Size {
   rest = if zone.max_run_minutes is some(longest) { minutes % longest } else { minutes }

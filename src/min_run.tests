@@ -14,3 +14,9 @@ test "no run is lengthened past its slope's limit" {
   expect [0, 1, 5, 6, 14].map(minutes => lengthen(slope("S"), minutes, shortest))
     == [0, 5, 5, 10, 15]
 }
+
+test "trimming leaves out a short last run, and nothing else" {
+  expect [0, 2, 3, 4].map(minutes => trim(lawn("A"), minutes, 3)) == [0, 0, 3, 4]
+  expect [2, 3, 10, 12, 13].map(minutes => trim(slope("S"), minutes, 3)) == [0, 3, 10, 10, 13]
+  expect [4, 5, 14].map(minutes => trim(slope("S"), minutes, 60)) == [0, 5, 10]
+}

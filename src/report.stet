@@ -1,6 +1,7 @@
 // Prints a morning's plan for the crew.
 import unicode
 import ./calendar { TimeZone }
+import ./min_run
 import ./morning { Plan, Standing }
 import ./needs
 import ./schedule { Schedule }
@@ -84,11 +85,14 @@ fn decision(plan: Plan, standing: Standing) -> Text {
   granted = plan.schedule.grants[at].minutes
   if granted == wanted { return "{granted} min" }
 
+  // The least that it could have had on top is a minute, or a whole run if that would start one.
+  more = min_run.lengthen(zone, granted + 1, plan.requests[at].shortest) - granted
+  cost = more * zone.liters_per_minute
   spent = plan.schedule.grants[..at + 1].sum(grant => grant.minutes * grant.zone.liters_per_minute)
   left = plan.allowance.left() - spent
-  reason = if left < zone.liters_per_minute {
+  reason = if left < cost {
     "out of allowance"
-  } else if not plan.requests[at].is_young and left - plan.reserve < zone.liters_per_minute {
+  } else if not plan.requests[at].is_young and left - plan.reserve < cost {
     "rest reserved"
   } else {
     "out of time"

@@ -1,4 +1,5 @@
 // Shares out the remaining allowance and the night's minutes, in order of need.
+import ./min_run
 import ./needs { Request }
 import ./park { Liters }
 import ./timetable { Cycle, is_sound, lay_out, liters_asked, liters_of, time_asked, time_for }
@@ -33,10 +34,8 @@ pub fn plan(
     spec earlier = schedule.grants
     flow = request.zone.liters_per_minute
     usable = if request.is_young { liters_left } else { max(liters_left - reserve, 0) }
-    schedule.grant(
-      Request { ..request, minutes: min(request.minutes, usable / flow) },
-      night_minutes,
-    )
+    affordable = min_run.trim(request.zone, min(request.minutes, usable / flow), request.shortest)
+    schedule.grant(Request { ..request, minutes: affordable }, night_minutes)
     liters_left -= schedule.grants[at].minutes * flow
 
     // The grants ahead of this one stay as they were, so they're still served in turn.
@@ -113,7 +112,7 @@ fn Schedule.grant(edit self, request: Request, night_minutes: Size) {
       or time_asked(old @grants) + time_for(request, too_many) > night_minutes
 
     // The cycles stay those of the largest trial that has fitted.
-    @grants[at].minutes = trial
+    @grants[at].minutes = min_run.trim(request.zone, trial, request.shortest)
     if lay_out(@grants, night_minutes) is some(cycles) {
       @cycles = cycles
       fitting = trial
@@ -124,5 +123,5 @@ fn Schedule.grant(edit self, request: Request, night_minutes: Size) {
     trial = (fitting + too_many) / 2
   }
 
-  @grants[at].minutes = fitting
+  @grants[at].minutes = min_run.trim(request.zone, fitting, request.shortest)
 }

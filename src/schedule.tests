@@ -39,6 +39,27 @@ test "an established zone leaves the whole reserve, whatever young ones have had
   expect granted_with_reserve([true, false, true], 300, 150) == [20, 0, 10]
 }
 
+// No run may be shorter than 3 minutes.
+fn granted_long_runs(wanted: [(Zone, Size)], allowance: Liters, night_minutes: Size) -> List<Size> {
+  requests = wanted.map(((zone, minutes)) => Request { zone, minutes, shortest: 3 })
+  plan(requests, allowance, night_minutes).grants.map(grant => grant.minutes)
+}
+
+test "a run that the water would cut too short is left out, and a smaller zone can use it" {
+  drip = Zone { ..lawn("B"), liters_per_minute: 1 }
+  wanted: List<(Zone, Size)> = [(slope("S"), 13), (lawn("A"), 20), (drip, 40)]
+  expect granted_long_runs(wanted, 129, 480) == [10, 0, 29]
+  expect granted_long_runs(wanted, 132, 480) == [13, 0, 0]
+  expect granted_long_runs(wanted, 160, 480) == [13, 3, 0]
+}
+
+test "a run that the hours would cut too short is left out" {
+  expect granted_long_runs([(slope("S"), 13)], 9000, 52) == [10]
+  expect granted_long_runs([(slope("S"), 15)], 9000, 53) == [13]
+  expect granted_long_runs([(lawn("A"), 20), (lawn("B"), 20)], 9000, 22) == [20, 0]
+  expect granted_long_runs([(lawn("A"), 20), (lawn("B"), 20)], 9000, 23) == [20, 3]
+}
+
 type Few = Int where 1 <= it <= 40
 data Wish { minutes: Few, flow: Few, slope: (Few, Few)? }
 
