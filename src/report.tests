@@ -65,6 +65,7 @@ data Season {
   weekly: u8,
   week_starts: Weekday,
   plans_ahead: Bool,
+  shortest: Few?,
 }
 
 const night_minutes = 90
@@ -101,6 +102,7 @@ fn Season.files(self, today: Int, log: Str, has_forecasts: Bool) -> Files {
 
   park = `{"hours": {"from": "22:00", "until": "23:30"}, "replay_days": 7, `
     + "\"weekly_liters\": {@liters()}, \"week_starts\": \"{@week_starts.name}\", "
+    + (@shortest.map(minutes => "\"min_run_minutes\": {minutes}, ") else "")
     + "\"plan_ahead\": {@plans_ahead}, \"closed_nights\": [{closed.join(", ")}]}"
   Files { park, zones, weather, runs: runs_header + log }
 }
@@ -155,17 +157,20 @@ fn Season.turn(self, bed: Bed, today: Int, tomorrow: Int, edit left: Budget) -> 
   if depth * 60 < bed.rate * 100 { return (0, "can wait") }
   excess = (@days[today + 1].forecast_rain else 0) - bed.dries(@drying(today + 1, today))
   if @plans_ahead and not is_young and excess > 0 { depth -= excess }
-  wanted = depth * 60 / (bed.rate * 100)
-  if wanted <= 0 { return (0, "waits for rain") }
+  refill = depth * 60 / (bed.rate * 100)
+  if refill <= 0 { return (0, "waits for rain") }
 
+  shortest = @shortest else 1
+  wanted = max(refill, shortest)
   for got in 0..wanted {
     short = "{got} of {wanted} min"
-    if left.liters < bed.flow { return (got, "{short}, out of allowance") }
-    if not is_young and left.liters - bed.flow < left.reserve {
+    needed = if got == 0 { shortest } else { 1 }  // A run only starts if it can last.
+    if left.liters < needed * bed.flow { return (got, "{short}, out of allowance") }
+    if not is_young and left.liters - needed * bed.flow < left.reserve {
       return (got, "{short}, rest reserved")
     }
 
-    if left.minutes == 0 { return (got, "{short}, out of time") }
+    if left.minutes < needed { return (got, "{short}, out of time") }
     left.liters -= bed.flow
     left.minutes -= 1
   }
@@ -215,7 +220,7 @@ test "nine mornings of closed nights and forecasts print what a plain model says
 
       if minutes > 0 and spell.is_logged {
         log.add("{july(6 + today)} 22:00,Z{at},{minutes}\n")
-        levels[at] += minutes * bed.rate * 100 / 60
+        levels[at] = min(levels[at] + minutes * bed.rate * 100 / 60, 2000)
       }
 
       if levels[at] >= 1000 { unmet[at] = 0 }

@@ -1,3 +1,4 @@
+import ./park { MinRun }
 import ./samples { lawn, slope }
 import ./zones { Zone }
 
@@ -63,7 +64,7 @@ test "a run that the hours would cut too short is left out" {
 type Few = Int where 1 <= it <= 40
 data Wish { minutes: Few, flow: Few, slope: (Few, Few)? }
 
-fn Wish.request(self) -> Request {
+fn Wish.request(self, shortest: MinRun) -> Request {
   zone = Zone {
     ..lawn("A"),
     liters_per_minute: @flow,
@@ -71,15 +72,25 @@ fn Wish.request(self) -> Request {
     soak_minutes: @slope.map(limits => limits.1),
   }
 
-  Request { zone, minutes: @minutes }
+  Request { zone, minutes: min_run.lengthen(zone, @minutes, shortest), shortest }
+}
+
+// Returns the runs that it would get if nothing were short.
+fn Wish.runs(self, shortest: MinRun) -> List<Int> {
+  (longest, _) = @slope else return [max(@minutes, shortest)]
+  var runs = List<Int>()
+  for done in 0..@minutes by longest { runs.push(min(max(@minutes - done, shortest), longest)) }
+  runs
 }
 
 test "played minute by minute, a night keeps every rule" (
   wishes: List<Wish>,
   allowance: u16,
   night_minutes: u8,
+  drawn: MinRun,
 ) {
-  schedule = plan(wishes.map(wish => wish.request()), allowance, night_minutes)
+  shortest: MinRun = each(1, drawn)
+  schedule = plan(wishes.map(wish => wish.request(shortest)), allowance, night_minutes)
   var open_valve = List<Size?>.filled(night_minutes, none)
   for cycle in schedule.cycles {
     for minute in cycle.start..cycle.start + cycle.minutes {
@@ -106,7 +117,14 @@ test "played minute by minute, a night keeps every rule" (
       dry_for = 0
     }
 
-    expect total == schedule.grants[at].minutes and total <= wish.minutes
+    wanted = wish.runs(shortest)
+    got = schedule.cycles.filter(cycle => cycle.request == at).map(cycle => cycle.minutes)
+    for i, minutes in got {
+      expect minutes == wanted[i] or (i == got.size - 1 and shortest <= minutes < wanted[i])
+    }
+
+    expect total == schedule.grants[at].minutes and total <= wanted.sum()
+    expect wish.request(shortest).minutes == wanted.sum()
     liters += total * wish.flow
   }
 
@@ -117,8 +135,10 @@ test "no zone loses water to one that needs it less" (
   wishes: List<Wish>,
   allowance: u16,
   night_minutes: u8,
+  drawn: MinRun,
 ) {
-  requests = wishes.map(wish => wish.request())
+  shortest: MinRun = each(1, drawn)
+  requests = wishes.map(wish => wish.request(shortest))
   grants = plan(requests, allowance, night_minutes).grants
   half = requests.size / 2
   expect plan(requests[..half], allowance, night_minutes).grants == grants[..half]
@@ -128,16 +148,21 @@ test "a flat park leaves no usable water or time" (
   wishes: List<Wish>,
   allowance: u16,
   night_minutes: u8,
+  drawn: MinRun,
 ) {
-  requests = wishes.map(wish => Wish { ..wish, slope: none }.request())
+  shortest: MinRun = each(1, drawn)
+  requests = wishes.map(wish => Wish { ..wish, slope: none }.request(shortest))
   grants = plan(requests, allowance, night_minutes).grants
   var liters = 0, clock = 0
   for at, wish in wishes {
-    var minutes = 0
-    while minutes < wish.minutes and clock < night_minutes and liters + wish.flow <= allowance {
-      minutes += 1
-      clock += 1
-      liters += wish.flow
+    var minutes = 0, step = Int(shortest)
+    while minutes < wish.minutes
+        and clock + step <= night_minutes
+        and liters + step * wish.flow <= allowance {
+      minutes += step
+      clock += step
+      liters += step * wish.flow
+      step = 1
     }
 
     expect grants[at].minutes == minutes

@@ -3,8 +3,9 @@
 
 The crew follows each schedule, apart from valves that stick, and tests every valve in the afternoon
 if the plan leaves water for that. Rain and sprinkler times arrive up to three days late. The season
-has both changes of the clocks. It's played twice, the second time planning ahead with the weekends
-closed, and with forecasts for later days that turn out wrong. Usage: season.py [ZONES [DAYS]]
+has both changes of the clocks. It's played a second time planning ahead with the weekends closed,
+and with forecasts for later days that turn out wrong, and a third time with min_run_minutes too.
+Usage: season.py [ZONES [DAYS]]
 """
 import json
 import os
@@ -41,12 +42,14 @@ def append(file, line):
         print(line, file=out)
 
 
-def make_park(plans_ahead):
+def make_park(plans_ahead, shortest):
     shutil.rmtree("season", ignore_errors=True)
     os.mkdir("season")
     settings = {"weekly_liters": WEEKLY_LITERS, "hours": {"from": "22:00", "until": "06:00"}}
     if plans_ahead:
         settings.update(plan_ahead=True, closed_nights=["saturday", "sunday"])
+    if shortest > 1:
+        settings.update(min_run_minutes=shortest)
     append("park.json", json.dumps(settings))
     append("weather.csv", "date,source,rain_mm,drying_mm")
     append("runs.csv", "start,zone,minutes")
@@ -58,8 +61,8 @@ def make_park(plans_ahead):
         append("zones.csv", f"{name},{zone['capacity']},30,{zone['flow']},100,{slope},{young},,{FIRST_DAY},10")
 
 
-def checked_cycles(printed, today):
-    """Yields each printed cycle, after checking the hours and the pauses."""
+def checked_cycles(printed, today, shortest):
+    """Yields each printed cycle, after checking its length, the hours and the pauses."""
     tomorrow = today + timedelta(1)
     free_at = datetime.fromisoformat(f"{today} 22:00").astimezone()
     closes = datetime.fromisoformat(f"{tomorrow} 06:00").astimezone()
@@ -68,6 +71,7 @@ def checked_cycles(printed, today):
         day = today if clock > "12:00" else tomorrow
         start = datetime.fromisoformat(f"{day} {clock}{OFFSETS[suffix]}").astimezone()
         end = start + timedelta(minutes=int(minutes))
+        assert int(minutes) >= shortest, printed
         assert free_at <= start < end <= closes, printed
         if zones[name]["is_slope"]:
             assert int(minutes) <= 8 and start >= soaked_at.get(name, start), printed
@@ -93,8 +97,8 @@ def check_moisture(printed, pattern, today, rain, drying, ran):
         assert mm == float(shown), (name, mm, printed)
 
 
-def play(plans_ahead):
-    make_park(plans_ahead)
+def play(plans_ahead, shortest=1):
+    make_park(plans_ahead, shortest)
     rain, drying, ran, liters = {}, {}, Counter(), Counter()
     rain_due, runs_due = defaultdict(list), defaultdict(list)
     for day in range(DAY_COUNT):
@@ -118,7 +122,7 @@ def play(plans_ahead):
             for name, zone in zones.items():
                 liters[day // 7] += 2 * zone["flow"]
                 runs_due[day + 1].append((day, name, f"{today} 14:00", 2))
-        for name, start, planned in checked_cycles(printed, today):
+        for name, start, planned in checked_cycles(printed, today, shortest):
             assert not (plans_ahead and today.weekday() >= 5), printed
             minutes = rng.choice([planned] * 18 + [planned // 2, 0])
             liters[day // 7] += minutes * zones[name]["flow"]
@@ -130,3 +134,4 @@ def play(plans_ahead):
 
 play(plans_ahead=False)
 play(plans_ahead=True)
+play(plans_ahead=True, shortest=5)
