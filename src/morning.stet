@@ -61,7 +61,8 @@ fn decide(given: Inputs) -> Plan {
   claim if succeeds { promises.keeps_closed_nights_dry(result, given) }
   claim if succeeds { promises.looks_ahead(result, given) }
   claim if succeeds { promises.spares_the_reserve(result, given) }
-  claim if succeeds { promises.lines_up_by_need(result, given.when.today) }
+  claim if succeeds { promises.lines_up_by_need(result, given) }
+  claim if succeeds { promises.schedules_no_short_run(result, given) }
   claim if succeeds { promises.waters_all_it_can(result) }
   claim if succeeds { promises.counts_the_whole_week(result.allowance, given) }
   claim if succeeds { promises.remembers_what_is_scheduled(result, given) }

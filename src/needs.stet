@@ -21,7 +21,11 @@ pub data Request {
   minutes: Size,
   ready_at: Size = 0,
   is_young: Bool = false,
-  shortest: MinRun = 1,
+  shortest: MinRun = 1,  // The park's `min_run_minutes`.
+}
+
+pub spec fn Request.has_no_short_run(self) -> Bool {
+  min_run.has_no_short_run(@zone, @minutes, @shortest)
 }
 
 // A zone is watered before it falls below this share of its capacity. The higher mark for young
@@ -69,7 +73,7 @@ proof fn shares_keep_order(low: Int, low_whole: Int, high: Int, high_whole: Int)
 // Returns the whole minutes that would refill the zone, or 0 if it can wait. An established one
 // leaves room for tomorrow's rain.
 pub fn minutes_wanted(outlook: Outlook, today: Date) -> Size {
-  // It never asks for more than the soil has room for, or for a zone that's switched off.
+  // It's never more than the soil has room for, and it's 0 for a zone that's switched off.
   claim result * outlook.zone.mm_per_hour.units
     <= 60 * (outlook.zone.capacity_mm - outlook.mm).units
   claim if outlook.zone.is_off(today) { result == 0 }
@@ -91,7 +95,8 @@ pub fn waits_for_rain(outlook: Outlook, today: Date) -> Bool {
 // Returns the thirstiest first. Empty zones all tie, so in a drought the ones listed last would
 // never be watered, unless a tie went to the zone that has gone without the most.
 pub fn requests(outlooks: [Outlook], today: Date, shortest: MinRun = 1) -> List<Request> {
-  claim has_just_the_thirsty(result, outlooks, today)
+  claim has_just_the_thirsty(result, outlooks, today, shortest)
+  claim result.all(request => request.has_no_short_run())
   claim if outlooks.all_distinct(outlook => outlook.zone.name) {
     result.all_distinct(request => request.zone.name)
       and is_in_order_of_need(result, outlooks, today)
@@ -141,18 +146,26 @@ spec fn refill_minutes(outlook: Outlook, today: Date) -> Int {
   60 * max(zone.capacity_mm.units - outlook.mm.units - rain, 0) / zone.mm_per_hour.units
 }
 
-pub spec fn has_just_the_thirsty(line: [Request], outlooks: [Outlook], today: Date) -> Bool {
+pub spec fn has_just_the_thirsty(
+  line: [Request],
+  outlooks: [Outlook],
+  today: Date,
+  shortest: MinRun,
+) -> Bool {
   (every request in line {
-    request.minutes > 0 and any outlook in outlooks { is_for(request, outlook, today) }
+    request.minutes > 0 and any outlook in outlooks { is_for(request, outlook, today, shortest) }
   })
     and every outlook in outlooks {
-      refill_minutes(outlook, today) == 0 or any request in line { is_for(request, outlook, today) }
+      refill_minutes(outlook, today) == 0
+        or any request in line { is_for(request, outlook, today, shortest) }
     }
 }
 
-spec fn is_for(request: Request, outlook: Outlook, today: Date) -> Bool {
+spec fn is_for(request: Request, outlook: Outlook, today: Date, shortest: MinRun) -> Bool {
   request.zone == outlook.zone
-    and request.minutes == refill_minutes(outlook, today)
+    and request.minutes
+      == min_run.lengthened(outlook.zone, refill_minutes(outlook, today), shortest)
+    and request.shortest == shortest
     and request.ready_at == outlook.ready_at
     and request.is_young == (outlook.zone.young_until is some(last) and today <= last)
 }

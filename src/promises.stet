@@ -67,12 +67,23 @@ pub spec fn spares_the_reserve(plan: Plan, given: Inputs) -> Bool {
 }
 
 // On an open night, just the zones that want water are in line for it, with the thirstiest first.
-pub spec fn lines_up_by_need(plan: Plan, today: Date) -> Bool {
+pub spec fn lines_up_by_need(plan: Plan, given: Inputs) -> Bool {
+  today = given.when.today
+  shortest = given.settings.min_run_minutes
   outlooks = plan.standings.map(each => each.outlook)
-  (plan.is_closed or needs.has_just_the_thirsty(plan.requests, outlooks, today))
+  (plan.is_closed or needs.has_just_the_thirsty(plan.requests, outlooks, today, shortest))
     and needs.is_in_order_of_need(plan.requests, outlooks, today)
     and plan.schedule.grants.size == plan.requests.size
     and schedule.gives_no_extra(plan.schedule.grants, plan.requests)
+}
+
+// Every run lasts at least `min_run_minutes`, unless it's already at its slope's limit.
+pub spec fn schedules_no_short_run(plan: Plan, given: Inputs) -> Bool {
+  every cycle in plan.schedule.cycles {
+    plan.schedule.grants.get(cycle.request) is some(grant)
+      and (cycle.minutes >= given.settings.min_run_minutes
+        or (grant.zone.max_run_minutes is some(longest) and cycle.minutes == longest))
+  }
 }
 
 // Each zone in line gets all that it wants, unless the water that it may use or the night's time

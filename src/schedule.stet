@@ -20,7 +20,9 @@ pub fn plan(
   night_minutes: Size,
   reserve: Liters = 0,
 ) -> Schedule {
+  proved require requests.all(request => request.has_no_short_run())
   claim is_sound(result.cycles, result.grants, night_minutes)
+  claim result.grants.all(grant => grant.has_no_short_run())
   claim liters_of(result.cycles, result.grants) <= allowance
   claim result.grants.size == requests.size and gives_no_extra(result.grants, requests)
   claim serves_in_turn(result.grants, requests, allowance, reserve, night_minutes)
@@ -51,11 +53,12 @@ pub spec fn gives_no_extra(grants: [Request], requests: [Request]) -> Bool {
       and grant.zone == request.zone
       and grant.ready_at == request.ready_at
       and grant.is_young == request.is_young
+      and grant.shortest == request.shortest
       and grant.minutes <= request.minutes
   }
 }
 
-// A request is only cut short if another minute wouldn't fit in what those ahead of it have left.
+// A request is only cut short if its next step wouldn't fit in what those ahead of it have left.
 // Those behind it don't come into that, so none of them can have cost it anything.
 pub spec fn serves_in_turn(
   grants: [Request],
@@ -82,23 +85,31 @@ pub spec fn leaves_the_reserve(grants: [Request], allowance: Int, reserve: Int) 
   }
 }
 
+// Its minutes with one more, or with a whole run more if that minute would start one.
+spec fn next_step(grant: Request) -> Int {
+  min_run.lengthened(grant.zone, grant.minutes + 1, grant.shortest)
+}
+
 spec fn is_out_of_water(ahead: [Request], grant: Request, allowance: Int) -> Bool {
-  liters_asked(ahead) + (grant.minutes + 1) * grant.zone.liters_per_minute > allowance
+  liters_asked(ahead) + next_step(grant) * grant.zone.liters_per_minute > allowance
 }
 
 spec fn is_out_of_time(ahead: [Request], grant: Request, night_minutes: Int) -> Bool {
-  time_asked(ahead) + time_for(grant, grant.minutes + 1) > night_minutes
+  time_asked(ahead) + time_for(grant, next_step(grant)) > night_minutes
 }
 
-// Adds as much of a request as there's room for in the night, which it finds by bisection.
+// Adds as much of a request as there's room for in the night, which it finds by bisection. Each
+// trial is trimmed first, so what's added has no short run.
 fn Schedule.grant(edit self, request: Request, night_minutes: Size) {
-  proved require is_sound(@cycles, @grants, night_minutes)
+  proved require is_sound(@cycles, @grants, night_minutes) and request.has_no_short_run()
   claim is_sound(@cycles, @grants, night_minutes)
   claim @grants.last() is some(added)
     and @grants == old @grants + [added]
     and added.zone == request.zone
     and added.ready_at == request.ready_at
     and added.is_young == request.is_young
+    and added.shortest == request.shortest
+    and added.has_no_short_run()
     and added.minutes <= request.minutes
     and (added.minutes == request.minutes or is_out_of_time(old @grants, added, night_minutes))
 
@@ -117,6 +128,8 @@ fn Schedule.grant(edit self, request: Request, night_minutes: Size) {
       @cycles = cycles
       fitting = trial
     } else {
+      // If the trimmed trial doesn't fit, nor would all of it.
+      proof timetable.more_minutes_take_longer(request, @grants[at].minutes, trial)
       too_many = trial
     }
 

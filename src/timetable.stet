@@ -1,4 +1,5 @@
 // Fits given amounts of watering into a night, one zone at a time, with pauses for the slopes.
+import ./min_run { has_no_short_run, least_run }
 import ./needs { Request }
 import ./zones { Zone }
 
@@ -33,6 +34,15 @@ pub spec fn lets_slopes_soak(cycles: [Cycle], requests: [Request]) -> Bool {
   }
 }
 
+// If a request's last run needn't be short, none of its runs is.
+pub spec fn keeps_runs_long(cycles: [Cycle], requests: [Request]) -> Bool {
+  every cycle in cycles {
+    if requests.get(cycle.request) is some(request) and request.has_no_short_run() {
+      cycle.minutes >= least_run(request.zone, request.shortest)
+    }
+  }
+}
+
 pub spec fn liters_of(cycles: [Cycle], requests: [Request]) -> Int {
   cycles.sum(cycle => cycle.minutes * (requests.get(cycle.request)?.zone.liters_per_minute else 0))
 }
@@ -57,6 +67,11 @@ pub spec fn time_for(request: Request, minutes: Int) -> Int {
   if minutes <= 0 { 0 } else { request.ready_at + time_alone(request.zone, minutes) }
 }
 
+pub proof fn more_minutes_take_longer(request: Request, fewer: Int, more: Int) {
+  require fewer <= more
+  claim time_for(request, fewer) <= time_for(request, more)
+}
+
 spec fn time_alone(zone: Zone, minutes: Int) -> Int {
   claim result >= 0
 
@@ -70,6 +85,7 @@ pub spec fn is_sound(cycles: [Cycle], requests: [Request], night_minutes: Int) -
   is_within(cycles, night_minutes)
     and is_one_at_a_time(cycles)
     and lets_slopes_soak(cycles, requests)
+    and keeps_runs_long(cycles, requests)
     and liters_of(cycles, requests) == liters_asked(requests)
     and every i in 0..requests.size { minutes_of(cycles, i) == requests[i].minutes }
 }
@@ -100,6 +116,13 @@ pub fn lay_out(requests: [Request], night_minutes: Size) -> List<Cycle>? {
 
     invariant every i in 0..requests.size {
       minutes_of(cycles, i) + progress[i].minutes_left == requests[i].minutes
+    }
+
+    invariant keeps_runs_long(cycles, requests)
+    invariant every i, request in requests {
+      if request.has_no_short_run() {
+        has_no_short_run(request.zone, progress[i].minutes_left, request.shortest)
+      }
     }
 
     invariant liters_owed.size == requests.size and every i in 0..requests.size {
