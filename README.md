@@ -24,7 +24,7 @@ Without `--date` it plans for today, in the machine's time zone or in `TZ`. `--d
 ## The park's folder
 Copy [example/](example) to start. Depths are in millimeters, with up to two decimals. Every column has to be there.
 
-**park.json** has `weekly_liters` and the permitted `hours`. It may also set `week_starts` (by default `"monday"`) and `replay_days` (14), which is how long a day can still be corrected. `closed_nights` and `plan_ahead` are [described below](#closed-nights-and-planning-ahead).
+**park.json** has `weekly_liters` and the permitted `hours`. It may also set `week_starts` (by default `"monday"`) and `replay_days` (14), which is how long a day can still be corrected. `closed_nights` and `plan_ahead` are [described below](#closed-nights-and-planning-ahead), and so is [`min_run_minutes`](#the-shortest-run).
 
 **zones.csv** has a row for each zone.
 
@@ -76,6 +76,16 @@ A night goes by its plan's date, even for hours after midnight. So **an open nig
 2. **Leave room for rain.** If tomorrow's rain is more than an established zone's drying, it asks for that much less. If that leaves it no whole minute, it says `waits for rain`. Young zones ask in full.
 3. **Reserve water for young plantings.** Each young zone reserves its drying, ignoring rain, from tomorrow through this week's last open night on which it's young and not off. That's rounded up to whole minutes at its present flow. An established zone only gets minutes that leave the whole reserve, and says `rest reserved` if that stops it. A young zone may use the reserve, even tonight. The line under the week's table says how much of what's left is reserved. [Here's a tight week.](test/ahead/tight-week.out)
 
+## The shortest run
+    "min_run_minutes": 3
+
+**`min_run_minutes`** is a whole number from 1 (the default) to 60. A run that would be shorter is lengthened to that, and its zone's other runs keep their lengths. With 3, a slope's 8, 8 and 1 become 8, 8 and 3, and a flat zone that wants 1 or 2 minutes gets 3. [Here's such a plan.](test/min_run/lengthened.out) The extra may be more than the soil has room for, or take some of the room left for rain. It counts in the Tonight column, the schedule, the week's liters and what's held. A zone that asks for nothing still gets nothing, and the order of need and the reserve's size don't change.
+
+- **A run is never lengthened past the allowance or the hours, or an established zone's into the reserve.** If it doesn't fit, it's left out. That slope then gets 8 and 8, and says `16 of 19 min` with the reason.
+- **A slope's own limit comes first.** If its `max_run_minutes` is below the setting, each of its runs lasts exactly that limit, so it still gets water and doesn't shed it. Those are the only runs that can be shorter than the setting.
+
+The setting is only for scheduling. A logged run counts for its own minutes, however short, and earlier nights stay held as they were scheduled.
+
 ## What's proved, and what's tested
 The proofs cover every plan that's made, from the rows of the files and the memory as they were read. The claims are on `decide` in [src/morning.stet](src/morning.stet), and [src/promises.stet](src/promises.stet) spells most of them out. That good files get a plan at all is only tested.
 
@@ -100,15 +110,16 @@ Those are proved a morning at a time, and whole weeks are only tested. They go b
 **The night**
 - A plan for a night that `closed_nights` lists has no runs, and leaves nothing booked for that night.
 - Runs last whole minutes, and no two in a plan overlap.
+- No run is shorter than `min_run_minutes`, unless it's on a slope and lasts exactly that slope's limit. With the setting at 1, no zone's minutes are lengthened or trimmed. That whole plans are then as they were before the setting is only tested.
 - At every instant of a run, the local clock is inside that night's permitted hours, in any time zone and however its clocks change. If they don't change or repeat, all of the hours are available.
 - The schedule's table has a row for each run, with its start, end, zone and minutes. The format of the times, and laying out the page, are only tested.
 - Each zone that's watered is one from zones.csv, and gets one share. No run on a slope is longer than its limit, and each starts at least its pause after the night's earlier runs and after each logged run that the replay or the week needs.
 
 **Who gets water**
-- On an open night, just the zones that would be below their mark, aren't off and have room for a minute ask for water. Each asks for the whole minutes that would refill it, and gets no more. With `plan_ahead`, the mark is compared with Lowest if there is one, and an established zone's room leaves out what tomorrow's rain exceeds its drying by.
+- On an open night, just the zones that would be below their mark, aren't off and have room for a minute ask for water. Each asks for the whole minutes that would refill it, plus just what would bring its last run up to `min_run_minutes` or its slope's lower limit, and gets no more. That its other runs keep their lengths is only tested. With `plan_ahead`, the mark is compared with Lowest if there is one, and an established zone's room leaves out what tomorrow's rain exceeds its drying by.
 - Lowest, that rain and the reserve are just what the three rules above make of the files, with missing forecasts filled in as described. Without `plan_ahead` there are none.
 - An established zone only gets water if the whole reserve is still left after Used, Held, the zones ahead of it and its own minutes.
 - The one that's furthest below its mark tomorrow morning goes first, so a young zone goes before an established one that's no drier. Taking turns in a tie is only tested.
-- A zone only goes short if another minute wouldn't fit in the water or the time that those ahead of it leave, or if it's established and that minute would cut into the reserve. That counts a slope's pauses as time taken, including what's left of one after a logged run. Filling them with other zones is only tested, and the timetable isn't always the tightest one possible.
+- A zone only goes short if another minute wouldn't fit in the water or the time that those ahead of it leave, or if it's established and that minute would cut into the reserve. If that minute would start a run, it's the whole lengthened run that wouldn't fit. That counts a slope's pauses as time taken, including what's left of one after a logged run. Filling them with other zones is only tested, and the timetable isn't always the tightest one possible.
 
-Also only tested: turning the files' text into rows, reading older memory and the clock, noticing a run that has left the log, the Corrected column, the rest of what's printed (including why a zone goes short or waits, and the reserve's line), and saving through crashes and simultaneous runs. Late readings, valve tests, stuck valves, changing hours or flows, renamed or removed zones, closed nights and planning ahead are compared with plain models, and a script plays a 250-day season of forty zones against the built program, with and without the two settings.
+Also only tested: turning the files' text into rows, reading older memory and the clock, noticing a run that has left the log, the Corrected column, the rest of what's printed (including why a zone goes short or waits, and the reserve's line), and saving through crashes and simultaneous runs. Late readings, valve tests, stuck valves, changing hours or flows, renamed or removed zones, closed nights, planning ahead and lengthened runs are compared with plain models, and a script plays a 250-day season of forty zones against the built program, first plainly, then with closed nights and `plan_ahead`, and then with `min_run_minutes` too.
