@@ -142,6 +142,9 @@ pub fn lay_out(requests: [Request], night_minutes: Size) -> List<Cycle>? {
     start = max(now, progress[at].ready_at)
     minutes = min(left, zone.max_run_minutes else left)
     now = start + minutes
+
+    // A cycle pays off at least the time that it takes, and what's owed is never negative. So the
+    // night can't run out unless more time was asked for than it has.
     proof one_cycle_fewer(zone, left)
     spec time_owed[at] = if minutes < left {
       (zone.soak_minutes else 0) + time_alone(zone, left - minutes)
