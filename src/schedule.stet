@@ -129,6 +129,7 @@ fn Schedule.grant(edit self, request: Request, night_minutes: Size) {
       fitting = trial
     } else {
       // If the trimmed trial doesn't fit, nor would all of it.
+      prove time_asked(@grants) == time_asked(old @grants) + time_for(request, @grants[at].minutes)
       proof timetable.more_minutes_take_longer(request, @grants[at].minutes, trial)
       too_many = trial
     }
