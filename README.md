@@ -87,39 +87,57 @@ A night goes by its plan's date, even for hours after midnight. So **an open nig
 The setting is only for scheduling. A logged run counts for its own minutes, however short, and earlier nights stay held as they were scheduled.
 
 ## What's proved, and what's tested
-The proofs cover every plan that's made, from the rows of the files and the memory as they were read. The claims are on `decide` in [src/morning.stet](src/morning.stet), and [src/promises.stet](src/promises.stet) spells most of them out. That good files get a plan at all is only tested.
+The proofs cover each plan that's made, starting from the files' rows and the memory once they've been read. They take one morning at a time, so whole weeks are only tested. So is that good files get a plan at all. The claims are on `decide` in [src/morning.stet](src/morning.stet), and [src/promises.stet](src/promises.stet) spells most of them out.
 
 **The soil**
 - Each zone's moisture is between empty and its capacity.
-- The moisture now, tomorrow and in the memory is exactly what each day's weather and logged minutes make of the soil check, or of what was settled. No schedule comes into it, and nor does the weather for any day after today.
-- The log has each row of runs.csv that the replay or the week needs, once, and no run that isn't in that file. None repeats or overlaps another of its zone. Reading a start, and choosing a new row's night, are only tested.
-- A day's weather is its last measurement, or else its last forecast, whichever kind comes first in the file.
-- Going on from a settled moisture gives the same as replaying from the start with every late reading, if the zone and the settled days' readings haven't changed.
+- The moisture now, tomorrow and in the memory is exactly what each day's weather and logged minutes make of the soil check, or of what was settled. Scheduled water and the weather after today never change it.
+- A plan counts every row of runs.csv that its replay or its week needs, once, and no other watering. No plan is made if two of those rows overlap for one zone. Reading a row's start, and choosing which night it belongs to, are only tested.
+- A day's rain is its last measurement, wherever that is in weather.csv. Only if there's none is it the last forecast. The same goes for drying.
+- A late reading leaves the same moisture as if it had come on time, provided that the zone and the settled days' readings haven't changed.
 
 **The allowance**
-- The schedule's liters fit in what `weekly_liters` has left after Used and Held.
-- Used is all of the week's logged minutes, and Held is all that's unreported of its earlier nights, each at its zone's flow in zones.csv, or on an earlier night at the flow that it was planned with, if that's higher. So no new flow takes such a night below its planned cost per minute. No plan is made if a zone that was scheduled on one of those nights is gone.
-- Every scheduled run and its length is booked in the memory, along with every listed zone's flow, and the next six days' plans keep those as they are.
-- For a week from when a night's hours open, no saved plan for that same night drops a booking that's unreported. That's checked on every save.
-- A booking is held in full while the log is as it was. Each new row in the hours releases at most one run, and whichever runs are still missing, what's held covers them, however long the logged ones ran. An early run that's first logged after the plan changes nothing that's held. Telling a new row from one whose start or zone was corrected is only tested.
-- A night that an older version booked keeps the old rule: while the runs that reach into its hours fall short of it in both number and minutes, at least the rest is held.
-- The memory's text reads back as it was, unless it still has a night that an older version booked.
+- Tonight's liters fit in what `weekly_liters` has left after Used and Held.
+- Used covers all of the week's logged minutes, and Held all that's unreported of its earlier nights. Both go by the flows in zones.csv, but an earlier night never costs less per minute than it was planned at.
+- No plan is made if a zone that was scheduled earlier in the week is gone.
+- Every scheduled run's length and every zone's flow go into the memory, and the next six days' plans keep them unchanged.
+- For a week from when a night's hours open, planning it again can't drop a run that's unreported. That's checked on every save.
+- A night's runs are held in full until the log changes. Each new row in the hours releases at most one run, and what's held covers whichever runs are still missing. Telling a new row from one whose start or zone was corrected is only tested.
+- An early run that's first logged after the plan changes nothing that's held.
+- The memory's text reads back as it was written.
 
-Those are proved a morning at a time, and whole weeks are only tested. They go by the files, so the real water can still go over if the crew runs more than was scheduled, if an extra run is taken for a scheduled one, if an overrun releases other runs of a night that an older version booked, if a flow is lowered after water ran on a night that goes by the present flow alone, if `--forget-runs` drops a run that happened, if soil.json is deleted, or if the crew follows a schedule other than the night's last saved one.
+A night that an older version of the program saved gets less. What's missing of its minutes is held only while the log lacks both rows and minutes, so one long run can release the others. While the memory has such a night, reading it back is only tested.
+
+The proofs go by the files, so **the real water can still go over the allowance** if:
+- the crew runs more than was scheduled, or follows a schedule other than the night's last saved one;
+- an extra run is taken for a scheduled one;
+- a flow is lowered after water ran on the date being planned, on a night with no saved plan, or for a zone that its night's plan didn't list;
+- `--forget-runs` drops a run that happened, or soil.json is deleted.
 
 **The night**
-- A plan for a night that `closed_nights` lists has no runs, and leaves nothing booked for that night.
+- A night that `closed_nights` lists gets no runs, and its plan leaves nothing held for it.
 - Runs last whole minutes, and no two in a plan overlap.
-- No run is shorter than `min_run_minutes`, unless it's on a slope and lasts exactly that slope's limit. With the setting at 1, no zone's minutes are lengthened or trimmed. That whole plans are then as they were before the setting is only tested.
-- At every instant of a run, the local clock is inside that night's permitted hours, in any time zone and however its clocks change. If they don't change or repeat, all of the hours are available.
-- The schedule's table has a row for each run, with its start, end, zone and minutes. The format of the times, and laying out the page, are only tested.
-- Each zone that's watered is one from zones.csv, and gets one share. No run on a slope is longer than its limit, and each starts at least its pause after the night's earlier runs and after each logged run that the replay or the week needs.
+- No run is shorter than `min_run_minutes`, unless it's on a slope and lasts exactly that slope's limit.
+- With `min_run_minutes` at 1, no run is lengthened or left out for being short. That whole plans are then the same as before the setting existed is only tested.
+- Every run is wholly inside that night's permitted hours by the local clock, in any time zone and however its clocks change. Unless a change of the clocks touches the hours, a plan may use all of them.
+- The printed schedule has a row for each run, with its start, end, zone and minutes. How the times are written is only tested.
+- No run on a slope is longer than its limit. The slope gets its pause after each of tonight's runs, and after each logged run that the plan counts. It doesn't wait for an earlier night's run that isn't logged yet.
 
 **Who gets water**
-- On an open night, just the zones that would be below their mark, aren't off and have room for a minute ask for water. Each asks for the whole minutes that would refill it, plus just what would bring its last run up to `min_run_minutes` or its slope's lower limit, and gets no more. That its other runs keep their lengths is only tested. With `plan_ahead`, the mark is compared with Lowest if there is one, and an established zone's room leaves out what tomorrow's rain exceeds its drying by.
-- Lowest, that rain and the reserve are just what the three rules above make of the files, with missing forecasts filled in as described. Without `plan_ahead` there are none.
-- An established zone only gets water if the whole reserve is still left after Used, Held, the zones ahead of it and its own minutes.
-- The one that's furthest below its mark tomorrow morning goes first, so a young zone goes before an established one that's no drier. Taking turns in a tie is only tested.
-- A zone only goes short if another minute wouldn't fit in the water or the time that those ahead of it leave, or if it's established and that minute would cut into the reserve. If that minute would start a run, it's the whole lengthened run that wouldn't fit. That counts a slope's pauses as time taken, including what's left of one after a logged run. Filling them with other zones is only tested, and the timetable isn't always the tightest one possible.
 
-Also only tested: turning the files' text into rows, reading older memory and the clock, noticing a run that has left the log, the Corrected column, the rest of what's printed (including why a zone goes short or waits, and the reserve's line), and saving through crashes and simultaneous runs. Late readings, valve tests, stuck valves, changing hours or flows, renamed or removed zones, closed nights, planning ahead and lengthened runs are compared with plain models, and a script plays a 250-day season of forty zones against the built program, first plainly, then with closed nights and `plan_ahead`, and then with `min_run_minutes` too.
+A zone's *mark* is 50% of its capacity, or 75% while it's young.
+- On an open night, a zone asks for water just when it would be below its mark tomorrow morning, isn't off and has room for a minute's water. If the plan shows Lowest, that's compared with the mark instead.
+- It asks for the whole minutes that would refill it, less any room that it leaves for rain, plus just enough to lengthen a last run that's too short. It never gets more. That its other runs keep their lengths is only tested.
+- Lowest, the room for rain and the reserve follow the three rules of `plan_ahead` exactly. Without that setting there are none.
+- An established zone only gets water if the whole reserve is still left after Used, Held, the zones ahead of it in line and its own minutes.
+- Water is shared out first to the zone that will be furthest below its mark tomorrow morning, as a share of its capacity. So a young zone is ahead of an established one that's no drier. That's the order of sharing, and not of the night's runs. Taking turns in a tie is only tested.
+- A zone only goes short if one more minute wouldn't fit in the water or the time that those ahead of it leave, or, if it's established, would cut into the reserve. If that minute would start a run, it's the whole lengthened run that wouldn't fit.
+
+**For time, that last rule promises little in a park with slopes,** since it counts all of their soaking pauses as time that's taken. That other zones run during the pauses is only tested, and doesn't always happen. A zone can say `out of time`, and get little or nothing, while hours are idle or a less thirsty zone is watered in full. [REVIEWS.md](REVIEWS.md) has an example.
+
+**Also only tested**
+- Turning the files' text into rows, reading the clock, and noticing a run that has left the log.
+- Loading and saving soil.json, including older versions of it, crashes and two commands at once.
+- Everything else that's printed, including the Corrected column, the week's table and why a zone goes short or waits.
+
+The tests compare late readings, valve tests, stuck valves, changing hours or flows, renamed or removed zones, closed nights, planning ahead and lengthened runs with plain models. A script also plays a 250-day season of forty zones against the built program three times: plainly, then with closed nights and `plan_ahead`, and then with `min_run_minutes` too.
