@@ -45,3 +45,46 @@ README.md or NOTES.md allows each of these. I tried them, and each could hurt.
 - A byte-order mark, CRLF, stray quotes, decimal commas, repeated columns, rows and keys, a file pasted twice, unusual names, and odd numbers and times. Each was read rightly or refused with a message.
 - An empty or cut soil.json, links (one that leads out of the folder is refused), a full disk for the output, and twenty commands at once.
 - Size, with `replay_days` at 366: 40 zones take 0.2 s with a year of runs, and 3 s for a first replay of five years. 400 zones take 7 s.
+
+## 2027-01-08, a second look, at 2cbaebd
+I looked where the review above didn't, found four more bugs, and changed no code. Its three are still open. The setup is the same as there, and unless I say otherwise the hours are 22:00 to 06:00 and the allowance is ample. 2026-07-06 is a Monday.
+
+### Bugs
+**4. After a change from daytime to night hours, a run that's logged as printed counts for the wrong night, and the week can go over.** Use 2,400 liters, hours of 05:00 to 23:00, and `Lawn,25,30,60,100,,,,,2026-07-06,14`. Plan `--date 2026-07-06`, which gives 30 minutes at 05:00 on Tuesday. They run, but aren't logged yet. Change the hours to 22:00 to 06:00 and plan 2026-07-07, which gives 10 minutes at 22:00. Log `2026-07-07 22:00,Lawn,10`, and plan 2026-07-08.
+
+- *Right:* Used 600, Held 1,800 for Monday's night, and nothing tonight, by rules 4 and 10. The crew ran just what was planned, and every row is true.
+- *It did:* Used 600, Held 600 and Tonight 1,200, which really makes 3,600 of the 2,400. It lists the logged run as held and drops the unlogged one. Once both are logged, it still holds Tuesday's, and Left is -600.
+- *The soil can lose the run too.* With the same change and a soil check of 14 on its morning, that night's 30 logged minutes got no credit. The next plan said Now 10 where it should be 25, and gave 38 more.
+- NOTES.md's rule for a run's night does give this answer, but it conflicts with those two rules, and README.md's ways to go over don't warn of it. It takes new hours that open before the last night's close.
+
+**5. In a drought, checking the soil stops empty zones from taking turns.** Use 3,000 liters, `A,25,30,60,100,,,,,2026-07-06,0` and an identical zone B. Plan six Mondays in a row, and log each run as printed. On each of those mornings, first enter a new check of 0 for both zones.
+
+- *Right:* A, B, A, B, A, B, as it is without the checks. NOTES.md gives a tie to the zone that has missed the most drying "since it was last half full". B has never been half full, and the checks only confirm that it's empty.
+- *It did:* A got all of the water in all six weeks, and B none. With 5 mm of drying a day, checking only B did the same, so the zone that the crew is worried about goes to the back of the line.
+
+**6. README.md's way to log a night's total is refused.** Plan 2026-07-06 for `Bank,25,24,40,100,10,15,,,2026-07-06,13`, which gives four runs of 10 minutes, at 22:00, 22:25, 22:50 and 23:15. Log `2026-07-06 22:00,Bank,40`, and rows of 0 at the other three starts. Plan 2026-07-07.
+
+- *Right:* Used 1,600 and Held 0. README.md says that with a total in one row "the others need rows of 0", and to log those at their scheduled starts. A row of 0 can't credit any water twice.
+- *It did:* exit 1, `runs.csv, line 3: this repeats or overlaps the run on line 2`. There's no plan until the crew makes up another start, such as 22:41.
+- A stuck valve meets the same refusal: a first run that lasted 90 minutes, with rows of 0 for the runs at 22:38 and 23:16.
+
+**7. Renaming a zone as README.md says is refused, over a settled row (minor).** For `Lawn,25,30,60,100,,,,,2026-07-06,14`, plan 2026-07-06 and 2026-08-02, and log a run at 22:00 on each. Plan Monday 2026-08-03. Rename the zone to Front, in zones.csv and in its one recent row, and plan that date again with `--forget-runs`.
+
+- *Right:* a plan. README.md asks only for the "recent rows" to be renamed, and NOTES.md refuses only "a recent run of an unknown zone".
+- *It did:* exit 1, `runs.csv, line 2: there's no zone Lawn`, for the row of 2026-07-06. Deleting that row, as README.md allows, leads to the silent loss of water that the review above lists.
+- Deleting soil.json to work everything out again is refused in the same way, if the log still has a settled row of a zone that was removed.
+
+### For the owner to decide
+- **A runs.csv that's cut inside its last number gives water back, with no warning.** A counted row of 30 minutes, cut to 3, passed for a correction. All of the week's 1,800 liters had run, and 1,620 more were scheduled. Only deleting a row, or changing its start or zone, needs `--forget-runs`.
+- **An older copy of weather.csv puts a forecast back over a measurement.** A measured 20 mm went back to a forecast of 0, and a lawn that could wait got 38 minutes. The plan does print a `Replayed` line, but rule 3 says never.
+- **Watering just after a soil check gets no credit while last night's hours are still open.** With 18:00 to 10:00, a check of 5 mm and 40 minutes by hand at 08:30 that morning left Now at 5, and 48 more were scheduled.
+- **A night can't be called off partway by the rows that README.md asks for.** Closing it is refused until its runs are logged, and a row of 0 at a start that's still to come "can't have ended yet".
+- **A new `checked_mm` is ignored, with no warning, if `checked_on` is left at a settled day.** Changing 14 to 2 left a lawn at 14 and `can wait`.
+- **When the clocks go back, a run can stay held although it's logged.** In New York with 01:00 to 05:00, the plan for 2026-10-31 says `01:00 EST`. A start with an abbreviation is refused, and `2026-11-01 01:00` is taken for an early run, so its 1,800 liters are both used and held. Only NOTES.md says to write `-05:00`.
+
+### What else I tried, and found right
+- 1,000 drawn seasons of 24 mornings against a ledger of my own, in ten time zones, nine of which change their clocks during the season: at midnight, by half an hour or by two. Settings, flows and the zones' order changed along the way, mornings were skipped, and rows came late and out of order. The hours changed too, but never so that two nights overlapped. Now was exact, no week went over, runs kept to the hours, logged runs were released, and dry runs matched.
+- Memory written by real builds of four earlier versions, which began about four in five of those seasons. It always opened. If settings or flows change within a week of such an upgrade, the week can go over and the soil can be off. NOTES.md allows for that, since those nights go by the present flows and hours.
+- 400 kills at random moments, and a save that had no room. soil.json was always the old one or the new one.
+- UTF-16, Latin-1, CR line ends, ragged rows, a row added after no final newline, a linked folder or soil.json, rules in `TZ`, and dates at the calendar's ends. Each was read rightly or refused with a message.
+- A year of 350,000 runs on forty slopes, with `replay_days` at 366, takes under 4 s.
