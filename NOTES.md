@@ -1,7 +1,7 @@
 # Notes
 
 ## Open questions
-- What should a slope get if its `max_run_minutes` is below `min_run_minutes`? Lengthening its runs that far would break rule 6, and leaving them out would never water it, however great its need (rule 7). For now each of its runs lasts exactly its own limit, which is the one exception to rule 14.
+None.
 
 ## Rules that must always hold
 1. Only watering that actually ran is credited to the soil, and only once.
