@@ -15,6 +15,7 @@ const corrected_plan: [u8] = embed "../test/corrected.out"
 const valve_plans = embed "../test/valves/"
 const ahead_plans = embed "../test/ahead/"
 const min_run_plans = embed "../test/min_run/"
+const turn_plans = embed "../test/turns/"
 
 // The scene begins at 07:00 on Wednesday 8 July 2026, in New York.
 fn with_park(scene: fn()) {
@@ -709,5 +710,42 @@ test "a slope whose limit is below min_run_minutes runs for its limit each time"
     printed = run_command("park").stdout
     expect printed.contains("  9.50  24 min\n") and printed.count("  East bank        8  ") == 3
     expect printed.contains("  5.50  9 min\n")
+  })
+}
+
+fn turn_plan(name: Str) -> CommandResult {
+  found = turn_plans.first_where(each => each.0 == "{name}.out") else panic("there's no such plan")
+  CommandResult { stdout: found.1.utf8_lossy() }
+}
+
+// The bank's eleven runs take the whole night, and leave ten pauses of 37 minutes.
+fn beside_a_long_bank(scene: fn()) {
+  zones = [
+    "Bank,25,12,40,100,10,37,,,2026-07-06,7",
+    "Front,25,30,60,100,,,,,2026-07-06,11.5",
+    "Side,25,30,60,100,,,,,2026-07-06,12",
+    "Back,25,30,60,100,,,,,2026-07-06,13",
+    "Verge,25,30,60,100,,,,,2026-07-06,14",
+  ]
+  on_july(6, zones, [dry_monday, "2026-07-07,forecast,0,4"], scene)
+}
+
+test "lawns that fit in a slope's pauses are watered in full" with scenarios {
+  shortest = each(3, 1)
+  beside_a_long_bank(() => {
+    set_park(100_000, "\"min_run_minutes\": {shortest}")
+    expect run_command("park --date 2026-07-06") == turn_plan("lawns-in-the-pauses")
+  })
+}
+
+test "slopes take the time that those ahead of them leave, as early as they can" with scenarios {
+  zones = [
+    "A,20,20,40,100,8,20,,,2026-07-06,13",
+    "B,20,20,40,100,8,20,,,2026-07-06,5",
+    "C,20,30,40,100,10,30,,,2026-07-06,8",
+  ]
+  on_july(6, zones, [dry_monday], () => {
+    set_park(50_000, `"plan_ahead": false`, "04:00")
+    expect run_command("park --date 2026-07-06") == turn_plan("three-slopes")
   })
 }
