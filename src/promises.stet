@@ -94,6 +94,9 @@ pub spec fn waters_all_it_can(plan: Plan) -> Bool {
   schedule.serves_in_turn(
     plan.schedule.grants, plan.requests, left, plan.reserve, plan.night.minutes,
   )
+    and schedule.wastes_no_time(
+      plan.schedule, plan.requests, left, plan.reserve, plan.night.minutes,
+    )
 }
 
 // Used is all of the week's logged runs, and Held all that's unreported of its earlier nights. Each

@@ -26,6 +26,7 @@ pub fn plan(
   claim liters_of(result.cycles, result.grants) <= allowance
   claim result.grants.size == requests.size and gives_no_extra(result.grants, requests)
   claim serves_in_turn(result.grants, requests, allowance, reserve, night_minutes)
+  claim wastes_no_time(result, requests, allowance, reserve, night_minutes)
   claim leaves_the_reserve(result.grants, allowance, reserve)
 
   var schedule = Schedule {}, liters_left = allowance
@@ -72,6 +73,25 @@ pub spec fn serves_in_turn(
       or is_out_of_water(grants[..at], grant, allowance)
       or (not grant.is_young and is_out_of_water(grants[..at], grant, allowance - reserve))
       or is_out_of_time(grants[..at], grant, night_minutes)
+  }
+}
+
+// A request that has the water for its next step only goes without if there's no room for it, with
+// the cycles of those ahead of it left where they are, and all other time free.
+pub spec fn wastes_no_time(
+  schedule: Schedule,
+  requests: [Request],
+  allowance: Int,
+  reserve: Int,
+  night_minutes: Int,
+) -> Bool {
+  every at, grant in schedule.grants {
+    ahead = schedule.grants[..at]
+    busy = schedule.cycles.filter(cycle => cycle.request < at)
+    requests.get(at)?.minutes == grant.minutes
+      or is_out_of_water(ahead, grant, allowance)
+      or (not grant.is_young and is_out_of_water(ahead, grant, allowance - reserve))
+      or not timetable.has_room(busy, grant.zone, next_step(grant), grant.ready_at, night_minutes)
   }
 }
 

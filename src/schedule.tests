@@ -168,3 +168,57 @@ test "a flat park leaves no usable water or time" (
     expect grants[at].minutes == minutes
   }
 }
+
+// Tries every start and length of run in the minutes that aren't taken. Returns the most that a
+// request could get from them, if it may have up to `limit`.
+fn most_minutes(request: Request, limit: Int, is_taken: [Bool]) -> Int {
+  longest = request.zone.max_run_minutes else 1440
+  soak = request.zone.soak_minutes else 1440
+
+  // For each minute, this has the most that whole runs and their pauses can have given by then.
+  var given = List.filled(is_taken.size, 0), most = 0
+  for start in min(request.ready_at, is_taken.size)..is_taken.size {
+    for end in start + 1..=min(start + longest, is_taken.size) {
+      total = given[start] + end - start
+      if is_taken[end - 1] or total > limit { break }
+      if end - start >= min(request.shortest, longest) { most = max(most, total) }
+      if end - start < longest { continue }
+      for later in min(end + soak, given.size)..given.size {
+        given[later] = max(given[later], total)
+      }
+    }
+  }
+
+  most
+}
+
+type Brief = Int where 1 <= it <= 8
+
+// `wait` is what's left of a pause that began before the night.
+data Turn { wish: Wish, wait: Few? }
+
+test "no zone could get more from idle time, or from the time of those behind it" (
+  turns: [Turn; 8],
+  allowance: u16,
+  night_minutes: u8,
+  drawn: Brief,
+) {
+  shortest: MinRun = each(1, drawn)
+  requests = List.filled_by(turns.size, at => {
+    Request { ..turns[at].wish.request(shortest), ready_at: turns[at].wait else 0 }
+  })
+
+  var liters: Liters = each(Int(allowance), 100_000)
+  schedule = plan(requests, liters, night_minutes)
+  var is_taken = List.filled(night_minutes, false)
+  for at, request in requests {
+    flow = request.zone.liters_per_minute
+    got = schedule.grants[at].minutes
+    expect got == most_minutes(request, min(request.minutes, liters / flow), is_taken)
+
+    liters -= got * flow
+    for cycle in schedule.cycles.filter(each => each.request == at) {
+      for minute in cycle.start..cycle.end() { is_taken[minute] = true }
+    }
+  }
+}

@@ -90,6 +90,31 @@ pub spec fn is_sound(cycles: [Cycle], requests: [Request], night_minutes: Int) -
     and every i in 0..requests.size { minutes_of(cycles, i) == requests[i].minutes }
 }
 
+// A zone could run for these minutes, starting no earlier than `from`, without moving any of the
+// `busy` cycles. A flat zone runs in one go, and a slope for its limit each time until the last.
+pub spec fn has_room(
+  busy: [Cycle],
+  zone: Zone,
+  minutes: Int,
+  from: Int,
+  night_minutes: Int,
+) -> Bool {
+  decreases minutes
+
+  if minutes <= 0 { return true }
+  length = min(minutes, zone.max_run_minutes else minutes)
+  any start in from..night_minutes {
+    is_idle(busy, start, start + length, night_minutes)
+      and has_room(
+        busy, zone, minutes - length, start + length + (zone.soak_minutes else 0), night_minutes,
+      )
+  }
+}
+
+spec fn is_idle(busy: [Cycle], start: Int, end: Int, night_minutes: Int) -> Bool {
+  end <= night_minutes and every cycle in busy { cycle.end() <= start or end <= cycle.start }
+}
+
 // How far along one request is.
 data Progress { minutes_left: Size, ready_at: Int }
 
