@@ -2,18 +2,25 @@
 import ./min_run
 import ./needs { Request }
 import ./park { Liters }
-import ./timetable { Cycle, is_sound, lay_out, liters_asked, liters_of, time_asked, time_for }
+import ./timetable {
+  Cycle, fit_in, is_sound, lay_out, liters_asked, liters_of, time_asked, time_for,
+}
 
 // `grants` has each request in its place, with the minutes that it gets.
-pub data Schedule { grants: List<Request> = [], cycles: List<Cycle> = [] }
+pub data Schedule {
+  grants: List<Request> = [],
+  cycles: List<Cycle> = [],
+  out_of_time: List<Size> = [],      // The places of the grants that the night was too short for.
+  has_used_idle_time: Bool = false,  // Once it has, no cycle is moved for a later request.
+}
 
 pub fn Schedule.liters(self) -> Int {
   @cycles.sum(cycle => cycle.minutes * @grants[cycle.request].zone.liters_per_minute)
 }
 
 // Each request takes what it can before the next is looked at. A later one may move its cycles,
-// but can't take minutes from it. Only young zones can use the `reserve`, which is part of the
-// allowance.
+// but can't take minutes from it, or open up time that it went without. Only young zones can use
+// the `reserve`, which is part of the allowance.
 pub fn plan(
   requests: [Request],
   allowance: Liters,
@@ -118,39 +125,32 @@ spec fn is_out_of_time(ahead: [Request], grant: Request, night_minutes: Int) -> 
   time_asked(ahead) + time_for(grant, next_step(grant)) > night_minutes
 }
 
-// Adds as much of a request as there's room for in the night, which it finds by bisection. Each
-// trial is trimmed first, so what's added has no short run.
+// Adds as much of a request as the night has room for.
 fn Schedule.grant(edit self, request: Request, night_minutes: Size) {
-  proved require is_sound(@cycles, @grants, night_minutes) and request.has_no_short_run()
-  claim is_sound(@cycles, @grants, night_minutes)
-  claim @grants.last() is some(added)
-    and @grants == old @grants + [added]
-    and added.zone == request.zone
-    and added.ready_at == request.ready_at
-    and added.is_young == request.is_young
-    and added.shortest == request.shortest
-    and added.has_no_short_run()
-    and added.minutes <= request.minutes
-    and (added.minutes == request.minutes or is_out_of_time(old @grants, added, night_minutes))
-
   at = @grants.size
-  @grants.push(request)
+  unmoved = @cycles
+  @grants.push(Request { ..request, minutes: 0 })
+  if not @has_used_idle_time { @lay_out_afresh(request, night_minutes) }
+
+  // It may get more around the cycles as they were, or else around where they've been moved to.
+  @use_idle_time(unmoved, request, night_minutes)
+  @use_idle_time(@cycles.filter(cycle => cycle.request < at), request, night_minutes)
+  if @grants[at].minutes < request.minutes { @out_of_time.push(at) }
+}
+
+// Gives the last grant as much of its request as a new layout of the whole night has room for,
+// which it finds by bisection. Each trial is trimmed first, so what's given has no short run.
+fn Schedule.lay_out_afresh(edit self, request: Request, night_minutes: Size) {
+  at = @grants.size - 1
   var fitting = 0, too_many = request.minutes + 1, trial = request.minutes
   while trial > fitting {
-    invariant 0 <= fitting <= trial < too_many <= request.minutes + 1
-    invariant trial > fitting or too_many == fitting + 1
-    invariant too_many > request.minutes
-      or time_asked(old @grants) + time_for(request, too_many) > night_minutes
-
     // The cycles stay those of the largest trial that has fitted.
     @grants[at].minutes = min_run.trim(request.zone, trial, request.shortest)
-    if lay_out(@grants, night_minutes) is some(cycles) {
+    if lay_out(@grants, night_minutes) is some(cycles)
+        and @out_of_time.all(short => is_boxed_in(@grants[short], short, cycles, night_minutes)) {
       @cycles = cycles
       fitting = trial
     } else {
-      // If the trimmed trial doesn't fit, nor would all of it.
-      prove time_asked(@grants) == time_asked(old @grants) + time_for(request, @grants[at].minutes)
-      proof timetable.more_minutes_take_longer(request, @grants[at].minutes, trial)
       too_many = trial
     }
 
@@ -158,4 +158,26 @@ fn Schedule.grant(edit self, request: Request, night_minutes: Size) {
   }
 
   @grants[at].minutes = min_run.trim(request.zone, fitting, request.shortest)
+}
+
+// Says if the cycles of those ahead of the grant at `at` leave no room for its next step.
+fn is_boxed_in(grant: Request, at: Size, cycles: [Cycle], night_minutes: Size) -> Bool {
+  busy = cycles.filter(cycle => cycle.request < at)
+  fit_in(busy, one_step_more(grant), at, night_minutes) is none
+}
+
+fn one_step_more(grant: Request) -> Request {
+  Request { ..grant, minutes: min_run.lengthen(grant.zone, grant.minutes + 1, grant.shortest) }
+}
+
+// Raises the last grant toward its request, for as long as it fits around `busy`, which are cycles
+// for all of the grants ahead of it.
+fn Schedule.use_idle_time(edit self, busy: [Cycle], request: Request, night_minutes: Size) {
+  at = @grants.size - 1
+  while @grants[at].minutes < request.minutes {
+    more = one_step_more(@grants[at])
+    @cycles = fit_in(busy, more, at, night_minutes) else return
+    @grants[at] = more
+    @has_used_idle_time = true
+  }
 }

@@ -222,3 +222,15 @@ test "no zone could get more from idle time, or from the time of those behind it
     }
   }
 }
+
+test "if the night can be laid out with each zone in full, that's its timetable" (
+  wishes: [Wish; 5],
+  night_minutes: u8,
+) {
+  var requests = List<Request>()
+  for wish in wishes {
+    requests.push(wish.request(1))
+    cycles = lay_out(requests, night_minutes) else return
+    expect plan(requests, 100_000, night_minutes).cycles == cycles
+  }
+}

@@ -106,7 +106,11 @@ pub spec fn has_room(
   any start in from..night_minutes {
     is_idle(busy, start, start + length, night_minutes)
       and has_room(
-        busy, zone, minutes - length, start + length + (zone.soak_minutes else 0), night_minutes,
+        busy,
+        zone,
+        minutes - length,
+        start + length + (zone.soak_minutes else 0),
+        night_minutes,
       )
   }
 }
@@ -122,6 +126,7 @@ data Progress { minutes_left: Size, ready_at: Int }
 pub fn lay_out(requests: [Request], night_minutes: Size) -> List<Cycle>? {
   claim if result is some(found) { is_sound(found, requests, night_minutes) }
   claim if time_asked(requests) <= night_minutes { result is not none }
+  claim if result is some(found) { is_within(found, time_asked(requests)) }
 
   var progress =
     requests.map(request => Progress { minutes_left: request.minutes, ready_at: request.ready_at })
@@ -230,4 +235,27 @@ fn next_to_run(requests: [Request], progress: [Progress], now: Int) -> Size? {
 fn soaking_ahead(zone: Zone, minutes: Size) -> Int {
   longest = zone.max_run_minutes else return 0
   (minutes.ceil_div(longest) - 1) * (zone.soak_minutes else 0)
+}
+
+// Returns the `busy` cycles as they are, with those of the request at `at` in the time between
+// them, each as early as it can be. It returns none only if there's no way to fit them all in.
+pub fn fit_in(busy: [Cycle], request: Request, at: Size, night_minutes: Size) -> List<Cycle>? {
+  zone = request.zone
+  var cycles = List<Cycle>(), passed = 0, left = request.minutes, start = request.ready_at
+  while left > 0 {
+    minutes = min(left, zone.max_run_minutes else left)
+    if busy.get(passed) is some(next) and next.start < start + minutes {
+      cycles.push(next)
+      passed += 1
+      start = max(start, next.end())
+    } else {
+      if start + minutes > night_minutes { return none }
+      cycles.push(Cycle { request: at, start, minutes })
+      left -= minutes
+      start += minutes + (zone.soak_minutes else 0)
+    }
+  }
+
+  cycles.extend(busy[passed..])
+  cycles
 }

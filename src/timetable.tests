@@ -20,3 +20,23 @@ test "other zones run while a slope soaks" {
   expect laid_out([(lawn("A"), 18), (slope("S"), 7), (slope("T"), 15)], 60)
     == "T 0-5, S 5-10, A 10-28, T 28-33, S 33-35, T 53-58"
 }
+
+// Another zone runs from 10 to 20, from 24 to 50 and from 70 to 80.
+fn fitted(zone: Zone, minutes: Size, ready_at: Size) -> Text {
+  busy =
+    [(10, 10), (24, 26), (70, 10)].map(each => Cycle { request: 0, start: each.0, minutes: each.1 })
+  cycles = fit_in(busy, Request { zone, minutes, ready_at }, 1, 90) else return "no room"
+  expect cycles.filter(cycle => cycle.request == 0) == busy
+  cycles.filter(cycle => cycle.request == 1).map(cycle => "{cycle.start}-{cycle.end()}").join(", ")
+}
+
+test "a flat zone takes the first idle time that holds all of it" {
+  expect fitted(lawn("A"), 10, 0) == "0-10" and fitted(lawn("A"), 11, 0) == "50-61"
+  expect fitted(lawn("A"), 21, 0) == "no room"
+}
+
+test "in idle time a slope keeps its pauses, and only its last run is short" {
+  expect fitted(slope("S"), 15, 0) == "0-5, 50-55, 80-85"
+  expect fitted(slope("S"), 4, 7) == "20-24" and fitted(slope("S"), 9, 7) == "50-55, 80-84"
+  expect fitted(slope("S"), 11, 7) == "no room"
+}
