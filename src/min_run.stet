@@ -62,3 +62,9 @@ pub spec fn trimmed(zone: Zone, minutes: Int, shortest: MinRun) -> Int {
 pub proof fn one_minute_changes_nothing(zone: Zone, minutes: Size) {
   claim lengthen(zone, minutes, 1) == minutes and trim(zone, minutes, 1) == minutes
 }
+
+// Lengthening never takes a zone past a larger amount that has no short run.
+pub proof fn no_step_overshoots(zone: Zone, fewer: Int, more: Int, shortest: MinRun) {
+  require fewer <= more and has_no_short_run(zone, more, shortest)
+  claim lengthened(zone, fewer, shortest) <= more
+}

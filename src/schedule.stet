@@ -3,7 +3,8 @@ import ./min_run
 import ./needs { Request }
 import ./park { Liters }
 import ./timetable {
-  Cycle, fit_in, is_sound, lay_out, liters_asked, liters_of, time_asked, time_for,
+  Cycle, cycles_ahead, fit_in, has_room, is_sound, is_within, lay_out, liters_asked, liters_of,
+  time_asked, time_for,
 }
 
 // `grants` has each request in its place, with the minutes that it gets.
@@ -40,6 +41,14 @@ pub fn plan(
   for at, request in requests {
     invariant schedule.grants.size == at and gives_no_extra(schedule.grants, requests)
     invariant liters_left >= 0 and liters_left + liters_asked(schedule.grants) == allowance
+    invariant schedule.is_tidy(night_minutes)
+    invariant every i, grant in schedule.grants {
+      ahead = schedule.grants[..i]
+      requests[i].minutes == grant.minutes
+        or is_out_of_water(ahead, grant, allowance)
+        or (not grant.is_young and is_out_of_water(ahead, grant, allowance - reserve))
+        or (is_out_of_time(ahead, grant, night_minutes) and schedule.out_of_time.has(i))
+    }
 
     spec earlier = schedule.grants
     flow = request.zone.liters_per_minute
@@ -94,11 +103,10 @@ pub spec fn wastes_no_time(
 ) -> Bool {
   every at, grant in schedule.grants {
     ahead = schedule.grants[..at]
-    busy = schedule.cycles.filter(cycle => cycle.request < at)
     requests.get(at)?.minutes == grant.minutes
       or is_out_of_water(ahead, grant, allowance)
       or (not grant.is_young and is_out_of_water(ahead, grant, allowance - reserve))
-      or not timetable.has_room(busy, grant.zone, next_step(grant), grant.ready_at, night_minutes)
+      or is_blocked(grant, at, schedule.cycles, night_minutes)
   }
 }
 
@@ -125,30 +133,103 @@ spec fn is_out_of_time(ahead: [Request], grant: Request, night_minutes: Int) -> 
   time_asked(ahead) + time_for(grant, next_step(grant)) > night_minutes
 }
 
-// Adds as much of a request as the night has room for.
-fn Schedule.grant(edit self, request: Request, night_minutes: Size) {
-  at = @grants.size
-  unmoved = @cycles
-  @grants.push(Request { ..request, minutes: 0 })
-  if not @has_used_idle_time { @lay_out_afresh(request, night_minutes) }
-
-  // It may get more around the cycles as they were, or else around where they've been moved to.
-  @use_idle_time(unmoved, request, night_minutes)
-  @use_idle_time(@cycles.filter(cycle => cycle.request < at), request, night_minutes)
-  if @grants[at].minutes < request.minutes { @out_of_time.push(at) }
+// Those ahead of the grant at `at` leave no room for its next step.
+spec fn is_blocked(grant: Request, at: Int, cycles: [Cycle], night_minutes: Int) -> Bool {
+  not has_room(
+    cycles_ahead(cycles, at),
+    grant.zone,
+    next_step(grant),
+    grant.ready_at,
+    night_minutes,
+  )
 }
 
-// Gives the last grant as much of its request as a new layout of the whole night has room for,
-// which it finds by bisection. Each trial is trimmed first, so what's given has no short run.
-fn Schedule.lay_out_afresh(edit self, request: Request, night_minutes: Size) {
-  at = @grants.size - 1
+// These cycles suit the grants, and leave no room for any of those that are out of time.
+spec fn suits(cycles: [Cycle], grants: [Request], out_of_time: [Size], night_minutes: Int) -> Bool {
+  is_sound(cycles, grants, night_minutes) and every at in out_of_time {
+    at < grants.size and is_blocked(grants[at], at, cycles, night_minutes)
+  }
+}
+
+// What the next request in line could get, and what the night's cycles would then be.
+data Offer { grant: Request, cycles: List<Cycle> }
+
+spec fn Schedule.can_make(self, offer: Offer, request: Request, night_minutes: Int) -> Bool {
+  offer.grant == Request { ..request, minutes: offer.grant.minutes }
+    and offer.grant.has_no_short_run()
+    and offer.grant.minutes <= request.minutes
+    and suits(offer.cycles, @grants + [offer.grant], @out_of_time, night_minutes)
+    and is_within(offer.cycles, time_asked(@grants + [offer.grant]))
+}
+
+// The cycles end no later than they would if nothing ran during a pause.
+spec fn Schedule.is_tidy(self, night_minutes: Int) -> Bool {
+  suits(@cycles, @grants, @out_of_time, night_minutes) and is_within(@cycles, time_asked(@grants))
+}
+
+// Adds as much of a request as the night has room for.
+fn Schedule.grant(edit self, request: Request, night_minutes: Size) {
+  proved require @is_tidy(night_minutes) and request.has_no_short_run()
+  claim @is_tidy(night_minutes)
+  claim every at in old @out_of_time { @out_of_time.has(at) }
+  claim @grants.last() is some(added)
+    and @grants == old @grants + [added]
+    and added.zone == request.zone
+    and added.ready_at == request.ready_at
+    and added.is_young == request.is_young
+    and added.shortest == request.shortest
+    and added.has_no_short_run()
+    and added.minutes <= request.minutes
+    and (added.minutes == request.minutes
+      or (is_out_of_time(old @grants, added, night_minutes)
+        and @out_of_time.has((old @grants).size)))
+
+  at = @grants.size
+  var offer = Offer { grant: Request { ..request, minutes: 0 }, cycles: @cycles }
+  proof timetable.an_empty_request_is_sound(@cycles, @grants, offer.grant, night_minutes)
+  prove @can_make(offer, request, night_minutes)
+  if not @has_used_idle_time { @lay_out_afresh(edit offer, request, night_minutes) }
+  laid_out = offer.grant.minutes
+
+  // It may get more around the cycles as they were, or else around where they'd be moved to.
+  @use_idle_time(edit offer, @cycles, request, night_minutes)
+  moved = offer.cycles.filter(cycle => cycle.request < at)
+  proof those_ahead_are_suited(
+    offer.cycles,
+    @grants + [offer.grant],
+    @out_of_time,
+    at,
+    night_minutes,
+  )
+  prove (@grants + [offer.grant])[..at] == @grants
+  @use_idle_time(edit offer, moved, request, night_minutes)
+  prove cycles_ahead(offer.cycles, at) == moved
+
+  if offer.grant.minutes > laid_out { @has_used_idle_time = true }
+  if offer.grant.minutes < request.minutes { @out_of_time.push(at) }
+  @grants.push(offer.grant)
+  @cycles = offer.cycles
+}
+
+// Raises an offer to what a new layout of the whole night has room for, which it finds by
+// bisection. Each trial is trimmed first, so what's offered has no short run.
+fn Schedule.lay_out_afresh(self, edit offer: Offer, request: Request, night_minutes: Size) {
+  proved require @can_make(offer, request, night_minutes) and @is_tidy(night_minutes)
+  claim @can_make(offer, request, night_minutes)
+
+  var grants = @grants + [request]
   var fitting = 0, too_many = request.minutes + 1, trial = request.minutes
   while trial > fitting {
-    // The cycles stay those of the largest trial that has fitted.
-    @grants[at].minutes = min_run.trim(request.zone, trial, request.shortest)
-    if lay_out(@grants, night_minutes) is some(cycles)
-        and @out_of_time.all(short => is_boxed_in(@grants[short], short, cycles, night_minutes)) {
-      @cycles = cycles
+    invariant 0 <= fitting <= trial < too_many <= request.minutes + 1
+    invariant grants.size == @grants.size + 1 and grants[..@grants.size] == @grants
+    invariant @can_make(offer, request, night_minutes)
+
+    grant = Request { ..request, minutes: min_run.trim(request.zone, trial, request.shortest) }
+    grants[@grants.size] = grant
+    prove grants == @grants + [grant]
+    if lay_out(grants, night_minutes) is some(cycles)
+        and leaves_no_room(cycles, grants, @out_of_time, night_minutes) {
+      offer = Offer { grant, cycles }
       fitting = trial
     } else {
       too_many = trial
@@ -156,28 +237,98 @@ fn Schedule.lay_out_afresh(edit self, request: Request, night_minutes: Size) {
 
     trial = (fitting + too_many) / 2
   }
-
-  @grants[at].minutes = min_run.trim(request.zone, fitting, request.shortest)
 }
 
-// Says if the cycles of those ahead of the grant at `at` leave no room for its next step.
-fn is_boxed_in(grant: Request, at: Size, cycles: [Cycle], night_minutes: Size) -> Bool {
-  busy = cycles.filter(cycle => cycle.request < at)
-  fit_in(busy, one_step_more(grant), at, night_minutes) is none
+// Says if these cycles still leave no room for any grant that's out of time.
+fn leaves_no_room(
+  cycles: [Cycle],
+  grants: [Request],
+  out_of_time: [Size],
+  night_minutes: Size,
+) -> Bool {
+  proved require is_sound(cycles, grants, night_minutes)
+    and every at in out_of_time { at < grants.size }
+  claim if result { suits(cycles, grants, out_of_time, night_minutes) }
+
+  for i, at in out_of_time {
+    invariant every short in out_of_time[..i] {
+      is_blocked(grants[short], short, cycles, night_minutes)
+    }
+
+    busy = cycles.filter(cycle => cycle.request < at)
+    proof timetable.those_ahead_are_sound(cycles, grants, at, night_minutes)
+    if fit_in(busy, grants[..at], one_step_more(grants[at]), night_minutes) is not none {
+      return false
+    }
+  }
+
+  true
+}
+
+// Raises an offer toward its request, for as long as it fits around `busy`, which has cycles for
+// all of the grants so far.
+fn Schedule.use_idle_time(
+  self,
+  edit offer: Offer,
+  busy: [Cycle],
+  request: Request,
+  night_minutes: Size,
+) {
+  proved require @can_make(offer, request, night_minutes) and request.has_no_short_run()
+  proved require suits(busy, @grants, @out_of_time, night_minutes)
+  proved require is_within(busy, time_asked(@grants))
+    or offer.grant.minutes == request.minutes
+    or is_out_of_time(@grants, offer.grant, night_minutes)
+  claim @can_make(offer, request, night_minutes)
+  claim offer == old offer or cycles_ahead(offer.cycles, @grants.size) == busy
+  claim offer.grant.minutes == request.minutes
+    or (is_out_of_time(@grants, offer.grant, night_minutes)
+      and not has_room(busy, request.zone, next_step(offer.grant), request.ready_at, night_minutes))
+
+  while offer.grant.minutes < request.minutes {
+    invariant @can_make(offer, request, night_minutes)
+    invariant offer == old offer or cycles_ahead(offer.cycles, @grants.size) == busy
+    invariant is_within(busy, time_asked(@grants))
+      or offer.grant.minutes == request.minutes
+      or is_out_of_time(@grants, offer.grant, night_minutes)
+
+    grant = one_step_more(offer.grant)
+    proof min_run.no_step_overshoots(
+      request.zone,
+      offer.grant.minutes + 1,
+      request.minutes,
+      request.shortest,
+    )
+    proof timetable.more_minutes_take_longer(grant, grant.minutes, next_step(grant))
+    prove time_asked(@grants + [grant])
+      == time_asked(@grants) + time_for(offer.grant, next_step(offer.grant))
+    cycles = fit_in(busy, @grants, grant, night_minutes) else return
+    proof further_ahead(cycles, @grants.size)
+    offer = Offer { grant, cycles }
+  }
 }
 
 fn one_step_more(grant: Request) -> Request {
   Request { ..grant, minutes: min_run.lengthen(grant.zone, grant.minutes + 1, grant.shortest) }
 }
 
-// Raises the last grant toward its request, for as long as it fits around `busy`, which are cycles
-// for all of the grants ahead of it.
-fn Schedule.use_idle_time(edit self, busy: [Cycle], request: Request, night_minutes: Size) {
-  at = @grants.size - 1
-  while @grants[at].minutes < request.minutes {
-    more = one_step_more(@grants[at])
-    @cycles = fit_in(busy, more, at, night_minutes) else return
-    @grants[at] = more
-    @has_used_idle_time = true
+proof fn those_ahead_are_suited(
+  cycles: [Cycle],
+  grants: [Request],
+  out_of_time: [Size],
+  at: Size,
+  night_minutes: Int,
+) {
+  require suits(cycles, grants, out_of_time, night_minutes) and at <= grants.size
+  require every short in out_of_time { short < at }
+  claim suits(cycles_ahead(cycles, at), grants[..at], out_of_time, night_minutes)
+
+  timetable.those_ahead_are_sound(cycles, grants, at, night_minutes)
+  further_ahead(cycles, at)
+}
+
+proof fn further_ahead(cycles: [Cycle], at: Int) {
+  claim every i in 0..at {
+    cycles_ahead(cycles_ahead(cycles, at), i) == cycles_ahead(cycles, i)
   }
 }

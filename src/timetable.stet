@@ -237,14 +237,74 @@ fn soaking_ahead(zone: Zone, minutes: Size) -> Int {
   (minutes.ceil_div(longest) - 1) * (zone.soak_minutes else 0)
 }
 
-// Returns the `busy` cycles as they are, with those of the request at `at` in the time between
-// them, each as early as it can be. It returns none only if there's no way to fit them all in.
-pub fn fit_in(busy: [Cycle], request: Request, at: Size, night_minutes: Size) -> List<Cycle>? {
+// Returns the `busy` cycles of the requests `ahead` as they are, with one more request's in the
+// time between them, each as early as it can be. It returns none only if there's no way to fit them
+// in.
+pub fn fit_in(
+  busy: [Cycle],
+  ahead: [Request],
+  request: Request,
+  night_minutes: Size,
+) -> List<Cycle>? {
+  proved require is_sound(busy, ahead, night_minutes)
+  spec all = ahead + [request]
+  spec is_compact = is_within(busy, time_asked(ahead))
+  claim if result is none {
+    not has_room(busy, request.zone, request.minutes, request.ready_at, night_minutes)
+  }
+
+  claim if result is some(found) {
+    is_sound(found, all, night_minutes) and cycles_ahead(found, ahead.size) == busy
+  }
+
+  claim if is_compact and time_asked(all) <= night_minutes { result is not none }
+  claim if is_compact and result is some(found) { is_within(found, time_asked(all)) }
+
   zone = request.zone
+  at = ahead.size
   var cycles = List<Cycle>(), passed = 0, left = request.minutes, start = request.ready_at
-  while left > 0 {
+  prove time_asked(all) == time_asked(ahead) + time_for(request, request.minutes)
+  prove time_asked(ahead) >= 0
+  while left > 0 or passed < busy.size {
+    invariant 0 <= passed <= busy.size
+      and 0 <= left <= request.minutes
+      and start >= request.ready_at
+    invariant cycles_ahead(cycles, at) == busy[..passed]
+    invariant is_within(cycles, night_minutes) and is_one_at_a_time(cycles)
+    invariant lets_slopes_soak(cycles, all) and keeps_runs_long(cycles, all)
+    invariant if request.has_no_short_run() { has_no_short_run(zone, left, request.shortest) }
+    invariant every cycle in cycles {
+      cycle.request <= at
+        and cycle.end() <= start
+        and (if cycle.request == at { cycle.end() + (zone.soak_minutes else 0) <= start })
+    }
+
+    invariant every cycle in cycles {
+      every j in passed..busy.size {
+        cycle.end() <= busy[j].start
+          and if cycle.request == busy[j].request
+              and all[cycle.request].zone.soak_minutes is some(soak) {
+                cycle.end() + soak <= busy[j].start
+              }
+      }
+    }
+
+    invariant every i in 0..at { minutes_of(cycles, i) == minutes_of(busy[..passed], i) }
+    invariant minutes_of(cycles, at) + left == request.minutes
+
+    // No run could start earlier than it does, so whatever fitted at first still does.
+    invariant if has_room(busy, zone, request.minutes, request.ready_at, night_minutes) {
+      has_room(busy, zone, left, start, night_minutes)
+    }
+
+    invariant if is_compact {
+      is_within(cycles, time_asked(all))
+        and (left == 0 or max(start, time_asked(ahead)) + time_alone(zone, left) <= time_asked(all))
+    }
+
     minutes = min(left, zone.max_run_minutes else left)
-    if busy.get(passed) is some(next) and next.start < start + minutes {
+    proof one_cycle_fewer(zone, left)
+    if busy.get(passed) is some(next) and (left == 0 or next.start < start + minutes) {
       cycles.push(next)
       passed += 1
       start = max(start, next.end())
@@ -256,6 +316,89 @@ pub fn fit_in(busy: [Cycle], request: Request, at: Size, night_minutes: Size) ->
     }
   }
 
-  cycles.extend(busy[passed..])
+  proof liters_follow_minutes(cycles, all)
   cycles
+}
+
+// Returns the cycles of the requests ahead of the one at `at`.
+pub spec fn cycles_ahead(cycles: [Cycle], at: Int) -> [Cycle] {
+  cycles.filter(cycle => cycle.request < at)
+}
+
+// A timetable keeps every rule without the requests that are last in line.
+pub proof fn those_ahead_are_sound(
+  cycles: [Cycle],
+  requests: [Request],
+  at: Size,
+  night_minutes: Int,
+) {
+  require is_sound(cycles, requests, night_minutes) and at <= requests.size
+  claim is_sound(cycles_ahead(cycles, at), requests[..at], night_minutes)
+
+  prove every i in 0..at {
+    minutes_of(cycles_ahead(cycles, at), i) == minutes_of(cycles, i)
+  }
+
+  liters_follow_minutes(cycles_ahead(cycles, at), requests[..at])
+}
+
+proof fn liters_follow_minutes(cycles: [Cycle], requests: [Request]) {
+  require every i in 0..requests.size { minutes_of(cycles, i) == requests[i].minutes }
+  claim liters_of(cycles, requests) == liters_asked(requests)
+  decreases requests.size
+
+  if requests.size > 0 {
+    liters_follow_minutes(cycles, requests[..requests.size - 1])
+    liters_of_the_last(cycles, requests)
+  }
+}
+
+proof fn liters_of_the_last(cycles: [Cycle], requests: [Request]) {
+  require requests.size > 0
+
+  spec last = requests.size - 1
+  claim liters_of(cycles, requests)
+    == liters_of(cycles, requests[..last])
+      + minutes_of(cycles, last) * requests[last].zone.liters_per_minute
+
+  decreases cycles.size
+
+  if cycles.size > 0 { liters_of_the_last(cycles[..cycles.size - 1], requests) }
+}
+
+// Where there's no room for some minutes, there's none for more.
+pub proof fn fewer_minutes_have_room(
+  busy: [Cycle],
+  zone: Zone,
+  fewer: Int,
+  more: Int,
+  from: Int,
+  night_minutes: Int,
+) {
+  require fewer <= more
+  claim if has_room(busy, zone, more, from, night_minutes) {
+    has_room(busy, zone, fewer, from, night_minutes)
+  }
+
+  decreases fewer
+
+  if zone.max_run_minutes is some(longest) and longest < fewer {
+    prove every next: Int {
+      if has_room(busy, zone, more - longest, next, night_minutes) {
+        has_room(busy, zone, fewer - longest, next, night_minutes)
+      }
+    } by {
+      fewer_minutes_have_room(busy, zone, fewer - longest, more - longest, next, night_minutes)
+    }
+  }
+}
+
+pub proof fn an_empty_request_is_sound(
+  cycles: [Cycle],
+  requests: [Request],
+  empty: Request,
+  night_minutes: Int,
+) {
+  require is_sound(cycles, requests, night_minutes) and empty.minutes == 0
+  claim is_sound(cycles, requests + [empty], night_minutes)
 }

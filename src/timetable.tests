@@ -25,7 +25,12 @@ test "other zones run while a slope soaks" {
 fn fitted(zone: Zone, minutes: Size, ready_at: Size) -> Text {
   busy =
     [(10, 10), (24, 26), (70, 10)].map(each => Cycle { request: 0, start: each.0, minutes: each.1 })
-  cycles = fit_in(busy, Request { zone, minutes, ready_at }, 1, 90) else return "no room"
+  cycles = fit_in(
+    busy,
+    [Request { zone: lawn("B"), minutes: 46 }],
+    Request { zone, minutes, ready_at },
+    90,
+  ) else return "no room"
   expect cycles.filter(cycle => cycle.request == 0) == busy
   cycles.filter(cycle => cycle.request == 1).map(cycle => "{cycle.start}-{cycle.end()}").join(", ")
 }
