@@ -749,3 +749,56 @@ test "slopes take the time that those ahead of them leave, as early as they can"
     expect run_command("park --date 2026-07-06") == turn_plan("three-slopes")
   })
 }
+
+fn set_hours(weekly: Int, from: Str, until: Str) {
+  set_park(weekly, `"plan_ahead": false`, from)
+  write_file("park/park.json", contents("park.json").replace(`06:00"}`, until + `"}`))
+}
+
+const plain_lawn = "Lawn,25,30,60,100,,,,,2026-07-06,14"
+
+// Monday's hours last until 23:00 on Tuesday, and the scene begins that morning.
+fn after_daytime_monday(scene: fn()) {
+  weather = [dry_monday, "2026-07-07,forecast,0,4", "2026-07-08,forecast,0,4"]
+  on_july(6, [plain_lawn], weather, () => {
+    set_hours(2400, "05:00", "23:00")
+    expect run_command("park --date 2026-07-06") == valve_plan("daytime-monday")
+    main_host().move_clock(24h)
+    scene()
+  })
+}
+
+test "a night opens once the one before it has closed, and its run reports only itself"
+    with scenarios {
+  after_daytime_monday(() => {
+    set_hours(2400, "22:00", "06:00")
+    expect run_command("park --date 2026-07-07") == valve_plan("opens-after-monday")
+
+    main_host().move_clock(24h)
+    set_runs(["2026-07-07 23:00,Lawn,10"])
+    expect run_command("park").stdout.contains("\nUsed       600\nHeld     1,800\nTonight      0\n")
+  })
+}
+
+test "if the night before leaves no time, zones are out of time" with scenarios {
+  until = each("22:00", "23:00")
+  after_daytime_monday(() => {
+    set_hours(2400, "18:00", until)
+    printed = run_command("park").stdout
+    expect printed.contains("  0 of 38 min, out of time\n\nNo watering tonight.\n")
+  })
+}
+
+test "a night with no runs delays the next one too, by its last saved plan" with scenarios {
+  (replanned, opening) = each(("", "23:00"), (" --dry-run", "22:30"))
+  on_july(6, [plain_lawn], [dry_monday, "2026-07-07,forecast,0,4"], () => {
+    set_hours(0, "05:00", "22:30")
+    expect run_command("park").exit_code == 0
+    set_hours(0, "05:00", "23:00")
+    expect run_command("park{replanned}").stdout.contains("No watering tonight.")
+
+    main_host().move_clock(24h)
+    set_hours(2400, "22:00", "06:00")
+    expect run_command("park").stdout.contains("Tonight, between Tue {opening} and Wed 06:00\n")
+  })
+}
