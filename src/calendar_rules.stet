@@ -33,6 +33,11 @@ pub spec fn Hours.permit(self, moment: Moment, date: Date, time_zone: TimeZone) 
   0 <= shown_micros(moment, time_zone) - @opening_micros(date) < @length() * minute_micros
 }
 
+// By the local clock, the night of this date is over.
+pub spec fn Hours.have_closed(self, moment: Moment, date: Date, time_zone: TimeZone) -> Bool {
+  shown_micros(moment, time_zone) >= @opening_micros(date) + @length() * minute_micros
+}
+
 spec fn Hours.opening_micros(self, date: Date) -> Int {
   from = minute_of_day(@from)
   day = time.epoch_day(date) + if from < min(minute_of_day(@until), 720) { 1 } else { 0 }

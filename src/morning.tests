@@ -634,6 +634,54 @@ fn one_minute(start: Moment, day: Int, logged_on: Int) -> Watering {
   Watering { day, logged_on, start, zone: "A", minutes: 1, liters: 1 }
 }
 
+type HalfHour = Int where 0 <= it < 48
+type HalfHours = Int where 1 <= it < 48
+
+fn half_hour(count: Int) -> Text {
+  "{(count % 48 / 2).zero_pad(2)}:{if count % 2 == 0 { "00" } else { "30" }}"
+}
+
+// One day of a park whose hours may be any at all.
+data Term { from: HalfHour, length: HalfHours, report_lag: Lag, is_skipped: Bool }
+
+test "whatever the hours change to, a run that's logged as printed counts for its own night" (
+  terms: [Term; 7],
+) {
+  // These weeks begin on a Wednesday, and the clocks change in two of them.
+  (month, day_of_month) = each((7, 8), (3, 4), (10, 28))
+  first = Date.of(2026, month, day_of_month) else panic("that's not a date")
+  var watered = List<Watering>(), before: Memory? = none
+  for day, term in terms {
+    if term.is_skipped { continue }
+    today = days_after(first, day)
+    now = new_york().start_of_day(today) + 8h
+    logged = watered.filter(run => run.logged_on <= day and run.start < now)
+
+    // This slope is never full or empty, and runs for a minute in each half hour of the night.
+    files = Files {
+      park: with_hours(one_lawn(), half_hour(term.from), half_hour(term.from + term.length)).park,
+      zones: zones_header + "A,1000,60,1,100,1,29,,,{first},100",
+      weather: weather_header + first.through(today).map(date => "{date},forecast,0,0\n").join(""),
+      runs: runs_header + logged.map(run => "{run.start},A,1\n").join(""),
+    }
+
+    made = plan(files, When { today, now, time_zone: new_york() }, before)
+    for run in logged {
+      expect made.memory.counted.get(runs.RunId { zone: "A", start: run.start })
+        == days_after(first, run.day)
+    }
+
+    expect made.standings[0].mm.units == 100 * (100 + logged.size)
+    expect made.allowance.used + made.allowance.held
+      == watered.count(run => (run.day < 5) == (day < 5))
+    for cycle in made.schedule.cycles {
+      watered.push(one_minute(made.night.opens + 1m * cycle.start, day, day + 1 + term.report_lag))
+    }
+
+    before = made.memory
+  }
+}
+
 // Monday's plan has 24 minutes at 22:00. Says if another can be saved that many minutes later.
 fn can_plan_again(minutes: Int, runs: Str, rain: Int) -> Bool {
   first = plan(one_lawn(), morning_of(6))
