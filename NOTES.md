@@ -20,6 +20,7 @@ None.
 14. No run in tonight's schedule is shorter than `min_run_minutes`, or than its slope's limit if that's lower. Lengthening a run never breaks another of these rules.
 15. Without `min_run_minutes`, or with 1, no run is lengthened or left out for being short.
 16. No zone is out of time while idle time, or the time of zones behind it, would give it more. The runs of the zones ahead of it count where they're printed.
+17. A scheduled run that's logged as printed counts for its own night, however the hours change.
 
 ## Other rules
 - The allowance is in liters, for the whole park. A night is paid for by the week of its evening. If `week_starts` is changed, all of the new week's runs and unreported nights count.
@@ -38,6 +39,7 @@ None.
 - Slopes start early, and flat zones run in one go each, during the pauses. A pause may be longer than the slope needs. A plan doesn't wait for an earlier run that isn't logged yet, or that's from before both the week and every zone's soil check.
 - A zone that the timetable can't be rearranged to hold in full goes in the time that's idle, if that gives it more. Its runs start as early as they can, and so do those of every zone behind it. Runs aren't moved for a zone if that would open up time that one ahead of it went without.
 - Hours that begin before noon and end the same day, such as 02:00 to 06:00, are on the morning after the plan's date.
+- If the night before has no saved hours, a night opens by its own. One that an older version planned to open before the last had closed stays as it was printed, and a run that starts in the overlap counts for the night before.
 - If a change of the clocks skips or repeats either end of the hours, the night is the shorter one. It also ends at any change that takes the clock out of the hours. If the clocks change during it, or show either of its ends twice, times are printed with the zone's abbreviation.
 - A run counts under the previous night if it starts before that night's hours close, and otherwise under its own date. The closing is the one that the night was last planned with, or if it had no plan, the next night's, or else the present one. Once it's counted, a run keeps its night.
 - A logged start in a repeated hour means the first one, unless it has an offset, as in `2026-11-01 01:10-05:00`. One in a skipped hour is read as if the clocks hadn't changed yet. An offset is refused unless it's `Z`, `+00:00` or the park's own at that moment.

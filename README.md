@@ -26,6 +26,8 @@ Copy [example/](example) to start. Depths are in millimeters, with up to two dec
 
 **park.json** has `weekly_liters` and the permitted `hours`. It may also set `week_starts` (by default `"monday"`) and `replay_days` (14), which is how long a day can still be corrected. `closed_nights` and `plan_ahead` are [described below](#closed-nights-and-planning-ahead), and so is [`min_run_minutes`](#the-shortest-run).
 
+When you change the hours, **a night opens no earlier than the night before it closes** by its last saved plan, whether or not that had runs. If Monday was planned with 05:00 to 23:00, which is on Tuesday, then Tuesday's 22:00 to 06:00 opens at 23:00, and [the schedule's heading says so](test/valves/opens-after-monday.out). If that leaves no time, zones that want water are `out of time`.
+
 **zones.csv** has a row for each zone.
 
 | Column | Meaning |

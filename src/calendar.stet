@@ -47,16 +47,20 @@ pub fn Hours.night_of(self, start: LocalTime) -> Date? {
 // One night's permitted time. Its minutes are real ones, even if the clocks change.
 pub data Night { opens: Moment, minutes: Size }
 
-// If a change of the clocks skips or repeats either end, this takes the shorter night.
-pub fn Hours.night(self, date: Date, time_zone: TimeZone) -> Night {
+// If a change of the clocks skips or repeats either end, this takes the shorter night. It opens no
+// earlier than `last_night`'s hours close, since until then a run would count under that night.
+pub fn Hours.night(self, date: Date, time_zone: TimeZone, last_night: Hours? = none) -> Night {
   claim every moment: Moment {
-    if result.includes(moment) { @permit(moment, date, time_zone) }
+    if result.includes(moment) {
+      @permit(moment, date, time_zone)
+        and (if last_night is some(earlier) { earlier.have_closed_by(moment, date, time_zone) })
+    }
   }
 
-  claim @are_used_in_full(result, date, time_zone)
+  claim @are_used_in_full(result, date, time_zone, last_night)
 
   tomorrow = days_after(date, 1)
-  opening = LocalTime { date: if @opens_next_day() { tomorrow } else { date }, time: @from }
+  opening = @opening(date, last_night)
   closing = LocalTime { date: if @closes_next_day() { tomorrow } else { date }, time: @until }
   opens = match time_zone.to_moment(opening) {
     :unique(moment) | :ambiguous(_, moment) | :skipped(_, moment) => moment
@@ -66,21 +70,36 @@ pub fn Hours.night(self, date: Date, time_zone: TimeZone) -> Night {
     :unique(moment) | :ambiguous(moment, _) | :skipped(moment, _) => moment
   }
 
-  prove opening.date.at(opening.time).micros() == @opening_micros(date)
   prove closing.date.at(closing.time).micros() == @opening_micros(date) + @length() * minute_micros
+  spec minutes = @length() - @delay(last_night)
   prove every start: Moment {
-    if 0 < date.year < 9998 and @run_steadily_from(start, date, time_zone) {
+    if 0 < date.year < 9998
+        and minutes > 0
+        and @run_steadily_from(start, date, time_zone, last_night) {
       opens == start
-        and closes == start + 1m * @length()
+        and closes == start + 1m * minutes
         and reaches_steadily(start, opening, closing, time_zone)
     }
   } by {
     prove 0 < tomorrow.year < 9999
-    prove time_zone.shows(start + 1m * @length(), closing)
+    prove time_zone.shows(start + 1m * minutes, closing)
   }
 
   ends = min(closes, first_outside(opens, opening, closing, time_zone))
   Night { opens, minutes: if ends > opens { (ends - opens).seconds() / 60 } else { 0 } }
+}
+
+fn Hours.opening(self, date: Date, last_night: Hours?) -> LocalTime {
+  claim result.date.at(result.time).micros()
+    == @opening_micros(date) + @delay(last_night) * minute_micros
+  claim result.date == date or result.date == days_after(date, 1)
+
+  if @opens_next_day() { return LocalTime { date: days_after(date, 1), time: @from } }
+  if last_night is some(earlier) and earlier.closes_next_day() and earlier.until > @from {
+    return LocalTime { date, time: earlier.until }
+  }
+
+  LocalTime { date, time: @from }
 }
 
 // Follows the clocks from `start`, through each of their changes, until they reach `closing` or

@@ -17,6 +17,21 @@ test night_in_new_york {
   "2026-03-07", "02:10", "02:50" => "08 03:10 EDT for 0"
 }
 
+// The hours are 00:30 to 00:15 of the next day, and the night before closed at `until`.
+fn night_after(date: Str, until: Str) -> Text {
+  today = Date.parse(date) else panic("that's not a date")
+  night = hours("00:30", "00:15").night(today, new_york(), hours("22:00", until))
+  "{new_york().format("%d %H:%M %Z", night.opens)} for {night.minutes}"
+}
+
+test night_after {
+  "2026-07-06", "23:00" => "06 00:30 EDT for 1425"
+  "2026-07-06", "00:30" => "06 00:30 EDT for 1425"
+  "2026-07-06", "06:00" => "06 06:00 EDT for 1095"
+  "2026-11-01", "01:30" => "01 01:30 EST for 1365"
+  "2026-03-08", "02:30" => "08 03:30 EDT for 1245"
+}
+
 test "every minute of a night is permitted by the clock, and counts under that night" {
   times = ["00:00", "01:00", "01:30", "02:00", "02:30", "03:00", "11:59", "12:00", "22:00"]
   time_zone = new_york()

@@ -73,7 +73,8 @@ fn decide(given: Inputs) -> Plan {
 
   Inputs { when, settings, all_zones, known, log, before } = given
   When { today, time_zone, .. } = when
-  night = settings.hours.night(today, time_zone)
+  last_night = before.planned_hours.get(days_after(today, -1))
+  night = settings.hours.night(today, time_zone, last_night)
   coming = ahead.look(settings, known, today)
   standings = all_zones.map(zone => standing(zone, before, today, known, log, night.opens, coming))
   reports = log.filter(run => not before.has_changed_zone(run, log))

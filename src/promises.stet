@@ -204,17 +204,19 @@ pub spec fn is_settled_right(
 pub spec fn keeps_to_the_clock(plan: Plan, given: Inputs) -> Bool {
   When { today, time_zone, .. } = given.when
   hours = given.settings.hours
-  eve = calendar.days_after(today, -1)
-  last_night = given.before.planned_hours.get(eve)
-  hours.are_used_in_full(plan.night, today, time_zone) and every cycle in plan.schedule.cycles {
-    every moment: Moment {
-      elapsed = moment.micros() - plan.night.opens.micros()
-      if cycle.start * minute_micros <= elapsed < (cycle.start + cycle.minutes) * minute_micros {
-        hours.permit(moment, today, time_zone)
-          and (if last_night is some(planned) { planned.have_closed(moment, eve, time_zone) })
+  last_night = given.before.planned_hours.get(calendar.days_after(today, -1))
+  hours.are_used_in_full(plan.night, today, time_zone, last_night)
+    and every cycle in plan.schedule.cycles {
+      every moment: Moment {
+        elapsed = moment.micros() - plan.night.opens.micros()
+        if cycle.start * minute_micros <= elapsed < (cycle.start + cycle.minutes) * minute_micros {
+          hours.permit(moment, today, time_zone)
+            and (if last_night is some(planned) {
+              planned.have_closed_by(moment, today, time_zone)
+            })
+        }
       }
     }
-  }
 }
 
 // No slope is scheduled until its pause after every logged run is over, and no zone is asked to
