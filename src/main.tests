@@ -802,3 +802,21 @@ test "a night with no runs delays the next one too, by its last saved plan" with
     expect run_command("park").stdout.contains("Tonight, between Tue {opening} and Wed 06:00\n")
   })
 }
+
+test "checks that find two zones empty don't stop them from taking turns" with scenarios {
+  zones = ["A,25,30,60,100,,,,,2026-07-06,0", "B,25,30,60,100,,,,,2026-07-06,0"]
+  on_july(6, zones, [], () => {
+    for date in july(6).through(july(27)) { add_row("weather.csv", "{date},forecast,0,4") }
+    set_hours(3000, "22:00", "06:00")
+    expect run_command("park --date 2026-07-06") == turn_plan("first-empty-zone")
+
+    for (day, last, next) in [(13, "A", "B"), (20, "B", "A"), (27, "A", "B")] {
+      main_host().move_clock(24h * 7)
+      add_row("runs.csv", "{july(day - 7)} 22:00,{last},50")
+      write_file("park/zones.csv", contents("zones.csv").replace("{july(day - 7)}", "{july(day)}"))
+      made = run_command("park --date {july(day)}")
+      expect made.stdout.contains("\n22:00  22:50  {next} ")
+      if day == 13 { expect made == turn_plan("second-empty-zone") }
+    }
+  })
+}
