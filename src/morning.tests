@@ -283,6 +283,63 @@ test "in a drought, empty zones take turns, however long the turns are" {
 
 type Lag = Int where 0 <= it <= 3
 
+type Found = Int where 0 <= it <= 20
+type Shower = Int where 0 <= it <= 12
+
+// One day of a dry month, whose rain and watering are reported some mornings late. A check is
+// entered that morning, and may be dated a little earlier, even in place of the last one.
+data Visit { rain: Shower?, minutes: Amount?, delay: Delay, check: (Found, Lag)?, is_skipped: Bool }
+
+// Returns the moisture and the missed drying on the morning after `today`, in half millimeters.
+fn dried_out(visits: [Visit], checks: [Found?], today: Int) -> (Int, Int) {
+  var halves = 0, missed = 0
+  for day, visit in visits[..today + 1] {
+    if checks[day] is some(found) { halves = 2 * found }
+    if halves >= 20 { missed = 0 }
+
+    is_known = day + visit.delay <= today
+    evening = halves - 12 + if is_known { 2 * (visit.rain else 0) } else { 0 }
+    missed += max(-evening, 0)
+    halves = min(max(evening, 0) + if is_known { visit.minutes else 0 } else { 0 }, 40)
+    if halves >= 20 { missed = 0 }
+  }
+
+  (halves, missed)
+}
+
+test "whenever the soil is checked, the drying missed since it was half full is kept" (
+  visits: [Visit; 24],
+) {
+  var checks = List<Found?>.filled(24, none), last_check = "2026-07-06,0", before: Memory? = none
+  for today, current in visits {
+    if current.is_skipped and today > 0 { continue }
+    if today > 0 and current.check is some((found, age)) {
+      day = max(today - age, 0)
+      for later in day..24 { checks[later] = none }
+      checks[day] = found
+      last_check = "{july(6 + day)},{found}"
+    }
+
+    // The rows of settled days are deleted.
+    var files = Files { ..one_lawn(), weather: weather_header }
+    files.zones = zones_header + "A,20,30,10,300,,,,,{last_check}"
+    for day, visit in visits[..today + 1] {
+      date = july(6 + day)
+      if before is some(last) and date < last.open_from { continue }
+      files.weather.add("{date},forecast,0,2\n")
+      if day + visit.delay > today { continue }
+      if visit.rain is some(rain) { files.weather.add("{date},measured,{rain},\n") }
+      if visit.minutes is some(minutes) { files.runs.add("{date} 22:00,A,{minutes}\n") }
+    }
+
+    made = plan(files, morning_of(6 + today), before)
+    (halves, missed) = dried_out(visits, checks, today)
+    outlook = made.standings[0].outlook
+    expect (outlook.mm.units, outlook.unmet.units) == (50 * halves, 50 * missed)
+    before = memory.parse(made.memory.encode())
+  }
+}
+
 // Watering before the hours open. It's logged some mornings later, and after some more its minutes
 // are corrected, or its row is deleted.
 data ValveTest { minutes: Amount, log_lag: Lag, corrected: Amount?, correction_lag: Lag }
