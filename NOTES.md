@@ -21,6 +21,7 @@ None.
 15. Without `min_run_minutes`, or with 1, no run is lengthened or left out for being short.
 16. No zone is out of time while idle time, or the time of zones behind it, would give it more. The runs of the zones ahead of it count where they're printed.
 17. A scheduled run that's logged as printed counts for its own night, however the hours change.
+18. A soil check below half of capacity never loses the drying that a zone has missed.
 
 ## Other rules
 - The allowance is in liters, for the whole park. A night is paid for by the week of its evening. If `week_starts` is changed, all of the new week's runs and unreported nights count.
@@ -29,7 +30,8 @@ None.
 - It asks for the whole minutes that would refill it. With `plan_ahead`, an established zone leaves room for what tomorrow's rain exceeds its drying by. It only says `waits for rain` if it would otherwise have asked for a minute.
 - The zone that will be furthest below its mark tomorrow morning goes first, and may get only part.
 - If the allowance, the reserve or the hours leave too little for a run to last `min_run_minutes`, that run is left out, and its zone's other runs keep their lengths. The reason that's printed goes by what that whole run would take. Zones behind it may use what it leaves.
-- A tie goes to the zone whose empty soil has missed the most drying since it was last half full, and then to the one listed first.
+- A tie goes to the zone whose empty soil has missed the most drying since it was last half full, and then to the one listed first. A check at half or more clears that. A zone that the last saved plan didn't list starts with none.
+- The drying missed by the morning of a check goes by the earlier checks in saved plans, and follows late readings until their days are settled. A check takes the place of any from the same day or a later one. Before it, a day that never had weather counts as having no rain or drying. Older memory has no record of a check that wasn't settled, so one that's replaced before this version has saved a plan leaves no missed drying.
 - With `plan_ahead`, each young zone reserves its drying from tomorrow through the week's last open night on which it's young and not off, rounded up to whole minutes. Closed and off days before that night count. What a young zone gets tonight doesn't shrink the reserve that the established zones behind it have to leave.
 - The reserve isn't rounded up to `min_run_minutes`, so by itself it may be too small for a young zone's run.
 - Apart from that reserve, the allowance isn't rationed over the week. None carries over. If the crew has run more than it, "Left" is negative.

@@ -39,7 +39,7 @@ When you change the hours, **a night opens no earlier than the night before it c
 | `max_run_minutes`, `soak_minutes` | For a slope, its longest run and the pause after it. Otherwise blank |
 | `young_until` | The last day that it's favored as a young planting, or blank |
 | `off_until` | The last day that it mustn't be scheduled, or blank |
-| `checked_on`, `checked_mm` | The water in its soil on that morning. Enter a new check to reset the estimate |
+| `checked_on`, `checked_mm` | The water in its soil on that morning. Enter a new check to reset the estimate. One below half of capacity doesn't cost the zone its turn in a drought |
 
 A zone that was scheduled earlier in the week has to stay listed, under the same name, until the week is over. To stop watering it sooner, set `off_until`. When you do rename or remove it, do the same to its recent rows in runs.csv.
 

@@ -11,7 +11,7 @@ import ./zones { Zone }
 // A zone's moisture on one morning.
 pub data Level { date: Date, moisture: Moisture }
 
-fn flows(zone: Zone, day: Day, runs: [Run]) -> Flows {
+pub fn flows(zone: Zone, day: Day, runs: [Run]) -> Flows {
   // The credit is for this zone's logged minutes on this night, rounded down to 0.01 mm.
   claim result.watering.units
     == zone.mm_per_hour.units

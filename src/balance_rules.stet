@@ -22,6 +22,24 @@ spec fn watering_on(zone: Zone, night: Date, log: [Run]) -> Int {
   zone.mm_per_hour.units * own.sum(run => run.minutes) / 60
 }
 
+// The drying that a zone has missed is no debt against its moisture.
+pub proof fn missed_drying_is_ignored(
+  zone: Zone,
+  one: Level,
+  other: Level,
+  day: Int,
+  weather: Weather,
+  log: [Run],
+) {
+  require one.date == other.date and one.moisture.mm == other.moisture.mm
+  claim moisture_on(zone, one, day, weather, log) == moisture_on(zone, other, day, weather, log)
+  decreases day - epoch_day(one.date)
+
+  if day > epoch_day(one.date) {
+    missed_drying_is_ignored(zone, one, other, day - 1, weather, log)
+  }
+}
+
 // An earlier morning settled some days by the readings that it had. If only later days' readings
 // have changed since, going on from there is the same as having had them all from the start.
 pub proof fn late_readings_count_as_on_time(

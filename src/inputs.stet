@@ -24,6 +24,7 @@ pub type Inputs {
   pub readonly all_zones: List<Zone>,
   pub readonly known: Weather,
   pub readonly log: List<Run>,
+  pub readonly earlier_log: List<Run>,  // Unsettled runs that only count toward missed drying.
   pub readonly before: Memory,
 }
   claim @all_zones.all_distinct(zone => zone.name)
@@ -70,7 +71,8 @@ pub fn parse(files: Files, when: When, remembered: Memory?, forget_runs: Bool) -
   context = log_context(settings, all_zones, before, when)
   log = runs.parse(files.runs, all_zones, context)
   if not forget_runs { runs.refuse_missing(log, context, before.open_from) }
-  Inputs { when, settings, all_zones, known, log, before }
+  earlier_log = runs.parse_earlier(files.runs, context, before.open_from)
+  Inputs { when, settings, all_zones, known, log, earlier_log, before }
 }
 
 fn log_context(settings: Park, all_zones: [Zone], before: Memory, when: When) -> runs.Context {

@@ -127,9 +127,14 @@ test "a damaged memory is reported and left alone" with scenarios {
 }
 
 test "an impossible amount in the memory is reported as damage" with scenarios {
+  kept = each(
+    `"settled": {"East bank": MOISTURE}`,
+    `"histories": {"East bank": {"from": "2026-07-01", "moisture": MOISTURE}}`,
+  )
   with_park(() => {
-    saved = `{"planned_on": "2026-07-07", "open_from": "2026-07-07", "settled": `
-      + `{"East bank": {"mm": 0, "unmet": 92233720368547758.07}}}`
+    saved = `{"planned_on": "2026-07-07", "open_from": "2026-07-07", `
+      + kept.replace("MOISTURE", `{"mm": 0, "unmet": 92233720368547758.07}`)
+      + "}"
     write_file("park/soil.json", saved)
     refused = run_command("park")
     expect refused.exit_code == 1 and refused.stderr.contains("soil.json: it's damaged")

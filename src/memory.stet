@@ -4,6 +4,7 @@ import time { Date }
 import ./allowance { Booking, PlannedFlows, PriorRun }
 import ./balance { Level }
 import ./calendar { Hours }
+import ./checks { History, Records }
 import ./runs { Minutes, Run, RunId }
 import ./sheet { Problem }
 import ./soil { Mm, Moisture }
@@ -18,12 +19,14 @@ pub data Memory {
   planned_on: Date,
   open_from: Date,  // Each morning replays from this day. The ones before it are settled.
   settled: Map<Text, Moisture> = Map(),  // Each zone's moisture on the morning of `open_from`.
+  histories: Map<Text, History> = Map(),  // For each zone whose soil check isn't settled.
   counted: Map<RunId, Date> = Map(),  // The night of each recent run.
   planned_hours: Map<Date, Hours> = Map(),  // The hours of each recent night's last plan.
   planned_flows: PlannedFlows = Map(),  // The last seven nights' flows.
   prior_rows: PriorRows = Map(),  // The rows that each of those nights had at its last plan.
   bookings: List<Booking> = [],  // The last seven nights' schedules.
-  weather_used: List<weather.Day> = [],  // Kept only to show the crew what has been revised.
+  weather_used: List<weather.Day> = [],  // To show the crew what has been revised.
+  weather_deleted: List<weather.Day> = [],  // Days that left weather.csv before they were settled.
 } where open_from <= planned_on
 
 Memory is Json { is_saved = true }
@@ -55,7 +58,9 @@ fn Memory.recover_prior_runs(edit self) {
 const most_unmet: Mm = 1_000_000_000_000
 
 pub fn Memory.refuse_impossible(self) {
-  for name, moisture in @settled {
+  all_kept = @settled.map((name, kept) => (name, kept))
+    + @histories.map((name, kept) => (name, kept.moisture))
+  for (name, moisture) in all_kept {
     if moisture.unmet > most_unmet {
       fail Problem { file, message: "it's damaged: the unmet drying of {name} is too large" }
     }
@@ -86,6 +91,33 @@ pub fn Memory.opening(self, zone: Zone) -> Level {
   }
 
   Level { date: zone.checked_on, moisture: Moisture { mm: zone.checked_mm } }
+}
+
+// Returns the opening, with the drying that the zone had missed by then.
+pub fn Memory.start(self, zone: Zone, records: Records) -> Level {
+  claim result.date == @opening(zone).date and result.moisture.mm == @opening(zone).moisture.mm
+
+  if zone.checked_on < @open_from and @settled.has(zone.name) { return @opening(zone) }
+  unchecked = @history(zone, records).estimate(zone, zone.checked_on, records)
+  Level { date: zone.checked_on, moisture: unchecked.checked(zone.checked_mm, zone.capacity_mm) }
+}
+
+fn Memory.history(self, zone: Zone, records: Records) -> History {
+  if @histories.get(zone.name) is some(kept) { return kept.with_check(zone, records) }
+  moisture = @settled.get(zone.name) else return checks.first(zone)
+  History { from: @open_from, moisture }.with_check(zone, records)
+}
+
+pub fn Memory.histories_after(
+  self,
+  zones: [Zone],
+  open_from: Date,
+  records: Records,
+) -> Map<Text, History> {
+  Map.of(
+    zones.filter(zone => zone.checked_on >= open_from),
+    zone => (zone.name, @history(zone, records).since(zone, open_from, records)),
+  )
 }
 
 // Returns the hours to remember next. The last settled night's say where the first open one begins.

@@ -1,9 +1,10 @@
 // One morning's work, from the text of the park's files to tonight's plan.
-import time { Date }
+import time { Date, epoch_day }
 import ./ahead { Ahead }
 import ./allowance { Allowance }
 import ./balance { Level }
 import ./calendar { Night, days_after }
+import ./checks { Records }
 import ./inputs { Files, Inputs, When }
 import ./memory { Memory }
 import ./needs { Outlook, Request }
@@ -71,12 +72,15 @@ fn decide(given: Inputs) -> Plan {
   claim if succeeds { promises.keeps_to_the_clock(result, given) }
   claim if succeeds { promises.lets_logged_water_soak(result, given) }
 
-  Inputs { when, settings, all_zones, known, log, before } = given
+  Inputs { when, settings, all_zones, known, log, earlier_log, before } = given
   When { today, time_zone, .. } = when
   last_night = before.planned_hours.get(days_after(today, -1))
   night = settings.hours.night(today, time_zone, last_night)
   coming = ahead.look(settings, known, today)
-  standings = all_zones.map(zone => standing(zone, before, today, known, log, night.opens, coming))
+  deleted = known.deleted(before.weather_deleted + before.weather_used)
+  records = Records { weather: known.reverted(deleted), log: earlier_log + log }
+  standings =
+    all_zones.map(zone => standing(zone, before, records, today, known, log, night.opens, coming))
   reports = log.filter(run => not before.has_changed_zone(run, log))
   week = allowance.this_week(
     settings, all_zones, log, reports, before.bookings, before.planned_flows, today, time_zone,
@@ -105,13 +109,15 @@ fn decide(given: Inputs) -> Plan {
   after = Memory {
     planned_on: today,
     open_from,
-    settled: settle(all_zones, before, open_from, known, log),
+    settled: settle(all_zones, before, records, open_from, known, log),
+    histories: before.histories_after(all_zones, open_from, records),
     counted: before.counted_after(log, open_from),
     planned_hours: before.hours_after(today, settings.hours, open_from),
     planned_flows: before.flows_after(today, all_zones),
     prior_rows: before.prior_rows_after(today, log),
     bookings: allowance.worth_keeping(before.bookings, today) + booked,
     weather_used: known.days(open_from, today),
+    weather_deleted: deleted.filter(day => day.date >= open_from),
   }
 
   Plan {
@@ -138,6 +144,7 @@ spec fn never_overspends(tonight: Schedule, week: Allowance) -> Bool {
 fn standing(
   zone: Zone,
   before: Memory,
+  records: Records,
   today: Date,
   known: Weather,
   log: [Run],
@@ -154,7 +161,15 @@ fn standing(
     runs.is_first_soaked(log, zone, opens, result.outlook.ready_at)
   }
 
-  opening = before.opening(zone)
+  opening = before.start(zone, records)
+  proof balance.missed_drying_is_ignored(
+    zone,
+    opening,
+    before.opening(zone),
+    epoch_day(today),
+    known,
+    log,
+  )
   level = balance.carry(zone, opening, today, known, log)
   unrevised = balance.carry(zone, opening, today, known.reverted(before.weather_used), log)
   tomorrow = balance.carry(zone, level, days_after(today, 1), known, log).moisture
@@ -177,6 +192,7 @@ fn standing(
 fn settle(
   all_zones: [Zone],
   before: Memory,
+  records: Records,
   date: Date,
   known: Weather,
   log: [Run],
@@ -190,7 +206,15 @@ fn settle(
   for at, zone in all_zones {
     invariant promises.is_settled_right(settled, all_zones[..at], before, date, known, log)
 
-    opening = before.opening(zone)
+    opening = before.start(zone, records)
+    proof balance.missed_drying_is_ignored(
+      zone,
+      opening,
+      before.opening(zone),
+      epoch_day(date),
+      known,
+      log,
+    )
     if opening.date <= date {
       settled[zone.name] = balance.carry(zone, opening, date, known, log).moisture
     }

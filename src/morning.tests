@@ -340,6 +340,62 @@ test "whenever the soil is checked, the drying missed since it was half full is 
   }
 }
 
+// The lawn is empty from the 6th, so it misses 2 mm each day.
+fn checked(check: Str, runs: Str = "") -> Files {
+  Files { ..one_lawn(runs), zones: zones_header + "A,20,30,10,100,,,,,2026-07-{check}" }
+}
+
+// Plans each morning in turn. Returns the drying missed by the morning after the last.
+fn missed_after(mornings: [(Int, Files)]) -> Mm {
+  var before: Memory? = none, missed: Mm = 0
+  for (day, files) in mornings {
+    made = plan(files, morning_of(day), before)
+    missed = made.standings[0].outlook.unmet
+    before = memory.parse(made.memory.encode())
+  }
+
+  missed
+}
+
+test "a check at half or more clears the missed drying, until it's corrected" {
+  first = (6, checked("06,0"))
+  expect missed_after([first, (10, checked("10,9.99"))]) == 8
+  expect missed_after([first, (10, checked("10,10"))]) == 0
+  expect missed_after([first, (10, checked("10,10")), (10, checked("10,0"))]) == 10
+  expect missed_after([
+    first,
+    (10, checked("10,10")),
+    (17, checked("10,10")),
+    (17, checked("10,0")),
+  ]) == 24
+}
+
+test "a zone that no saved plan has listed starts with no missed drying" {
+  expect missed_after([(10, checked("10,0"))]) == 2
+  expect missed_after([(6, lawns("B")), (13, checked("13,0"))]) == 2
+}
+
+test "undoing a check back to a settled one keeps the missed drying, once" {
+  mornings = [(6, "06,0"), (9, "09,0"), (20, "09,0"), (21, "21,0"), (22, "09,0")]
+  expect missed_after(mornings.map(((day, check)) => (day, checked(check)))) == 34
+}
+
+test "days before a check needn't have weather, and those that had it still count" {
+  var files = checked("13,0")
+  files.weather = weather_header + "2026-07-13,forecast,0,2\n2026-07-14,forecast,0,2\n"
+  expect missed_after([(8, checked("06,0")), (13, files), (13, files), (14, files)]) == 10
+}
+
+test "rows from before a check and the week aren't refused, or counted twice" {
+  rows = "2026-07-11 22:00,A,12\n2026-07-11 22:00,A,12\n2026-07-11 23:00,Gone,40"
+  expect missed_after([(6, checked("06,0")), (13, checked("13,0", rows))]) == 14
+}
+
+test "a new check keeps the missed drying that older memory had settled" {
+  saved = `{"planned_on":"2026-07-13","open_from":"2026-07-06","settled":{"A":{"mm":0,"unmet":30}}}`
+  expect plan(checked("13,0"), morning_of(13), memory.parse(saved)).standings[0].outlook.unmet == 46
+}
+
 // Watering before the hours open. It's logged some mornings later, and after some more its minutes
 // are corrected, or its row is deleted.
 data ValveTest { minutes: Amount, log_lag: Lag, corrected: Amount?, correction_lag: Lag }

@@ -158,7 +158,7 @@ pub spec fn forgets_nothing_that_may_have_run(plan: Plan, given: Inputs) -> Bool
 // The moisture that's shown and remembered comes from the weather and the logged runs alone. No
 // schedule or booking comes into it.
 pub spec fn credits_only_logged_runs(plan: Plan, given: Inputs) -> Bool {
-  Inputs { when, settings, all_zones, known, log, before } = given
+  Inputs { when, settings, all_zones, known, log, before, .. } = given
   oldest_open = max(epoch_day(before.open_from), epoch_day(when.today) - settings.replay_days)
   plan.standings.all(each => is_shown_right(each, before, when.today, known, log))
     and epoch_day(plan.memory.open_from) == oldest_open

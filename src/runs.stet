@@ -87,6 +87,22 @@ pub fn parse(text: Str, zones: [Zone], context: Context) -> List<Run> {
   rows.map(row => row.value)
 }
 
+// Returns the runs from the night of `since` up to those that `parse` gives. A soil check has come
+// after them, so none is refused, but one that overlaps another is left out.
+pub fn parse_earlier(text: Str, context: Context, since: Date) -> List<Run> {
+  var log = List<Run>()
+  if since >= context.first_night { return log }
+  logged = sheet.rows<Entry>(file, text)
+    .filter_map(row => read_run(row.value, context))
+    .filter(run => since <= run.night < context.first_night)
+  for run in logged.sorted_by(run => (run.zone[..], run.start)) {
+    if log.last() is some(last) and last.zone == run.zone and run.start < last.end() { continue }
+    log.push(run)
+  }
+
+  log
+}
+
 spec fn recent_runs(entries: [Row<Entry>], context: Context) -> [Run] {
   entries
     .filter_map(row => read_run(row.value, context))

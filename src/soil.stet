@@ -34,6 +34,14 @@ pub fn after_day(moisture: Depth, flows: Flows, capacity: Depth) -> Depth {
 pub data Moisture { mm: Depth, unmet: Mm = 0 } where unmet >= 0
 pub Moisture is Json
 
+// Returns the moisture once someone has found this much water in the soil.
+pub fn Moisture.checked(self, found: Depth, capacity: Depth) -> Moisture {
+  claim result.mm == found
+  claim result.unmet == if 2 * found.units < capacity.units { @unmet } else { 0 }
+
+  Moisture { mm: found, unmet: if found * 2 >= capacity { 0 } else { @unmet } }
+}
+
 // Returns the moisture on the morning after these consecutive days.
 pub fn replay(opening: Moisture, days: [Flows], capacity: Depth) -> Moisture {
   require opening.mm <= capacity

@@ -109,6 +109,18 @@ pub fn Weather.on(self, date: Date) -> Day {
 pub fn Weather.rain_if_known(self, date: Date) -> Depth? { @rain.get(date)?.mm }
 pub fn Weather.drying_if_known(self, date: Date) -> Depth? { @drying.get(date)?.mm }
 
+// An amount that's missing is 0. That won't do for the moisture, but the days before a soil check
+// needn't be in the file.
+pub fn Weather.as_far_as_known(self, date: Date) -> Day {
+  nothing = Reading { mm: 0, source: :forecast }
+  Day { date, rain: @rain.get(date) else nothing, drying: @drying.get(date) else nothing }
+}
+
+// Returns those of these earlier days that the file no longer has.
+pub fn Weather.deleted(self, earlier: [Day]) -> List<Day> {
+  earlier.filter(day => @find(day.date) is none)
+}
+
 // These two are in hundredths of a millimeter.
 pub spec fn Weather.rain_on(self, date: Date) -> Int { @rain.get(date)?.mm.units else 0 }
 pub spec fn Weather.drying_on(self, date: Date) -> Int { @drying.get(date)?.mm.units else 0 }
