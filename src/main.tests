@@ -825,3 +825,23 @@ test "checks that find two zones empty don't stop them from taking turns" with s
     }
   })
 }
+
+test "a slope's total can be logged in one row, with rows of 0 at its other starts" with scenarios {
+  beside_a_long_bank(() => {
+    set_park(100_000, `"min_run_minutes": 3`)
+    expect run_command("park --date 2026-07-06") == turn_plan("lawns-in-the-pauses")
+
+    main_host().move_clock(24h)
+    add_row(
+      "runs.csv",
+      "2026-07-06 22:00,Bank,110\n2026-07-06 22:47,Bank,0\n2026-07-06 23:34,Bank,0",
+    )
+    for start in ["00:21", "01:08", "01:55", "02:42", "03:29", "04:16", "05:03", "05:50"] {
+      add_row("runs.csv", "2026-07-07 {start},Bank,0")
+    }
+
+    add_row("runs.csv", "2026-07-06 22:10,Front,35\n2026-07-06 22:57,Side,34")
+    add_row("runs.csv", "2026-07-06 23:44,Back,32\n2026-07-07 00:31,Verge,30")
+    expect run_command("park --date 2026-07-07") == valve_plan("total-at-the-first-start")
+  })
+}

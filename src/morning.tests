@@ -96,6 +96,8 @@ test used_and_held {
   "2026-07-06 22:00,A,8"  => (80, 160)
   "2026-07-06 22:00,A,24" => (240, 160)
   "2026-07-06 22:00,A,24\n2026-07-06 22:38,A,0\n2026-07-06 23:16,A,0" => (240, 0)
+  "2026-07-06 22:00,A,90\n2026-07-06 22:38,A,0" => (900, 80)
+  "2026-07-06 22:00,A,90\n2026-07-06 22:38,A,0\n2026-07-06 23:16,A,0" => (900, 0)
   "2026-07-06 22:00,A,8\n2026-07-06 22:38,A,3\n2026-07-06 23:16,A,0" => (110, 0)
 }
 
