@@ -48,6 +48,31 @@ test "the same water can't be logged twice" {
   expect logged(["2026-07-06 22:00,A,10", "2026-07-06 22:10,A,5"]).size == 2
 }
 
+type Few = Int where 0 <= it <= 9
+data Logged { is_other_zone: Bool, minute: Few, minutes: Few? }
+
+test "a log is refused just if a zone has two rows with one start, or waters twice in a minute" (
+  rows: [Logged; 4],
+) {
+  var starts = Set<(Text, Int)>(), wet = Set<(Text, Int)>(), lines = List<Text>(), is_fine = true
+  for row in rows {
+    zone: Text = if row.is_other_zone { "B" } else { "A" }
+    minutes = row.minutes else 0
+    lines.push("2026-07-06 22:0{row.minute},{zone},{minutes}")
+    if not starts.add((zone, row.minute)) { is_fine = false }
+    for minute in row.minute..row.minute + minutes {
+      if not wet.add((zone, minute)) { is_fine = false }
+    }
+  }
+
+  text = lines.join("\n")
+  if is_fine {
+    expect logged([text]).size == rows.size
+  } else {
+    expect logged([text]) fails Problem { .. }
+  }
+}
+
 test "a run that lies ahead isn't one that ran" {
   expect logged(["2026-07-30 23:50,A,10"]).size == 1
   expect logged(["2026-07-30 23:50,A,11"]) fails Problem {
