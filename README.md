@@ -54,7 +54,7 @@ When you change a zone's nozzles, **enter a new soil check** with the new rate a
 **runs.csv** has `start,zone,minutes` for each time that a valve was open. Add a row for every scheduled run: until then its water is held back from the allowance. If you delete a recent row, or change its start or zone, pass `--forget-runs` once.
 
 - **Log a run that didn't happen at its scheduled start,** with 0 minutes.
-- **Every scheduled run needs its own row.** A row that isn't early reports exactly one of its zone's runs that night, whatever its minutes. If you log the night's total in one row, the others need rows of 0. For each missing row, one whole run is held, taking the longest first, as they were scheduled.
+- **Every scheduled run needs its own row.** A row that isn't early reports exactly one of its zone's runs that night, whatever its minutes. If you log the night's total in one row, the others need rows of 0, which may start during it. For each missing row, one whole run is held, taking the longest first, as they were scheduled.
 - A row that was already logged when its night was last planned reports nothing, even if you correct it afterwards. One more row, of 0 minutes, then releases the run. [NOTES.md](NOTES.md) says how a correction is told from a deletion.
 - For a week from when a night's hours open by the real clock, a plan that would change that night is refused until its runs are logged. `--dry-run` still shows it.
 - An *early* run, such as a daytime valve test, starts before its night's hours open and has ended by the time they do. It's credited to the soil and counts as used, but releases nothing that's held. The hours are those that the night was last planned with.
@@ -94,7 +94,7 @@ The proofs cover each plan that's made, starting from the files' rows and the me
 **The soil**
 - Each zone's moisture is between empty and its capacity.
 - The moisture now, tomorrow and in the memory is exactly what each day's weather and logged minutes make of the soil check, or of what was settled. Scheduled water and the weather after today never change it.
-- A plan counts every row of runs.csv that its replay or its week needs, once, and no other watering. No plan is made if two of those rows overlap for one zone. Reading a row's start, and choosing which night it belongs to, are only tested.
+- A plan counts every row of runs.csv that its replay or its week needs, once, and no other watering. No plan is made if two of those rows for one zone have the same start, or overlap and both have minutes. Reading a row's start, and choosing which night it belongs to, are only tested.
 - A day's rain is its last measurement, wherever that is in weather.csv. Only if there's none is it the last forecast. The same goes for drying.
 - A late reading leaves the same moisture as if it had come on time, provided that the zone and the settled days' readings haven't changed.
 

@@ -83,7 +83,6 @@ pub fn parse(text: Str, zones: [Zone], context: Context) -> List<Run> {
 
   rows.sort_by(row => (row.value.zone[..], row.value.start))
   refuse_overlaps(rows)
-  proof neighbors_are_enough(rows.map(row => row.value))
   rows.map(row => row.value)
 }
 
@@ -115,7 +114,7 @@ pub spec fn could_have_run(log: [Run], zones: [Zone], now: Moment) -> Bool {
   }
 }
 
-// No two runs of a zone start together or overlap.
+// No two runs of a zone start together, or overlap if both have minutes.
 pub spec fn has_no_repeats(log: [Run]) -> Bool {
   every j in 0..log.size {
     every i in 0..j { is_apart(log[i], log[j]) }
@@ -140,7 +139,8 @@ pub spec fn is_first_soaked(log: [Run], zone: Zone, opens: Moment, minute: Int) 
 
 spec fn is_apart(earlier: Run, later: Run) -> Bool {
   earlier.zone != later.zone
-    or (earlier.start < later.start and earlier.start + 1m * earlier.minutes <= later.start)
+    or (earlier.start < later.start
+      and (later.minutes == 0 or earlier.start + 1m * earlier.minutes <= later.start))
 }
 
 fn read_run(entry: Entry, context: Context) -> Run? {
@@ -171,30 +171,45 @@ fn read_start(text: Str, time_zone: TimeZone) -> Moment? {
 
 // A zone can't run twice at once, so such rows would credit the same water twice.
 fn refuse_overlaps(sorted: [Row<Run>]) {
-  claim if succeeds {
-    every at in 1..sorted.size { is_apart(sorted[at - 1].value, sorted[at].value) }
+  proved require every j in 0..sorted.size {
+    every i in 0..j {
+      sorted[i].value.zone < sorted[j].value.zone
+        or (sorted[i].value.zone == sorted[j].value.zone
+          and sorted[i].value.start <= sorted[j].value.start)
+    }
   }
 
+  claim succeeds == every j in 0..sorted.size {
+    every i in 0..j { is_apart(sorted[i].value, sorted[j].value) }
+  }
+
+  // Rows of 0 may come between two runs that overlap, so each is held against the last with
+  // minutes.
+  var last_wet = 0
   for at in 1..sorted.size {
-    earlier = sorted[at - 1].value
-    later = sorted[at].value
-    if later.zone == earlier.zone
-        and (later.start == earlier.start or later.start < earlier.end()) {
-      message = "this repeats or overlaps the run on line {sorted[at - 1].line}"
-      fail Problem { file, line: sorted[at].line, message }
+    invariant every j in 0..min(at, sorted.size) {
+      every i in 0..j { is_apart(sorted[i].value, sorted[j].value) }
     }
+
+    invariant 0 <= last_wet < at and (last_wet == 0 or sorted[last_wet].value.minutes > 0)
+    invariant every i in last_wet + 1..at { sorted[i].value.minutes == 0 }
+
+    refuse_overlap(sorted[at - 1], sorted[at])
+    refuse_overlap(sorted[last_wet], sorted[at])
+    if sorted[at].value.minutes > 0 { last_wet = at }
   }
 }
 
-proof fn neighbors_are_enough(log: [Run]) {
-  require every j in 0..log.size {
-    every i in 0..j {
-      log[i].zone < log[j].zone or (log[i].zone == log[j].zone and log[i].start <= log[j].start)
-    }
+fn refuse_overlap(earlier: Row<Run>, later: Row<Run>) {
+  if later.value.clashes_with(earlier.value) {
+    message = "this repeats or overlaps the run on line {earlier.line}"
+    fail Problem { file, line: later.line, message }
   }
+}
 
-  require every at in 1..log.size { is_apart(log[at - 1], log[at]) }
-  claim has_no_repeats(log)
+// `earlier` starts no later than this run does.
+fn Run.clashes_with(self, earlier: Run) -> Bool {
+  @zone == earlier.zone and (@start == earlier.start or (@minutes > 0 and @start < earlier.end()))
 }
 
 // Fails if a run that was counted has left the log before its night was settled. That's more likely

@@ -48,6 +48,16 @@ test "the same water can't be logged twice" {
   expect logged(["2026-07-06 22:00,A,10", "2026-07-06 22:10,A,5"]).size == 2
 }
 
+test "a row of 0 between two runs doesn't hide their overlap" {
+  rows = ["2026-07-06 22:00,A,10", "2026-07-06 22:05,A,0", "2026-07-06 22:09,A,5"]
+  expect logged(rows[..2]).size == 2
+  expect logged(rows) fails Problem {
+    line: some(4),
+    message: "this repeats or overlaps the run on line 2",
+    ..,
+  }
+}
+
 type Few = Int where 0 <= it <= 9
 data Logged { is_other_zone: Bool, minute: Few, minutes: Few? }
 
