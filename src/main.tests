@@ -845,3 +845,18 @@ test "a slope's total can be logged in one row, with rows of 0 at its other star
     expect run_command("park --date 2026-07-07") == valve_plan("total-at-the-first-start")
   })
 }
+
+test "last night can be planned again once its run after midnight is logged" with scenarios {
+  is_planned = each(false, true)
+  on_july(6, [plain_lawn.replace(",60,", ",600,")], [dry_monday], () => {
+    set_hours(1500, "02:00", "06:00")
+    if is_planned {
+      expect run_command("park").stdout.contains("\n02:00  02:02  Lawn")
+    }
+
+    main_host().move_clock(24h)
+    write_file("park/zones.csv", zones_header + plain_lawn)
+    set_runs(["2026-07-07 02:00,Lawn,2"])
+    expect run_command("park --date 2026-07-06") == valve_plan("ran-past-midnight")
+  })
+}
