@@ -860,3 +860,32 @@ test "last night can be planned again once its run after midnight is logged" wit
     expect run_command("park --date 2026-07-06") == valve_plan("ran-past-midnight")
   })
 }
+
+// These count quarters of an hour from noon on Monday, up to noon on Wednesday.
+type Quarters = Int where 0 <= it <= 192
+type Few = Int where 0 <= it <= 8
+
+test "a run is accepted just if it has really ended, and isn't from a later night" (
+  clock: Quarters,
+  start: Quarters,
+  length: Few,
+  is_dry_run: Bool,
+) with scenarios {
+  (until, closes) = each(("06:00", 72), ("23:00", 48))
+  on_july(6, [plain_lawn], [dry_monday], () => {
+    set_hours(1500, "22:00", until)
+    noon = time.parse("2026-07-06T12:00:00-04:00") else panic("that's not a time")
+    main_host().move_clock(5h + 15m * clock)
+    set_runs(["{noon + 15m * start},Lawn,{15 * length}"])
+
+    made = run_command("park --date 2026-07-06" + if is_dry_run { " --dry-run" } else { "" })
+    if start + length <= clock and start < closes {
+      expect made.exit_code == 0
+    } else {
+      expect made == CommandResult {
+        exit_code: 1,
+        stderr: "soilwater: runs.csv, line 2: this run can't have ended yet\n",
+      }
+    }
+  })
+}
