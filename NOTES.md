@@ -51,7 +51,7 @@ None.
 - Nights that were saved without their flows or hours go by the present ones. If one without its hours was planned after an early run was logged, that run's minutes are held along with the schedule's. Unless it was the last night saved that way, it takes one more row, of 0 minutes, to release them.
 - A second plan on the same date replaces the first, unless that may have run, and always covers the whole night. It counts as the same plan if each zone's runs have the same lengths, even at a new flow. A date before the last plan's is refused, and a future one needs `--dry-run`.
 - Of two weather rows for the same day and source, the later one counts.
-- These are refused: a day without weather, a measurement or a soil check from the future, a run that can't have ended yet, two rows of one zone that have the same start, or that overlap and both have minutes, and a recent run of an unknown zone.
+- These are refused: a day without weather, a measurement or a soil check from the future, a run that hasn't ended by the real clock or that counts under a later night than the one being planned, two rows of one zone that have the same start, or that overlap and both have minutes, and a recent run of an unknown zone.
 - A changed rate or capacity applies to every day that isn't settled. A renamed zone starts again from its soil check, and so does one that was left out of a saved plan and put back, or whose new check is undone.
 - Changes to settled days, including a soil check dated then, are ignored. Each plan says where those days end. A dry run prints just what the saved plan would, including that line.
 - Depths go up to 10,000 mm, flows to 1,000,000 liters a minute, drying to 1,000% and runs and pauses to a day. `replay_days` is 7 to 366.

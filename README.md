@@ -56,7 +56,7 @@ When you change a zone's nozzles, **enter a new soil check** with the new rate a
 - **Log a run that didn't happen at its scheduled start,** with 0 minutes.
 - **Every scheduled run needs its own row.** A row that isn't early reports exactly one of its zone's runs that night, whatever its minutes. If you log the night's total in one row, the others need rows of 0, which may start during it. For each missing row, one whole run is held, taking the longest first, as they were scheduled.
 - A row that was already logged when its night was last planned reports nothing, even if you correct it afterwards. One more row, of 0 minutes, then releases the run. [NOTES.md](NOTES.md) says how a correction is told from a deletion.
-- For a week from when a night's hours open by the real clock, a plan that would change that night is refused until its runs are logged. `--dry-run` still shows it.
+- For a week from when a night's hours open by the real clock, a plan that would change that night is refused until its runs are logged. `--dry-run` still shows it. With `--date`, a run of that night or an earlier one is accepted once it has ended by the real clock, even after midnight. A later night's run is refused.
 - An *early* run, such as a daytime valve test, starts before its night's hours open and has ended by the time they do. It's credited to the soil and counts as used, but releases nothing that's held. The hours are those that the night was last planned with.
 - An extra run once the hours have opened, or one that's still going after they open, can't be told from a scheduled one, and is taken for one. That releases held water, and can let the week go over, so log it together with that zone's scheduled runs.
 

@@ -12,9 +12,9 @@ pub data Files { park: Text, zones: Text, weather: Text, runs: Text }
 
 pub data When {
   today: Today,
-  now: Moment,  // No later than the end of `today`.
+  now: Moment,  // The real time, whatever `today` is.
   time_zone: TimeZone,
-  saved_at: Moment? = none,  // The real time, whatever `today` is, or none in a dry run.
+  saved_at: Moment? = none,  // The same, or none in a dry run.
 }
 
 // Only `parse` can make these.
@@ -28,7 +28,7 @@ pub type Inputs {
   pub readonly before: Memory,
 }
   claim @all_zones.all_distinct(zone => zone.name)
-  claim runs.could_have_run(@log, @all_zones, @when.now) and runs.has_no_repeats(@log)
+  claim runs.could_have_run(@log, @all_zones, @when.today, @when.now) and runs.has_no_repeats(@log)
 
 pub fn parse(files: Files, when: When, remembered: Memory?, forget_runs: Bool) -> Inputs {
   claim if succeeds {
@@ -91,6 +91,7 @@ fn log_context(settings: Park, all_zones: [Zone], before: Memory, when: When) ->
     hours: settings.hours,
     time_zone,
     first_night,
+    tonight: today,
     now,
     counted: before.counted,
     planned_hours: before.planned_hours,

@@ -44,12 +44,7 @@ fn read_clock(options: Options) -> When {
     fail Problem { file: memory.file, message: "{today} hasn't come yet, so it needs --dry-run" }
   }
 
-  When {
-    today,
-    now: min(now, time_zone.start_of_day(calendar.days_after(today, 1))),
-    time_zone,
-    saved_at: if options.dry_run { none } else { now },
-  }
+  When { today, now, time_zone, saved_at: if options.dry_run { none } else { now } }
 }
 
 fn run(options: Options) -> Text {

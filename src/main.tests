@@ -283,7 +283,7 @@ test "a zone that's removed midweek has to be put back, and its water is still h
 
 test "a schedule that's copied into the log before it has run isn't credited" with scenarios {
   (command, start) =
-    each(("park", "2026-07-08 22:00"), ("park --date 2026-07-07", "2026-07-08 01:00"))
+    each(("park", "2026-07-08 22:00"), ("park --date 2026-07-07", "2026-07-08 06:00"))
   with_park(() => {
     add_row("runs.csv", "{start},East bank,8")
     expect run_command(command) == CommandResult {

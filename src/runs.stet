@@ -34,6 +34,7 @@ pub data Context {
   hours: Hours,
   time_zone: TimeZone,
   first_night: Date,
+  tonight: Date,  // The night that's being planned, which may be over by `now`.
   now: Moment,
   // A run keeps the night that it was first counted under. Otherwise new permitted hours could move
   // it from a settled night to an open one, where it would be credited again.
@@ -57,7 +58,7 @@ pub fn parse(text: Str, zones: [Zone], context: Context) -> List<Run> {
   }
 
   claim if succeeds {
-    could_have_run(result, zones, context.now) and has_no_repeats(result)
+    could_have_run(result, zones, context.tonight, context.now) and has_no_repeats(result)
   }
 
   names = Set.of(zones.map(zone => zone.name))
@@ -74,7 +75,7 @@ pub fn parse(text: Str, zones: [Zone], context: Context) -> List<Run> {
       fail Problem { file, line, message: "there's no zone {run.zone}" }
     }
 
-    if run.end() > context.now {
+    if run.end() > context.now or run.night > context.tonight {
       fail Problem { file, line, message: "this run can't have ended yet" }
     }
 
@@ -108,9 +109,11 @@ spec fn recent_runs(entries: [Row<Entry>], context: Context) -> [Run] {
     .filter(run => run.night >= context.first_night)
 }
 
-pub spec fn could_have_run(log: [Run], zones: [Zone], now: Moment) -> Bool {
+pub spec fn could_have_run(log: [Run], zones: [Zone], tonight: Date, now: Moment) -> Bool {
   every run in log {
-    run.start + 1m * run.minutes <= now and zones.any(zone => zone.name == run.zone)
+    run.start + 1m * run.minutes <= now
+      and run.night <= tonight
+      and zones.any(zone => zone.name == run.zone)
   }
 }
 

@@ -106,6 +106,7 @@ fn start_in_new_york(written: Str) -> Text {
     hours: hours("22:00", "06:00"),
     time_zone: new_york(),
     first_night: Date { year: 2026, month: 1, day: 1 },
+    tonight: Date { year: 2027, month: 1, day: 1 },
     now: Date { year: 2027, month: 1, day: 1 }.start_of_day(),
   }
 

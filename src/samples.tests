@@ -53,6 +53,7 @@ pub fn logged(rows: [Str]) -> List<Run> {
     hours: hours("22:00", "06:00"),
     time_zone: new_york(),
     first_night: july(1),
+    tonight: july(31),
     now: new_york().start_of_day(july(31)),
   }
 
