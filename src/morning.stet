@@ -99,6 +99,15 @@ fn decide(given: Inputs) -> Plan {
   reserve = coming.reserve(all_zones, week.week_start, week.left())
   tonight = schedule.plan(requests, week.left(), night.minutes, reserve)
 
+  // A request waits for its logged water to soak in, and none of its cycles starts any sooner.
+  prove requests.all(
+    request => runs.is_first_soaked(log, request.zone, night.opens, request.ready_at)
+  )
+  prove every cycle in tonight.cycles {
+    tonight.grants.get(cycle.request) is some(grant)
+      and runs.has_soaked(log, grant.zone, night.opens, cycle.start)
+  }
+
   booked = allowance.book(tonight, log, today, night.opens)
   if when.saved_at is some(now) {
     replaced = before.bookings.filter(booking => booking.night == today)
