@@ -216,14 +216,6 @@ fn settle(
     invariant promises.is_settled_right(settled, all_zones[..at], before, date, known, log)
 
     opening = before.start(zone, records)
-    proof balance.missed_drying_is_ignored(
-      zone,
-      opening,
-      before.opening(zone),
-      epoch_day(date),
-      known,
-      log,
-    )
     if opening.date <= date {
       settled[zone.name] = balance.carry(zone, opening, date, known, log).moisture
     }

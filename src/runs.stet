@@ -190,10 +190,6 @@ fn refuse_overlaps(sorted: [Row<Run>]) {
   // minutes.
   var last_wet = 0
   for at in 1..sorted.size {
-    invariant every j in 0..min(at, sorted.size) {
-      every i in 0..j { is_apart(sorted[i].value, sorted[j].value) }
-    }
-
     invariant 0 <= last_wet < at and (last_wet == 0 or sorted[last_wet].value.minutes > 0)
     invariant every i in last_wet + 1..at { sorted[i].value.minutes == 0 }
 

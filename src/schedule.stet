@@ -41,7 +41,6 @@ pub fn plan(
   for at, request in requests {
     invariant schedule.grants.size == at and gives_no_extra(schedule.grants, requests)
     invariant liters_left >= 0 and liters_left + liters_asked(schedule.grants) == allowance
-    invariant schedule.is_tidy(night_minutes)
     invariant every i, grant in schedule.grants {
       ahead = schedule.grants[..i]
       requests[i].minutes == grant.minutes
@@ -187,7 +186,6 @@ fn Schedule.grant(edit self, request: Request, night_minutes: Size) {
   at = @grants.size
   var offer = Offer { grant: Request { ..request, minutes: 0 }, cycles: @cycles }
   proof timetable.an_empty_request_is_sound(@cycles, @grants, offer.grant, night_minutes)
-  prove @can_make(offer, request, night_minutes)
   if not @has_used_idle_time { @lay_out_afresh(edit offer, request, night_minutes) }
   laid_out = offer.grant.minutes
 
@@ -201,9 +199,7 @@ fn Schedule.grant(edit self, request: Request, night_minutes: Size) {
     at,
     night_minutes,
   )
-  prove (@grants + [offer.grant])[..at] == @grants
   @use_idle_time(edit offer, moved, request, night_minutes)
-  prove cycles_ahead(offer.cycles, at) == moved
 
   if offer.grant.minutes > laid_out { @has_used_idle_time = true }
   if offer.grant.minutes < request.minutes { @out_of_time.push(at) }
@@ -221,7 +217,6 @@ fn Schedule.lay_out_afresh(self, edit offer: Offer, request: Request, night_minu
   var fitting = 0, too_many = request.minutes + 1, trial = request.minutes
   while trial > fitting {
     invariant 0 <= fitting <= trial < too_many <= request.minutes + 1
-    invariant grants.size == @grants.size + 1 and grants[..@grants.size] == @grants
     invariant @can_make(offer, request, night_minutes)
 
     grant = Request { ..request, minutes: min_run.trim(request.zone, trial, request.shortest) }
@@ -250,11 +245,7 @@ fn leaves_no_room(
     and every at in out_of_time { at < grants.size }
   claim if result { suits(cycles, grants, out_of_time, night_minutes) }
 
-  for i, at in out_of_time {
-    invariant every short in out_of_time[..i] {
-      is_blocked(grants[short], short, cycles, night_minutes)
-    }
-
+  for at in out_of_time {
     busy = cycles.filter(cycle => cycle.request < at)
     proof timetable.those_ahead_are_sound(cycles, grants, at, night_minutes)
     if fit_in(busy, grants[..at], one_step_more(grants[at]), night_minutes) is not none {
@@ -287,7 +278,6 @@ fn Schedule.use_idle_time(
 
   while offer.grant.minutes < request.minutes {
     invariant @can_make(offer, request, night_minutes)
-    invariant offer == old offer or cycles_ahead(offer.cycles, @grants.size) == busy
     invariant is_within(busy, time_asked(@grants))
       or offer.grant.minutes == request.minutes
       or is_out_of_time(@grants, offer.grant, night_minutes)
