@@ -88,13 +88,16 @@ A night goes by its plan's date, even for hours after midnight. So **an open nig
 
 The setting is only for scheduling. A logged run counts for its own minutes, however short, and earlier nights stay held as they were scheduled.
 
+## When the night is short
+Slopes start early, and other zones run during their pauses. A zone that doesn't fit that way goes in the time that's still idle, as early as it can, in order of need. It only says `out of time` if it couldn't get more minutes with the runs of the zones ahead of it left where they're printed, and all other time free for it. A flat zone still runs in one go, and only a slope's last run may be below its limit. [Here are three slopes in two hours.](test/turns/three-slopes.out)
+
 ## What's proved, and what's tested
 The proofs cover each plan that's made, starting from the files' rows and the memory once they've been read. They take one morning at a time, so whole weeks are only tested. So is that good files get a plan at all. The claims are on `decide` in [src/morning.stet](src/morning.stet), and [src/promises.stet](src/promises.stet) spells most of them out.
 
 **The soil**
 - Each zone's moisture is between empty and its capacity.
 - The moisture now, tomorrow and in the memory is exactly what each day's weather and logged minutes make of the soil check, or of what was settled. Scheduled water and the weather after today never change it.
-- A plan counts every row of runs.csv that its replay or its week needs, once, and no other watering. No plan is made if two of those rows for one zone have the same start, or overlap and both have minutes. Reading a row's start, and choosing which night it belongs to, are only tested.
+- A plan counts every row of runs.csv that its replay or its week needs, once, and credits no other watering. It never counts a run that hasn't ended by the time that it's given, or one of a later night. No plan is made if two of those rows for one zone have the same start, or overlap and both have minutes. Reading a row's start, and choosing which night it belongs to, are only tested.
 - A day's rain is its last measurement, wherever that is in weather.csv. Only if there's none is it the last forecast. The same goes for drying.
 - A late reading leaves the same moisture as if it had come on time, provided that the zone and the settled days' readings haven't changed.
 
@@ -114,6 +117,7 @@ The proofs go by the files, so **the real water can still go over the allowance*
 - the crew runs more than was scheduled, or follows a schedule other than the night's last saved one;
 - an extra run is taken for a scheduled one;
 - a flow is lowered after water ran on the date being planned, on a night with no saved plan, or for a zone that its night's plan didn't list;
+- an older version planned a night to open before the last one had closed, and a run in the overlap is logged before that last night's are;
 - `--forget-runs` drops a run that happened, or soil.json is deleted.
 
 **The night**
@@ -121,7 +125,7 @@ The proofs go by the files, so **the real water can still go over the allowance*
 - Runs last whole minutes, and no two in a plan overlap.
 - No run is shorter than `min_run_minutes`, unless it's on a slope and lasts exactly that slope's limit.
 - With `min_run_minutes` at 1, no run is lengthened or left out for being short. That whole plans are then the same as before the setting existed is only tested.
-- Every run is wholly inside that night's permitted hours by the local clock, in any time zone and however its clocks change. Unless a change of the clocks touches the hours, a plan may use all of them.
+- Every run is wholly inside that night's permitted hours by the local clock, in any time zone and however its clocks change. None starts before the hours of the last night's saved plan have closed. Unless a change of the clocks touches the hours, a plan may use all the rest of them. That a run logged as printed then counts for its own night is only tested.
 - The printed schedule has a row for each run, with its start, end, zone and minutes. How the times are written is only tested.
 - No run on a slope is longer than its limit. The slope gets its pause after each of tonight's runs, and after each logged run that the plan counts. It doesn't wait for an earlier night's run that isn't logged yet.
 
@@ -132,14 +136,13 @@ A zone's *mark* is 50% of its capacity, or 75% while it's young.
 - It asks for the whole minutes that would refill it, less any room that it leaves for rain, plus just enough to lengthen a last run that's too short. It never gets more. That its other runs keep their lengths is only tested.
 - Lowest, the room for rain and the reserve follow the three rules of `plan_ahead` exactly. Without that setting there are none.
 - An established zone only gets water if the whole reserve is still left after Used, Held, the zones ahead of it in line and its own minutes.
-- Water is shared out first to the zone that will be furthest below its mark tomorrow morning, as a share of its capacity. So a young zone is ahead of an established one that's no drier. That's the order of sharing, and not of the night's runs. Taking turns in a tie is only tested.
+- Water is shared out first to the zone that will be furthest below its mark tomorrow morning, as a share of its capacity. So a young zone is ahead of an established one that's no drier. That's the order of sharing, and not of the night's runs. Taking turns in a tie is only tested, and so is the missed drying that it goes by, across soil checks too.
 - A zone only goes short if one more minute wouldn't fit in the water or the time that those ahead of it leave, or, if it's established, would cut into the reserve. If that minute would start a run, it's the whole lengthened run that wouldn't fit.
-
-**For time, that last rule promises little in a park with slopes,** since it counts all of their soaking pauses as time that's taken. That other zones run during the pauses is only tested, and doesn't always happen. A zone can say `out of time`, and get little or nothing, while hours are idle or a less thirsty zone is watered in full. [REVIEWS.md](REVIEWS.md) has an example.
+- For time, that means there's no way to place its runs, with that minute or any more, around the printed runs of the zones ahead of it. Idle time and the time of the zones behind it count as free. That runs start as early as they can, and that a night with room for all keeps its timetable, are only tested.
 
 **Also only tested**
 - Turning the files' text into rows, reading the clock, and noticing a run that has left the log.
 - Loading and saving soil.json, including older versions of it, crashes and two commands at once.
 - Everything else that's printed, including the Corrected column, the week's table and why a zone goes short or waits.
 
-The tests compare late readings, valve tests, stuck valves, changing hours or flows, renamed or removed zones, closed nights, planning ahead and lengthened runs with plain models. A script also plays a 250-day season of forty zones against the built program three times: plainly, then with closed nights and `plan_ahead`, and then with `min_run_minutes` too.
+The tests compare late readings, valve tests, stuck valves, changing hours or flows, soil checks, renamed or removed zones, closed nights, planning ahead, lengthened runs and idle time with plain models. A script also plays a 250-day season of forty zones against the built program three times: plainly, then with closed nights and `plan_ahead`, and then with `min_run_minutes` too.

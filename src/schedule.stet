@@ -161,7 +161,7 @@ spec fn Schedule.can_make(self, offer: Offer, request: Request, night_minutes: I
     and is_within(offer.cycles, time_asked(@grants + [offer.grant]))
 }
 
-// The cycles end no later than they would if nothing ran during a pause.
+// The cycles suit the grants, and end no later than they would if nothing ran during a pause.
 spec fn Schedule.is_tidy(self, night_minutes: Int) -> Bool {
   suits(@cycles, @grants, @out_of_time, night_minutes) and is_within(@cycles, time_asked(@grants))
 }

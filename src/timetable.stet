@@ -238,8 +238,7 @@ fn soaking_ahead(zone: Zone, minutes: Size) -> Int {
 }
 
 // Returns the `busy` cycles of the requests `ahead` as they are, with one more request's in the
-// time between them, each as early as it can be. It returns none only if there's no way to fit them
-// in.
+// time between them, each as early as it can be. It returns none only if nothing would fit them in.
 pub fn fit_in(
   busy: [Cycle],
   ahead: [Request],
