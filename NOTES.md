@@ -4,24 +4,17 @@
 None.
 
 ## Rules that must always hold
-1. Only watering that actually ran is credited to the soil, and only once.
+1. Only watering that actually ran is credited to the soil, and only once. A scheduled run that's logged as printed counts for its own night, however the hours change.
 2. Moisture stays between empty and the soil's capacity.
 3. A late measurement of a recent day leaves the soil as if it had come on time, and a forecast never overrides a measurement.
-4. Tonight's whole minutes never take the week over its allowance, even if every run that's still unreported did run.
-5. No sprinkler is scheduled outside the permitted hours, or while another runs.
-6. A slope never runs longer than it can absorb, and gets its soaking pause after each of the night's runs and each logged one.
-7. When water or time is short, it goes to the zones that need it most, with young plantings favored. Water that's reserved for them comes before any established zone's need.
-8. Watering that's over before a night's hours open never lowers what's held for that night.
-9. Lowering a flow never takes what's used or held for an earlier night below its cost at the flow that it was planned with.
-10. Whichever of a zone's scheduled runs are still missing from the log, what's held covers them, however long its logged ones ran.
-11. Nothing is ever scheduled on a closed night.
-12. An established zone is never given water that's reserved for young plantings.
-13. Weather for days after today never changes Now, Tomorrow or the moisture that's remembered.
-14. No run in tonight's schedule is shorter than `min_run_minutes`, or than its slope's limit if that's lower. Lengthening a run never breaks another of these rules.
-15. Without `min_run_minutes`, or with 1, no run is lengthened or left out for being short.
-16. No zone is out of time while idle time, or the time of zones behind it, would give it more. The runs of the zones ahead of it count where they're printed.
-17. A scheduled run that's logged as printed counts for its own night, however the hours change.
-18. A soil check below half of capacity never loses the drying that a zone has missed.
+4. Weather for days after today never changes Now, Tomorrow or the moisture that's remembered.
+5. Tonight's whole minutes never take the week over its allowance, even if every run that's still unreported did run. So what's held covers whichever of a zone's scheduled runs are missing from the log, however long its logged ones ran. Watering that's over before a night's hours open never lowers it, and a lower flow never takes what's used or held for an earlier night below its cost at the flow that it was planned with.
+6. No sprinkler is scheduled on a closed night, outside the permitted hours, or while another runs.
+7. A slope never runs longer than it can absorb, and gets its soaking pause after each of the night's runs and each logged one.
+8. No run in tonight's schedule is shorter than `min_run_minutes`, or than its slope's limit if that's lower. Lengthening a run never breaks another of these rules.
+9. When water or time is short, it goes to the zones that need it most, with young plantings favored. An established zone is never given water that's reserved for them, whatever its need.
+10. No zone is out of time while idle time, or the time of zones behind it, would give it more. The runs of the zones ahead of it count where they're printed.
+11. A soil check below half of capacity never loses the drying that a zone has missed.
 
 ## Other rules
 - The allowance is in liters, for the whole park. A night is paid for by the week of its evening. If `week_starts` is changed, all of the new week's runs and unreported nights count.
