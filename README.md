@@ -26,7 +26,7 @@ Copy [example/](example) to start. Depths are in millimeters, with up to two dec
 
 **park.json** has `weekly_liters` and the permitted `hours`. It may also set `week_starts` (by default `"monday"`) and `replay_days` (14), which is how long a day can still be corrected. `closed_nights` and `plan_ahead` are [described below](#closed-nights-and-planning-ahead), and so is [`min_run_minutes`](#the-shortest-run).
 
-When you change the hours, **a night opens no earlier than the night before it closes** by its last saved plan, whether or not that had runs. If Monday was planned with 05:00 to 23:00, which is on Tuesday, then Tuesday's 22:00 to 06:00 opens at 23:00, and [the schedule's heading says so](test/valves/opens-after-monday.out). If that leaves no time, zones that want water are `out of time`.
+When you change the hours, **a night opens no earlier than the night before it closes** by its last saved plan, whether or not that had runs. If Monday was planned with 05:00 to 23:00, which is on Tuesday, then Tuesday's 22:00 to 06:00 opens at 23:00, and [the schedule's heading says so](test/plans/hours/opens-after-monday.out). If that leaves no time, zones that want water are `out of time`.
 
 **zones.csv** has a row for each zone.
 
@@ -74,14 +74,14 @@ A night goes by its plan's date, even for hours after midnight. So **an open nig
 
 **`plan_ahead`** is `true` or `false` (the default). It uses weather.csv's rows for the days after today. **If such a day has no forecast, its rain is taken as 0, and its drying as today's.** Either amount may be missing by itself. Those days never change Now, Tomorrow or the moisture that's remembered. It adds three rules:
 
-1. **Last through closed nights.** If tonight is open and tomorrow's is closed, each zone is carried on, unwatered, through the days of the closed nights that directly follow: six at most, even into next week. The soil table gains `Lowest`, the lowest of those mornings, tomorrow's included. A zone wants water if that's below today's mark. It still asks for what would refill it tonight, and the order of need still goes by tomorrow morning. [Here's a Friday.](test/ahead/before-the-weekend.out)
+1. **Last through closed nights.** If tonight is open and tomorrow's is closed, each zone is carried on, unwatered, through the days of the closed nights that directly follow: six at most, even into next week. The soil table gains `Lowest`, the lowest of those mornings, tomorrow's included. A zone wants water if that's below today's mark. It still asks for what would refill it tonight, and the order of need still goes by tomorrow morning. [Here's a Friday.](test/plans/ahead/before-the-weekend.out)
 2. **Leave room for rain.** If tomorrow's rain is more than an established zone's drying, it asks for that much less. If that leaves it no whole minute, it says `waits for rain`. Young zones ask in full.
-3. **Reserve water for young plantings.** Each young zone reserves its drying, ignoring rain, from tomorrow through this week's last open night on which it's young and not off. That's rounded up to whole minutes at its present flow. An established zone only gets minutes that leave the whole reserve, and says `rest reserved` if that stops it. A young zone may use the reserve, even tonight. The line under the week's table says how much of what's left is reserved. [Here's a tight week.](test/ahead/tight-week.out)
+3. **Reserve water for young plantings.** Each young zone reserves its drying, ignoring rain, from tomorrow through this week's last open night on which it's young and not off. That's rounded up to whole minutes at its present flow. An established zone only gets minutes that leave the whole reserve, and says `rest reserved` if that stops it. A young zone may use the reserve, even tonight. The line under the week's table says how much of what's left is reserved. [Here's a tight week.](test/plans/ahead/tight-week.out)
 
 ## The shortest run
     "min_run_minutes": 3
 
-**`min_run_minutes`** is a whole number from 1 (the default) to 60. A run that would be shorter is lengthened to that, and its zone's other runs keep their lengths. With 3, a slope's 8, 8 and 1 become 8, 8 and 3, and a flat zone that wants 1 or 2 minutes gets 3. [Here's such a plan.](test/min_run/lengthened.out) The extra may be more than the soil has room for, or take some of the room left for rain. It counts in the Tonight column, the schedule, the week's liters and what's held. A zone that asks for nothing still gets nothing, and the order of need and the reserve's size don't change.
+**`min_run_minutes`** is a whole number from 1 (the default) to 60. A run that would be shorter is lengthened to that, and its zone's other runs keep their lengths. With 3, a slope's 8, 8 and 1 become 8, 8 and 3, and a flat zone that wants 1 or 2 minutes gets 3. [Here's such a plan.](test/plans/min_run/lengthened.out) The extra may be more than the soil has room for, or take some of the room left for rain. It counts in the Tonight column, the schedule, the week's liters and what's held. A zone that asks for nothing still gets nothing, and the order of need and the reserve's size don't change.
 
 - **A run is never lengthened past the allowance or the hours, or an established zone's into the reserve.** If it doesn't fit, it's left out. That slope then gets 8 and 8, and says `16 of 19 min` with the reason.
 - **A slope's own limit comes first.** If its `max_run_minutes` is below the setting, each of its runs lasts exactly that limit, so it still gets water and doesn't shed it. Those are the only runs that can be shorter than the setting.
@@ -89,7 +89,7 @@ A night goes by its plan's date, even for hours after midnight. So **an open nig
 The setting is only for scheduling. A logged run counts for its own minutes, however short, and earlier nights stay held as they were scheduled.
 
 ## When the night is short
-Slopes start early, and other zones run during their pauses. A zone that doesn't fit that way goes in the time that's still idle, as early as it can, in order of need. It only says `out of time` if it couldn't get more minutes with the runs of the zones ahead of it left where they're printed, and all other time free for it. A flat zone still runs in one go, and only a slope's last run may be below its limit. [Here are three slopes in two hours.](test/turns/three-slopes.out)
+Slopes start early, and other zones run during their pauses. A zone that doesn't fit that way goes in the time that's still idle, as early as it can, in order of need. It only says `out of time` if it couldn't get more minutes with the runs of the zones ahead of it left where they're printed, and all other time free for it. A flat zone still runs in one go, and only a slope's last run may be below its limit. [Here are three slopes in two hours.](test/plans/turns/three-slopes.out)
 
 ## What's proved, and what's tested
 The proofs cover each plan that's made, starting from the files' rows and the memory once they've been read. They take one morning at a time, so whole weeks are only tested. So is that good files get a plan at all. The claims are on `decide` in [src/morning.stet](src/morning.stet), and [src/promises.stet](src/promises.stet) spells most of them out.

@@ -12,10 +12,7 @@ const example_weather: [u8] = embed "../example/weather.csv"
 const example_runs: [u8] = embed "../example/runs.csv"
 const example_plan: [u8] = embed "../test/example.out"
 const corrected_plan: [u8] = embed "../test/corrected.out"
-const valve_plans = embed "../test/valves/"
-const ahead_plans = embed "../test/ahead/"
-const min_run_plans = embed "../test/min_run/"
-const turn_plans = embed "../test/turns/"
+const expected_plans = embed "../test/plans/"
 
 // The scene begins at 07:00 on Wednesday 8 July 2026, in New York.
 fn with_park(scene: fn()) {
@@ -41,6 +38,13 @@ fn with_park(scene: fn()) {
 fn contents(name: Str) -> Text { read_file("park/{name}") else panic("that file isn't there") }
 
 fn add_row(name: Str, row: Str) { write_file("park/{name}", "{contents(name)}{row}\n") }
+
+// A command that succeeds, and prints this file of test/plans/.
+fn expected_plan(name: Str) -> CommandResult {
+  found =
+    expected_plans.first_where(each => each.0 == "{name}.out") else panic("there's no such plan")
+  CommandResult { stdout: found.1.utf8_lossy() }
+}
 
 test "the example park's plan" with scenarios {
   with_park(() => {
@@ -197,11 +201,6 @@ fn set_opening(from: Str) {
 
 fn set_runs(rows: [Str]) { write_file("park/runs.csv", runs_header + rows.join("\n")) }
 
-fn valve_plan(name: Str) -> CommandResult {
-  found = valve_plans.first_where(each => each.0 == "{name}.out") else panic("there's no such plan")
-  CommandResult { stdout: found.1.utf8_lossy() }
-}
-
 // Monday's plan has given Lawn one run of 24 minutes, and Bank three of 8: 720 liters of 1,000.
 fn after_monday(opening: Str, printed: Str, scene: fn()) {
   with_park(() => {
@@ -215,7 +214,7 @@ fn after_monday(opening: Str, printed: Str, scene: fn()) {
       "park/weather.csv",
       weather_header + "2026-07-06,forecast,0,4\n2026-07-07,forecast,0,4\n",
     )
-    expect run_command("park --date 2026-07-06") == valve_plan(printed)
+    expect run_command("park --date 2026-07-06") == expected_plan("held/{printed}")
     scene()
   })
 }
@@ -225,7 +224,7 @@ test "a run that's over before the hours open is used and credited, and releases
   after_monday("22:00", "monday", () => {
     tuesday = "park --date 2026-07-07 --dry-run"
     set_runs(["2026-07-06 14:00,Lawn,2"])
-    expect run_command(tuesday) == valve_plan("afternoon-test")
+    expect run_command(tuesday) == expected_plan("held/afternoon-test")
 
     set_runs([
       "2026-07-06 14:00,Lawn,24",
@@ -233,13 +232,13 @@ test "a run that's over before the hours open is used and credited, and releases
       "2026-07-06 22:00,Bank,8",
       "2026-07-06 22:38,Bank,8",
     ])
-    expect run_command(tuesday) == valve_plan("long-test")
+    expect run_command(tuesday) == expected_plan("held/long-test")
 
     set_runs(["2026-07-06 21:52,Bank,8", "2026-07-06 22:00,Lawn,0"])
-    expect run_command(tuesday) == valve_plan("ends-at-opening")
+    expect run_command(tuesday) == expected_plan("held/ends-at-opening")
 
     set_runs(["2026-07-06 14:00,Lawn,0", "2026-07-06 21:59,Bank,8"])
-    expect run_command(tuesday) == valve_plan("runs-past-opening")
+    expect run_command(tuesday) == expected_plan("held/runs-past-opening")
   })
 }
 
@@ -253,14 +252,14 @@ test "a night's runs still report it once the hours have been moved later" with 
       "2026-07-06 22:38,Bank,8",
       "2026-07-06 23:16,Bank,8",
     ])
-    expect run_command("park --date 2026-07-07") == valve_plan("later-hours")
+    expect run_command("park --date 2026-07-07") == expected_plan("hours/later-hours")
   })
 }
 
 test "a valve test after midnight releases nothing if the hours open later still" with scenarios {
   after_monday("02:00", "small-hours-monday", () => {
     set_runs(["2026-07-07 00:30,Lawn,2"])
-    expect run_command("park --date 2026-07-07") == valve_plan("midnight-test")
+    expect run_command("park --date 2026-07-07") == expected_plan("held/midnight-test")
   })
 }
 
@@ -367,9 +366,9 @@ fn after_corrected_monday(scene: fn()) {
 
     main_host().move_clock(-48h)
     set_nozzles("30,200", "30,10")
-    expect run_command("park --date 2026-07-06") == valve_plan("mistyped-flow")
+    expect run_command("park --date 2026-07-06") == expected_plan("flows/mistyped-flow")
     set_nozzles("30,20", "30,10")
-    expect run_command("park --date 2026-07-06") == valve_plan("corrected-flow")
+    expect run_command("park --date 2026-07-06") == expected_plan("flows/corrected-flow")
     main_host().move_clock(49h)
     scene()
   })
@@ -384,7 +383,7 @@ test "smaller nozzles don't give back the water that has already run" with scena
       "2026-07-06 22:38,Bank,8",
       "2026-07-06 23:16,Bank,5",
     ])
-    expect run_command("park --date 2026-07-07 --dry-run") == valve_plan("new-nozzles")
+    expect run_command("park --date 2026-07-07 --dry-run") == expected_plan("flows/new-nozzles")
   })
 }
 
@@ -394,12 +393,12 @@ test "each night keeps its own flows, even for an early run of a zone that wasn'
     set_nozzles("15,10", "30,10")
     add_row("runs.csv", "2026-07-06 22:00,Bank,21\n2026-07-06 22:08,Lawn,24")
     add_row("runs.csv", "2026-07-06 22:38,Bank,0\n2026-07-06 23:16,Bank,0")
-    expect run_command("park --date 2026-07-07") == valve_plan("total-and-zeros")
+    expect run_command("park --date 2026-07-07") == expected_plan("flows/total-and-zeros")
 
     set_nozzles("12,8", "15,5")
     add_row("runs.csv", "2026-07-07 14:00,Bank,2\n2026-07-07 22:00,Lawn,20")
     add_row("runs.csv", "2026-07-08 07:00,Lawn,1")
-    expect run_command("park --date 2026-07-08") == valve_plan("nozzles-again")
+    expect run_command("park --date 2026-07-08") == expected_plan("flows/nozzles-again")
   })
 }
 
@@ -408,15 +407,15 @@ test "a row reports one run however long it is, and the longest of the others st
   after_corrected_monday(() => {
     tuesday = "park --date 2026-07-07 --dry-run"
     set_runs(["2026-07-06 22:00,Bank,24", "2026-07-06 22:08,Lawn,24"])
-    expect run_command(tuesday) == valve_plan("stuck-open")
+    expect run_command(tuesday) == expected_plan("held/stuck-open")
 
     set_nozzles("15,10", "30,12")
     set_runs(["2026-07-06 22:00,Bank,0"])
-    expect run_command(tuesday) == valve_plan("one-skipped")
+    expect run_command(tuesday) == expected_plan("held/one-skipped")
 
     set_nozzles("30,20", "30,10", bank_limit: 4)
     set_runs(["2026-07-06 22:00,Bank,8", "2026-07-06 22:08,Lawn,24", "2026-07-06 22:38,Bank,8"])
-    expect run_command(tuesday) == valve_plan("shorter-limit")
+    expect run_command(tuesday) == expected_plan("held/shorter-limit")
   })
 }
 
@@ -424,11 +423,6 @@ test "a row reports one run however long it is, and the longest of the others st
 fn set_park(weekly: Int, more: Str, from: Str = "22:00") {
   hours = `{"from": "FROM", "until": "06:00"}`.replace("FROM", from)
   write_file("park/park.json", "\{\"weekly_liters\": {weekly}, \"hours\": {hours}, {more}}")
-}
-
-fn ahead_plan(name: Str) -> CommandResult {
-  found = ahead_plans.first_where(each => each.0 == "{name}.out") else panic("there's no such plan")
-  CommandResult { stdout: found.1.utf8_lossy() }
 }
 
 // The scene begins at 07:00 on this day in July, with nothing logged.
@@ -463,7 +457,7 @@ fn on_friday(scene: fn()) {
 test "closing later nights doesn't change tonight's plan by itself" with scenarios {
   on_friday(() => {
     set_park(5000, long_weekend)
-    expect run_command("park --date 2026-07-10 --dry-run") == ahead_plan("friday")
+    expect run_command("park --date 2026-07-10 --dry-run") == expected_plan("ahead/friday")
   })
 }
 
@@ -512,7 +506,7 @@ test "a date that doesn't exist can't be closed" with scenarios {
 test "planning ahead waters the zones that wouldn't last through the closed nights" with scenarios {
   on_friday(() => {
     set_park(5000, `"plan_ahead": true, ` + long_weekend)
-    expect run_command("park --date 2026-07-10") == ahead_plan("before-the-weekend")
+    expect run_command("park --date 2026-07-10") == expected_plan("ahead/before-the-weekend")
   })
 }
 
@@ -525,7 +519,7 @@ test "six closed nights at most are looked through, by today's mark" with scenar
   on_july(12, zones, ["2026-07-12,forecast,0,1", "2026-07-19,forecast,0,9"], () => {
     dates = july(13).through(july(22)).map(date => "\"{date}\"").join(", ")
     set_park(5000, "\"plan_ahead\": true, \"closed_nights\": [{dates}]")
-    expect run_command("park --date 2026-07-12") == ahead_plan("ten-closed-nights")
+    expect run_command("park --date 2026-07-12") == expected_plan("ahead/ten-closed-nights")
   })
 }
 
@@ -537,7 +531,7 @@ test "established zones leave room for tomorrow's rain" with scenarios {
   ]
   on_july(12, zones, ["2026-07-12,forecast,0,4", "2026-07-13,forecast,15,3"], () => {
     set_park(5000, `"plan_ahead": true`)
-    expect run_command("park --date 2026-07-12") == ahead_plan("before-a-storm")
+    expect run_command("park --date 2026-07-12") == expected_plan("ahead/before-a-storm")
   })
 }
 
@@ -562,11 +556,11 @@ fn in_a_tight_week(scene: fn()) {
 test "water is reserved for young plantings, even on a closed night" with scenarios {
   in_a_tight_week(() => {
     set_park(1100, closed_wednesday)
-    expect run_command("park --date 2026-07-06") == ahead_plan("tight-week")
+    expect run_command("park --date 2026-07-06") == expected_plan("ahead/tight-week")
 
     main_host().move_clock(51h)
     set_runs(["2026-07-06 22:00,Lawn,24", "2026-07-08 09:00,Bank,2"])
-    expect run_command("park --date 2026-07-08") == ahead_plan("closed-wednesday")
+    expect run_command("park --date 2026-07-08") == expected_plan("ahead/closed-wednesday")
   })
 }
 
@@ -596,14 +590,8 @@ test "a zone reserves through its last open night as a young one that's not off"
   ]
   on_july(7, zones, ["2026-07-07,forecast,0,5"], () => {
     set_park(900, `"plan_ahead": true, "closed_nights": ["sunday"]`, "02:00")
-    expect run_command("park --date 2026-07-07") == ahead_plan("off-and-young")
+    expect run_command("park --date 2026-07-07") == expected_plan("ahead/off-and-young")
   })
-}
-
-fn min_run_plan(name: Str) -> CommandResult {
-  found =
-    min_run_plans.first_where(each => each.0 == "{name}.out") else panic("there's no such plan")
-  CommandResult { stdout: found.1.utf8_lossy() }
 }
 
 // After a dry Monday, these want 17, 2 and 30 minutes.
@@ -623,7 +611,7 @@ test "short runs are lengthened and held in full, but logged ones count as they 
   ]
   on_july(6, zones, [dry_monday], () => {
     set_park(20_000, `"min_run_minutes": 3`)
-    expect run_command("park --date 2026-07-06") == min_run_plan("lengthened")
+    expect run_command("park --date 2026-07-06") == expected_plan("min_run/lengthened")
 
     main_host().move_clock(24h)
     add_row("weather.csv", "2026-07-06,measured,0,4\n2026-07-07,forecast,0,4")
@@ -634,7 +622,7 @@ test "short runs are lengthened and held in full, but logged ones count as they 
       "2026-07-06 22:54,Planters,2",
       "2026-07-06 22:57,West bank,8",
     ])
-    expect run_command("park --date 2026-07-07") == min_run_plan("lengthened-and-held")
+    expect run_command("park --date 2026-07-07") == expected_plan("min_run/lengthened-and-held")
   })
 }
 
@@ -642,12 +630,12 @@ test "a night that was planned with short runs stays held as it was scheduled" w
   unset = each(`"plan_ahead": false`, `"min_run_minutes": 1`)
   on_july(6, [east_bank, planters], [dry_monday], () => {
     set_park(20_000, unset)
-    expect run_command("park --date 2026-07-06") == min_run_plan("unset")
+    expect run_command("park --date 2026-07-06") == expected_plan("min_run/unset")
 
     main_host().move_clock(24h)
     set_park(20_000, `"min_run_minutes": 8`)
     add_row("weather.csv", "2026-07-06,measured,0,4\n2026-07-07,forecast,0,2")
-    expect run_command("park --date 2026-07-07") == min_run_plan("set-a-day-later")
+    expect run_command("park --date 2026-07-07") == expected_plan("min_run/set-a-day-later")
   })
 }
 
@@ -662,14 +650,14 @@ test "a longer run may take the room for rain, but no zone that asks for nothing
   ]
   on_july(6, zones, [dry_monday, "2026-07-07,forecast,17,3"], () => {
     set_park(20_000, `"min_run_minutes": 4, "plan_ahead": true`)
-    expect run_command("park --date 2026-07-06") == min_run_plan("before-rain")
+    expect run_command("park --date 2026-07-06") == expected_plan("min_run/before-rain")
   })
 }
 
 test "a zone that goes short counts the extra minutes among those it wanted" with scenarios {
   on_july(6, [front_lawn, east_bank], [dry_monday], () => {
     set_park(2300, `"min_run_minutes": 3`)
-    expect run_command("park --date 2026-07-06") == min_run_plan("cut-short")
+    expect run_command("park --date 2026-07-06") == expected_plan("min_run/cut-short")
   })
 }
 
@@ -718,11 +706,6 @@ test "a slope whose limit is below min_run_minutes runs for its limit each time"
   })
 }
 
-fn turn_plan(name: Str) -> CommandResult {
-  found = turn_plans.first_where(each => each.0 == "{name}.out") else panic("there's no such plan")
-  CommandResult { stdout: found.1.utf8_lossy() }
-}
-
 // The bank's eleven runs take the whole night, and leave ten pauses of 37 minutes.
 fn beside_a_long_bank(scene: fn()) {
   zones = [
@@ -739,7 +722,7 @@ test "lawns that fit in a slope's pauses are watered in full" with scenarios {
   shortest = each(3, 1)
   beside_a_long_bank(() => {
     set_park(100_000, "\"min_run_minutes\": {shortest}")
-    expect run_command("park --date 2026-07-06") == turn_plan("lawns-in-the-pauses")
+    expect run_command("park --date 2026-07-06") == expected_plan("turns/lawns-in-the-pauses")
   })
 }
 
@@ -751,7 +734,7 @@ test "slopes take the time that those ahead of them leave, as early as they can"
   ]
   on_july(6, zones, [dry_monday], () => {
     set_park(50_000, `"plan_ahead": false`, "04:00")
-    expect run_command("park --date 2026-07-06") == turn_plan("three-slopes")
+    expect run_command("park --date 2026-07-06") == expected_plan("turns/three-slopes")
   })
 }
 
@@ -767,7 +750,7 @@ fn after_daytime_monday(scene: fn()) {
   weather = [dry_monday, "2026-07-07,forecast,0,4", "2026-07-08,forecast,0,4"]
   on_july(6, [plain_lawn], weather, () => {
     set_hours(2400, "05:00", "23:00")
-    expect run_command("park --date 2026-07-06") == valve_plan("daytime-monday")
+    expect run_command("park --date 2026-07-06") == expected_plan("hours/daytime-monday")
     main_host().move_clock(24h)
     scene()
   })
@@ -777,7 +760,7 @@ test "a night opens once the one before it has closed, and its run reports only 
     with scenarios {
   after_daytime_monday(() => {
     set_hours(2400, "22:00", "06:00")
-    expect run_command("park --date 2026-07-07") == valve_plan("opens-after-monday")
+    expect run_command("park --date 2026-07-07") == expected_plan("hours/opens-after-monday")
 
     main_host().move_clock(24h)
     set_runs(["2026-07-07 23:00,Lawn,10"])
@@ -813,7 +796,7 @@ test "checks that find two zones empty don't stop them from taking turns" with s
   on_july(6, zones, [], () => {
     for date in july(6).through(july(27)) { add_row("weather.csv", "{date},forecast,0,4") }
     set_hours(3000, "22:00", "06:00")
-    expect run_command("park --date 2026-07-06") == turn_plan("first-empty-zone")
+    expect run_command("park --date 2026-07-06") == expected_plan("turns/first-empty-zone")
 
     for (day, last, next) in [(13, "A", "B"), (20, "B", "A"), (27, "A", "B")] {
       main_host().move_clock(24h * 7)
@@ -821,7 +804,7 @@ test "checks that find two zones empty don't stop them from taking turns" with s
       write_file("park/zones.csv", contents("zones.csv").replace("{july(day - 7)}", "{july(day)}"))
       made = run_command("park --date {july(day)}")
       expect made.stdout.contains("\n22:00  22:50  {next} ")
-      if day == 13 { expect made == turn_plan("second-empty-zone") }
+      if day == 13 { expect made == expected_plan("turns/second-empty-zone") }
     }
   })
 }
@@ -829,7 +812,7 @@ test "checks that find two zones empty don't stop them from taking turns" with s
 test "a slope's total can be logged in one row, with rows of 0 at its other starts" with scenarios {
   beside_a_long_bank(() => {
     set_park(100_000, `"min_run_minutes": 3`)
-    expect run_command("park --date 2026-07-06") == turn_plan("lawns-in-the-pauses")
+    expect run_command("park --date 2026-07-06") == expected_plan("turns/lawns-in-the-pauses")
 
     main_host().move_clock(24h)
     add_row(
@@ -842,7 +825,7 @@ test "a slope's total can be logged in one row, with rows of 0 at its other star
 
     add_row("runs.csv", "2026-07-06 22:10,Front,35\n2026-07-06 22:57,Side,34")
     add_row("runs.csv", "2026-07-06 23:44,Back,32\n2026-07-07 00:31,Verge,30")
-    expect run_command("park --date 2026-07-07") == valve_plan("total-at-the-first-start")
+    expect run_command("park --date 2026-07-07") == expected_plan("held/total-at-the-first-start")
   })
 }
 
@@ -857,7 +840,7 @@ test "last night can be planned again once its run after midnight is logged" wit
     main_host().move_clock(24h)
     write_file("park/zones.csv", zones_header + plain_lawn)
     set_runs(["2026-07-07 02:00,Lawn,2"])
-    expect run_command("park --date 2026-07-06") == valve_plan("ran-past-midnight")
+    expect run_command("park --date 2026-07-06") == expected_plan("hours/ran-past-midnight")
   })
 }
 
