@@ -4,7 +4,7 @@ import server/scenarios {
   CommandResult, check_all_or_nothing, check_concurrent, main_host, read_file, run_command,
   start_command, write_file,
 }
-import ./samples { july, runs_header, weather_header, zones_header }
+import ./samples { Settings, between, july, runs_header, weather_header, zones_header }
 
 const example_park: [u8] = embed "../example/park.json"
 const example_zones: [u8] = embed "../example/zones.csv"
@@ -54,7 +54,7 @@ test "the example park's plan" with scenarios {
 
 test "a zone that gets less than it needs is shown with the reason" with scenarios {
   with_park(() => {
-    write_file("park/park.json", contents("park.json").replace("06:00", "22:20"))
+    set_park(Settings { weekly_liters: 4000, hours: between("22:00", "22:20") })
     add_row("zones.csv", "Broken,20,30,10,100,,,,2026-07-08,2026-07-06,0")
     printed = run_command("park").stdout
     expect printed.contains("  8 of 24 min, out of time\n") and printed.contains("  off\n")
@@ -70,7 +70,7 @@ test "a wet day needs no watering" with scenarios {
 
 test "a soaking pause keeps its length when the clocks go forward" with scenarios {
   with_park(() => {
-    write_file("park/park.json", contents("park.json").replace("22:00", "01:50"))
+    set_park(Settings { weekly_liters: 4000, hours: between("01:50", "06:00") })
     write_file(
       "park/zones.csv",
       contents("zones.csv").lines()[0] + "\nBank,20,60,10,100,8,30,,,2026-03-07,9",
@@ -194,17 +194,14 @@ test "rain that was forecast and never fell is taken back out of the soil" with 
   })
 }
 
-fn set_opening(from: Str) {
-  settings = `{"weekly_liters": 1000, "hours": {"from": "22:00", "until": "06:00"}}`
-  write_file("park/park.json", settings.replace("22:00", from))
-}
+fn set_park(settings: Settings) { write_file("park/park.json", settings.file_text()) }
 
 fn set_runs(rows: [Str]) { write_file("park/runs.csv", runs_header + rows.join("\n")) }
 
 // Monday's plan has given Lawn one run of 24 minutes, and Bank three of 8: 720 liters of 1,000.
 fn after_monday(opening: Str, printed: Str, scene: fn()) {
   with_park(() => {
-    set_opening(opening)
+    set_park(Settings { weekly_liters: 1000, hours: between(opening, "06:00") })
     set_runs([])
     write_file(
       "park/zones.csv",
@@ -244,7 +241,7 @@ test "a run that's over before the hours open is used and credited, and releases
 
 test "a night's runs still report it once the hours have been moved later" with scenarios {
   after_monday("22:00", "monday", () => {
-    set_opening("23:00")
+    set_park(Settings { weekly_liters: 1000, hours: between("23:00", "06:00") })
     set_runs([
       "2026-07-06 14:00,Lawn,2",
       "2026-07-06 22:00,Bank,8",
@@ -309,12 +306,9 @@ test "a crew that has run more than the allowance is shown by how much" with sce
 }
 
 test "the allowance is only blamed if it has too little for another minute" with scenarios {
-  (weekly, lacking) = each(("2319", "allowance"), ("2320", "time"))
+  (weekly_liters, lacking) = each((2319, "allowance"), (2320, "time"))
   with_park(() => {
-    write_file(
-      "park/park.json",
-      contents("park.json").replace("06:00", "22:20").replace("4000", weekly),
-    )
+    set_park(Settings { weekly_liters, hours: between("22:00", "22:20") })
     expect run_command("park").stdout.contains("  8 of 24 min, out of {lacking}\n")
   })
 }
@@ -357,7 +351,7 @@ fn set_nozzles(lawn: Str, bank: Str, bank_limit: Int = 8) {
 // Lawn 24 minutes, and Bank runs of 8, 8 and 5: 690 liters of 1,000.
 fn after_corrected_monday(scene: fn()) {
   with_park(() => {
-    set_opening("22:00")
+    set_park(Settings { weekly_liters: 1000 })
     set_runs([])
     write_file(
       "park/weather.csv",
@@ -419,12 +413,6 @@ test "a row reports one run however long it is, and the longest of the others st
   })
 }
 
-// `more` is the rest of park.json's members.
-fn set_park(weekly: Int, more: Str, from: Str = "22:00") {
-  hours = `{"from": "FROM", "until": "06:00"}`.replace("FROM", from)
-  write_file("park/park.json", "\{\"weekly_liters\": {weekly}, \"hours\": {hours}, {more}}")
-}
-
 // The scene begins at 07:00 on this day in July, with nothing logged.
 fn on_july(day: Int, zones: [Str], weather: [Str], scene: fn()) {
   with_park(() => {
@@ -436,7 +424,7 @@ fn on_july(day: Int, zones: [Str], weather: [Str], scene: fn()) {
   })
 }
 
-const long_weekend = `"closed_nights": ["saturday", "sunday", "2026-07-13"]`
+const long_weekend: List<Text> = ["saturday", "sunday", "2026-07-13"]
 
 fn on_friday(scene: fn()) {
   zones = [
@@ -456,19 +444,19 @@ fn on_friday(scene: fn()) {
 
 test "closing later nights doesn't change tonight's plan by itself" with scenarios {
   on_friday(() => {
-    set_park(5000, long_weekend)
+    set_park(Settings { weekly_liters: 5000, closed_nights: long_weekend })
     expect run_command("park --date 2026-07-10 --dry-run") == expected_plan("ahead/friday")
   })
 }
 
 test "a closed night goes by its plan's date, and schedules nothing" with scenarios {
-  from = each("22:00", "02:00")
+  settings = Settings { weekly_liters: 4000, hours: between(each("22:00", "02:00"), "06:00") }
   with_park(() => {
     add_row("zones.csv", "Broken,20,30,10,100,,,,2026-07-08,2026-07-06,0")
-    set_park(4000, `"closed_nights": ["thursday", "2026-07-09"]`, from)
+    set_park(Settings { ..settings, closed_nights: ["thursday", "2026-07-09"] })
     expect run_command("park").stdout.contains("\nTonight, between ")
 
-    set_park(4000, each(`"closed_nights": ["wednesday"]`, `"closed_nights": ["2026-07-08"]`), from)
+    set_park(Settings { ..settings, closed_nights: [each("wednesday", "2026-07-08")] })
     printed = run_command("park").stdout
     expect printed.count("  closed\n") == 5 and printed.count("  off\n") == 1
     expect printed.contains("\n\nNo watering tonight: the night is closed.\n\n")
@@ -483,7 +471,7 @@ test "a closed night goes by its plan's date, and schedules nothing" with scenar
 test "a night that may have run can't be closed until it's logged" with scenarios {
   after_monday("22:00", "monday", () => {
     saved = contents("soil.json")
-    set_park(1000, `"closed_nights": ["monday"]`)
+    set_park(Settings { weekly_liters: 1000, closed_nights: ["monday"] })
     refused = run_command("park --date 2026-07-06")
     expect refused.exit_code == 1 and refused.stderr.contains("may have run on 2026-07-06")
     expect contents("soil.json") == saved
@@ -497,7 +485,7 @@ test "a night that may have run can't be closed until it's logged" with scenario
 
 test "a date that doesn't exist can't be closed" with scenarios {
   with_park(() => {
-    set_park(1000, `"closed_nights": ["tuesday", "2026-02-30"]`)
+    set_park(Settings { weekly_liters: 1000, closed_nights: ["tuesday", "2026-02-30"] })
     refused = run_command("park --date 2026-07-06")
     expect refused.exit_code == 1 and refused.stdout == "" and refused.stderr.contains("park.json")
   })
@@ -505,7 +493,7 @@ test "a date that doesn't exist can't be closed" with scenarios {
 
 test "planning ahead waters the zones that wouldn't last through the closed nights" with scenarios {
   on_friday(() => {
-    set_park(5000, `"plan_ahead": true, ` + long_weekend)
+    set_park(Settings { weekly_liters: 5000, closed_nights: long_weekend, plan_ahead: true })
     expect run_command("park --date 2026-07-10") == expected_plan("ahead/before-the-weekend")
   })
 }
@@ -517,8 +505,8 @@ test "six closed nights at most are looked through, by today's mark" with scenar
     "Maples,30,24,10,80,,,2026-07-12,,2026-07-12,30",
   ]
   on_july(12, zones, ["2026-07-12,forecast,0,1", "2026-07-19,forecast,0,9"], () => {
-    dates = july(13).through(july(22)).map(date => "\"{date}\"").join(", ")
-    set_park(5000, "\"plan_ahead\": true, \"closed_nights\": [{dates}]")
+    dates = july(13).through(july(22)).map(date => "{date}")
+    set_park(Settings { weekly_liters: 5000, closed_nights: dates, plan_ahead: true })
     expect run_command("park --date 2026-07-12") == expected_plan("ahead/ten-closed-nights")
   })
 }
@@ -530,12 +518,14 @@ test "established zones leave room for tomorrow's rain" with scenarios {
     "Maples,30,24,10,80,,,2026-10-01,,2026-07-12,24",
   ]
   on_july(12, zones, ["2026-07-12,forecast,0,4", "2026-07-13,forecast,15,3"], () => {
-    set_park(5000, `"plan_ahead": true`)
+    set_park(Settings { weekly_liters: 5000, plan_ahead: true })
     expect run_command("park --date 2026-07-12") == expected_plan("ahead/before-a-storm")
   })
 }
 
-const closed_wednesday = `"plan_ahead": true, "closed_nights": ["2026-07-08"]`
+fn closed_wednesday(weekly_liters: Int) -> Settings {
+  Settings { weekly_liters, closed_nights: ["2026-07-08"], plan_ahead: true }
+}
 
 // The maples reserve 480 liters.
 fn in_a_tight_week(scene: fn()) {
@@ -555,7 +545,7 @@ fn in_a_tight_week(scene: fn()) {
 
 test "water is reserved for young plantings, even on a closed night" with scenarios {
   in_a_tight_week(() => {
-    set_park(1100, closed_wednesday)
+    set_park(closed_wednesday(1100))
     expect run_command("park --date 2026-07-06") == expected_plan("ahead/tight-week")
 
     main_host().move_clock(51h)
@@ -565,7 +555,7 @@ test "water is reserved for young plantings, even on a closed night" with scenar
 }
 
 test "the reserve is blamed after the allowance, and before the time" with scenarios {
-  (weekly, lawn, maples) = each(
+  (weekly_liters, lawn, maples) = each(
     (19, "0 of 28 min, out of allowance", "1 of 20 min, out of allowance"),
     (20, "0 of 28 min, rest reserved", "2 of 20 min, out of allowance"),
     (200, "0 of 28 min, rest reserved", "10 of 20 min, out of time"),
@@ -573,10 +563,10 @@ test "the reserve is blamed after the allowance, and before the time" with scena
     (700, "10 of 28 min, out of time", "0 of 20 min, out of time"),
   )
   in_a_tight_week(() => {
-    set_park(weekly, closed_wednesday, "05:50")
+    set_park(Settings { ..closed_wednesday(weekly_liters), hours: between("05:50", "06:00") })
     printed = run_command("park").stdout
     expect printed.contains("  6.00  {lawn}\n") and printed.contains("  21.80  {maples}\n")
-    expect printed.contains("Reserved") == (weekly != 20)
+    expect printed.contains("Reserved") == (weekly_liters != 20)
   })
 }
 
@@ -589,7 +579,13 @@ test "a zone reserves through its last open night as a young one that's not off"
     "Sod,25,30,50,100,,,2026-10-01,2026-07-11,2026-07-07,10",
   ]
   on_july(7, zones, ["2026-07-07,forecast,0,5"], () => {
-    set_park(900, `"plan_ahead": true, "closed_nights": ["sunday"]`, "02:00")
+    set_park(Settings {
+      weekly_liters: 900,
+      hours: between("02:00", "06:00"),
+      plan_ahead: true,
+      closed_nights: ["sunday"],
+    })
+
     expect run_command("park --date 2026-07-07") == expected_plan("ahead/off-and-young")
   })
 }
@@ -610,7 +606,7 @@ test "short runs are lengthened and held in full, but logged ones count as they 
     "Courtyard,25,30,30,50,,,,,2026-07-06,20",
   ]
   on_july(6, zones, [dry_monday], () => {
-    set_park(20_000, `"min_run_minutes": 3`)
+    set_park(Settings { weekly_liters: 20_000, min_run_minutes: 3 })
     expect run_command("park --date 2026-07-06") == expected_plan("min_run/lengthened")
 
     main_host().move_clock(24h)
@@ -627,13 +623,13 @@ test "short runs are lengthened and held in full, but logged ones count as they 
 }
 
 test "a night that was planned with short runs stays held as it was scheduled" with scenarios {
-  unset = each(`"plan_ahead": false`, `"min_run_minutes": 1`)
+  unset: Int? = each(none, 1)
   on_july(6, [east_bank, planters], [dry_monday], () => {
-    set_park(20_000, unset)
+    set_park(Settings { weekly_liters: 20_000, min_run_minutes: unset })
     expect run_command("park --date 2026-07-06") == expected_plan("min_run/unset")
 
     main_host().move_clock(24h)
-    set_park(20_000, `"min_run_minutes": 8`)
+    set_park(Settings { weekly_liters: 20_000, min_run_minutes: 8 })
     add_row("weather.csv", "2026-07-06,measured,0,4\n2026-07-07,forecast,0,2")
     expect run_command("park --date 2026-07-07") == expected_plan("min_run/set-a-day-later")
   })
@@ -649,22 +645,22 @@ test "a longer run may take the room for rain, but no zone that asks for nothing
     "Trough,2,90,5,25,,,,,2026-07-06,1.8",
   ]
   on_july(6, zones, [dry_monday, "2026-07-07,forecast,17,3"], () => {
-    set_park(20_000, `"min_run_minutes": 4, "plan_ahead": true`)
+    set_park(Settings { weekly_liters: 20_000, min_run_minutes: 4, plan_ahead: true })
     expect run_command("park --date 2026-07-06") == expected_plan("min_run/before-rain")
   })
 }
 
 test "a zone that goes short counts the extra minutes among those it wanted" with scenarios {
   on_july(6, [front_lawn, east_bank], [dry_monday], () => {
-    set_park(2300, `"min_run_minutes": 3`)
+    set_park(Settings { weekly_liters: 2300, min_run_minutes: 3 })
     expect run_command("park --date 2026-07-06") == expected_plan("min_run/cut-short")
   })
 }
 
 test "a min_run_minutes that's out of range is refused" with scenarios {
-  wrong = each(`"min_run_minutes": 0`, `"min_run_minutes": 61`)
+  wrong = each(0, 61)
   on_july(6, [front_lawn], [dry_monday], () => {
-    set_park(20_000, wrong)
+    set_park(Settings { weekly_liters: 20_000, min_run_minutes: wrong })
     refused = run_command("park --date 2026-07-06")
     expect refused.exit_code == 1 and refused.stdout == "" and refused.stderr.contains("park.json")
   })
@@ -672,34 +668,34 @@ test "a min_run_minutes that's out of range is refused" with scenarios {
 
 test "a slope's last run is left out if the allowance or the hours can't lengthen it"
     with scenarios {
-  (weekly, from, verdict) = each(
+  (weekly_liters, from, verdict) = each(
     (760, "04:41", "19 min"),
     (759, "04:41", "16 of 19 min, out of allowance"),
     (760, "04:42", "16 of 19 min, out of time"),
     (759, "04:42", "16 of 19 min, out of allowance"),
   )
   on_july(6, [east_bank], [dry_monday], () => {
-    set_park(weekly, `"min_run_minutes": 3`, from)
+    set_park(Settings { weekly_liters, hours: between(from, "06:00"), min_run_minutes: 3 })
     expect run_command("park").stdout.contains("  9.50  {verdict}\n")
   })
 }
 
 test "an established zone's run isn't lengthened into the reserve" with scenarios {
-  (weekly, lawn) = each(
+  (weekly_liters, lawn) = each(
     (59, "0 of 28 min, out of allowance"),
     (60, "0 of 28 min, rest reserved"),
     (539, "0 of 28 min, rest reserved"),
     (540, "3 of 28 min, rest reserved"),
   )
   in_a_tight_week(() => {
-    set_park(weekly, closed_wednesday + `, "min_run_minutes": 3`)
+    set_park(Settings { ..closed_wednesday(weekly_liters), min_run_minutes: 3 })
     expect run_command("park").stdout.contains("  6.00  {lawn}\n")
   })
 }
 
 test "a slope whose limit is below min_run_minutes runs for its limit each time" with scenarios {
   on_july(6, [east_bank, planters], [dry_monday], () => {
-    set_park(20_000, `"min_run_minutes": 9`)
+    set_park(Settings { weekly_liters: 20_000, min_run_minutes: 9 })
     printed = run_command("park").stdout
     expect printed.contains("  9.50  24 min\n") and printed.count("  East bank        8  ") == 3
     expect printed.contains("  5.50  9 min\n")
@@ -721,7 +717,7 @@ fn beside_a_long_bank(scene: fn()) {
 test "lawns that fit in a slope's pauses are watered in full" with scenarios {
   shortest = each(3, 1)
   beside_a_long_bank(() => {
-    set_park(100_000, "\"min_run_minutes\": {shortest}")
+    set_park(Settings { weekly_liters: 100_000, min_run_minutes: shortest })
     expect run_command("park --date 2026-07-06") == expected_plan("turns/lawns-in-the-pauses")
   })
 }
@@ -733,14 +729,9 @@ test "slopes take the time that those ahead of them leave, as early as they can"
     "C,20,30,40,100,10,30,,,2026-07-06,8",
   ]
   on_july(6, zones, [dry_monday], () => {
-    set_park(50_000, `"plan_ahead": false`, "04:00")
+    set_park(Settings { weekly_liters: 50_000, hours: between("04:00", "06:00") })
     expect run_command("park --date 2026-07-06") == expected_plan("turns/three-slopes")
   })
-}
-
-fn set_hours(weekly: Int, from: Str, until: Str) {
-  set_park(weekly, `"plan_ahead": false`, from)
-  write_file("park/park.json", contents("park.json").replace(`06:00"}`, until + `"}`))
 }
 
 const plain_lawn = "Lawn,25,30,60,100,,,,,2026-07-06,14"
@@ -749,7 +740,7 @@ const plain_lawn = "Lawn,25,30,60,100,,,,,2026-07-06,14"
 fn after_daytime_monday(scene: fn()) {
   weather = [dry_monday, "2026-07-07,forecast,0,4", "2026-07-08,forecast,0,4"]
   on_july(6, [plain_lawn], weather, () => {
-    set_hours(2400, "05:00", "23:00")
+    set_park(Settings { weekly_liters: 2400, hours: between("05:00", "23:00") })
     expect run_command("park --date 2026-07-06") == expected_plan("hours/daytime-monday")
     main_host().move_clock(24h)
     scene()
@@ -759,7 +750,7 @@ fn after_daytime_monday(scene: fn()) {
 test "a night opens once the one before it has closed, and its run reports only itself"
     with scenarios {
   after_daytime_monday(() => {
-    set_hours(2400, "22:00", "06:00")
+    set_park(Settings { weekly_liters: 2400 })
     expect run_command("park --date 2026-07-07") == expected_plan("hours/opens-after-monday")
 
     main_host().move_clock(24h)
@@ -771,7 +762,7 @@ test "a night opens once the one before it has closed, and its run reports only 
 test "if the night before leaves no time, zones are out of time" with scenarios {
   until = each("22:00", "23:00")
   after_daytime_monday(() => {
-    set_hours(2400, "18:00", until)
+    set_park(Settings { weekly_liters: 2400, hours: between("18:00", until) })
     printed = run_command("park").stdout
     expect printed.contains("  0 of 38 min, out of time\n\nNo watering tonight.\n")
   })
@@ -780,13 +771,13 @@ test "if the night before leaves no time, zones are out of time" with scenarios 
 test "a night with no runs delays the next one too, by its last saved plan" with scenarios {
   (replanned, opening) = each(("", "23:00"), (" --dry-run", "22:30"))
   on_july(6, [plain_lawn], [dry_monday, "2026-07-07,forecast,0,4"], () => {
-    set_hours(0, "05:00", "22:30")
+    set_park(Settings { weekly_liters: 0, hours: between("05:00", "22:30") })
     expect run_command("park").exit_code == 0
-    set_hours(0, "05:00", "23:00")
+    set_park(Settings { weekly_liters: 0, hours: between("05:00", "23:00") })
     expect run_command("park{replanned}").stdout.contains("No watering tonight.")
 
     main_host().move_clock(24h)
-    set_hours(2400, "22:00", "06:00")
+    set_park(Settings { weekly_liters: 2400 })
     expect run_command("park").stdout.contains("Tonight, between Tue {opening} and Wed 06:00\n")
   })
 }
@@ -795,7 +786,7 @@ test "checks that find two zones empty don't stop them from taking turns" with s
   zones = ["A,25,30,60,100,,,,,2026-07-06,0", "B,25,30,60,100,,,,,2026-07-06,0"]
   on_july(6, zones, [], () => {
     for date in july(6).through(july(27)) { add_row("weather.csv", "{date},forecast,0,4") }
-    set_hours(3000, "22:00", "06:00")
+    set_park(Settings { weekly_liters: 3000 })
     expect run_command("park --date 2026-07-06") == expected_plan("turns/first-empty-zone")
 
     for (day, last, next) in [(13, "A", "B"), (20, "B", "A"), (27, "A", "B")] {
@@ -811,7 +802,7 @@ test "checks that find two zones empty don't stop them from taking turns" with s
 
 test "a slope's total can be logged in one row, with rows of 0 at its other starts" with scenarios {
   beside_a_long_bank(() => {
-    set_park(100_000, `"min_run_minutes": 3`)
+    set_park(Settings { weekly_liters: 100_000, min_run_minutes: 3 })
     expect run_command("park --date 2026-07-06") == expected_plan("turns/lawns-in-the-pauses")
 
     main_host().move_clock(24h)
@@ -832,7 +823,7 @@ test "a slope's total can be logged in one row, with rows of 0 at its other star
 test "last night can be planned again once its run after midnight is logged" with scenarios {
   is_planned = each(false, true)
   on_july(6, [plain_lawn.replace(",60,", ",600,")], [dry_monday], () => {
-    set_hours(1500, "02:00", "06:00")
+    set_park(Settings { weekly_liters: 1500, hours: between("02:00", "06:00") })
     if is_planned {
       expect run_command("park").stdout.contains("\n02:00  02:02  Lawn")
     }
@@ -856,7 +847,7 @@ test "a run is accepted just if it has really ended, and isn't from a later nigh
 ) with scenarios {
   (until, closes) = each(("06:00", 72), ("23:00", 48))
   on_july(6, [plain_lawn], [dry_monday], () => {
-    set_hours(1500, "22:00", until)
+    set_park(Settings { weekly_liters: 1500, hours: between("22:00", until) })
     noon = time.parse("2026-07-06T12:00:00-04:00") else panic("that's not a time")
     main_host().move_clock(5h + 15m * clock)
     set_runs(["{noon + 15m * start},Lawn,{15 * length}"])

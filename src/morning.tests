@@ -1,20 +1,34 @@
-import ./samples { july, new_york, runs_header, weather_header, zones_header }
+import ./samples { Settings, between, july, new_york, runs_header, weather_header, zones_header }
 import ./sheet { Problem }
 
+const small_park = Settings { weekly_liters: 500, replay_days: 7 }
+
 // One lawn, which has 10 mm of its 20 on 6 July. Each day is forecast to be dry, and to take 2 mm.
-fn one_lawn(runs: Str = "", weather: Str = "") -> Files {
+fn one_lawn(runs: Str = "", weather: Str = "", settings: Settings = small_park) -> Files {
   forecasts = july(1).through(july(31)).map(date => "{date},forecast,0,2\n").join("")
   Files {
-    park: `{"weekly_liters": 500, "hours": {"from": "22:00", "until": "06:00"}, "replay_days": 7}`,
+    park: settings.file_text(),
     zones: zones_header + "A,20,30,10,100,,,,,2026-07-06,10\n",
     weather: weather_header + forecasts + weather,
     runs: runs_header + runs,
   }
 }
 
+fn with_hours(from: Str, until: Str) -> Settings {
+  Settings { ..small_park, hours: between(from, until) }
+}
+
+fn with_allowance(weekly_liters: Int) -> Settings { Settings { ..small_park, weekly_liters } }
+
 fn morning_of(day: Int) -> When {
   When { today: july(day), now: new_york().start_of_day(july(day)) + 8h, time_zone: new_york() }
 }
+
+// This is 23:00, an hour after the usual hours have opened.
+fn late_on_monday() -> When { When { ..morning_of(6), now: morning_of(6).now + 15h } }
+
+// Returns a plan's memory as the next command would read it from soil.json.
+fn reloaded(made: Plan) -> Memory { memory.parse(made.memory.encode()) }
 
 test "rain that's forecast for today puts off the watering" {
   expect plan(one_lawn(), morning_of(6)).schedule.liters() == 240
@@ -49,9 +63,8 @@ test "a late measurement counts until its day is settled" {
 
 test "settled rows can be deleted, even if the replay is then made longer" {
   before = plan(one_lawn("2026-07-06 22:00,A,24"), morning_of(14)).memory
-  var trimmed = one_lawn()
+  var trimmed = one_lawn(settings: Settings { ..small_park, replay_days: each(7, 30) })
   trimmed.weather = trimmed.weather.replace("2026-07-06,forecast,0,2\n", "")
-  trimmed.park = trimmed.park.replace(": 7", each(": 7", ": 30"))
   expect plan(trimmed, morning_of(15), before).standings[0].mm == 4
 }
 
@@ -75,7 +88,7 @@ test "the mornings can't go backward" {
 test "new permitted hours don't credit a settled run again" {
   var files = one_lawn("2026-07-07 05:30,A,24")
   var before = plan(files, morning_of(14)).memory
-  files.park = files.park.replace("06:00", "05:00")
+  files.park = with_hours("22:00", "05:00").file_text()
   for _ in 0..2 {
     again = plan(files, morning_of(14), before)
     expect again.standings[0].mm == 6
@@ -123,7 +136,7 @@ test "a morning's hand watering doesn't pass for that night's report" {
 // After a run of 5 minutes the plan has one of 31, and after 6 it has one of 30.
 fn held_after_correction(first: Str, corrected: Str) -> Int {
   drier = "2026-07-06,forecast,0,8"
-  late = When { ..morning_of(6), now: morning_of(6).now + 15h }
+  late = late_on_monday()
   monday = plan(one_lawn(first, drier), late)
   tuesday = plan(one_lawn(corrected, drier), morning_of(7), monday.memory, forget_runs: true)
   tuesday.allowance.holds.sum(hold => hold.minutes)
@@ -144,7 +157,7 @@ test held_after_correction {
 
 test "a night goes by the hours of its last plan" {
   first = plan(one_lawn(), morning_of(6))
-  later = Files { ..one_lawn(), park: one_lawn().park.replace("22:00", "23:00") }
+  later = one_lawn(settings: with_hours("23:00", "06:00"))
   second = plan(later, morning_of(6), first.memory)
   tested = one_lawn("2026-07-06 22:30,A,2")
   expect plan(tested, morning_of(7), first.memory).allowance.held == 0
@@ -167,7 +180,7 @@ fn held_by_older_memory(runs: Str) -> List<(Int, Int)> {
     .replace("[]", `[[{"zone":"A","start":"2026-07-06T11:00:00.000Z"},"2026-07-06"]]`)
     .replace(`"rows":1`, `"rows":2`)
   tuesday = plan(one_lawn(runs), morning_of(7), memory.parse(saved))
-  wednesday = plan(one_lawn(runs), morning_of(8), memory.parse(tuesday.memory.encode()))
+  wednesday = plan(one_lawn(runs), morning_of(8), reloaded(tuesday))
   expect wednesday.allowance.holds.filter(hold => hold.night == july(6)) == tuesday.allowance.holds
   tuesday.allowance.holds.map(hold => (hold.rows, hold.minutes))
 }
@@ -223,7 +236,7 @@ test "three weeks of late readings agree with working it all out afresh" (storie
     expect made.standings[0].mm.units == 50 * halves
     expect made.allowance.used == used
     expect made.schedule.liters() <= max(500 - used, 0)
-    before = memory.parse(made.memory.encode())
+    before = reloaded(made)
   }
 }
 
@@ -266,8 +279,8 @@ fn damaged(text: Str, position: u16, byte: Ascii?) -> Text {
 }
 
 test "in a drought, empty zones take turns, however long the turns are" {
-  var files = one_lawn(), before: Memory? = none, watered = List<Text>()
-  files.park = files.park.replace("500", each("400", "50"))
+  var files = one_lawn(settings: with_allowance(each(400, 50)))
+  var before: Memory? = none, watered = List<Text>()
   files.zones = zones_header
   for name in ["A", "B", "C", "D"] { files.zones.add("{name},20,30,10,300,,,,,2026-07-06,0\n") }
   for day in 6..=27 {
@@ -277,7 +290,7 @@ test "in a drought, empty zones take turns, however long the turns are" {
       watered.push(grant.zone.name)
     }
 
-    before = memory.parse(made.memory.encode())
+    before = reloaded(made)
   }
 
   expect watered.join("") == "ABCD"
@@ -338,7 +351,7 @@ test "whenever the soil is checked, the drying missed since it was half full is 
     (halves, missed) = dried_out(visits, checks, today)
     outlook = made.standings[0].outlook
     expect (outlook.mm.units, outlook.unmet.units) == (50 * halves, 50 * missed)
-    before = memory.parse(made.memory.encode())
+    before = reloaded(made)
   }
 }
 
@@ -353,7 +366,7 @@ fn missed_after(mornings: [(Int, Files)]) -> Mm {
   for (day, files) in mornings {
     made = plan(files, morning_of(day), before)
     missed = made.standings[0].outlook.unmet
-    before = memory.parse(made.memory.encode())
+    before = reloaded(made)
   }
 
   missed
@@ -468,7 +481,11 @@ test "whatever is tested before the hours open, just the unreported runs are hel
     }
 
     var files = one_lawn(rows.map(((start, minutes)) => "{start},A,{minutes}\n").join(""))
-    files.park = files.park.replace("500", "2000").replace("22:00", current.opening.clock)
+    files.park = Settings {
+      ..with_allowance(2000),
+      hours: between(current.opening.clock, "06:00"),
+    }.file_text()
+
     soak = if is_slope { "8,30" } else { "," }
     files.zones = zones_header + "A,20,30,10,400,{soak},,,2026-07-06,10"
 
@@ -478,7 +495,7 @@ test "whatever is tested before the hours open, just the unreported runs are hel
     expect made.allowance.holds == holds
     expect (made.allowance.used, made.allowance.held) == (used, held)
     expect made.schedule.liters() <= max(2000 - used - held, 0)
-    before = memory.parse(made.memory.encode())
+    before = reloaded(made)
     plans.push(made)
   }
 }
@@ -549,8 +566,7 @@ test "moving the start of the week keeps every unreported night in it held" {
   monday = plan(one_lawn(), morning_of(13), tuesday.memory)
   expect (tuesday.schedule.liters(), monday.allowance.held) == (280, 0)
 
-  var moved = one_lawn()
-  moved.park = moved.park.replace(`"hours"`, `"week_starts": "tuesday", "hours"`)
+  moved = one_lawn(settings: Settings { ..small_park, week_starts: :tuesday })
   expect plan(moved, morning_of(13), monday.memory).allowance.held == 280
   expect plan(moved, morning_of(14), monday.memory).memory.bookings.map(booking => booking.night)
     == [july(13), july(14)]
@@ -576,8 +592,8 @@ fn park_with(
   day: Int,
   first: calendar.Weekday,
 ) -> Files {
-  var files = Files { ..one_lawn(), zones: zones_header }
-  files.park = files.park.replace("500,", `4000, "week_starts": "` + first.name + `",`)
+  settings = Settings { ..with_allowance(4000), week_starts: first }
+  var files = Files { ..one_lawn(settings: settings), zones: zones_header }
   for plot, name in plots {
     files.zones.add("{name},20,30,{plot.flow},300,{plot.soak},,,2026-07-06,10\n")
     for run in watered.filter(each => each.zone == name and each.logged_on <= day) {
@@ -642,7 +658,7 @@ test "however zones are renamed or removed, all of the week's water is counted o
     }
 
     expect liters <= 4000
-    before = memory.parse(made.memory.encode())
+    before = reloaded(made)
   }
 }
 
@@ -672,28 +688,23 @@ test "revised drying is shown as a correction, but today's weather isn't" {
   expect (shown.correction, shown.mm, shown.outlook.mm) == (-3, 5, 12)
 }
 
-fn with_hours(files: Files, from: Str, until: Str) -> Files {
-  hours = `"from": "` + from + `", "until": "` + until
-  Files { ..files, park: files.park.replace(`"from": "22:00", "until": "06:00`, hours) }
-}
-
 test "a later closing doesn't turn the next morning's valve test into the night's report" {
   monday = plan(one_lawn(), morning_of(6))
-  moved = with_hours(one_lawn("2026-07-07 07:00,A,2"), "22:00", "08:00")
+  moved = one_lawn("2026-07-07 07:00,A,2", settings: with_hours("22:00", "08:00"))
   week = plan(moved, morning_of(7), monday.memory).allowance
   expect (week.used, week.held) == (20, 240)
 }
 
 test "an earlier closing doesn't move a scheduled run to the next night, or the next week" {
-  sunday = plan(with_hours(one_lawn(), "04:00", "06:00"), morning_of(12))
-  moved = with_hours(one_lawn("2026-07-13 04:00,A,40"), "22:00", "04:00")
+  sunday = plan(one_lawn(settings: with_hours("04:00", "06:00")), morning_of(12))
+  moved = one_lawn("2026-07-13 04:00,A,40", settings: with_hours("22:00", "04:00"))
   monday = plan(moved, morning_of(13), sunday.memory)
   expect (monday.standings[0].mm, monday.allowance.used) == (20, 0)
 }
 
 test "after a night with no plan, a run goes by the hours of the next one" {
   monday = plan(one_lawn(), morning_of(13))
-  moved = with_hours(one_lawn("2026-07-13 07:00,A,2"), "22:00", "08:00")
+  moved = one_lawn("2026-07-13 07:00,A,2", settings: with_hours("22:00", "08:00"))
   expect plan(moved, morning_of(14), monday.memory).allowance.used == 20
 }
 
@@ -722,7 +733,7 @@ test "however the hours change, each run counts under the night that it would ha
   for day, spell in spells {
     logged = (watered + tested).filter(run => run.logged_on <= day)
     rows = logged.map(run => "{run.start},A,{run.minutes}\n").join("")
-    var files = with_hours(one_lawn(rows), spell.permit.from, spell.permit.until)
+    var files = one_lawn(rows, settings: with_hours(spell.permit.from, spell.permit.until))
     files.zones = zones_header + "A,100,60,1,100,1,70,,,2026-07-06,30"
     made = plan(files, morning_of(6 + day), before)
 
@@ -741,7 +752,7 @@ test "however the hours change, each run counts under the night that it would ha
     start =
       new_york().start_of_day(july(7 + day)) + 1h * (spell.permit.next_day_from + spell.test_wait)
     tested.push(one_minute(start, day + 1, logged_on: day + 2 + spell.test_lag))
-    before = memory.parse(made.memory.encode())
+    before = reloaded(made)
   }
 }
 
@@ -774,7 +785,7 @@ test "whatever the hours change to, a run that's logged as printed counts for it
 
     // This slope is never full or empty, and runs for a minute in each half hour of the night.
     files = Files {
-      park: with_hours(one_lawn(), half_hour(term.from), half_hour(term.from + term.length)).park,
+      park: with_hours(half_hour(term.from), half_hour(term.from + term.length)).file_text(),
       zones: zones_header + "A,1000,60,1,100,1,29,,,{first},100",
       weather: weather_header + first.through(today).map(date => "{date},forecast,0,0\n").join(""),
       runs: runs_header + logged.map(run => "{run.start},A,1\n").join(""),
@@ -852,7 +863,7 @@ data Refit {
 
 fn park_with_flows(plots: [Plot], flows: [Nozzle], logged: [Watering]) -> Files {
   var files = one_lawn(logged.map(run => "{run.start},{run.zone},{run.minutes}\n").join(""))
-  files.park = files.park.replace("500", "4000")
+  files.park = with_allowance(4000).file_text()
   files.zones = zones_header
   for at, plot in plots {
     files.zones.add("{plot.name},20,30,{flows[at]},300,{plot.soak},,,2026-07-06,10\n")
@@ -888,7 +899,7 @@ test "however flows change, no planned night is charged less than it really drew
       made = plan(park_with_flows(plots, refit.flows, logged), when, before)
       expect made.schedule.liters() <= max(4000 - really_drawn, 0)
       expect (made.allowance.used, made.allowance.held) == (used, held)
-      before = memory.parse(made.memory.encode())
+      before = reloaded(made)
       for cycle in made.schedule.cycles {
         plot = plot_named(made.schedule.grants[cycle.request].zone.name)
         ran.push((plot, made.night.opens + 1m * cycle.start, cycle.minutes, refit.report_lag))
@@ -913,8 +924,8 @@ test "a night from older memory goes by the present flow" {
 test "a night keeps its flows for as long as any week could include it" {
   tuesday = plan(one_lawn(), morning_of(7))
   monday = plan(one_lawn(), morning_of(13), tuesday.memory)
-  var moved = Files { ..one_lawn(), zones: one_lawn().zones.replace("30,10", "15,5") }
-  moved.park = moved.park.replace(`"hours"`, `"week_starts": "tuesday", "hours"`)
+  var moved = one_lawn(settings: Settings { ..small_park, week_starts: :tuesday })
+  moved.zones = moved.zones.replace("30,10", "15,5")
   expect plan(moved, morning_of(13), monday.memory).allowance.held == 280
   expect plan(moved, morning_of(14), monday.memory).memory.planned_flows.keys()
     == [july(13), july(14)]
@@ -930,7 +941,7 @@ data Stint { limit: Limit, outcomes: [Outcome; 4] }
 
 fn slope_with(limit: Int, rows: [(Moment, Int)]) -> Files {
   var files = one_lawn(rows.map(((start, minutes)) => "{start},A,{minutes}\n").join(""))
-  files.park = files.park.replace("500", "2000")
+  files.park = with_allowance(2000).file_text()
   files.zones = zones_header + "A,20,30,10,400,{limit},30,,,2026-07-06,10"
   files
 }
@@ -961,7 +972,7 @@ test "however long the logged runs took, what's held covers the missing ones" (s
     expect made.allowance.held >= 10 * missing_minutes
     expect made.schedule.liters() <= max(2000 - 10 * (rows.sum(row => row.1) + missing_minutes), 0)
     expect made.allowance.holds == holds
-    before = memory.parse(made.memory.encode())
+    before = reloaded(made)
     plans.push(made)
   }
 }
@@ -978,7 +989,7 @@ test "however a row from before the plan is corrected, each run still needs a ro
   drawn: Extra,
   reported: Lag,
 ) {
-  late = When { ..morning_of(6), now: morning_of(6).now + 15h }
+  late = late_on_monday()
   monday = plan(slope_with(15, [first.row()]), late)
   cycles = monday.schedule.cycles
   expect cycles.size == 3
@@ -1031,7 +1042,7 @@ test "once the hours have opened, the same runs can be planned again, but not ot
 // Late on Monday, a plan is made with one run of A logged, and gives B 24 minutes. Returns the
 // minutes held for B on Tuesday, with this log.
 fn held_for_the_other_zone(corrected: Str) -> Int {
-  late = When { ..morning_of(6), now: morning_of(6).now + 15h }
+  late = late_on_monday()
   monday = plan(lawns("AB", "2026-07-06 22:00,A,5"), late)
   tuesday = plan(lawns("AB", corrected), morning_of(7), monday.memory, forget_runs: true)
   tuesday.allowance.holds.filter(hold => hold.zone == "B").sum(hold => hold.minutes)
@@ -1052,7 +1063,7 @@ test "whichever zone a row from before the plan is moved to, the whole schedule 
   (start, minutes) = extra.row()
   var files = park_with_flows(Plot.all, [30, 10, 7], [])
   files.runs.add("{start},{from.name},{minutes}")
-  monday = plan(files, When { ..morning_of(6), now: morning_of(6).now + 15h })
+  monday = plan(files, late_on_monday())
 
   files.runs = files.runs.replace(from.name, to.name)
   var before = monday.memory, scheduled = monday.schedule.liters()
@@ -1060,6 +1071,6 @@ test "whichever zone a row from before the plan is moved to, the whole schedule 
     made = plan(files, morning_of(day), before, forget_runs: true)
     expect made.allowance.held == scheduled
     scheduled += made.schedule.liters()
-    before = memory.parse(made.memory.encode())
+    before = reloaded(made)
   }
 }

@@ -3,15 +3,14 @@ import tzdata
 import ./calendar { Weekday }
 import ./inputs { Files, When }
 import ./memory { Memory }
-import ./samples { july, new_york, runs_header, weather_header, zones_header }
+import ./samples { Settings, between, july, new_york, runs_header, weather_header, zones_header }
 
 // A deep, empty lawn wants more than any night has. Returns its printed start, end and minutes.
 fn whole_night(place: Str, date: Str, from: Str, until: Str) -> Text {
   time_zone = tzdata.load(place) else panic("that's not a time zone")
   today = Date.parse(date) else panic("that's not a date")
-  settings = `{"weekly_liters": 9000, "hours": {"from": "FROM", "until": "UNTIL"}}`
   files = Files {
-    park: settings.replace("FROM", from).replace("UNTIL", until),
+    park: Settings { weekly_liters: 9000, hours: between(from, until) }.file_text(),
     zones: zones_header + "Deep,1000,10,1,100,,,,,{date},0",
     weather: weather_header + "{date},forecast,0,1",
     runs: runs_header,
@@ -86,7 +85,7 @@ fn Season.files(self, today: Int, log: Str, has_forecasts: Bool) -> Files {
   var closed = List<Text>(), weather = copy weather_header, zones = copy zones_header
   for day, spell in @days {
     date = july(6 + day)
-    if spell.is_closed { closed.push("\"{date}\"") }
+    if spell.is_closed { closed.push("{date}") }
     if day <= today {
       weather.add("{date},forecast,{mm(spell.rain else 0)},{mm(spell.drying)}\n")
     } else if has_forecasts {
@@ -100,11 +99,17 @@ fn Season.files(self, today: Int, log: Str, has_forecasts: Bool) -> Files {
     zones.add("2026-07-06,12\n")
   }
 
-  park = `{"hours": {"from": "22:00", "until": "23:30"}, "replay_days": 7, `
-    + "\"weekly_liters\": {@liters()}, \"week_starts\": \"{@week_starts.name}\", "
-    + (@shortest.map(minutes => "\"min_run_minutes\": {minutes}, ") else "")
-    + "\"plan_ahead\": {@plans_ahead}, \"closed_nights\": [{closed.join(", ")}]}"
-  Files { park, zones, weather, runs: runs_header + log }
+  settings = Settings {
+    weekly_liters: @liters(),
+    hours: between("22:00", "23:30"),
+    week_starts: @week_starts,
+    replay_days: 7,
+    closed_nights: closed,
+    plan_ahead: @plans_ahead,
+    min_run_minutes: @shortest,
+  }
+
+  Files { park: settings.file_text(), zones, weather, runs: runs_header + log }
 }
 
 fn Season.liters(self) -> Int { 30 * Int(@weekly) }

@@ -1,7 +1,8 @@
 // Values that several modules' tests start from.
+import json { Json }
 import time { Date, TimeOfDay }
 import zone
-import ./calendar { Hours, TimeZone }
+import ./calendar { Hours, TimeZone, Weekday }
 import ./runs { Run }
 import ./zones { Zone }
 
@@ -27,6 +28,24 @@ pub fn lawn(name: Str) -> Zone {
 
 // A lawn that takes 5 minutes at a time, and then soaks for 20.
 pub fn slope(name: Str) -> Zone { Zone { ..lawn(name), max_run_minutes: 5, soak_minutes: 20 } }
+
+// What a test puts in park.json. A setting that's none is left out of the file.
+pub data Settings {
+  weekly_liters: Int,
+  hours: WrittenHours = between("22:00", "06:00"),
+  week_starts: Weekday? = none,
+  replay_days: Int? = none,
+  closed_nights: List<Text>? = none,
+  plan_ahead: Bool? = none,
+  min_run_minutes: Int? = none,
+}
+
+pub data WrittenHours { from: Text, until: Text }
+Settings is Json
+
+pub fn between(from: Str, until: Str) -> WrittenHours { WrittenHours { from, until } }
+
+pub fn Settings.file_text(self) -> Text { json.encode(self) }
 
 pub const zones_header: Text = "name,capacity_mm,mm_per_hour,liters_per_minute,drying_percent,"
   + "max_run_minutes,soak_minutes,young_until,off_until,checked_on,checked_mm\n"
