@@ -2,7 +2,9 @@
 import server/scenarios { CommandResult, main_host, run_command, write_file }
 import ../main { add_row, contents, expected_plan, set_park, set_runs, with_park }
 import ../samples { Settings, zones_header }
-import ./scenes { after_corrected_monday, after_monday, beside_a_long_bank, set_nozzles }
+import ./scenes {
+  after_corrected_monday, after_late_measurements, after_monday, beside_a_long_bank, set_nozzles,
+}
 
 test "the next morning lists the runs that haven't been reported" with scenarios {
   with_park(() => {
@@ -97,5 +99,14 @@ test "a zone that's removed midweek has to be put back, and its water is still h
     expect contents("soil.json") == saved
     add_row("zones.csv", "Bank,20,30,10,100,8,30,,2026-12-31,2026-07-06,12")
     expect run_command("park --date 2026-07-07").stdout.contains("\nHeld       720\n")
+  })
+}
+
+test "a zone can't be renamed midweek, even along with its rows" with scenarios {
+  after_late_measurements(() => {
+    write_file("park/zones.csv", contents("zones.csv").replace("Bank", "Slope"))
+    write_file("park/runs.csv", contents("runs.csv").replace("Bank", "Slope"))
+    refused = run_command("park --date 2026-07-07 --forget-runs")
+    expect refused.exit_code == 1 and refused.stdout == "" and refused.stderr.contains("off_until")
   })
 }

@@ -1,9 +1,9 @@
 // Which rows runs.csv may have, and which it has to keep.
 import time
 import server/scenarios { CommandResult, main_host, run_command, write_file }
-import ../main { add_row, set_park, set_runs, with_park }
+import ../main { add_row, contents, expected_plan, set_park, set_runs, with_park }
 import ../samples { Settings, between }
-import ./scenes { dry_monday, on_july, plain_lawn }
+import ./scenes { after_late_measurements, dry_monday, on_july, plain_lawn }
 
 test "an overwritten log doesn't give the week's water back" with scenarios {
   with_park(() => {
@@ -19,6 +19,39 @@ test "an overwritten log doesn't give the week's water back" with scenarios {
 
     expect run_command("park --forget-runs").stdout.contains("\nUsed         0\n")
     expect run_command("park").exit_code == 0
+  })
+}
+
+test "one deleted row is refused, or else taken out of the soil and the week" with scenarios {
+  after_late_measurements(() => {
+    write_file("park/runs.csv", contents("runs.csv").replace("2026-07-05 22:00,Courtyard,4\n", ""))
+    refused = run_command("park --date 2026-07-07")
+    expect refused.exit_code == 1 and refused.stdout == ""
+    expect refused.stderr.contains("--forget-runs")
+    expect run_command("park --date 2026-07-07 --dry-run --forget-runs")
+      == expected_plan("log/row-forgotten")
+  })
+}
+
+test "runs that overlap are refused, even with a row of 0 between them" with scenarios {
+  on_july(7, [plain_lawn], [dry_monday, "2026-07-07,forecast,0,4"], () => {
+    set_park(Settings { weekly_liters: 100_000 })
+    set_runs(["2026-07-06 22:00,Lawn,30", "2026-07-06 22:10,Lawn,0", "2026-07-06 22:29,Lawn,5"])
+    expect run_command("park --date 2026-07-07") == CommandResult {
+      exit_code: 1,
+      stderr: "soilwater: runs.csv, line 4: this repeats or overlaps the run on line 2\n",
+    }
+  })
+}
+
+test "a run that starts as the hours close is a later night's, and is refused" with scenarios {
+  on_july(7, [plain_lawn], [dry_monday], () => {
+    set_park(Settings { weekly_liters: 100_000 })
+    set_runs(["2026-07-07 05:59,Lawn,1", "2026-07-07 06:00,Lawn,1"])
+    expect run_command("park --date 2026-07-06") == CommandResult {
+      exit_code: 1,
+      stderr: "soilwater: runs.csv, line 3: this run can't have ended yet\n",
+    }
   })
 }
 

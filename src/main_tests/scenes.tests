@@ -1,6 +1,6 @@
 // Parks that the tests of several subjects start from.
 import server/scenarios { main_host, run_command, write_file }
-import ../main { expected_plan, set_park, set_runs, with_park }
+import ../main { add_row, expected_plan, set_park, set_runs, with_park }
 import ../samples { Settings, between, weather_header, zones_header }
 
 // The scene begins at 07:00 on this day in July, with nothing logged.
@@ -93,4 +93,33 @@ pub fn beside_a_long_bank(scene: fn()) {
     "Verge,25,30,60,100,,,,,2026-07-06,14",
   ]
   on_july(6, zones, [dry_monday, "2026-07-07,forecast,0,4"], scene)
+}
+
+// The week starts on Sunday, when Courtyard ran for 4 minutes. Monday's plan has been followed, and
+// Tuesday's has replayed both days with their measurements.
+pub fn after_late_measurements(scene: fn()) {
+  zones = [
+    "Lawn,25,30,60,100,,,,,2026-07-05,15",
+    "Bank,20,36,40,100,8,30,,,2026-07-05,13",
+    "Courtyard,25,30,30,50,,,,,2026-07-05,13",
+  ]
+  on_july(6, zones, ["2026-07-05,forecast,6,5", "2026-07-06,forecast,0,5"], () => {
+    set_park(Settings {
+      weekly_liters: 6000,
+      week_starts: :sunday,
+      replay_days: 7,
+      min_run_minutes: 10,
+    })
+
+    add_row("runs.csv", "2026-07-05 22:00,Courtyard,4")
+    expect run_command("park --date 2026-07-06") == expected_plan("soil/week-from-sunday")
+
+    main_host().move_clock(24h)
+    add_row("weather.csv", "2026-07-05,measured,1.5,\n2026-07-05,forecast,9,")
+    add_row("weather.csv", "2026-07-06,measured,0,4\n2026-07-07,forecast,0,5")
+    add_row("runs.csv", "2026-07-06 22:00,Bank,8\n2026-07-06 22:08,Lawn,28")
+    add_row("runs.csv", "2026-07-06 22:38,Bank,8\n2026-07-06 23:16,Bank,8")
+    expect run_command("park --date 2026-07-07") == expected_plan("soil/measured-late")
+    scene()
+  })
 }

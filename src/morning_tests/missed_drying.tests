@@ -75,6 +75,14 @@ test "rows from before a check and the week aren't refused, or counted twice" {
   expect missed_after([(6, checked("06,0")), (13, checked("13,0", rows))]) == 14
 }
 
+test "a row of 0 from before a check and the week hides no run, and no overlap" {
+  rows = each(
+    "2026-07-11 22:00,A,0\n2026-07-11 22:00,A,12",
+    "2026-07-11 22:00,A,12\n2026-07-11 22:05,A,0\n2026-07-11 22:11,A,12",
+  )
+  expect missed_after([(6, checked("06,0")), (13, checked("13,0", rows))]) == 14
+}
+
 test "a new check keeps the missed drying that older memory had settled" {
   saved = `{"planned_on":"2026-07-13","open_from":"2026-07-06","settled":{"A":{"mm":0,"unmet":30}}}`
   expect plan(checked("13,0"), morning_of(13), memory.parse(saved)).standings[0].outlook.unmet == 46
