@@ -46,7 +46,7 @@ pub fn History.estimate(self, zone: Zone, morning: Date, records: Records) -> Mo
   var moisture = Moisture { ..@moisture, mm: min(@moisture.mm, capacity) }, date = @from
   while date < morning {
     if @checks.get(date) is some(found) {
-      moisture = moisture.checked(min(found, capacity), capacity)
+      moisture = moisture.holding(min(found, capacity), capacity)
     }
 
     flows = balance.flows(zone, records.weather.as_far_as_known(date), own_runs)

@@ -99,7 +99,7 @@ pub fn Memory.start(self, zone: Zone, records: Records) -> Level {
 
   if zone.checked_on < @open_from and @settled.has(zone.name) { return @opening(zone) }
   unchecked = @history(zone, records).estimate(zone, zone.checked_on, records)
-  Level { date: zone.checked_on, moisture: unchecked.checked(zone.checked_mm, zone.capacity_mm) }
+  Level { date: zone.checked_on, moisture: unchecked.holding(zone.checked_mm, zone.capacity_mm) }
 }
 
 fn Memory.history(self, zone: Zone, records: Records) -> History {

@@ -34,12 +34,13 @@ pub fn after_day(moisture: Depth, flows: Flows, capacity: Depth) -> Depth {
 pub data Moisture { mm: Depth, unmet: Mm = 0 } where unmet >= 0
 pub Moisture is Json
 
-// Returns the moisture once someone has found this much water in the soil.
-pub fn Moisture.checked(self, found: Depth, capacity: Depth) -> Moisture {
-  claim result.mm == found
-  claim result.unmet == if 2 * found.units < capacity.units { @unmet } else { 0 }
+// Returns the soil once a day or a check has left it with this much water.
+pub fn Moisture.holding(self, mm: Depth, capacity: Depth) -> Moisture {
+  claim result.mm == mm
+  claim result.unmet == if 2 * mm.units < capacity.units { @unmet } else { 0 }
 
-  Moisture { mm: found, unmet: if found * 2 >= capacity { 0 } else { @unmet } }
+  is_half_full = mm * 2 >= capacity
+  Moisture { mm, unmet: if is_half_full { 0 } else { @unmet } }
 }
 
 // Returns the moisture on the morning after these consecutive days.
@@ -49,14 +50,13 @@ pub fn replay(opening: Moisture, days: [Flows], capacity: Depth) -> Moisture {
   claim 0 <= result.mm <= capacity
   claim result.mm == day_by_day(opening.mm, days, capacity)
 
-  var mm = opening.mm, unmet = opening.unmet
+  var moisture = opening
   for flows in days {
-    unmet += max(flows.drying - flows.rain - mm, 0)
-    mm = after_day(mm, flows, capacity)
-    if mm * 2 >= capacity { unmet = 0 }
+    moisture.unmet += max(flows.drying - flows.rain - moisture.mm, 0)
+    moisture = moisture.holding(after_day(moisture.mm, flows, capacity), capacity)
   }
 
-  Moisture { mm, unmet }
+  moisture
 }
 
 pub spec fn day_by_day(opening: Depth, days: [Flows], capacity: Depth) -> Depth {
