@@ -50,11 +50,12 @@ pub fn parse(files: Files, when: When, remembered: Memory?, forget_runs: Bool) -
   }
 
   claim if succeeds {
-    result.log == runs.parse(
-      files.runs,
-      result.all_zones,
-      log_context(result.settings, result.all_zones, result.before, when),
-    )
+    result.log
+      == runs.parse(
+        files.runs,
+        result.all_zones,
+        log_context(result.settings, result.all_zones, result.before, when),
+      ).recent
   }
 
   today = when.today
@@ -69,10 +70,9 @@ pub fn parse(files: Files, when: When, remembered: Memory?, forget_runs: Bool) -
   before.refuse_impossible()
 
   context = log_context(settings, all_zones, before, when)
-  log = runs.parse(files.runs, all_zones, context)
-  if not forget_runs { runs.refuse_missing(log, context, before.open_from) }
-  earlier_log = runs.parse_earlier(files.runs, context, before.open_from)
-  Inputs { when, settings, all_zones, known, log, earlier_log, before }
+  runs.Log { recent, superseded } = runs.parse(files.runs, all_zones, context)
+  if not forget_runs { runs.refuse_missing(recent, context) }
+  Inputs { when, settings, all_zones, known, log: recent, earlier_log: superseded, before }
 }
 
 fn log_context(settings: Park, all_zones: [Zone], before: Memory, when: When) -> runs.Context {
@@ -90,6 +90,7 @@ fn log_context(settings: Park, all_zones: [Zone], before: Memory, when: When) ->
   runs.Context {
     hours: settings.hours,
     time_zone,
+    open_from: before.open_from,
     first_night,
     tonight: today,
     now,

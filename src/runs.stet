@@ -29,12 +29,22 @@ pub fn Run.id(self) -> RunId { RunId { zone: @zone, start: @start } }
 
 fn Run.end(self) -> Moment { @start + 1m * @minutes }
 
-// What a log is read against. Nights before `first_night` no longer matter, and are left out.
+// The rows of runs.csv that still matter.
+pub data Log {
+  // The runs from `first_night` on. The moisture and the allowance go by these.
+  recent: List<Run>,
+  // The unsettled runs before those. A soil check has come after them, so they only bear on the
+  // drying that a zone has missed, and none is refused.
+  superseded: List<Run>,
+}
+
+// What a log is read against.
 pub data Context {
   hours: Hours,
   time_zone: TimeZone,
-  first_night: Date,
-  tonight: Date,  // The night that's being planned, which may be over by `now`.
+  open_from: Date,    // The nights before this one are settled.
+  first_night: Date,  // The first that the week, or any zone's replay, needs.
+  tonight: Date,      // The night that's being planned, which may be over by `now`.
   now: Moment,
   // A run keeps the night that it was first counted under. Otherwise new permitted hours could move
   // it from a settled night to an open one, where it would be credited again.
@@ -51,18 +61,19 @@ fn Context.night_of(self, start: Moment) -> Date? {
   hours.night_of(local)
 }
 
-pub fn parse(text: Str, zones: [Zone], context: Context) -> List<Run> {
-  // The log has each row from the first night on, and nothing else.
+pub fn parse(text: Str, zones: [Zone], context: Context) -> Log {
+  // The recent runs are each row from the first night on, and nothing else.
   claim if succeeds {
-    is_permutation(result, recent_runs(sheet.rows<Entry>(file, text), context))
+    is_permutation(result.recent, recent_runs(sheet.rows<Entry>(file, text), context))
   }
 
   claim if succeeds {
-    could_have_run(result, zones, context.tonight, context.now) and has_no_repeats(result)
+    could_have_run(result.recent, zones, context.tonight, context.now)
+      and has_no_repeats(result.recent)
   }
 
   names = Set.of(zones.map(zone => zone.name))
-  var rows = List<Row<Run>>()
+  var rows = List<Row<Run>>(), superseded = List<Run>()
   entries = sheet.rows<Entry>(file, text)
   for at, row in entries {
     invariant rows.map(each => each.value) == recent_runs(entries[..at], context)
@@ -70,7 +81,11 @@ pub fn parse(text: Str, zones: [Zone], context: Context) -> List<Run> {
     line = row.line
     run = read_run(row.value, context)
       else fail Problem { file, line, message: "start must be like 2026-07-06 22:30" }
-    if run.night < context.first_night { continue }
+    if run.night < context.first_night {
+      if run.night >= context.open_from { superseded.push(run) }
+      continue
+    }
+
     if not names.has(run.zone) {
       fail Problem { file, line, message: "there's no zone {run.zone}" }
     }
@@ -84,23 +99,20 @@ pub fn parse(text: Str, zones: [Zone], context: Context) -> List<Run> {
 
   rows.sort_by(row => (row.value.zone[..], row.value.start))
   refuse_overlaps(rows)
-  rows.map(row => row.value)
+  Log { recent: rows.map(row => row.value), superseded: without_overlaps(superseded) }
 }
 
-// Returns the runs from the night of `since` up to those that `parse` gives. A soil check has come
-// after them, so none is refused, but one that overlaps another is left out.
-pub fn parse_earlier(text: Str, context: Context, since: Date) -> List<Run> {
-  var log = List<Run>()
-  if since >= context.first_night { return log }
-  logged = sheet.rows<Entry>(file, text)
-    .filter_map(row => read_run(row.value, context))
-    .filter(run => since <= run.night < context.first_night)
-  for run in logged.sorted_by(run => (run.zone[..], run.start)) {
-    if log.last() is some(last) and last.zone == run.zone and run.start < last.end() { continue }
-    log.push(run)
+// Returns the runs that gave any water, apart from each that clashes with one before it.
+fn without_overlaps(take runs: List<Run>) -> List<Run> {
+  runs.retain(run => run.minutes > 0)
+  runs.sort_by(run => (run.zone[..], run.start))
+  var kept = List<Run>()
+  for run in take runs {
+    if kept.last() is some(last) and run.clashes_with(last) { continue }
+    kept.push(run)
   }
 
-  log
+  kept
 }
 
 spec fn recent_runs(entries: [Row<Entry>], context: Context) -> [Run] {
@@ -213,10 +225,10 @@ fn Run.clashes_with(self, earlier: Run) -> Bool {
 
 // Fails if a run that was counted has left the log before its night was settled. That's more likely
 // an overwritten file than a correction, and would hand out the same water again.
-pub fn refuse_missing(runs: [Run], context: Context, open_from: Date) {
+pub fn refuse_missing(runs: [Run], context: Context) {
   logged = Set.of(runs.map(run => run.id()))
   for id, night in context.counted {
-    if night < max(open_from, context.first_night) or logged.has(id) { continue }
+    if night < max(context.open_from, context.first_night) or logged.has(id) { continue }
     message = "the run of {id.zone} at {context.time_zone.format("%F %R", id.start)} is gone. "
       + "Put it back, or pass --forget-runs if it was a mistake"
     fail Problem { file, message }

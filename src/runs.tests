@@ -105,12 +105,14 @@ fn start_in_new_york(written: Str) -> Text {
   context = Context {
     hours: hours("22:00", "06:00"),
     time_zone: new_york(),
+    open_from: Date { year: 2026, month: 1, day: 1 },
     first_night: Date { year: 2026, month: 1, day: 1 },
     tonight: Date { year: 2027, month: 1, day: 1 },
     now: Date { year: 2027, month: 1, day: 1 }.start_of_day(),
   }
 
-  new_york().format("%R %Z", parse("{runs_header}{written},A,5", [lawn("A")], context)[0].start)
+  log = parse("{runs_header}{written},A,5", [lawn("A")], context)
+  new_york().format("%R %Z", log.recent[0].start)
 }
 
 test start_in_new_york {

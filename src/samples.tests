@@ -71,10 +71,11 @@ pub fn logged(rows: [Str]) -> List<Run> {
   context = runs.Context {
     hours: hours("22:00", "06:00"),
     time_zone: new_york(),
+    open_from: july(1),
     first_night: july(1),
     tonight: july(31),
     now: new_york().start_of_day(july(31)),
   }
 
-  runs.parse(runs_header + rows.join("\n"), [lawn("A"), lawn("B")], context)
+  runs.parse(runs_header + rows.join("\n"), [lawn("A"), lawn("B")], context).recent
 }
