@@ -4,9 +4,9 @@ import json { Json }
 import time { Date }
 import ./balance
 import ./calendar { days_after }
-import ./runs { Run }
+import ./runs { Log, Run }
 import ./soil { Depth, Mm, Moisture }
-import ./weather { Weather }
+import ./weather { Day, Weather }
 import ./zones { Zone }
 
 // zones.csv has only a zone's latest check, so the memory keeps each until it's settled. `moisture`
@@ -14,8 +14,14 @@ import ./zones { Zone }
 pub data History { from: Date, moisture: Moisture, checks: Map<Date, Depth> = Map() }
 pub History is Json
 
-// All that's known of the days that aren't settled. Those before a check may lack their weather.
-pub data Records { weather: Weather, log: List<Run> }
+// The weather and the runs that led up to the checks. They're private, since they're too loosely
+// checked for the moisture to go by: a day may lack its weather, and a wrong row is passed over.
+pub type LeadUp { weather: Weather, log: List<Run> }
+
+// The days before a check needn't stay in weather.csv, so those that were `deleted` still count.
+pub fn LeadUp.new(known: Weather, deleted: [Day], log: Log) -> LeadUp {
+  LeadUp { weather: known.reverted(deleted), log: log.superseded + log.recent }
+}
 
 pub fn first(zone: Zone, unmet: Mm = 0) -> History {
   History {
@@ -26,10 +32,10 @@ pub fn first(zone: Zone, unmet: Mm = 0) -> History {
 }
 
 // The check in zones.csv takes the place of any from the same day or a later one.
-pub fn History.with_check(self, zone: Zone, records: Records) -> History {
+pub fn History.with_check(self, zone: Zone, lead_up: LeadUp) -> History {
   if zone.checked_on < @from {
     // The days in between will be replayed, so what was missed on those mustn't count twice.
-    replayed = first(zone).estimate(zone, @from, records)
+    replayed = first(zone).estimate(zone, @from, lead_up)
     return first(zone, max(@moisture.unmet - replayed.unmet, 0))
   }
 
@@ -40,16 +46,16 @@ pub fn History.with_check(self, zone: Zone, records: Records) -> History {
 }
 
 // Returns the moisture on this morning, ahead of any check that day.
-pub fn History.estimate(self, zone: Zone, morning: Date, records: Records) -> Moisture {
+pub fn History.estimate(self, zone: Zone, morning: Date, lead_up: LeadUp) -> Moisture {
   capacity = zone.capacity_mm
-  own_runs = records.log.filter(run => run.zone == zone.name and run.night < morning)
+  own_runs = lead_up.log.filter(run => run.zone == zone.name and run.night < morning)
   var moisture = Moisture { ..@moisture, mm: min(@moisture.mm, capacity) }, date = @from
   while date < morning {
     if @checks.get(date) is some(found) {
       moisture = moisture.holding(min(found, capacity), capacity)
     }
 
-    flows = balance.flows(zone, records.weather.as_far_as_known(date), own_runs)
+    flows = balance.flows(zone, lead_up.weather.as_far_as_known(date), own_runs)
     moisture = soil.replay(moisture, [flows], capacity)
     date = days_after(date, 1)
   }
@@ -58,9 +64,9 @@ pub fn History.estimate(self, zone: Zone, morning: Date, records: Records) -> Mo
 }
 
 // Returns the history with the days before this one settled.
-pub fn History.since(self, zone: Zone, from: Date, records: Records) -> History {
+pub fn History.since(self, zone: Zone, from: Date, lead_up: LeadUp) -> History {
   if from <= @from { return self }
   var checks = copy @checks
   checks.retain((date, _) => date >= from)
-  History { from, moisture: @estimate(zone, from, records), checks }
+  History { from, moisture: @estimate(zone, from, lead_up), checks }
 }

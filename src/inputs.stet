@@ -1,6 +1,7 @@
 // All that a morning goes by, read from the text of the files and checked against the memory.
 import time
 import ./calendar { TimeZone, Today }
+import ./checks { LeadUp }
 import ./memory { Memory }
 import ./park { Park }
 import ./runs { Run }
@@ -24,7 +25,7 @@ pub type Inputs {
   pub readonly all_zones: List<Zone>,
   pub readonly known: Weather,
   pub readonly log: List<Run>,
-  pub readonly earlier_log: List<Run>,  // Unsettled runs that only count toward missed drying.
+  pub readonly lead_up: LeadUp,
   pub readonly before: Memory,
 }
   claim @all_zones.all_distinct(zone => zone.name)
@@ -70,15 +71,16 @@ pub fn parse(files: Files, when: When, remembered: Memory?, forget_runs: Bool) -
   before.refuse_impossible()
 
   context = log_context(settings, all_zones, before, when)
-  runs.Log { recent, superseded } = runs.parse(files.runs, all_zones, context)
-  if not forget_runs { runs.refuse_missing(recent, context) }
-  Inputs { when, settings, all_zones, known, log: recent, earlier_log: superseded, before }
+  log = runs.parse(files.runs, all_zones, context)
+  if not forget_runs { runs.refuse_missing(log.recent, context) }
+  lead_up = LeadUp(known, before.weather_missing_from(known), log)
+  Inputs { when, settings, all_zones, known, log: log.recent, lead_up, before }
 }
 
 fn log_context(settings: Park, all_zones: [Zone], before: Memory, when: When) -> runs.Context {
   // The log goes back far enough for the allowance, and for every zone's replay.
   claim result.first_night <= calendar.week_start(when.today, settings.week_starts)
-  claim every zone in all_zones { result.first_night <= before.opening(zone).date }
+  claim every zone in all_zones { result.first_night <= before.replay_base(zone).date }
 
   claim result.hours == settings.hours and identical(result.time_zone, when.time_zone)
   claim identical(result.counted, before.counted)
@@ -86,7 +88,10 @@ fn log_context(settings: Park, all_zones: [Zone], before: Memory, when: When) ->
 
   When { today, now, time_zone, .. } = when
   var first_night = calendar.week_start(today, settings.week_starts)
-  for zone in all_zones { first_night = min(first_night, before.opening(zone).date) }
+  for zone in all_zones {
+    first_night = min(first_night, before.first_replayed_day(zone))
+  }
+
   runs.Context {
     hours: settings.hours,
     time_zone,

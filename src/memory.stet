@@ -4,11 +4,11 @@ import time { Date }
 import ./allowance { Booking, PlannedFlows, PriorRun }
 import ./balance { Level }
 import ./calendar { Hours }
-import ./checks { History, Records }
+import ./checks { History, LeadUp }
 import ./runs { Minutes, Run, RunId }
 import ./sheet { Problem }
 import ./soil { Mm, Moisture }
-import ./weather
+import ./weather { Weather }
 import ./zones { Zone }
 
 pub const file = "soil.json"
@@ -74,49 +74,63 @@ pub fn Memory.encode(self) -> List<u8> {
   "{json.encode(self)}\n".into_bytes()
 }
 
-// Returns where a zone's replay starts: its settled moisture, or a check of its soil that's newer.
-pub fn Memory.opening(self, zone: Zone) -> Level {
-  claim result.moisture.mm <= zone.capacity_mm
-  claim if zone.checked_on >= @open_from or not @settled.has(zone.name) {
-    result.date == zone.checked_on and result.moisture.mm == zone.checked_mm
-  } else {
-    result.date == @open_from
-      and result.moisture.mm == min(@settled[zone.name].mm, zone.capacity_mm)
-  }
+// Returns a zone's settled moisture, or none if its replay has to start from its soil check.
+fn Memory.settled_since_check(self, zone: Zone) -> Moisture? {
+  if zone.checked_on < @open_from { @settled.get(zone.name) } else { none }
+}
 
-  if zone.checked_on < @open_from and @settled.get(zone.name) is some(kept) {
+pub fn Memory.first_replayed_day(self, zone: Zone) -> Date {
+  claim result == @replay_base(zone).date
+
+  if @settled_since_check(zone) is none { zone.checked_on } else { @open_from }
+}
+
+// Returns where a zone's replay starts, with the drying that it had missed by then.
+pub fn Memory.opening(self, zone: Zone, lead_up: LeadUp) -> Level {
+  claim result.moisture.mm <= zone.capacity_mm
+  claim result.date == @replay_base(zone).date
+    and result.moisture.mm == @replay_base(zone).moisture.mm
+
+  if @settled_since_check(zone) is some(kept) {
     // If the capacity has been lowered since, the excess has drained.
     moisture = Moisture { ..kept, mm: min(kept.mm, zone.capacity_mm) }
     return Level { date: @open_from, moisture }
   }
 
-  Level { date: zone.checked_on, moisture: Moisture { mm: zone.checked_mm } }
-}
-
-// Returns the opening, with the drying that the zone had missed by then.
-pub fn Memory.start(self, zone: Zone, records: Records) -> Level {
-  claim result.date == @opening(zone).date and result.moisture.mm == @opening(zone).moisture.mm
-
-  if zone.checked_on < @open_from and @settled.has(zone.name) { return @opening(zone) }
-  unchecked = @history(zone, records).estimate(zone, zone.checked_on, records)
+  unchecked = @history(zone, lead_up).estimate(zone, zone.checked_on, lead_up)
   Level { date: zone.checked_on, moisture: unchecked.holding(zone.checked_mm, zone.capacity_mm) }
 }
 
-fn Memory.history(self, zone: Zone, records: Records) -> History {
-  if @histories.get(zone.name) is some(kept) { return kept.with_check(zone, records) }
+// What the claims work a zone's moisture out from: what was settled, or a soil check that's newer.
+pub spec fn Memory.replay_base(self, zone: Zone) -> Level {
+  if zone.checked_on >= @open_from or not @settled.has(zone.name) {
+    return Level { date: zone.checked_on, moisture: Moisture { mm: zone.checked_mm } }
+  }
+
+  mm = min(@settled[zone.name].mm, zone.capacity_mm)
+  Level { date: @open_from, moisture: Moisture { mm } }
+}
+
+// Returns the days that earlier plans had weather for, and that weather.csv no longer has.
+pub fn Memory.weather_missing_from(self, known: Weather) -> List<weather.Day> {
+  known.deleted(@weather_deleted + @weather_used)
+}
+
+fn Memory.history(self, zone: Zone, lead_up: LeadUp) -> History {
+  if @histories.get(zone.name) is some(kept) { return kept.with_check(zone, lead_up) }
   moisture = @settled.get(zone.name) else return checks.first(zone)
-  History { from: @open_from, moisture }.with_check(zone, records)
+  History { from: @open_from, moisture }.with_check(zone, lead_up)
 }
 
 pub fn Memory.histories_after(
   self,
   zones: [Zone],
   open_from: Date,
-  records: Records,
+  lead_up: LeadUp,
 ) -> Map<Text, History> {
   Map.of(
     zones.filter(zone => zone.checked_on >= open_from),
-    zone => (zone.name, @history(zone, records).since(zone, open_from, records)),
+    zone => (zone.name, @history(zone, lead_up).since(zone, open_from, lead_up)),
   )
 }
 

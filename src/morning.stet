@@ -2,19 +2,18 @@
 import time { Date, epoch_day }
 import ./ahead { Ahead }
 import ./allowance { Allowance }
-import ./balance { Level }
+import ./balance
 import ./calendar { Night, days_after }
-import ./checks { Records }
 import ./inputs { Files, Inputs, When }
 import ./memory { Memory }
 import ./needs { Outlook, Request }
 import ./park { Liters }
 import ./promises
-import ./runs { Run }
+import ./runs
 import ./schedule { Schedule }
 import ./soil { Depth, Mm, Moisture }
 import ./timetable { is_sound, liters_of }
-import ./weather { Weather }
+import ./weather
 import ./zones { Zone }
 
 // How one zone stands this morning, and where it's heading. `correction` is how much of `mm` is
@@ -72,15 +71,12 @@ fn decide(given: Inputs) -> Plan {
   claim if succeeds { promises.keeps_to_the_clock(result, given) }
   claim if succeeds { promises.lets_logged_water_soak(result, given) }
 
-  Inputs { when, settings, all_zones, known, log, earlier_log, before } = given
+  Inputs { when, settings, all_zones, known, log, lead_up, before } = given
   When { today, time_zone, .. } = when
   last_night = before.planned_hours.get(days_after(today, -1))
   night = settings.hours.night(today, time_zone, last_night)
   coming = ahead.look(settings, known, today)
-  deleted = known.deleted(before.weather_deleted + before.weather_used)
-  records = Records { weather: known.reverted(deleted), log: earlier_log + log }
-  standings =
-    all_zones.map(zone => standing(zone, before, records, today, known, log, night.opens, coming))
+  standings = all_zones.map(zone => standing(given, zone, night.opens, coming))
   reports = log.filter(run => not before.has_changed_zone(run, log))
   week = allowance.this_week(
     settings, all_zones, log, reports, before.bookings, before.planned_flows, today, time_zone,
@@ -118,15 +114,15 @@ fn decide(given: Inputs) -> Plan {
   after = Memory {
     planned_on: today,
     open_from,
-    settled: settle(all_zones, before, records, open_from, known, log),
-    histories: before.histories_after(all_zones, open_from, records),
+    settled: settle(given, open_from),
+    histories: before.histories_after(all_zones, open_from, lead_up),
     counted: before.counted_after(log, open_from),
     planned_hours: before.hours_after(today, settings.hours, open_from),
     planned_flows: before.flows_after(today, all_zones),
     prior_rows: before.prior_rows_after(today, log),
     bookings: allowance.worth_keeping(before.bookings, today) + booked,
     weather_used: known.days(open_from, today),
-    weather_deleted: deleted.filter(day => day.date >= open_from),
+    weather_deleted: before.weather_missing_from(known).filter(day => day.date >= open_from),
   }
 
   Plan {
@@ -150,31 +146,24 @@ spec fn never_overspends(tonight: Schedule, week: Allowance) -> Bool {
   liters <= 0 or week.used + week.held + liters <= week.weekly
 }
 
-fn standing(
-  zone: Zone,
-  before: Memory,
-  records: Records,
-  today: Date,
-  known: Weather,
-  log: [Run],
-  opens: Moment,
-  coming: Ahead,
-) -> Standing {
+fn standing(given: Inputs, zone: Zone, opens: Moment, coming: Ahead) -> Standing {
   claim if succeeds {
     result.outlook.zone == zone and result.mm <= zone.capacity_mm
   }
 
-  claim if succeeds { promises.is_shown_right(result, before, today, known, log) }
+  claim if succeeds { promises.is_shown_right(result, given) }
   claim if succeeds { promises.sees_what_is_coming(result.outlook, coming) }
   claim if succeeds {
-    runs.is_first_soaked(log, zone, opens, result.outlook.ready_at)
+    runs.is_first_soaked(given.log, zone, opens, result.outlook.ready_at)
   }
 
-  opening = before.start(zone, records)
+  Inputs { known, log, before, .. } = given
+  today = given.when.today
+  opening = before.opening(zone, given.lead_up)
   proof balance.missed_drying_is_ignored(
     zone,
     opening,
-    before.opening(zone),
+    before.replay_base(zone),
     epoch_day(today),
     known,
     log,
@@ -198,27 +187,18 @@ fn standing(
 }
 
 // Returns the moisture on this morning of each zone whose history goes back that far.
-fn settle(
-  all_zones: [Zone],
-  before: Memory,
-  records: Records,
-  date: Date,
-  known: Weather,
-  log: [Run],
-) -> Map<Text, Moisture> {
-  proved require all_zones.all_distinct(zone => zone.name)
+fn settle(given: Inputs, date: Date) -> Map<Text, Moisture> {
   claim if succeeds {
-    promises.is_settled_right(result, all_zones, before, date, known, log)
+    promises.is_settled_right(result, given.all_zones, date, given)
   }
 
   var settled = Map<Text, Moisture>()
-  for at, zone in all_zones {
-    invariant promises.is_settled_right(settled, all_zones[..at], before, date, known, log)
+  for at, zone in given.all_zones {
+    invariant promises.is_settled_right(settled, given.all_zones[..at], date, given)
 
-    opening = before.start(zone, records)
-    if opening.date <= date {
-      settled[zone.name] = balance.carry(zone, opening, date, known, log).moisture
-    }
+    if given.before.first_replayed_day(zone) > date { continue }
+    opening = given.before.opening(zone, given.lead_up)
+    settled[zone.name] = balance.carry(zone, opening, date, given.known, given.log).moisture
   }
 
   settled

@@ -5,14 +5,12 @@ import ./allowance { Allowance }
 import ./balance { moisture_on }
 import ./calendar { minute_micros }
 import ./inputs { Inputs, When }
-import ./memory { Memory }
 import ./morning { Plan, Standing }
 import ./needs { Outlook }
 import ./runs { Run }
 import ./schedule
 import ./soil { Moisture }
 import ./timetable { liters_asked }
-import ./weather { Weather }
 import ./zones { Zone }
 
 // The slopes, flows and capacities that the other claims go by are those in zones.csv, and no zone
@@ -158,37 +156,31 @@ pub spec fn forgets_nothing_that_may_have_run(plan: Plan, given: Inputs) -> Bool
 // The moisture that's shown and remembered comes from the weather and the logged runs alone. No
 // schedule or booking comes into it.
 pub spec fn credits_only_logged_runs(plan: Plan, given: Inputs) -> Bool {
-  Inputs { when, settings, all_zones, known, log, before, .. } = given
+  Inputs { when, settings, all_zones, log, before, .. } = given
   oldest_open = max(epoch_day(before.open_from), epoch_day(when.today) - settings.replay_days)
-  plan.standings.all(each => is_shown_right(each, before, when.today, known, log))
+  plan.standings.all(each => is_shown_right(each, given))
     and epoch_day(plan.memory.open_from) == oldest_open
-    and is_settled_right(plan.memory.settled, all_zones, before, plan.memory.open_from, known, log)
+    and is_settled_right(plan.memory.settled, all_zones, plan.memory.open_from, given)
     and before.has_kept_nights(plan.memory.counted, log, plan.memory.open_from)
 }
 
-pub spec fn is_shown_right(
-  shown: Standing,
-  before: Memory,
-  today: Date,
-  known: Weather,
-  log: [Run],
-) -> Bool {
+pub spec fn is_shown_right(shown: Standing, given: Inputs) -> Bool {
+  Inputs { when, known, log, before, .. } = given
   zone = shown.outlook.zone
-  from = before.opening(zone)
-  shown.mm.units == moisture_on(zone, from, epoch_day(today), known, log)
-    and shown.outlook.mm.units == moisture_on(zone, from, epoch_day(today) + 1, known, log)
+  from = before.replay_base(zone)
+  shown.mm.units == moisture_on(zone, from, epoch_day(when.today), known, log)
+    and shown.outlook.mm.units == moisture_on(zone, from, epoch_day(when.today) + 1, known, log)
 }
 
 pub spec fn is_settled_right(
   settled: Map<Text, Moisture>,
   zones: [Zone],
-  before: Memory,
   date: Date,
-  known: Weather,
-  log: [Run],
+  given: Inputs,
 ) -> Bool {
+  Inputs { known, log, before, .. } = given
   (every name, _ in settled { zones.any(zone => zone.name == name) }) and every zone in zones {
-    from = before.opening(zone)
+    from = before.replay_base(zone)
     if settled.get(zone.name) is some(kept) {
       from.date <= date
         and kept.mm <= zone.capacity_mm
