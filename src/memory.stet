@@ -1,19 +1,18 @@
 // What one morning leaves for the next.
 import json { Json }
 import time { Date }
-import ./allowance { Booking, PlannedFlows, PriorRun }
+import ./allowance { PlannedFlows }
 import ./balance { Level }
+import ./bookings { Booking, PriorRows, PriorRun }
 import ./calendar { Hours }
 import ./checks { History, LeadUp }
-import ./runs { Minutes, Run, RunId }
+import ./runs { Run, RunId }
 import ./sheet { Problem }
 import ./soil { Mm, Moisture }
 import ./weather { Weather }
 import ./zones { Zone }
 
 pub const file = "soil.json"
-
-pub type PriorRows = Map<Date, Map<RunId, Minutes>>
 
 pub data Memory {
   planned_on: Date,
@@ -175,14 +174,6 @@ pub fn Memory.prior_rows_after(self, tonight: Date, log: [Run]) -> PriorRows {
   rows.retain((night, _) => time.days_between(night, tonight) <= 6)
   rows[tonight] = Map.of(log.filter(run => run.night == tonight), run => (run.id(), run.minutes))
   rows
-}
-
-// Says if this row was logged under another zone when its night was last planned.
-pub fn Memory.has_changed_zone(self, run: Run, log: [Run]) -> Bool {
-  rows = @prior_rows.get(run.night) else return false
-  not rows.has(run.id()) and rows.any((id, minutes) => {
-    id.start == run.start and minutes == run.minutes and log.all(each => each.id() != id)
-  })
 }
 
 // Returns the runs to remember next. Those of the last settled night are kept too, since they're

@@ -3,6 +3,7 @@ import time { Date, epoch_day }
 import ./ahead { Ahead }
 import ./allowance { Allowance }
 import ./balance
+import ./bookings
 import ./calendar { Night, days_after }
 import ./inputs { Files, Inputs, When }
 import ./memory { Memory }
@@ -77,7 +78,7 @@ fn decide(given: Inputs) -> Plan {
   night = settings.hours.night(today, time_zone, last_night)
   coming = ahead.look(settings, known, today)
   standings = all_zones.map(zone => standing(given, zone, night.opens, coming))
-  reports = log.filter(run => not before.has_changed_zone(run, log))
+  reports = bookings.reports_in(log, before.prior_rows)
   week = allowance.this_week(
     settings, all_zones, log, reports, before.bookings, before.planned_flows, today, time_zone,
   )
@@ -104,10 +105,10 @@ fn decide(given: Inputs) -> Plan {
       and runs.has_soaked(log, grant.zone, night.opens, cycle.start)
   }
 
-  booked = allowance.book(tonight, log, today, night.opens)
+  booked = bookings.book(tonight, log, today, night.opens)
   if when.saved_at is some(now) {
     replaced = before.bookings.filter(booking => booking.night == today)
-    allowance.refuse_replacing(replaced, booked, reports, night.opens, now)
+    bookings.refuse_replacing(replaced, booked, reports, night.opens, now)
   }
 
   open_from = max(before.open_from, settings.first_recent_day(today))
@@ -120,7 +121,7 @@ fn decide(given: Inputs) -> Plan {
     planned_hours: before.hours_after(today, settings.hours, open_from),
     planned_flows: before.flows_after(today, all_zones),
     prior_rows: before.prior_rows_after(today, log),
-    bookings: allowance.worth_keeping(before.bookings, today) + booked,
+    bookings: bookings.worth_keeping(before.bookings, today) + booked,
     weather_used: known.days(open_from, today),
     weather_deleted: before.weather_missing_from(known).filter(day => day.date >= open_from),
   }

@@ -3,6 +3,7 @@ import time { Date, epoch_day }
 import ./ahead { Ahead }
 import ./allowance { Allowance }
 import ./balance { moisture_on }
+import ./bookings
 import ./calendar { minute_micros }
 import ./inputs { Inputs, When }
 import ./morning { Plan, Standing }
@@ -119,7 +120,7 @@ pub spec fn counts_the_whole_week(week: Allowance, given: Inputs) -> Bool {
 }
 
 spec fn reports(given: Inputs) -> [Run] {
-  given.log.filter(run => not given.before.has_changed_zone(run, given.log))
+  given.log.filter(run => not bookings.has_changed_zone(run, given.log, given.before.prior_rows))
 }
 
 // All of tonight is booked, and an earlier booking stays as it is while any week could include it.
@@ -128,7 +129,7 @@ pub spec fn remembers_what_is_scheduled(plan: Plan, given: Inputs) -> Bool {
   today = given.when.today
   kept = given.before.bookings.filter(booking => 1 <= time.days_between(booking.night, today) < 7)
   kept.is_prefix_of(plan.memory.bookings)
-    and allowance.books_every_minute(
+    and bookings.books_every_minute(
       plan.memory.bookings[kept.size..],
       plan.schedule,
       given.log,
@@ -145,10 +146,8 @@ pub spec fn forgets_nothing_that_may_have_run(plan: Plan, given: Inputs) -> Bool
   saved_at = given.when.saved_at else return true
   every booking in given.before.bookings {
     if 0 <= time.days_between(booking.night, given.when.today) < 7
-        and allowance.may_have_run_unreported(booking, reports(given), plan.night.opens, saved_at) {
-      plan.memory.bookings.any(
-        kept => kept == booking or allowance.without_lengths(kept) == booking
-      )
+        and bookings.may_have_run_unreported(booking, reports(given), plan.night.opens, saved_at) {
+      plan.memory.bookings.any(kept => kept == booking or bookings.without_lengths(kept) == booking)
     }
   }
 }

@@ -1,5 +1,5 @@
 // Water that's held for scheduled runs, and the rows that release it.
-import ../allowance
+import ../bookings { Hold }
 import ../inputs { Files }
 import ../memory { Memory }
 import ../morning { Plan, plan }
@@ -62,7 +62,7 @@ test "whatever is tested before the hours open, just the unreported runs are hel
 ) {
   var plans = List<Plan>(), before: Memory? = none
   for today, current in shifts {
-    var rows = List<(Moment, Int)>(), holds = List<allowance.Hold>()
+    var rows = List<(Moment, Int)>(), holds = List<Hold>()
     for day, shift in shifts[..today + 1] {
       if shift.morning_test.logged_after(today - day) is some(minutes) {
         rows.push((morning_of(6 + day).now - 1h, minutes))
@@ -96,7 +96,7 @@ test "whatever is tested before the hours open, just the unreported runs are hel
       if is_moved { missing += 1 }
       if missing > 0 {
         minutes = cycles[..missing].sum(cycle => cycle.minutes)
-        holds.push(allowance.Hold { night: july(6 + day), zone: "A", rows: missing, minutes })
+        holds.push(Hold { night: july(6 + day), zone: "A", rows: missing, minutes })
       }
     }
 
@@ -131,9 +131,9 @@ data Stint { limit: Limit, outcomes: [Outcome; 4] }
 test "however long the logged runs took, what's held covers the missing ones" (stints: [Stint; 7]) {
   var plans = List<Plan>(), before: Memory? = none
   for today, current in stints {
-    var rows = List<(Moment, Int)>(), holds = List<allowance.Hold>(), missing_minutes = 0
+    var rows = List<(Moment, Int)>(), holds = List<Hold>(), missing_minutes = 0
     for day, earlier in plans {
-      var hold = allowance.Hold { night: july(6 + day), zone: "A", rows: 0, minutes: 0 }
+      var hold = Hold { night: july(6 + day), zone: "A", rows: 0, minutes: 0 }
       for at, cycle in earlier.schedule.cycles {
         outcome = stints[day].outcomes[at % 4]
         if day + outcome.lag < today {
