@@ -105,7 +105,7 @@ fn holds_for(booked: [Booking], reports: [Run], hours: Hours, time_zone: TimeZon
         == liters_unreported(booked[..at], reports, zones, planned, hours, time_zone)
     }
 
-    opens = booking.opens else hours.night(booking.night, time_zone).opens
+    opens = booking.opens_by(hours, time_zone)
     if booking.hold(reports, opens) is some(hold) { holds.push(hold) }
   }
 

@@ -1,23 +1,24 @@
 // What each night's plan scheduled, and which rows of the log report that it has run.
-part bookings_rules
+part bookings_older, bookings_rules
 
 import json { Json }
 import time { Date }
-import ./calendar
+import ./calendar { Hours, TimeZone }
 import ./runs { Minutes, Run, RunId }
 import ./schedule { Schedule }
 import ./sheet { Problem }
 import ./timetable { minutes_of }
 
-// What the log will show for one zone and night, if the schedule is followed.
+// What the log will show for one zone and night, if the schedule is followed. Only older memory
+// lacks `opens` or `lengths`, and bookings_older.stet makes up for that.
 pub data Booking {
   night: Date,
   zone: Text,
   rows: u32,
   minutes: u32,
-  opens: Moment?,  // By the hours that the night was planned with. Older memory doesn't have it.
+  opens: Moment?,              // By the hours that the night was planned with.
   prior: List<PriorRun> = [],  // The part of `rows` and `minutes` that wasn't scheduled.
-  lengths: Lengths?,  // Older memory doesn't have these.
+  lengths: Lengths?,
 }
 
 pub Booking is Json
@@ -30,10 +31,9 @@ pub type Length = Int where 1 <= it <= u32.max_value()
 pub data PriorRun { start: Moment, minutes: Minutes }
 pub PriorRun is Json
 
-// The same rows, for every zone of each recent night. The memory needs both. A booking's own
-// `prior` is part of its totals, and tells its zone's corrected rows from new ones. But only a zone
-// that got water has a booking, and these also show a row that has been moved to it from any other
-// zone.
+// The same rows again, for every zone of each recent night. Both are needed. A booking's `prior` is
+// part of its totals, and tells its zone's corrected rows from new ones. But a row can be moved in
+// from a zone that got no water and so has no booking, and only these can show that.
 pub type PriorRows = Map<Date, Map<RunId, Minutes>>
 
 // Scheduled watering that isn't in the log yet. It may have run, so its water can't be spent again.
@@ -100,10 +100,9 @@ pub fn refuse_replacing(
     == (not is_same_plan(earlier, latest)
       and earlier.any(booking => may_have_run_unreported(booking, reports, opens, now)))
 
-  as_older = latest.map(booking => Booking { ..booking, lengths: none })
-  if earlier == latest or earlier == as_older { return }
+  if earlier == latest or is_older_form_of(earlier, latest) { return }
   for booking in earlier {
-    opened = booking.opens else opens
+    opened = booking.opens_or(opens)
     if 0s <= now - opened < 24h * 7 and booking.hold(reports, opened) is not none {
       message = "{booking.zone} may have run on {booking.night}, so that night's plan can't change "
         + "until it's logged. Log 0 minutes for any run that didn't happen"
@@ -155,39 +154,6 @@ pub fn Booking.hold(self, reports: [Run], opens: Moment) -> Hold? {
   rows = lengths.size - max(added.size - moved, 0)
   if rows <= 0 { return none }
   Hold { night: @night, zone: @zone, rows, minutes: lengths.last_items(rows).sum() }
-}
-
-// A booking without lengths is reported once the log has all of its minutes, or a row for each run.
-// Early runs count on neither side. A prior run is judged as it's logged now, unless it's gone.
-fn Booking.older_hold(self, reports: [Run], opens: Moment) -> Hold? {
-  // Only a run that reaches into the hours can release any of what was scheduled.
-  spec in_hours = reports
-    .filter(run => run.zone == @zone and run.night == @night)
-    .filter(run => run.start >= opens or run.start + 1m * run.minutes > opens)
-  spec rows_due = @rows - @prior.size - in_hours.size
-  spec minutes_due = @minutes - @prior.sum(run => run.minutes) - in_hours.sum(run => run.minutes)
-  claim if rows_due > 0 and minutes_due > 0 {
-    result is some(held) and held.rows >= rows_due and held.minutes >= minutes_due
-  }
-
-  claim (result?.minutes else 0) == older_unreported_minutes(self, reports, opens)
-  claim if result is some(held) { held.zone == @zone and held.night == @night }
-
-  logged = runs_on(reports, @zone, @night)
-  shown = logged.filter(run => not is_early(run.start, run.minutes, opens))
-  left_out = @prior.filter(prior => {
-    latest = logged.first_where(run => run.start == prior.start)?.minutes else prior.minutes
-    is_early(prior.start, latest, opens)
-  })
-
-  prove logged == own_runs(self, reports)
-  prove shown == in_hours
-  prove shown == runs_in_hours(logged, opens)
-  prove left_out == @prior.filter(prior => is_now_early(prior, logged, opens))
-  prove left_out.sum(run => run.minutes) <= @prior.sum(run => run.minutes)
-  rows = Int(@rows) - left_out.size - shown.size
-  minutes = Int(@minutes) - left_out.sum(run => run.minutes) - shown.sum(run => run.minutes)
-  if rows > 0 and minutes > 0 { Hold { night: @night, zone: @zone, rows, minutes } } else { none }
 }
 
 // A run that's over by the time the hours open, such as a valve test, can't be a scheduled one.

@@ -27,16 +27,6 @@ spec fn may_have_moved(prior: PriorRun, own: [Run], added: [Run], opens: Moment)
       or added.any(run => run.minutes == prior.minutes))
 }
 
-// The reports is expected to show the scheduled runs, and the prior ones that reach into the hours.
-// Whatever it lacks of their minutes is unreported, until it has as many rows.
-spec fn older_unreported_minutes(booking: Booking, reports: [Run], opens: Moment) -> Int {
-  own = own_runs(booking, reports)
-  shown = runs_in_hours(own, opens)
-  early = booking.prior.filter(prior => is_now_early(prior, own, opens))
-  if shown.size >= booking.rows - early.size { return 0 }
-  max(booking.minutes - early.sum(run => run.minutes) - shown.sum(run => run.minutes), 0)
-}
-
 // Its hours opened in the last week, and the log doesn't account for it. `opens` stands in if the
 // booking doesn't say when.
 pub spec fn may_have_run_unreported(
@@ -54,23 +44,8 @@ spec fn is_same_plan(earlier: [Booking], latest: [Booking]) -> Bool {
   earlier == latest or earlier == latest.map(booking => without_lengths(booking))
 }
 
-// This is the booking as older memory would have it.
-pub spec fn without_lengths(booking: Booking) -> Booking { Booking { ..booking, lengths: none } }
-
 spec fn own_runs(booking: Booking, log: [Run]) -> [Run] {
   log.filter(run => run.zone == booking.zone and run.night == booking.night)
-}
-
-spec fn runs_in_hours(own: [Run], opens: Moment) -> [Run] {
-  own.filter(run => reaches_hours(run.start, run.minutes, opens))
-}
-
-spec fn is_now_early(prior: PriorRun, own: [Run], opens: Moment) -> Bool {
-  not reaches_hours(prior.start, minutes_at(own, prior.start) else prior.minutes, opens)
-}
-
-spec fn minutes_at(own: [Run], start: Moment) -> Minutes? {
-  own.first_where(run => run.start == start)?.minutes
 }
 
 spec fn reaches_hours(start: Moment, minutes: Minutes, opens: Moment) -> Bool {

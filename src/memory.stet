@@ -3,7 +3,7 @@ import json { Json }
 import time { Date }
 import ./allowance { PlannedFlows }
 import ./balance { Level }
-import ./bookings { Booking, PriorRows, PriorRun }
+import ./bookings { Booking, PriorRows }
 import ./calendar { Hours }
 import ./checks { History, LeadUp }
 import ./runs { Run, RunId }
@@ -35,22 +35,8 @@ pub fn parse(saved: [u8]) -> Memory {
     fail Problem { file, message: "it's damaged: {e}" }
   }
 
-  memory.recover_prior_runs()
+  bookings.recover_prior_runs(edit memory.bookings, memory.planned_on, memory.counted)
   memory
-}
-
-// Older bookings include their prior runs without listing them. `counted` gives those of the last
-// plan, though not the minutes that they had. A guess could release scheduled water, so none of a
-// booking's minutes are put down to them.
-fn Memory.recover_prior_runs(edit self) {
-  claim if (old @bookings).all(booking => booking.opens is not none) { identical(self, old self) }
-
-  for edit booking in @bookings {
-    if booking.opens is not none or booking.night != @planned_on { continue }
-    booking.prior = @counted
-      .filter((id, night) => night == booking.night and id.zone == booking.zone)
-      .map((id, _) => PriorRun { start: id.start, minutes: 0 })
-  }
 }
 
 // No zone could miss this much drying in the whole calendar, and adding to more could overflow.
