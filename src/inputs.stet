@@ -15,7 +15,7 @@ pub data When {
   today: Today,
   now: Moment,  // The real time, whatever `today` is.
   time_zone: TimeZone,
-  saved_at: Moment? = none,  // The same, or none in a dry run.
+  is_dry_run: Bool,
 }
 
 // Only `parse` can make these.

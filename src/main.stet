@@ -34,7 +34,7 @@ fn read_files(folder: Path) -> Files {
 }
 
 fn read_clock(options: Options) -> When {
-  claim if succeeds { (result.saved_at is none) == options.dry_run }
+  claim if succeeds { result.is_dry_run == options.dry_run }
 
   time_zone = zone.local(system.time_zone())
   now = Clock.now()
@@ -44,7 +44,7 @@ fn read_clock(options: Options) -> When {
     fail Problem { file: memory.file, message: "{today} hasn't come yet, so it needs --dry-run" }
   }
 
-  When { today, now, time_zone, saved_at: if options.dry_run { none } else { now } }
+  When { today, now, time_zone, is_dry_run: options.dry_run }
 }
 
 fn run(options: Options) -> Text {
@@ -79,7 +79,7 @@ fn preview(folder: Path, when: When, forget_runs: Bool) -> Plan {
 }
 
 fn plan_and_remember(folder: Path, when: When, forget_runs: Bool) -> Plan {
-  proved require when.saved_at is not none
+  proved require not when.is_dry_run
 
   files = read_files(folder)
   var made: Plan? = none

@@ -106,9 +106,9 @@ fn decide(given: Inputs) -> Plan {
   }
 
   booked = bookings.book(tonight, log, today, night.opens)
-  if when.saved_at is some(now) {
+  if not when.is_dry_run {
     replaced = before.bookings.filter(booking => booking.night == today)
-    bookings.refuse_replacing(replaced, booked, reports, night.opens, now)
+    bookings.refuse_replacing(replaced, booked, reports, night.opens, when.now)
   }
 
   open_from = max(before.open_from, settings.first_recent_day(today))

@@ -143,10 +143,11 @@ pub spec fn remembers_what_is_scheduled(plan: Plan, given: Inputs) -> Bool {
 // A saved plan keeps each recent booking that may have run, even if it's for the same night. One
 // from older memory may gain its runs' lengths.
 pub spec fn forgets_nothing_that_may_have_run(plan: Plan, given: Inputs) -> Bool {
-  saved_at = given.when.saved_at else return true
+  When { today, now, is_dry_run, .. } = given.when
+  if is_dry_run { return true }
   every booking in given.before.bookings {
-    if 0 <= time.days_between(booking.night, given.when.today) < 7
-        and bookings.may_have_run_unreported(booking, reports(given), plan.night.opens, saved_at) {
+    if 0 <= time.days_between(booking.night, today) < 7
+        and bookings.may_have_run_unreported(booking, reports(given), plan.night.opens, now) {
       plan.memory.bookings.any(kept => kept == booking or bookings.without_lengths(kept) == booking)
     }
   }

@@ -1,9 +1,11 @@
 import time { Date }
 import tzdata
 import ./calendar { Weekday }
-import ./inputs { Files, When }
+import ./inputs { Files }
 import ./memory { Memory }
-import ./samples { Settings, between, july, new_york, runs_header, weather_header, zones_header }
+import ./samples {
+  Settings, at_eight, between, july, new_york, runs_header, weather_header, zones_header,
+}
 
 // A deep, empty lawn wants more than any night has. Returns its printed start, end and minutes.
 fn whole_night(place: Str, date: Str, from: Str, until: Str) -> Text {
@@ -16,7 +18,7 @@ fn whole_night(place: Str, date: Str, from: Str, until: Str) -> Text {
     runs: runs_header,
   }
 
-  plan = morning.plan(files, When { today, now: time_zone.start_of_day(today) + 8h, time_zone })
+  plan = morning.plan(files, at_eight(today, time_zone))
   (_, some(below_heading)) = text(plan, time_zone).cut_text("Minutes  Liters\n") else return "none"
   cells = below_heading.lines()[0].words().filter(cell => cell != "Deep")
   cells[..cells.size - 1].join(" ")
@@ -187,12 +189,7 @@ test "nine mornings of closed nights and forecasts print what a plain model says
   var before: Memory? = none, log = "", liters = season.liters()
   var levels = [1200; 3], unmet = [0; 3]
   for today in 0..9 {
-    when = When {
-      today: july(6 + today),
-      now: new_york().start_of_day(july(6 + today)) + 8h,
-      time_zone: new_york(),
-    }
-
+    when = at_eight(july(6 + today))
     made = morning.plan(season.files(today, log, true), when, before)
     blind = morning.plan(season.files(today, log, false), when, before)
     expect made.memory.settled == blind.memory.settled

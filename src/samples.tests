@@ -3,6 +3,7 @@ import json { Json }
 import time { Date, TimeOfDay }
 import zone
 import ./calendar { Hours, TimeZone, Weekday }
+import ./inputs { When }
 import ./runs { Run }
 import ./zones { Zone }
 
@@ -62,6 +63,11 @@ pub fn hours(from: Str, until: Str) -> Hours {
 // In 2026, its clocks skip 02:00 to 03:00 on 8 March, and repeat 01:00 to 02:00 on 1 November.
 pub fn new_york() -> TimeZone {
   zone.parse_posix("EST5EDT,M3.2.0,M11.1.0") else panic("that's not a time zone")
+}
+
+// It's a dry run, so a test can plan a night again without being refused.
+pub fn at_eight(today: Date, time_zone: TimeZone = new_york()) -> When {
+  When { today, now: time_zone.start_of_day(today) + 8h, time_zone, is_dry_run: true }
 }
 
 pub const runs_header = "start,zone,minutes\n"

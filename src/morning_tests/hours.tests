@@ -1,11 +1,11 @@
 // Which night a run counts under when the permitted hours change.
 import time { Date }
 import ../calendar { days_after }
-import ../inputs { Files, When }
+import ../inputs { Files }
 import ../memory { Memory }
 import ../morning { plan }
 import ../runs
-import ../samples { july, new_york, runs_header, weather_header, zones_header }
+import ../samples { at_eight, july, new_york, runs_header, weather_header, zones_header }
 import ./scenes { Lag, Watering, morning_of, one_lawn, reloaded, with_hours }
 
 test "new permitted hours don't credit a settled run again" {
@@ -111,8 +111,8 @@ test "whatever the hours change to, a run that's logged as printed counts for it
   for day, term in terms {
     if term.is_skipped { continue }
     today = days_after(first, day)
-    now = new_york().start_of_day(today) + 8h
-    logged = watered.filter(run => run.logged_on <= day and run.start < now)
+    when = at_eight(today)
+    logged = watered.filter(run => run.logged_on <= day and run.start < when.now)
 
     // This slope is never full or empty, and runs for a minute in each half hour of the night.
     files = Files {
@@ -122,7 +122,7 @@ test "whatever the hours change to, a run that's logged as printed counts for it
       runs: runs_header + logged.map(run => "{run.start},A,1\n").join(""),
     }
 
-    made = plan(files, When { today, now, time_zone: new_york() }, before)
+    made = plan(files, when, before)
     for run in logged {
       expect made.memory.counted.get(runs.RunId { zone: "A", start: run.start })
         == days_after(first, run.day)

@@ -4,7 +4,7 @@ import ../memory
 import ../morning { plan }
 import ../samples { july, zones_header }
 import ../sheet { Problem }
-import ./scenes { morning_of, one_lawn, reloaded }
+import ./scenes { late_on_monday, morning_of, one_lawn, reloaded }
 
 // Monday's memory, as it was saved before bookings had their hours.
 const older_memory: Text = `{"planned_on":"2026-07-06","open_from":"2026-06-29","settled":{},`
@@ -52,8 +52,7 @@ test "a night that was saved without its lengths holds the minutes that the log 
 
 test "once the hours have opened, the same runs can be planned again, but not other lengths" {
   bank = Files { ..one_lawn(), zones: zones_header + "A,20,30,10,100,8,30,,,2026-07-06,10" }
-  now = morning_of(6).now + 15h
-  late = When { ..morning_of(6), now, saved_at: now }
+  late = When { ..late_on_monday(), is_dry_run: false }
   again = plan(bank, late, memory.parse(memory_without_lengths)).memory
   expect again.bookings == plan(bank, morning_of(6)).memory.bookings
 

@@ -18,7 +18,7 @@ fn can_plan_again(minutes: Int, runs: Str, rain: Int) -> Bool {
   first = plan(one_lawn(), morning_of(6))
   now = first.night.opens + 1m * minutes
   files = one_lawn(runs, "2026-07-06,forecast,{rain},2")
-  _ = plan(files, When { ..morning_of(6), now, saved_at: now }, first.memory) catch Problem {
+  _ = plan(files, When { ..morning_of(6), now, is_dry_run: false }, first.memory) catch Problem {
     file: "runs.csv",
     line: none,
     ..,

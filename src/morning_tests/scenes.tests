@@ -3,7 +3,7 @@
 import ../inputs { Files, When }
 import ../memory { Memory }
 import ../morning { Plan }
-import ../samples { Settings, between, july, new_york, runs_header, weather_header, zones_header }
+import ../samples { Settings, at_eight, between, july, runs_header, weather_header, zones_header }
 
 pub const small_park = Settings { weekly_liters: 500, replay_days: 7 }
 
@@ -37,9 +37,7 @@ pub fn slope_with(limit: Int, rows: [(Moment, Int)]) -> Files {
   files
 }
 
-pub fn morning_of(day: Int) -> When {
-  When { today: july(day), now: new_york().start_of_day(july(day)) + 8h, time_zone: new_york() }
-}
+pub fn morning_of(day: Int) -> When { at_eight(july(day)) }
 
 // This is 23:00, an hour after the usual hours have opened.
 pub fn late_on_monday() -> When { When { ..morning_of(6), now: morning_of(6).now + 15h } }
