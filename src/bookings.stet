@@ -3,7 +3,7 @@ part bookings_older, bookings_rules
 
 import json { Json }
 import time { Date }
-import ./calendar { Hours, TimeZone }
+import ./calendar { Hours, TimeZone, could_share_a_week }
 import ./runs { Minutes, Run, RunId }
 import ./schedule { Schedule }
 import ./sheet { Problem }
@@ -82,9 +82,9 @@ pub fn book(schedule: Schedule, log: [Run], night: Date, opens: Moment) -> List<
   bookings
 }
 
-// The week's first day may be changed, so any of the last six nights could still come to count.
+// Returns the earlier nights' bookings that could still count toward the week.
 pub fn worth_keeping(bookings: [Booking], today: Date) -> List<Booking> {
-  bookings.filter(booking => 1 <= time.days_between(booking.night, today) <= 6)
+  bookings.filter(booking => booking.night < today and could_share_a_week(booking.night, today))
 }
 
 // Once a night's hours have opened, the crew may have followed its plan. So until that's reported,

@@ -13,6 +13,8 @@ pub Weekday is Json
 // A date with room around it for a replay and a night.
 pub type Today = Date where 2 <= it.year <= 9998, "must be in the years 2 to 9998"
 
+const days_in_a_week = 7
+
 pub fn days_after(date: Date, days: Int) -> Date {
   claim time.epoch_day(result) == time.epoch_day(date) + days
 
@@ -22,7 +24,12 @@ pub fn days_after(date: Date, days: Int) -> Date {
 pub fn week_start(today: Date, first: Weekday) -> Date {
   claim 0 <= time.days_between(result, today) <= 6 and result.weekday() == Int(first) + 1
 
-  days_after(today, -(today.weekday() - 1 - Int(first)).floor_mod(7))
+  days_after(today, -(today.weekday() - 1 - Int(first)).floor_mod(days_in_a_week))
+}
+
+// The week's first day may be changed, so this goes by no particular one.
+pub fn could_share_a_week(earlier: Date, later: Date) -> Bool {
+  time.days_between(earlier, later) < days_in_a_week
 }
 
 // When watering is permitted, by the local clock.

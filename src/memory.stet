@@ -4,7 +4,7 @@ import time { Date }
 import ./allowance { PlannedFlows }
 import ./balance { Level }
 import ./bookings { Booking, PriorRows }
-import ./calendar { Hours }
+import ./calendar { Hours, could_share_a_week }
 import ./checks { History, LeadUp }
 import ./runs { Run, RunId }
 import ./sheet { Problem }
@@ -119,21 +119,26 @@ pub fn Memory.histories_after(
   )
 }
 
-// Returns the hours to remember next. The last settled night's say where the first open one begins.
+// Hours and counted runs are remembered for these nights. The last settled night's hours say where
+// the first open one begins, and its runs are the ones that could be taken for an open night's.
+fn is_open_or_last_settled(night: Date, open_from: Date) -> Bool {
+  time.days_between(night, open_from) <= 1
+}
+
 pub fn Memory.hours_after(self, tonight: Date, hours: Hours, open_from: Date) -> Map<Date, Hours> {
   var planned = copy @planned_hours
-  planned.retain((night, _) => time.days_between(night, open_from) <= 1)
+  planned.retain((night, _) => is_open_or_last_settled(night, open_from))
   planned[tonight] = hours
   planned
 }
 
-// Returns the flows to remember next, which are kept for as long as bookings are.
+// Flows and prior rows are remembered for as long as their nights' bookings are.
 pub fn Memory.flows_after(self, tonight: Date, zones: [Zone]) -> PlannedFlows {
   proved require zones.all_distinct(zone => zone.name)
   claim @has_kept_flows(result, tonight, zones)
 
   var planned = copy @planned_flows
-  planned.retain((night, _) => time.days_between(night, tonight) <= 6)
+  planned.retain((night, _) => could_share_a_week(night, tonight))
   planned[tonight] = allowance.flows_by_name(zones)
   planned
 }
@@ -157,13 +162,11 @@ pub spec fn Memory.has_kept_flows(
 
 pub fn Memory.prior_rows_after(self, tonight: Date, log: [Run]) -> PriorRows {
   var rows = copy @prior_rows
-  rows.retain((night, _) => time.days_between(night, tonight) <= 6)
+  rows.retain((night, _) => could_share_a_week(night, tonight))
   rows[tonight] = Map.of(log.filter(run => run.night == tonight), run => (run.id(), run.minutes))
   rows
 }
 
-// Returns the runs to remember next. Those of the last settled night are kept too, since they're
-// the ones that could be taken for an open night's.
 pub fn Memory.counted_after(self, log: [Run], open_from: Date) -> Map<RunId, Date> {
   proved require runs.has_no_repeats(log)
   claim @has_kept_nights(result, log, open_from)
@@ -179,7 +182,7 @@ pub fn Memory.counted_after(self, log: [Run], open_from: Date) -> Map<RunId, Dat
     counted[run.id()] = run.night
   }
 
-  counted.retain((_, night) => time.days_between(night, open_from) <= 1)
+  counted.retain((_, night) => is_open_or_last_settled(night, open_from))
   counted
 }
 
