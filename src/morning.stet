@@ -3,17 +3,17 @@ import time { Date, epoch_day }
 import ./ahead { Ahead }
 import ./allowance { Allowance }
 import ./balance
-import ./bookings
+import ./bookings { Booking }
 import ./calendar { Night, days_after }
 import ./inputs { Files, Inputs, When }
 import ./memory { Memory }
 import ./needs { Outlook, Request }
 import ./park { Liters }
 import ./promises
-import ./runs
+import ./runs { Run }
 import ./schedule { Schedule }
 import ./soil { Depth, Mm, Moisture }
-import ./timetable { is_sound, liters_of }
+import ./timetable { is_sound, minutes_of }
 import ./weather
 import ./zones { Zone }
 
@@ -53,7 +53,7 @@ fn decide(given: Inputs) -> Plan {
     is_sound(result.schedule.cycles, result.schedule.grants, result.night.minutes)
   }
 
-  claim if succeeds { never_overspends(result.schedule, result.allowance) }
+  claim if succeeds { promises.never_overspends(result.schedule, result.allowance) }
   claim if succeeds {
     every each in result.standings { 0 <= each.mm <= each.outlook.zone.capacity_mm }
   }
@@ -72,7 +72,7 @@ fn decide(given: Inputs) -> Plan {
   claim if succeeds { promises.keeps_to_the_clock(result, given) }
   claim if succeeds { promises.lets_logged_water_soak(result, given) }
 
-  Inputs { when, settings, all_zones, known, log, lead_up, before } = given
+  Inputs { when, settings, all_zones, known, log, before, .. } = given
   When { today, time_zone, .. } = when
   last_night = before.planned_hours.get(days_after(today, -1))
   night = settings.hours.night(today, time_zone, last_night)
@@ -82,50 +82,12 @@ fn decide(given: Inputs) -> Plan {
   week = allowance.this_week(
     settings, all_zones, log, reports, before.bookings, before.planned_flows, today, time_zone,
   )
-  outlooks = standings.map(each => each.outlook)
-  prove every at, each in outlooks { each.zone == all_zones[at] }
-  prove outlooks.all_distinct(outlook => outlook.zone.name)
-  is_closed = settings.is_closed(today)
-  requests = if is_closed {
-    List<Request>()
-  } else {
-    needs.requests(outlooks, today, settings.min_run_minutes)
-  }
 
-  prove requests.all(request => all_zones.has(request.zone))
+  requests = line_up(given, standings)
   reserve = coming.reserve(all_zones, week.week_start, week.left())
   tonight = schedule.plan(requests, week.left(), night.minutes, reserve)
-
-  // A request waits for its logged water to soak in, and none of its cycles starts any sooner.
-  prove requests.all(
-    request => runs.is_first_soaked(log, request.zone, night.opens, request.ready_at)
-  )
-  prove every cycle in tonight.cycles {
-    tonight.grants.get(cycle.request) is some(grant)
-      and runs.has_soaked(log, grant.zone, night.opens, cycle.start)
-  }
-
-  booked = bookings.book(tonight, log, today, night.opens)
-  if not when.is_dry_run {
-    replaced = before.bookings.filter(booking => booking.night == today)
-    bookings.refuse_replacing(replaced, booked, reports, night.opens, when.now)
-  }
-
-  open_from = max(before.open_from, settings.first_recent_day(today))
-  after = Memory {
-    planned_on: today,
-    open_from,
-    settled: settle(given, open_from),
-    histories: before.histories_after(all_zones, open_from, lead_up),
-    counted: before.counted_after(log, open_from),
-    planned_hours: before.hours_after(today, settings.hours, open_from),
-    planned_flows: before.flows_after(today, all_zones),
-    prior_rows: before.prior_rows_after(today, log),
-    bookings: bookings.worth_keeping(before.bookings, today) + booked,
-    weather_used: known.days(open_from, today),
-    weather_deleted: before.weather_missing_from(known).filter(day => day.date >= open_from),
-  }
-
+  booked = book_tonight(given, tonight, reports, night.opens)
+  after = remember(given, booked)
   Plan {
     today: known.on(today),
     revisions: known.revisions(before.weather_used, today),
@@ -134,17 +96,11 @@ fn decide(given: Inputs) -> Plan {
     allowance: week,
     reserve,
     night,
-    is_closed,
+    is_closed: settings.is_closed(today),
     requests,
     schedule: tonight,
     memory: after,
   }
-}
-
-// Tonight can't put the week over its allowance, even if everything that's unreported did run.
-spec fn never_overspends(tonight: Schedule, week: Allowance) -> Bool {
-  liters = liters_of(tonight.cycles, tonight.grants)
-  liters <= 0 or week.used + week.held + liters <= week.weekly
 }
 
 fn standing(given: Inputs, zone: Zone, opens: Moment, coming: Ahead) -> Standing {
@@ -184,6 +140,51 @@ fn standing(given: Inputs, zone: Zone, opens: Moment, coming: Ahead) -> Standing
       lowest: coming.lowest(zone, tomorrow.mm),
       net_rain: coming.net_rain(zone),
     },
+  }
+}
+
+// Returns what the zones ask for, in order of need. On a closed night none asks for anything.
+fn line_up(given: Inputs, standings: [Standing]) -> List<Request> {
+  today = given.when.today
+  if given.settings.is_closed(today) { return [] }
+
+  outlooks = standings.map(each => each.outlook)
+  needs.requests(outlooks, today, given.settings.min_run_minutes)
+}
+
+// Fails if saving these bookings would replace others that may have run.
+fn book_tonight(given: Inputs, tonight: Schedule, reports: [Run], opens: Moment) -> List<Booking> {
+  proved require every at, grant in tonight.grants {
+    minutes_of(tonight.cycles, at) == grant.minutes
+  }
+
+  When { today, now, is_dry_run, .. } = given.when
+  booked = bookings.book(tonight, given.log, today, opens)
+  if not is_dry_run {
+    replaced = given.before.bookings.filter(booking => booking.night == today)
+    bookings.refuse_replacing(replaced, booked, reports, opens, now)
+  }
+
+  booked
+}
+
+// Returns the memory that this morning leaves for the next.
+fn remember(given: Inputs, booked: [Booking]) -> Memory {
+  Inputs { when, settings, all_zones, known, log, lead_up, before } = given
+  today = when.today
+  open_from = max(before.open_from, settings.first_recent_day(today))
+  Memory {
+    planned_on: today,
+    open_from,
+    settled: settle(given, open_from),
+    histories: before.histories_after(all_zones, open_from, lead_up),
+    counted: before.counted_after(log, open_from),
+    planned_hours: before.hours_after(today, settings.hours, open_from),
+    planned_flows: before.flows_after(today, all_zones),
+    prior_rows: before.prior_rows_after(today, log),
+    bookings: bookings.worth_keeping(before.bookings, today) + booked,
+    weather_used: known.days(open_from, today),
+    weather_deleted: before.weather_missing_from(known).filter(day => day.date >= open_from),
   }
 }
 

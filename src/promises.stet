@@ -9,10 +9,16 @@ import ./inputs { Inputs, When }
 import ./morning { Plan, Standing }
 import ./needs { Outlook }
 import ./runs { Run }
-import ./schedule
+import ./schedule { Schedule }
 import ./soil { Moisture }
-import ./timetable { liters_asked }
+import ./timetable { liters_asked, liters_of }
 import ./zones { Zone }
+
+// Tonight can't put the week over its allowance, even if everything that's unreported did run.
+pub spec fn never_overspends(tonight: Schedule, week: Allowance) -> Bool {
+  liters = liters_of(tonight.cycles, tonight.grants)
+  liters <= 0 or week.used + week.held + liters <= week.weekly
+}
 
 // The slopes, flows and capacities that the other claims go by are those in zones.csv, and no zone
 // can get around its pause by having two grants.
