@@ -96,12 +96,7 @@ pub spec fn schedules_no_short_run(plan: Plan, given: Inputs) -> Bool {
 pub spec fn waters_all_it_can(plan: Plan) -> Bool {
   week = plan.allowance
   left = max(week.weekly - week.used - week.held, 0)
-  schedule.serves_in_turn(
-    plan.schedule.grants, plan.requests, left, plan.reserve, plan.night.minutes,
-  )
-    and schedule.wastes_no_time(
-      plan.schedule, plan.requests, left, plan.reserve, plan.night.minutes,
-    )
+  schedule.serves_in_turn(plan.schedule, plan.requests, left, plan.reserve, plan.night.minutes)
 }
 
 // Used is all of the week's logged runs, and Held all that's unreported of its earlier nights. Each

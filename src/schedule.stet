@@ -1,4 +1,6 @@
 // Shares out the remaining allowance and the night's minutes, in order of need.
+part schedule_rules
+
 import ./min_run
 import ./needs { Request }
 import ./park { Liters }
@@ -33,8 +35,7 @@ pub fn plan(
   claim result.grants.all(grant => grant.has_no_short_run())
   claim liters_of(result.cycles, result.grants) <= allowance
   claim result.grants.size == requests.size and gives_no_extra(result.grants, requests)
-  claim serves_in_turn(result.grants, requests, allowance, reserve, night_minutes)
-  claim wastes_no_time(result, requests, allowance, reserve, night_minutes)
+  claim serves_in_turn(result, requests, allowance, reserve, night_minutes)
   claim leaves_the_reserve(result.grants, allowance, reserve)
 
   var schedule = Schedule {}, liters_left = allowance
@@ -63,113 +64,13 @@ pub fn plan(
   schedule
 }
 
-pub spec fn gives_no_extra(grants: [Request], requests: [Request]) -> Bool {
-  every at, grant in grants {
-    requests.get(at) is some(request)
-      and grant.zone == request.zone
-      and grant.ready_at == request.ready_at
-      and grant.is_young == request.is_young
-      and grant.shortest == request.shortest
-      and grant.minutes <= request.minutes
-  }
-}
-
-// A request is only cut short if its next step wouldn't fit in what those ahead of it have left.
-// Those behind it don't come into that, so none of them can have cost it anything.
-pub spec fn serves_in_turn(
-  grants: [Request],
-  requests: [Request],
-  allowance: Int,
-  reserve: Int,
-  night_minutes: Int,
-) -> Bool {
-  every at, grant in grants {
-    requests.get(at)?.minutes == grant.minutes
-      or is_out_of_water(grants[..at], grant, allowance)
-      or (not grant.is_young and is_out_of_water(grants[..at], grant, allowance - reserve))
-      or is_out_of_time(grants[..at], grant, night_minutes)
-  }
-}
-
-// A request that has the water for its next step only goes without if there's no room for it, with
-// the cycles of those ahead of it left where they are, and all other time free.
-pub spec fn wastes_no_time(
-  schedule: Schedule,
-  requests: [Request],
-  allowance: Int,
-  reserve: Int,
-  night_minutes: Int,
-) -> Bool {
-  every at, grant in schedule.grants {
-    ahead = schedule.grants[..at]
-    requests.get(at)?.minutes == grant.minutes
-      or is_out_of_water(ahead, grant, allowance)
-      or (not grant.is_young and is_out_of_water(ahead, grant, allowance - reserve))
-      or is_blocked(grant, at, schedule.cycles, night_minutes)
-  }
-}
-
-// If an established zone gets any water, the whole reserve is still there after its turn.
-pub spec fn leaves_the_reserve(grants: [Request], allowance: Int, reserve: Int) -> Bool {
-  every at, grant in grants {
-    if not grant.is_young and grant.minutes > 0 {
-      liters_asked(grants[..at]) + grant.minutes * grant.zone.liters_per_minute + reserve
-        <= allowance
-    }
-  }
-}
-
-// Its minutes with one more, or with a whole run more if that minute would start one.
-spec fn next_step(grant: Request) -> Int {
-  min_run.lengthened(grant.zone, grant.minutes + 1, grant.shortest)
-}
-
-spec fn is_out_of_water(ahead: [Request], grant: Request, allowance: Int) -> Bool {
-  liters_asked(ahead) + next_step(grant) * grant.zone.liters_per_minute > allowance
-}
-
-spec fn is_out_of_time(ahead: [Request], grant: Request, night_minutes: Int) -> Bool {
-  time_asked(ahead) + time_for(grant, next_step(grant)) > night_minutes
-}
-
-// Those ahead of the grant at `at` leave no room for its next step.
-spec fn is_blocked(grant: Request, at: Int, cycles: [Cycle], night_minutes: Int) -> Bool {
-  not has_room(
-    cycles_ahead(cycles, at),
-    grant.zone,
-    next_step(grant),
-    grant.ready_at,
-    night_minutes,
-  )
-}
-
-// These cycles suit the grants, and leave no room for any of those that are out of time.
-spec fn suits(cycles: [Cycle], grants: [Request], out_of_time: [Size], night_minutes: Int) -> Bool {
-  is_sound(cycles, grants, night_minutes) and every at in out_of_time {
-    at < grants.size and is_blocked(grants[at], at, cycles, night_minutes)
-  }
-}
-
 // What the next request in line could get, and what the night's cycles would then be.
 data Offer { grant: Request, cycles: List<Cycle> }
 
-spec fn Schedule.can_make(self, offer: Offer, request: Request, night_minutes: Int) -> Bool {
-  offer.grant == Request { ..request, minutes: offer.grant.minutes }
-    and offer.grant.has_no_short_run()
-    and offer.grant.minutes <= request.minutes
-    and suits(offer.cycles, @grants + [offer.grant], @out_of_time, night_minutes)
-    and is_within(offer.cycles, time_asked(@grants + [offer.grant]))
-}
-
-// The cycles suit the grants, and end no later than they would if nothing ran during a pause.
-spec fn Schedule.is_tidy(self, night_minutes: Int) -> Bool {
-  suits(@cycles, @grants, @out_of_time, night_minutes) and is_within(@cycles, time_asked(@grants))
-}
-
 // Adds as much of a request as the night has room for.
 fn Schedule.grant(edit self, request: Request, night_minutes: Size) {
-  proved require @is_tidy(night_minutes) and request.has_no_short_run()
-  claim @is_tidy(night_minutes)
+  proved require @is_fair_and_compact(night_minutes) and request.has_no_short_run()
+  claim @is_fair_and_compact(night_minutes)
   claim every at in old @out_of_time { @out_of_time.has(at) }
   claim @grants.last() is some(added)
     and @grants == old @grants + [added]
@@ -192,7 +93,7 @@ fn Schedule.grant(edit self, request: Request, night_minutes: Size) {
   // It may get more around the cycles as they were, or else around where they'd be moved to.
   @use_idle_time(edit offer, @cycles, request, night_minutes)
   moved = offer.cycles.filter(cycle => cycle.request < at)
-  proof those_ahead_are_suited(
+  proof those_ahead_are_sound_and_fair(
     offer.cycles,
     @grants + [offer.grant],
     @out_of_time,
@@ -210,14 +111,14 @@ fn Schedule.grant(edit self, request: Request, night_minutes: Size) {
 // Raises an offer to what a new layout of the whole night has room for, which it finds by
 // bisection. Each trial is trimmed first, so what's offered has no short run.
 fn Schedule.lay_out_afresh(self, edit offer: Offer, request: Request, night_minutes: Size) {
-  proved require @can_make(offer, request, night_minutes) and @is_tidy(night_minutes)
-  claim @can_make(offer, request, night_minutes)
+  proved require @can_accept(offer, request, night_minutes) and @is_fair_and_compact(night_minutes)
+  claim @can_accept(offer, request, night_minutes)
 
   var grants = @grants + [request]
   var fitting = 0, too_many = request.minutes + 1, trial = request.minutes
   while trial > fitting {
     invariant 0 <= fitting <= trial < too_many <= request.minutes + 1
-    invariant @can_make(offer, request, night_minutes)
+    invariant @can_accept(offer, request, night_minutes)
 
     grant = Request { ..request, minutes: min_run.trim(request.zone, trial, request.shortest) }
     grants[@grants.size] = grant
@@ -243,7 +144,9 @@ fn leaves_no_room(
 ) -> Bool {
   proved require is_sound(cycles, grants, night_minutes)
     and every at in out_of_time { at < grants.size }
-  claim if result { suits(cycles, grants, out_of_time, night_minutes) }
+  claim if result {
+    is_sound_and_fair(cycles, grants, out_of_time, night_minutes)
+  }
 
   for at in out_of_time {
     busy = cycles.filter(cycle => cycle.request < at)
@@ -265,19 +168,19 @@ fn Schedule.use_idle_time(
   request: Request,
   night_minutes: Size,
 ) {
-  proved require @can_make(offer, request, night_minutes) and request.has_no_short_run()
-  proved require suits(busy, @grants, @out_of_time, night_minutes)
+  proved require @can_accept(offer, request, night_minutes) and request.has_no_short_run()
+  proved require is_sound_and_fair(busy, @grants, @out_of_time, night_minutes)
   proved require is_within(busy, time_asked(@grants))
     or offer.grant.minutes == request.minutes
     or is_out_of_time(@grants, offer.grant, night_minutes)
-  claim @can_make(offer, request, night_minutes)
+  claim @can_accept(offer, request, night_minutes)
   claim offer == old offer or cycles_ahead(offer.cycles, @grants.size) == busy
   claim offer.grant.minutes == request.minutes
     or (is_out_of_time(@grants, offer.grant, night_minutes)
       and not has_room(busy, request.zone, next_step(offer.grant), request.ready_at, night_minutes))
 
   while offer.grant.minutes < request.minutes {
-    invariant @can_make(offer, request, night_minutes)
+    invariant @can_accept(offer, request, night_minutes)
     invariant is_within(busy, time_asked(@grants))
       or offer.grant.minutes == request.minutes
       or is_out_of_time(@grants, offer.grant, night_minutes)
@@ -300,25 +203,4 @@ fn Schedule.use_idle_time(
 
 fn one_step_more(grant: Request) -> Request {
   Request { ..grant, minutes: min_run.lengthen(grant.zone, grant.minutes + 1, grant.shortest) }
-}
-
-proof fn those_ahead_are_suited(
-  cycles: [Cycle],
-  grants: [Request],
-  out_of_time: [Size],
-  at: Size,
-  night_minutes: Int,
-) {
-  require suits(cycles, grants, out_of_time, night_minutes) and at <= grants.size
-  require every short in out_of_time { short < at }
-  claim suits(cycles_ahead(cycles, at), grants[..at], out_of_time, night_minutes)
-
-  timetable.those_ahead_are_sound(cycles, grants, at, night_minutes)
-  further_ahead(cycles, at)
-}
-
-proof fn further_ahead(cycles: [Cycle], at: Int) {
-  claim every i in 0..at {
-    cycles_ahead(cycles_ahead(cycles, at), i) == cycles_ahead(cycles, i)
-  }
 }

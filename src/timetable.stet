@@ -4,7 +4,7 @@ import ./needs { Request }
 import ./zones { Zone }
 
 // One opening of a valve. `request` is a position in the list of requests, and `start` counts
-// minutes from the beginning of the permitted hours.
+// minutes from when the night opens, which may be later than the permitted hours do.
 pub data Cycle { request: Size, start: Size, minutes: Size }
 
 pub fn Cycle.end(self) -> Int { @start + @minutes }
