@@ -9,12 +9,18 @@ import ./timetable {
   time_asked, time_for,
 }
 
+// How the next request's cycles are placed. Laying the whole night out `afresh` lets a slope start
+// early, however far back in line it is. But that's one greedy pass, which can miss room that's
+// there. Once a request has had to go `in_the_gaps`, the pass has failed on the grants so far, so
+// no cycle is moved again, and every later request goes in the gaps too.
+pub type Placing = afresh | in_the_gaps
+
 // `grants` has each request in its place, with the minutes that it gets.
 pub data Schedule {
   grants: List<Request> = [],
   cycles: List<Cycle> = [],
-  out_of_time: List<Size> = [],      // The places of the grants that the night was too short for.
-  has_used_idle_time: Bool = false,  // Once it has, no cycle is moved for a later request.
+  out_of_time: List<Size> = [],  // The places of the grants that the night was too short for.
+  placing: Placing = :afresh,
 }
 
 pub fn Schedule.liters(self) -> Int {
@@ -65,7 +71,7 @@ pub fn plan(
 }
 
 // What the next request in line could get, and what the night's cycles would then be.
-data Offer { grant: Request, cycles: List<Cycle> }
+data Offer { grant: Request, cycles: List<Cycle>, placing: Placing }
 
 // Adds as much of a request as the night has room for.
 fn Schedule.grant(edit self, request: Request, night_minutes: Size) {
@@ -84,28 +90,43 @@ fn Schedule.grant(edit self, request: Request, night_minutes: Size) {
       or (is_out_of_time(old @grants, added, night_minutes)
         and @out_of_time.has((old @grants).size)))
 
-  at = @grants.size
-  var offer = Offer { grant: Request { ..request, minutes: 0 }, cycles: @cycles }
+  var offer = Offer { grant: Request { ..request, minutes: 0 }, cycles: @cycles, placing: @placing }
   proof timetable.an_empty_request_is_sound(@cycles, @grants, offer.grant, night_minutes)
-  if not @has_used_idle_time { @lay_out_afresh(edit offer, request, night_minutes) }
-  laid_out = offer.grant.minutes
+  match @placing {
+    :afresh => @place_freely(edit offer, request, night_minutes)
+    :in_the_gaps => @fill_gaps(edit offer, @cycles, request, night_minutes)
+  }
 
-  // It may get more around the cycles as they were, or else around where they'd be moved to.
-  @use_idle_time(edit offer, @cycles, request, night_minutes)
-  moved = offer.cycles.filter(cycle => cycle.request < at)
+  if offer.grant.minutes < request.minutes { @out_of_time.push(@grants.size) }
+  @grants.push(offer.grant)
+  @cycles = offer.cycles
+  @placing = offer.placing
+}
+
+// Raises an offer by a new layout, and then by any gaps that would give it more than that does.
+fn Schedule.place_freely(self, edit offer: Offer, request: Request, night_minutes: Size) {
+  proved require @is_fair_and_compact(night_minutes) and request.has_no_short_run()
+  proved require @can_accept(offer, request, night_minutes)
+  claim @can_accept(offer, request, night_minutes)
+  claim offer.grant.minutes == request.minutes
+    or (is_out_of_time(@grants, offer.grant, night_minutes)
+      and is_blocked(offer.grant, @grants.size, offer.cycles, night_minutes))
+
+  @lay_out_afresh(edit offer, request, night_minutes)
+
+  // It may do better if nothing is moved for it.
+  @fill_gaps(edit offer, @cycles, request, night_minutes)
+
+  // If the new layout is kept, it has gaps of its own, and a request that's short mustn't miss one.
+  moved = offer.cycles.filter(cycle => cycle.request < @grants.size)
   proof those_ahead_are_sound_and_fair(
     offer.cycles,
     @grants + [offer.grant],
     @out_of_time,
-    at,
+    @grants.size,
     night_minutes,
   )
-  @use_idle_time(edit offer, moved, request, night_minutes)
-
-  if offer.grant.minutes > laid_out { @has_used_idle_time = true }
-  if offer.grant.minutes < request.minutes { @out_of_time.push(at) }
-  @grants.push(offer.grant)
-  @cycles = offer.cycles
+  @fill_gaps(edit offer, moved, request, night_minutes)
 }
 
 // Raises an offer to what a new layout of the whole night has room for, which it finds by
@@ -125,7 +146,7 @@ fn Schedule.lay_out_afresh(self, edit offer: Offer, request: Request, night_minu
     prove grants == @grants + [grant]
     if lay_out(grants, night_minutes) is some(cycles)
         and leaves_no_room(cycles, grants, @out_of_time, night_minutes) {
-      offer = Offer { grant, cycles }
+      offer = Offer { grant, cycles, placing: :afresh }
       fitting = trial
     } else {
       too_many = trial
@@ -161,7 +182,7 @@ fn leaves_no_room(
 
 // Raises an offer toward its request, for as long as it fits around `busy`, which has cycles for
 // all of the grants so far.
-fn Schedule.use_idle_time(
+fn Schedule.fill_gaps(
   self,
   edit offer: Offer,
   busy: [Cycle],
@@ -197,7 +218,7 @@ fn Schedule.use_idle_time(
       == time_asked(@grants) + time_for(offer.grant, next_step(offer.grant))
     cycles = fit_in(busy, @grants, grant, night_minutes) else return
     proof further_ahead(cycles, @grants.size)
-    offer = Offer { grant, cycles }
+    offer = Offer { grant, cycles, placing: :in_the_gaps }
   }
 }
 
