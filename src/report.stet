@@ -1,10 +1,9 @@
 // Prints a morning's plan for the crew.
 import unicode
 import ./calendar { TimeZone }
-import ./min_run
 import ./morning { Plan, Standing }
 import ./needs
-import ./schedule { Schedule }
+import ./schedule { Schedule, Shortage }
 import ./soil { Mm }
 import ./weather { Reading }
 
@@ -81,24 +80,15 @@ fn decision(plan: Plan, standing: Standing) -> Text {
   if plan.is_closed { return "closed" }
   if needs.waits_for_rain(standing.outlook, plan.today.date) { return "waits for rain" }
   at = plan.requests.find_where(request => request.zone.name == zone.name) else return "can wait"
-  wanted = plan.requests[at].minutes
   granted = plan.schedule.grants[at].minutes
-  if granted == wanted { return "{granted} min" }
+  shortage = plan.schedule.shortages[at] else return "{granted} min"
+  "{granted} of {plan.requests[at].minutes} min, {reason(shortage)}"
+}
 
-  // The least that it could have had on top is a minute, or a whole run if that would start one.
-  more = min_run.lengthen(zone, granted + 1, plan.requests[at].shortest) - granted
-  cost = more * zone.liters_per_minute
-  spent = plan.schedule.grants[..at + 1].sum(grant => grant.minutes * grant.zone.liters_per_minute)
-  left = plan.allowance.left() - spent
-  reason = if left < cost {
-    "out of allowance"
-  } else if not plan.requests[at].is_young and left - plan.reserve < cost {
-    "rest reserved"
-  } else {
-    "out of time"
-  }
-
-  "{granted} of {wanted} min, {reason}"
+table reason(shortage: Shortage) -> Str {
+  :allowance => "out of allowance"
+  :reserve   => "rest reserved"
+  :time      => "out of time"
 }
 
 fn night_table(plan: Plan, time_zone: TimeZone) -> Text {

@@ -15,11 +15,14 @@ import ./timetable {
 // no cycle is moved again, and every later request goes in the gaps too.
 pub type Placing = afresh | in_the_gaps
 
+// What kept a request from getting more.
+pub type Shortage = allowance | reserve | time
+
 // `grants` has each request in its place, with the minutes that it gets.
 pub data Schedule {
   grants: List<Request> = [],
   cycles: List<Cycle> = [],
-  out_of_time: List<Size> = [],  // The places of the grants that the night was too short for.
+  shortages: List<Shortage?> = [],  // One for each grant, or none if it's all that was asked for.
   placing: Placing = :afresh,
 }
 
@@ -42,26 +45,29 @@ pub fn plan(
   claim liters_of(result.cycles, result.grants) <= allowance
   claim result.grants.size == requests.size and gives_no_extra(result.grants, requests)
   claim serves_in_turn(result, requests, allowance, reserve, night_minutes)
+  claim gives_the_right_reasons(result, requests, allowance, reserve)
   claim leaves_the_reserve(result.grants, allowance, reserve)
 
   var schedule = Schedule {}, liters_left = allowance
   for at, request in requests {
     invariant schedule.grants.size == at and gives_no_extra(schedule.grants, requests)
     invariant liters_left >= 0 and liters_left + liters_asked(schedule.grants) == allowance
+    invariant gives_the_right_reasons(schedule, requests, allowance, reserve)
     invariant every i, grant in schedule.grants {
-      ahead = schedule.grants[..i]
-      requests[i].minutes == grant.minutes
-        or is_out_of_water(ahead, grant, allowance)
-        or (not grant.is_young and is_out_of_water(ahead, grant, allowance - reserve))
-        or (is_out_of_time(ahead, grant, night_minutes) and schedule.out_of_time.has(i))
+      if schedule.shortages.get(i) == some(:time) {
+        is_out_of_time(schedule.grants[..i], grant, night_minutes)
+      }
     }
 
     spec earlier = schedule.grants
-    flow = request.zone.liters_per_minute
     usable = if request.is_young { liters_left } else { max(liters_left - reserve, 0) }
-    affordable = min_run.trim(request.zone, min(request.minutes, usable / flow), request.shortest)
-    schedule.grant(Request { ..request, minutes: affordable }, night_minutes)
-    liters_left -= schedule.grants[at].minutes * flow
+    affordable = Request { ..request, minutes: minutes_bought(request, usable) }
+    schedule.grant(
+      affordable,
+      water_shortage(request, affordable.minutes, liters_left),
+      night_minutes,
+    )
+    liters_left -= schedule.grants[at].minutes * request.zone.liters_per_minute
 
     // The grants ahead of this one stay as they were, so they're still served in turn.
     prove schedule.grants[..at] == earlier
@@ -70,14 +76,27 @@ pub fn plan(
   schedule
 }
 
+// Returns as many of a request's minutes as these liters pay for, without a short last run.
+fn minutes_bought(request: Request, liters: Liters) -> Size {
+  minutes = min(request.minutes, liters / request.zone.liters_per_minute)
+  min_run.trim(request.zone, minutes, request.shortest)
+}
+
+// The reserve is only to blame if the request could have had more of the `liters_left` without it.
+fn water_shortage(request: Request, affordable: Size, liters_left: Liters) -> Shortage? {
+  if affordable == request.minutes { return none }
+  if affordable < minutes_bought(request, liters_left) { :reserve } else { :allowance }
+}
+
 // What the next request in line could get, and what the night's cycles would then be.
 data Offer { grant: Request, cycles: List<Cycle>, placing: Placing }
 
-// Adds as much of a request as the night has room for.
-fn Schedule.grant(edit self, request: Request, night_minutes: Size) {
+// Adds as much of a request as the night has room for. If that's all of it, what's recorded is
+// the shortage that it was `cut_by` beforehand.
+fn Schedule.grant(edit self, request: Request, cut_by: Shortage?, night_minutes: Size) {
   proved require @is_fair_and_compact(night_minutes) and request.has_no_short_run()
+  proved require cut_by != :time
   claim @is_fair_and_compact(night_minutes)
-  claim every at in old @out_of_time { @out_of_time.has(at) }
   claim @grants.last() is some(added)
     and @grants == old @grants + [added]
     and added.zone == request.zone
@@ -86,9 +105,9 @@ fn Schedule.grant(edit self, request: Request, night_minutes: Size) {
     and added.shortest == request.shortest
     and added.has_no_short_run()
     and added.minutes <= request.minutes
-    and (added.minutes == request.minutes
-      or (is_out_of_time(old @grants, added, night_minutes)
-        and @out_of_time.has((old @grants).size)))
+    and (added.minutes == request.minutes or is_out_of_time(old @grants, added, night_minutes))
+    and @shortages
+      == old @shortages + [if added.minutes < request.minutes { :time } else { cut_by }]
 
   var offer = Offer { grant: Request { ..request, minutes: 0 }, cycles: @cycles, placing: @placing }
   proof timetable.an_empty_request_is_sound(@cycles, @grants, offer.grant, night_minutes)
@@ -97,7 +116,7 @@ fn Schedule.grant(edit self, request: Request, night_minutes: Size) {
     :in_the_gaps => @fill_gaps(edit offer, @cycles, request, night_minutes)
   }
 
-  if offer.grant.minutes < request.minutes { @out_of_time.push(@grants.size) }
+  @shortages.push(if offer.grant.minutes < request.minutes { :time } else { cut_by })
   @grants.push(offer.grant)
   @cycles = offer.cycles
   @placing = offer.placing
@@ -122,7 +141,7 @@ fn Schedule.place_freely(self, edit offer: Offer, request: Request, night_minute
   proof those_ahead_are_sound_and_fair(
     offer.cycles,
     @grants + [offer.grant],
-    @out_of_time,
+    @shortages,
     @grants.size,
     night_minutes,
   )
@@ -145,7 +164,7 @@ fn Schedule.lay_out_afresh(self, edit offer: Offer, request: Request, night_minu
     grants[@grants.size] = grant
     prove grants == @grants + [grant]
     if lay_out(grants, night_minutes) is some(cycles)
-        and leaves_no_room(cycles, grants, @out_of_time, night_minutes) {
+        and leaves_no_room(cycles, grants, @shortages, night_minutes) {
       offer = Offer { grant, cycles, placing: :afresh }
       fitting = trial
     } else {
@@ -160,16 +179,14 @@ fn Schedule.lay_out_afresh(self, edit offer: Offer, request: Request, night_minu
 fn leaves_no_room(
   cycles: [Cycle],
   grants: [Request],
-  out_of_time: [Size],
+  shortages: [Shortage?],
   night_minutes: Size,
 ) -> Bool {
-  proved require is_sound(cycles, grants, night_minutes)
-    and every at in out_of_time { at < grants.size }
-  claim if result {
-    is_sound_and_fair(cycles, grants, out_of_time, night_minutes)
-  }
+  proved require is_sound(cycles, grants, night_minutes) and shortages.size <= grants.size
+  claim if result { is_sound_and_fair(cycles, grants, shortages, night_minutes) }
 
-  for at in out_of_time {
+  for at, shortage in shortages {
+    if shortage != :time { continue }
     busy = cycles.filter(cycle => cycle.request < at)
     proof timetable.those_ahead_are_sound(cycles, grants, at, night_minutes)
     if fit_in(busy, grants[..at], one_step_more(grants[at]), night_minutes) is not none {
@@ -190,7 +207,7 @@ fn Schedule.fill_gaps(
   night_minutes: Size,
 ) {
   proved require @can_accept(offer, request, night_minutes) and request.has_no_short_run()
-  proved require is_sound_and_fair(busy, @grants, @out_of_time, night_minutes)
+  proved require is_sound_and_fair(busy, @grants, @shortages, night_minutes)
   proved require is_within(busy, time_asked(@grants))
     or offer.grant.minutes == request.minutes
     or is_out_of_time(@grants, offer.grant, night_minutes)

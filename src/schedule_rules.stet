@@ -32,6 +32,29 @@ pub spec fn serves_in_turn(
   }
 }
 
+// A request that's cut short blames the allowance if that can't pay for its next step, then the
+// reserve, and otherwise the time.
+pub spec fn gives_the_right_reasons(
+  schedule: Schedule,
+  requests: [Request],
+  allowance: Int,
+  reserve: Int,
+) -> Bool {
+  schedule.shortages.size == schedule.grants.size and every at, grant in schedule.grants {
+    ahead = schedule.grants[..at]
+    shortage = schedule.shortages[at]
+    if requests.get(at)?.minutes == grant.minutes {
+      shortage is none
+    } else if is_out_of_water(ahead, grant, allowance) {
+      shortage == :allowance
+    } else if not grant.is_young and is_out_of_water(ahead, grant, allowance - reserve) {
+      shortage == :reserve
+    } else {
+      shortage == :time
+    }
+  }
+}
+
 // If an established zone gets any water, the whole reserve is still there after its turn.
 pub spec fn leaves_the_reserve(grants: [Request], allowance: Int, reserve: Int) -> Bool {
   every at, grant in grants {
@@ -70,11 +93,13 @@ spec fn is_blocked(grant: Request, at: Int, cycles: [Cycle], night_minutes: Int)
 spec fn is_sound_and_fair(
   cycles: [Cycle],
   grants: [Request],
-  out_of_time: [Size],
+  shortages: [Shortage?],
   night_minutes: Int,
 ) -> Bool {
-  is_sound(cycles, grants, night_minutes) and every at in out_of_time {
-    at < grants.size and is_blocked(grants[at], at, cycles, night_minutes)
+  is_sound(cycles, grants, night_minutes) and every at, shortage in shortages {
+    if shortage == :time {
+      at < grants.size and is_blocked(grants[at], at, cycles, night_minutes)
+    }
   }
 }
 
@@ -83,26 +108,27 @@ spec fn Schedule.can_accept(self, offer: Offer, request: Request, night_minutes:
   offer.grant == Request { ..request, minutes: offer.grant.minutes }
     and offer.grant.has_no_short_run()
     and offer.grant.minutes <= request.minutes
-    and is_sound_and_fair(offer.cycles, @grants + [offer.grant], @out_of_time, night_minutes)
+    and is_sound_and_fair(offer.cycles, @grants + [offer.grant], @shortages, night_minutes)
     and is_within(offer.cycles, time_asked(@grants + [offer.grant]))
 }
 
 // The cycles are sound and fair, and end no later than they would if nothing ran during a pause.
 spec fn Schedule.is_fair_and_compact(self, night_minutes: Int) -> Bool {
-  is_sound_and_fair(@cycles, @grants, @out_of_time, night_minutes)
+  @shortages.size == @grants.size
+    and is_sound_and_fair(@cycles, @grants, @shortages, night_minutes)
     and is_within(@cycles, time_asked(@grants))
 }
 
 proof fn those_ahead_are_sound_and_fair(
   cycles: [Cycle],
   grants: [Request],
-  out_of_time: [Size],
+  shortages: [Shortage?],
   at: Size,
   night_minutes: Int,
 ) {
-  require is_sound_and_fair(cycles, grants, out_of_time, night_minutes) and at <= grants.size
-  require every short in out_of_time { short < at }
-  claim is_sound_and_fair(cycles_ahead(cycles, at), grants[..at], out_of_time, night_minutes)
+  require is_sound_and_fair(cycles, grants, shortages, night_minutes) and at <= grants.size
+  require shortages.size <= at
+  claim is_sound_and_fair(cycles_ahead(cycles, at), grants[..at], shortages, night_minutes)
 
   timetable.those_ahead_are_sound(cycles, grants, at, night_minutes)
   further_ahead(cycles, at)
