@@ -88,7 +88,7 @@ fn decide(given: Inputs) -> Plan {
   tonight = schedule.plan(requests, week.left(), night.minutes, reserve)
   booked = book_tonight(given, tonight, reports, night.opens)
   after = remember(given, booked)
-  Plan {
+  made = Plan {
     today: known.on(today),
     revisions: known.revisions(before.weather_used, today),
     coming,
@@ -101,6 +101,9 @@ fn decide(given: Inputs) -> Plan {
     schedule: tonight,
     memory: after,
   }
+
+  proof promises.waiting_is_passed_on(made, given)
+  made
 }
 
 fn standing(given: Inputs, zone: Zone, opens: Moment, coming: Ahead) -> Standing {
@@ -145,10 +148,18 @@ fn standing(given: Inputs, zone: Zone, opens: Moment, coming: Ahead) -> Standing
 
 // Returns what the zones ask for, in order of need. On a closed night none asks for anything.
 fn line_up(given: Inputs, standings: [Standing]) -> List<Request> {
+  proved require standings.size == given.all_zones.size
+    and every at, each in standings { each.outlook.zone == given.all_zones[at] }
+  claim promises.is_the_line(result, standings, given)
+  claim result.all(request => given.all_zones.has(request.zone) and request.has_no_short_run())
+  claim result.all_distinct(request => request.zone.name)
+  claim result.all(request => request.is_young == request.zone.is_young(given.when.today))
+
   today = given.when.today
   if given.settings.is_closed(today) { return [] }
 
   outlooks = standings.map(each => each.outlook)
+  prove outlooks.all_distinct(outlook => outlook.zone.name)
   needs.requests(outlooks, today, given.settings.min_run_minutes)
 }
 

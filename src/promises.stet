@@ -7,11 +7,11 @@ import ./bookings
 import ./calendar { minute_micros }
 import ./inputs { Inputs, When }
 import ./morning { Plan, Standing }
-import ./needs { Outlook }
+import ./needs { Outlook, Request }
 import ./runs { Run }
 import ./schedule { Schedule }
 import ./soil { Moisture }
-import ./timetable { liters_asked, liters_of }
+import ./timetable { lets_slopes_soak, liters_asked, liters_of }
 import ./zones { Zone }
 
 // Tonight can't put the week over its allowance, even if everything that's unreported did run.
@@ -71,15 +71,20 @@ pub spec fn spares_the_reserve(plan: Plan, given: Inputs) -> Bool {
   }
 }
 
-// On an open night, just the zones that want water are in line for it, with the thirstiest first.
+// The water is shared out along the line, and no zone gets more than it asked for.
 pub spec fn lines_up_by_need(plan: Plan, given: Inputs) -> Bool {
-  today = given.when.today
-  shortest = given.settings.min_run_minutes
-  outlooks = plan.standings.map(each => each.outlook)
-  (plan.is_closed or needs.has_just_the_thirsty(plan.requests, outlooks, today, shortest))
-    and needs.is_in_order_of_need(plan.requests, outlooks, today)
+  is_the_line(plan.requests, plan.standings, given)
     and plan.schedule.grants.size == plan.requests.size
     and schedule.gives_no_extra(plan.schedule.grants, plan.requests)
+}
+
+// On an open night, just the zones that want water are in line for it, with the thirstiest first.
+pub spec fn is_the_line(requests: [Request], standings: [Standing], given: Inputs) -> Bool {
+  today = given.when.today
+  outlooks = standings.map(each => each.outlook)
+  if given.settings.lists(today) { return requests.is_empty() }
+  needs.has_just_the_thirsty(requests, outlooks, today, given.settings.min_run_minutes)
+    and needs.is_in_order_of_need(requests, outlooks, today)
 }
 
 // Every run lasts at least `min_run_minutes`, unless it's already at its slope's limit.
@@ -222,4 +227,19 @@ pub spec fn lets_logged_water_soak(plan: Plan, given: Inputs) -> Bool {
       plan.schedule.grants.get(cycle.request) is some(grant)
         and runs.has_soaked(given.log, grant.zone, plan.night.opens, cycle.start)
     }
+}
+
+// A zone's request waits as long as its standing says, and none of its cycles starts any sooner.
+pub proof fn waiting_is_passed_on(plan: Plan, given: Inputs) {
+  require every each in plan.standings {
+    runs.is_first_soaked(given.log, each.outlook.zone, plan.night.opens, each.outlook.ready_at)
+  }
+
+  require lines_up_by_need(plan, given)
+  require lets_slopes_soak(plan.schedule.cycles, plan.schedule.grants)
+  claim lets_logged_water_soak(plan, given)
+
+  prove plan.requests.all(
+    request => runs.is_first_soaked(given.log, request.zone, plan.night.opens, request.ready_at)
+  )
 }

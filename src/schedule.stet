@@ -67,6 +67,13 @@ pub fn plan(
       water_shortage(request, affordable.minutes, liters_left),
       night_minutes,
     )
+    prove schedule.shortages[at]
+      == if schedule.grants[at].minutes == request.minutes {
+        none
+      } else {
+        what_stops(schedule.grants[at], liters_left, reserve)
+      }
+
     liters_left -= schedule.grants[at].minutes * request.zone.liters_per_minute
 
     // The grants ahead of this one stay as they were, so they're still served in turn.
@@ -78,6 +85,22 @@ pub fn plan(
 
 // Returns as many of a request's minutes as these liters pay for, without a short last run.
 fn minutes_bought(request: Request, liters: Liters) -> Size {
+  claim result <= request.minutes and result * request.zone.liters_per_minute <= liters
+  claim min_run.has_no_short_run(request.zone, result, request.shortest)
+
+  // Any fewer minutes could be followed by another step, and these can't.
+  claim every fewer in 0..result {
+    min_run.lengthened(request.zone, fewer + 1, request.shortest) * request.zone.liters_per_minute
+      <= liters
+  } by {
+    min_run.no_step_overshoots(request.zone, fewer + 1, result, request.shortest)
+  }
+
+  claim if request.has_no_short_run() and result < request.minutes {
+    min_run.lengthened(request.zone, result + 1, request.shortest) * request.zone.liters_per_minute
+      > liters
+  }
+
   minutes = min(request.minutes, liters / request.zone.liters_per_minute)
   min_run.trim(request.zone, minutes, request.shortest)
 }

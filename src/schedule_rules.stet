@@ -32,8 +32,6 @@ pub spec fn serves_in_turn(
   }
 }
 
-// A request that's cut short blames the allowance if that can't pay for its next step, then the
-// reserve, and otherwise the time.
 pub spec fn gives_the_right_reasons(
   schedule: Schedule,
   requests: [Request],
@@ -41,18 +39,21 @@ pub spec fn gives_the_right_reasons(
   reserve: Int,
 ) -> Bool {
   schedule.shortages.size == schedule.grants.size and every at, grant in schedule.grants {
-    ahead = schedule.grants[..at]
-    shortage = schedule.shortages[at]
-    if requests.get(at)?.minutes == grant.minutes {
-      shortage is none
-    } else if is_out_of_water(ahead, grant, allowance) {
-      shortage == :allowance
-    } else if not grant.is_young and is_out_of_water(ahead, grant, allowance - reserve) {
-      shortage == :reserve
-    } else {
-      shortage == :time
-    }
+    schedule.shortages[at]
+      == if requests.get(at)?.minutes == grant.minutes {
+        none
+      } else {
+        what_stops(grant, allowance - liters_asked(schedule.grants[..at]), reserve)
+      }
   }
+}
+
+// It's the allowance if the `liters_left` at a grant's turn can't pay for its next step, then the
+// reserve, and otherwise the time.
+spec fn what_stops(grant: Request, liters_left: Int, reserve: Int) -> Shortage {
+  cost = next_step(grant) * grant.zone.liters_per_minute
+  if cost > liters_left { return :allowance }
+  if not grant.is_young and cost > liters_left - reserve { :reserve } else { :time }
 }
 
 // If an established zone gets any water, the whole reserve is still there after its turn.
