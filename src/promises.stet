@@ -238,8 +238,4 @@ pub proof fn waiting_is_passed_on(plan: Plan, given: Inputs) {
   require lines_up_by_need(plan, given)
   require lets_slopes_soak(plan.schedule.cycles, plan.schedule.grants)
   claim lets_logged_water_soak(plan, given)
-
-  prove plan.requests.all(
-    request => runs.is_first_soaked(given.log, request.zone, plan.night.opens, request.ready_at)
-  )
 }

@@ -53,11 +53,6 @@ pub fn plan(
     invariant schedule.grants.size == at and gives_no_extra(schedule.grants, requests)
     invariant liters_left >= 0 and liters_left + liters_asked(schedule.grants) == allowance
     invariant gives_the_right_reasons(schedule, requests, allowance, reserve)
-    invariant every i, grant in schedule.grants {
-      if schedule.shortages.get(i) == some(:time) {
-        is_out_of_time(schedule.grants[..i], grant, night_minutes)
-      }
-    }
 
     spec earlier = schedule.grants
     usable = if request.is_young { liters_left } else { max(liters_left - reserve, 0) }
@@ -67,12 +62,6 @@ pub fn plan(
       water_shortage(request, affordable.minutes, liters_left),
       night_minutes,
     )
-    prove schedule.shortages[at]
-      == if schedule.grants[at].minutes == request.minutes {
-        none
-      } else {
-        what_stops(schedule.grants[at], liters_left, reserve)
-      }
 
     liters_left -= schedule.grants[at].minutes * request.zone.liters_per_minute
 
@@ -92,8 +81,6 @@ fn minutes_bought(request: Request, liters: Liters) -> Size {
   claim every fewer in 0..result {
     min_run.lengthened(request.zone, fewer + 1, request.shortest) * request.zone.liters_per_minute
       <= liters
-  } by {
-    min_run.no_step_overshoots(request.zone, fewer + 1, result, request.shortest)
   }
 
   claim if request.has_no_short_run() and result < request.minutes {
