@@ -79,15 +79,14 @@ fn decide(given: Inputs) -> Plan {
   coming = ahead.look(settings, known, today)
   standings = all_zones.map(zone => standing(given, zone, night.opens, coming))
   reports = bookings.reports_in(log, before.prior_rows)
-  week = allowance.this_week(
-    settings, all_zones, log, reports, before.bookings, before.planned_flows, today, time_zone,
-  )
+  week = week_so_far(given, reports)
 
   requests = line_up(given, standings)
   reserve = coming.reserve(all_zones, week.week_start, week.left())
   tonight = schedule.plan(requests, week.left(), night.minutes, reserve)
   booked = book_tonight(given, tonight, reports, night.opens)
   after = remember(given, booked)
+
   made = Plan {
     today: known.on(today),
     revisions: known.revisions(before.weather_used, today),
@@ -144,6 +143,17 @@ fn standing(given: Inputs, zone: Zone, opens: Moment, coming: Ahead) -> Standing
       net_rain: coming.net_rain(zone),
     },
   }
+}
+
+fn week_so_far(given: Inputs, reports: [Run]) -> Allowance {
+  proved require reports == promises.reports(given)
+  claim if succeeds { promises.counts_the_whole_week(result, given) }
+
+  Inputs { when, settings, all_zones, log, before, .. } = given
+  When { today, time_zone, .. } = when
+  allowance.this_week(
+    settings, all_zones, log, reports, before.bookings, before.planned_flows, today, time_zone,
+  )
 }
 
 // Returns what the zones ask for, in order of need. On a closed night none asks for anything.

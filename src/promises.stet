@@ -125,7 +125,7 @@ pub spec fn counts_the_whole_week(week: Allowance, given: Inputs) -> Bool {
     )
 }
 
-spec fn reports(given: Inputs) -> [Run] {
+pub spec fn reports(given: Inputs) -> [Run] {
   given.log.filter(run => not bookings.has_changed_zone(run, given.log, given.before.prior_rows))
 }
 
