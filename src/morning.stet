@@ -164,6 +164,7 @@ fn line_up(given: Inputs, standings: [Standing]) -> List<Request> {
   claim result.all(request => given.all_zones.has(request.zone) and request.has_no_short_run())
   claim result.all_distinct(request => request.zone.name)
   claim result.all(request => request.is_young == request.zone.is_young(given.when.today))
+  claim result.all(request => request.shortest == given.settings.min_run_minutes)
 
   today = given.when.today
   if given.settings.is_closed(today) { return [] }

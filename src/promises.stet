@@ -97,11 +97,12 @@ pub spec fn schedules_no_short_run(plan: Plan, given: Inputs) -> Bool {
 }
 
 // Each zone in line gets all that it wants, unless the water that it may use or the night's time
-// runs out.
+// runs out, and the plan says which.
 pub spec fn waters_all_it_can(plan: Plan) -> Bool {
   week = plan.allowance
   left = max(week.weekly - week.used - week.held, 0)
   schedule.serves_in_turn(plan.schedule, plan.requests, left, plan.reserve, plan.night.minutes)
+    and schedule.gives_the_right_reasons(plan.schedule, plan.requests, left, plan.reserve)
 }
 
 // Used is all of the week's logged runs, and Held all that's unreported of its earlier nights. Each
