@@ -39,7 +39,7 @@ test whole_night {
   "Australia/Lord_Howe", "2026-10-03", "22:00", "06:00" => "22:00 +1030 06:00 +11 450"
 }
 
-// The model below is written from the rules in README.md, and shares no code with the program. Its
+// The model below is written from the rules in README.md and NOTES.md, and not from the code. Its
 // depths are in hundredths of a millimeter, and its day 0 is Monday 6 July.
 type Few = Int where 1 <= it <= 40
 type DayNumber = Int where -1 <= it <= 14
